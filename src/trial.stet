@@ -1,0 +1,112 @@
+// What the technician enters: recipes, stock solutions, pipettes and a few settings.
+import json { Json }
+import unicode
+
+// These ranges are far beyond what a swatch needs. They keep the planner's tables in memory.
+pub type Milliliters = Decimal(3) where 0.001 <= it <= 5000
+pub type SpareMilliliters = Decimal(3) where 0 <= it <= 5000
+pub type Tolerance = Decimal(4) where 0 <= it <= 5000  // in mL
+pub type Grams = Decimal(4) where 0.0001 <= it <= 5000
+pub type GramsPerLiter = Decimal(4) where 0.0001 <= it <= 1000
+pub type Percent = Decimal(6) where 0.000001 <= it <= 100
+pub type ErrorPercent = Decimal(2) where 0.01 <= it <= 50
+
+pub type Name = Text where is_name(it), "can't be blank or have control characters"
+
+pub fn is_name(text: Str) -> Bool {
+  not text.is_blank() and not text.chars.any(char => char.is_unsafe_to_print())
+}
+
+// A dye may have several stocks, of different strengths.
+pub data Stock { dye: Name, strength: GramsPerLiter }
+
+// The scale has a mark at each multiple of `step`. One transfer is right to within `tolerance`.
+pub data Pipette {
+  name: Name,
+  smallest: Milliliters,
+  largest: Milliliters,
+  step: Milliliters,
+  tolerance: Tolerance,
+} where is_scale(smallest, largest, step), "the range has to rise, and to begin and end on a step"
+
+pub fn is_scale(smallest: Milliliters, largest: Milliliters, step: Milliliters) -> Bool {
+  smallest <= largest and smallest.units % step.units == 0 and largest.units % step.units == 0
+}
+
+// `percent` is of the fabric's weight.
+pub data Ingredient { dye: Name, percent: Percent }
+
+// A bath with no ingredients is a blank, for comparison.
+pub data Bath { name: Name, fabric: Grams, volume: Milliliters, recipe: List<Ingredient> }
+
+pub data Settings {
+  allowed_error: ErrorPercent = 2,
+  // A dilution that needs more than this is mixed several times, and pooled.
+  largest_batch: Milliliters = 250,
+  // This much of each dilution is left over, since a pipette can't reach the last drop.
+  spare: SpareMilliliters = 2,
+}
+
+pub data Trial {
+  baths: List<Bath> = [],
+  stocks: List<Stock> = [],
+  pipettes: List<Pipette> = [],
+  settings: Settings = Settings {},
+}
+
+pub Trial is Json { is_saved = true }
+
+pub fn Trial.is_empty(self) -> Bool {
+  @baths.is_empty() and @stocks.is_empty() and @pipettes.is_empty()
+}
+
+// Returns each dye that has a stock or is in a recipe, once.
+pub fn Trial.dyes(self) -> List<Name> {
+  var dyes = Set<Name>()
+  for stock in @stocks { dyes.add(stock.dye) }
+  for bath in @baths {
+    for ingredient in bath.recipe { dyes.add(ingredient.dye) }
+  }
+
+  dyes.keys()
+}
+
+// The sheet goes by names, so it would be unclear if two things shared one. Says which do.
+pub fn Trial.conflict(self) -> Text? {
+  if repeated(@baths.map(bath => Text(bath.name))) is some(name) {
+    return "Two baths can't both be called {name}."
+  }
+
+  if repeated(@pipettes.map(pipette => Text(pipette.name))) is some(name) {
+    return "Two pipettes can't both be called {name}."
+  }
+
+  if repeated(@stocks.map(stock => stock.label())) is some(label) {
+    return "The stock {label} can't be listed twice."
+  }
+
+  for bath in @baths {
+    if repeated(bath.recipe.map(ingredient => Text(ingredient.dye))) is some(dye) {
+      return "Bath {bath.name} can't have {dye} twice."
+    }
+  }
+
+  none
+}
+
+fn repeated(names: [Text]) -> Text? {
+  var seen = Set<Text>()
+  for name in names {
+    if not seen.add(unicode.name_key(name)) { return name }
+  }
+
+  none
+}
+
+pub fn Stock.label(self) -> Text { "{@dye} {@strength.text().without_trailing_zeros()} g/L" }
+
+// Returns how many microliters of the stock itself would hold exactly this ingredient.
+pub fn Bath.ideal_microliters(self, ingredient: Ingredient, stock: Stock) -> F64 {
+  grams_of_dye = F64(@fabric) * F64(ingredient.percent) / 100.0
+  grams_of_dye / F64(stock.strength) * 1_000_000.0
+}
