@@ -1,0 +1,78 @@
+// Measuring a volume with one pipette. Volumes here are whole microliters, so that sums are exact.
+import ./trial { Pipette }
+
+// No single bath or batch holds more than 5 liters.
+const max_microliters = 5_000_000
+
+pub type Microliters = Int where 1 <= it <= max_microliters
+pub type Times = Int where 1 <= it <= max_microliters
+
+// `pipette` is a position in the trial's list.
+pub data Transfer { pipette: Size, volume: Microliters, times: Times }
+
+pub spec fn is_on_scale(transfer: Transfer, pipettes: [Pipette]) -> Bool {
+  pipettes.get(transfer.pipette) is some(pipette)
+    and pipette.smallest.units <= transfer.volume <= pipette.largest.units
+    and transfer.volume % pipette.step.units == 0
+}
+
+pub spec fn volume_of(transfers: [Transfer]) -> Int {
+  transfers.sum(transfer => transfer.volume * transfer.times)
+}
+
+pub fn total(transfers: [Transfer]) -> Int {
+  claim result == volume_of(transfers)
+
+  transfers.sum(transfer => transfer.volume * transfer.times)
+}
+
+pub fn stroke_count(transfers: [Transfer]) -> Int { transfers.sum(transfer => Int(transfer.times)) }
+
+// Returns how far that many strokes may be off, in microliters. A pipette tends to be off the same
+// way each time, so they add up in full.
+pub fn stroke_tolerance(pipette: Pipette, strokes: Int) -> F64 {
+  F64(pipette.tolerance) * 1000.0 * F64(strokes)
+}
+
+pub fn tolerance(transfers: [Transfer], pipettes: [Pipette]) -> F64 {
+  transfers.sum(transfer => stroke_tolerance(pipettes[transfer.pipette], transfer.times))
+}
+
+// Returns the fewest times that the pipette has to be filled to deliver the volume, if it can.
+pub fn strokes_for(pipette: Pipette, volume: Microliters) -> Times? {
+  strokes = volume.ceil_div(pipette.largest.units)
+  if volume % pipette.step.units != 0 or strokes * pipette.smallest.units > volume { return none }
+  strokes
+}
+
+// Delivers the volume with one pipette, in strokes that are as equal as its scale allows.
+pub fn split(pipettes: [Pipette], index: Size, volume: Microliters) -> List<Transfer>? {
+  require index < pipettes.size
+
+  claim if result is some(transfers) { volume_of(transfers) == volume }
+  claim if result is some(transfers) {
+    every transfer in transfers { is_on_scale(transfer, pipettes) }
+  }
+
+  strokes = try strokes_for(pipettes[index], volume)
+  step = pipettes[index].step.units
+  marks = volume / step
+  shorter = marks / strokes * step
+  longer_count = marks % strokes
+  rest = Transfer { pipette: index, volume: shorter, times: strokes - longer_count }
+  if longer_count == 0 { return [rest] }
+  [Transfer { pipette: index, volume: shorter + step, times: longer_count }, rest]
+}
+
+// Returns the nearest volumes below and above `ideal` that the pipette can deliver.
+pub fn nearest_volumes(pipette: Pipette, ideal: F64) -> List<Microliters> {
+  (smallest, largest, step) = (pipette.smallest.units, pipette.largest.units, pipette.step.units)
+  whole = ideal.floor().to_int(0, 2 * max_microliters) else return []
+  mark_below = whole / step * step
+  mark_above = mark_below + step
+
+  // With n strokes it reaches from n × smallest to n × largest, which may leave gaps.
+  below = min(mark_below, mark_below / smallest * largest)
+  above = max(mark_above, mark_above.ceil_div(largest) * smallest)
+  [below, above].filter_map(volume => Microliters.of(volume))
+}
