@@ -1,0 +1,99 @@
+// Measuring an exact volume with any mix of the listed pipettes. Water needs this, since it has to
+// make up exactly what the dyes leave.
+import ./measure { Microliters, Transfer, is_on_scale, volume_of }
+import ./trial { Pipette }
+
+const unreachable = Int.max_value()
+
+// `costs[n]` is the least cost of delivering n × `unit` microliters. Every mark on every pipette is
+// a multiple of `unit`.
+pub type Rack { pub readonly pipettes: List<Pipette>, unit: Microliters, costs: List<Int> }
+
+// The fewest strokes are best, and among those the finest pipettes.
+fn stroke_cost(pipette: Pipette) -> Int { 1_000_000_000 + pipette.tolerance.units }
+
+// The rack can measure volumes up to `limit`.
+pub fn Rack.new(pipettes: [Pipette], limit: Microliters) -> Rack {
+  var unit: Microliters = if pipettes.first() is some(first) { first.step.units } else { limit }
+  for pipette in pipettes { unit = unit.gcd(pipette.step.units) }
+
+  var costs = List.filled(limit / unit + 1, unreachable)
+  costs[0] = 0
+  for pipette in pipettes { add_pipette(edit costs, pipette, unit) }
+  Rack { pipettes, unit, costs }
+}
+
+// Lowers each cost that a stroke of this pipette improves. The volumes that are one stroke below a
+// given one form a window, so a sliding minimum finds the best without trying every mark.
+fn add_pipette(edit costs: List<Int>, pipette: Pipette, unit: Microliters) {
+  (shortest, longest) = (pipette.smallest.units / unit, pipette.largest.units / unit)
+  step = pipette.step.units / unit
+  var window = Deque<Int>()  // positions, in rising order of cost
+  for offset in 0..min(step, costs.size) {
+    window.clear()
+    for at in offset + shortest..costs.size by step {
+      entering = at - shortest
+      while window.last() is some(last) and costs[last] >= costs[entering] { window.pop_back() }
+      window.push_back(entering)
+      if window[0] < at - longest { window.pop_front() }
+
+      before = costs[window[0]]
+      if before != unreachable { costs[at] = min(costs[at], before + stroke_cost(pipette)) }
+    }
+  }
+}
+
+fn Rack.cost(self, volume: Int) -> Int? {
+  if volume < 0 or volume % @unit != 0 { return none }
+  cost = @costs[volume / @unit]
+  if cost == unreachable { none } else { cost }
+}
+
+pub fn Rack.can_measure(self, volume: Int) -> Bool { @cost(volume) is not none }
+
+// Delivers exactly this volume, in the fewest strokes.
+pub fn Rack.measure(self, volume: Int) -> List<Transfer>? {
+  claim if result is some(transfers) { volume_of(transfers) == volume }
+  claim if result is some(transfers) {
+    every transfer in transfers { is_on_scale(transfer, @pipettes) }
+  }
+
+  if not @can_measure(volume) { return none }
+  var transfers = List<Transfer>(), left = volume
+  while left != 0 {
+    invariant volume_of(transfers) + left == volume
+
+    var transfer = @largest_best_stroke(left)
+    while @is_best_start(left, transfer.pipette, transfer.volume, transfer.times + 1) {
+      transfer.times += 1
+    }
+
+    left -= transfer.volume * transfer.times
+    transfers.push(transfer)
+  }
+
+  transfers
+}
+
+// Whether a cheapest way to deliver `volume` begins with these strokes.
+fn Rack.is_best_start(self, volume: Int, pipette: Size, stroke: Int, times: Int) -> Bool {
+  rest = @cost(volume - stroke * times) else return false
+  @cost(volume) == rest + stroke_cost(@pipettes[pipette]) * times
+}
+
+fn Rack.largest_best_stroke(self, volume: Int) -> Transfer {
+  claim is_on_scale(result, @pipettes)
+
+  var found = List<Transfer>()
+  for index, pipette in @pipettes {
+    step = pipette.step.units
+    for mark in reverse pipette.smallest.units / step..=min(pipette.largest.units, volume) / step {
+      if @is_best_start(volume, index, mark * step, 1) {
+        found.push(Transfer { pipette: index, volume: mark * step, times: 1 })
+        break
+      }
+    }
+  }
+
+  found.max_by(transfer => transfer.volume) else panic("each cost comes from some stroke")
+}
