@@ -1,0 +1,185 @@
+// A plan for a trial, and the rules that it has to meet. The planner may propose anything, but a
+// Plan only comes from `Plan.checked`, so no sheet is written for one that breaks a rule.
+import ./measure { Microliters, Transfer, is_on_scale, total, volume_of }
+import ./trial { Bath, Name, Pipette, Trial }
+
+pub const max_factor = 1_000_000
+
+pub type Factor = Int where 1 <= it <= max_factor
+
+// One of the trial's stocks, made `factor` times weaker. With a factor of 1 it's the stock itself.
+pub data Solution { stock: Size, factor: Factor = 1 }
+
+// `aliquot` is drawn from the parent, and makes up one batch of `size` together with `water`.
+pub data Mix { size: Microliters, aliquot: List<Transfer>, water: List<Transfer> }
+pub data Dilution { solution: Solution, parent: Solution, mix: Mix, batches: Size }
+
+pub data Dose { solution: Solution, transfers: List<Transfer> }
+
+// The doses are in the order of the bath's recipe.
+pub data Filling { doses: List<Dose>, water: List<Transfer> }
+
+// Why a bath can't be made.
+pub type Problem =
+  | no_pipettes
+  | no_stock(Name)
+  | volume_off_scale
+  | too_large(microliters: F64)        // what its dyes take at the least
+  | too_small(Name)                    // even from the weakest solution that can be made
+  | too_coarse(dye: Name, error: F64)  // the least error that's possible, in percent
+  | water_off_scale
+
+pub type Outcome = made(Filling) | refused(Problem)
+
+// The dilutions are in working order, and the outcomes in the order of the trial's baths.
+pub data Draft { dilutions: List<Dilution>, outcomes: List<Outcome> }
+
+pub type Plan { pub readonly trial: Trial, pub readonly draft: Draft }
+  claim follows_the_rules(@trial, @draft)
+
+pub fn Plan.checked(take trial: Trial, take draft: Draft) -> Plan? {
+  claim (result is not none) == follows_the_rules(trial, draft)
+
+  if is_sound(trial, draft) { Plan { trial, draft } } else { none }
+}
+
+spec fn follows_the_rules(trial: Trial, draft: Draft) -> Bool {
+  draft.outcomes.size == trial.baths.size
+    and every at in 0..draft.outcomes.size {
+      if draft.outcomes[at] is :made(filling) {
+        fills_the_bath(trial, draft.dilutions, trial.baths[at], filling)
+      }
+    }
+    and every at in 0..draft.dilutions.size {
+      can_be_made(trial, draft.dilutions[..at], draft.dilutions[at])
+        and is_enough(trial, draft, draft.dilutions[at])
+    }
+}
+
+// Each dye of the recipe is dosed from a solution of that dye, and the bath is exactly full.
+spec fn fills_the_bath(trial: Trial, made: [Dilution], bath: Bath, filling: Filling) -> Bool {
+  filling.doses.size == bath.recipe.size
+    and every at in 0..filling.doses.size {
+      is_at_hand(trial, made, filling.doses[at].solution)
+        and trial.stocks[filling.doses[at].solution.stock].dye == bath.recipe[at].dye
+        and can_be_set(filling.doses[at].transfers, trial.pipettes)
+    }
+    and can_be_set(filling.water, trial.pipettes)
+    and filling.doses.sum(dose => volume_of(dose.transfers)) + volume_of(filling.water)
+      == bath.volume.units
+}
+
+// It's a new solution, made from one that's already there, and is as strong as its label says.
+spec fn can_be_made(trial: Trial, earlier: [Dilution], dilution: Dilution) -> Bool {
+  is_at_hand(trial, earlier, dilution.parent)
+    and not is_at_hand(trial, earlier, dilution.solution)
+    and dilution.solution.stock == dilution.parent.stock
+    and can_be_set(dilution.mix.aliquot, trial.pipettes)
+    and can_be_set(dilution.mix.water, trial.pipettes)
+    and volume_of(dilution.mix.aliquot) + volume_of(dilution.mix.water) == dilution.mix.size
+    and volume_of(dilution.mix.aliquot) * dilution.solution.factor
+      == dilution.mix.size * dilution.parent.factor
+}
+
+spec fn is_enough(trial: Trial, draft: Draft, dilution: Dilution) -> Bool {
+  dilution.batches * dilution.mix.size
+    >= all_uses(draft, dilution.solution) + trial.settings.spare.units
+}
+
+spec fn all_uses(draft: Draft, solution: Solution) -> Int {
+  draft.outcomes.sum(outcome => uses_in_bath(outcome, solution)) + draft.dilutions.sum(child => {
+    if child.parent == solution { child.batches * volume_of(child.mix.aliquot) } else { 0 }
+  })
+}
+
+spec fn uses_in_bath(outcome: Outcome, solution: Solution) -> Int {
+  :made(filling) = outcome else return 0
+  filling.doses.sum(dose => if dose.solution == solution { volume_of(dose.transfers) } else { 0 })
+}
+
+spec fn is_at_hand(trial: Trial, made: [Dilution], solution: Solution) -> Bool {
+  solution.stock < trial.stocks.size
+    and (solution.factor == 1 or any dilution in made { dilution.solution == solution })
+}
+
+spec fn can_be_set(transfers: [Transfer], pipettes: [Pipette]) -> Bool {
+  every transfer in transfers { is_on_scale(transfer, pipettes) }
+}
+
+// Returns how many microliters of the solution go into baths and further dilutions.
+pub fn Draft.drawn_from(self, solution: Solution) -> Int {
+  claim result == all_uses(self, solution)
+
+  @outcomes.sum(outcome => outcome.drawn_from(solution)) + @dilutions.sum(child => {
+    if child.parent == solution { child.batches * total(child.mix.aliquot) } else { 0 }
+  })
+}
+
+fn Outcome.drawn_from(self, solution: Solution) -> Int {
+  claim result == uses_in_bath(self, solution)
+
+  :made(filling) = self else return 0
+  filling.doses.sum(dose => if dose.solution == solution { total(dose.transfers) } else { 0 })
+}
+
+fn is_sound(trial: Trial, draft: Draft) -> Bool {
+  claim result == follows_the_rules(trial, draft)
+
+  if draft.outcomes.size != trial.baths.size { return false }
+  for at, outcome in draft.outcomes {
+    :made(filling) = outcome else continue
+    if not is_sound_filling(trial, draft.dilutions, trial.baths[at], filling) { return false }
+  }
+
+  for at, dilution in draft.dilutions {
+    if not is_sound_dilution(trial, draft.dilutions[..at], dilution) { return false }
+    needed = draft.drawn_from(dilution.solution) + trial.settings.spare.units
+    if dilution.batches * dilution.mix.size < needed { return false }
+  }
+
+  true
+}
+
+fn is_sound_filling(trial: Trial, made: [Dilution], bath: Bath, filling: Filling) -> Bool {
+  claim result == fills_the_bath(trial, made, bath, filling)
+
+  if filling.doses.size != bath.recipe.size { return false }
+  for at, dose in filling.doses {
+    if not exists(trial, made, dose.solution) { return false }
+    if trial.stocks[dose.solution.stock].dye != bath.recipe[at].dye { return false }
+    if not are_on_scale(dose.transfers, trial.pipettes) { return false }
+  }
+
+  dyes = filling.doses.sum(dose => total(dose.transfers))
+  are_on_scale(filling.water, trial.pipettes) and dyes + total(filling.water) == bath.volume.units
+}
+
+fn is_sound_dilution(trial: Trial, earlier: [Dilution], dilution: Dilution) -> Bool {
+  claim result == can_be_made(trial, earlier, dilution)
+
+  Dilution { solution, parent, mix, .. } = dilution
+  exists(trial, earlier, parent)
+    and not exists(trial, earlier, solution)
+    and solution.stock == parent.stock
+    and are_on_scale(mix.aliquot, trial.pipettes)
+    and are_on_scale(mix.water, trial.pipettes)
+    and total(mix.aliquot) + total(mix.water) == mix.size
+    and total(mix.aliquot) * solution.factor == mix.size * parent.factor
+}
+
+fn exists(trial: Trial, made: [Dilution], solution: Solution) -> Bool {
+  claim result == is_at_hand(trial, made, solution)
+
+  solution.stock < trial.stocks.size
+    and (solution.factor == 1 or made.any(dilution => dilution.solution == solution))
+}
+
+fn are_on_scale(transfers: [Transfer], pipettes: [Pipette]) -> Bool {
+  claim result == can_be_set(transfers, pipettes)
+
+  transfers.all(transfer => {
+    pipette = pipettes.get(transfer.pipette) else return false
+    pipette.smallest.units <= transfer.volume <= pipette.largest.units
+      and transfer.volume % pipette.step.units == 0
+  })
+}

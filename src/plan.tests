@@ -1,0 +1,86 @@
+import ./example
+import ./trial { Ingredient }
+
+const stock = Solution { stock: 0 }
+const tenth = Solution { stock: 0, factor: 10 }
+const hundredth = Solution { stock: 0, factor: 100 }
+
+fn one_bath() -> Trial {
+  recipe: List<Ingredient> = [Ingredient { dye: "Gelb", percent: 0.016 }]
+  Trial { ..example.trial(), baths: [Bath { name: "A", fabric: 5, volume: 100, recipe }] }
+}
+
+fn once(pipette: Size, volume: Microliters) -> List<Transfer> {
+  [Transfer { pipette, volume, times: 1 }]
+}
+
+fn filling() -> Filling {
+  Filling {
+    doses: [Dose { solution: hundredth, transfers: once(1, 8000) }],
+    water: once(2, 92_000),
+  }
+}
+
+// Two steps of 1 mL in 10 mL, of which the bath takes all but the 2 mL to spare.
+fn by_hand(bath: Filling = filling()) -> Draft {
+  mix = Mix { size: 10_000, aliquot: once(0, 1000), water: once(1, 9000) }
+  Draft {
+    dilutions: [
+      Dilution { solution: tenth, parent: stock, mix, batches: 1 },
+      Dilution { solution: hundredth, parent: tenth, mix, batches: 1 },
+    ],
+    outcomes: [:made(bath)],
+  }
+}
+
+fn is_accepted(draft: Draft, trial: Trial = one_bath()) -> Bool {
+  Plan.checked(trial, draft) is not none
+}
+
+test "a sound plan is accepted, and its uses are counted" {
+  expect is_accepted(by_hand())
+  expect [stock, tenth, hundredth].map(each => by_hand().drawn_from(each)) == [1000, 1000, 8000]
+}
+
+test "a transfer that's out of range, between marks or on no pipette is refused" {
+  water = each(once(1, 92_000), once(3, 92_000), once(2, 91_500) + once(0, 500))
+  expect not is_accepted(by_hand(Filling { ..filling(), water }))
+}
+
+test "a bath that's short or overfull is refused" {
+  expect not is_accepted(by_hand(Filling { ..filling(), water: once(2, each(91_000, 93_000)) }))
+}
+
+test "a missing bath, a missing dye or the wrong dye is refused" {
+  expect not is_accepted(Draft { ..by_hand(), outcomes: [] })
+  expect not is_accepted(by_hand(Filling { doses: [], water: once(2, 100_000) }))
+
+  var wrong = filling()
+  wrong.doses[0].solution = Solution { stock: 1 }
+  expect not is_accepted(by_hand(wrong))
+}
+
+test "a dilution that would run out is refused" {
+  var trial = one_bath(), draft = by_hand()
+  trial.settings.spare = 2.001
+  expect not is_accepted(draft, trial)
+
+  // Nine batches of the second take 9 mL of the first, which leaves too little to spare.
+  draft.dilutions[1].batches = 9
+  expect not is_accepted(draft)
+  draft.dilutions[1].batches = 8
+  expect is_accepted(draft)
+}
+
+test "a dilution that's made too late, twice or not at all is refused" {
+  [first, second] = by_hand().dilutions else panic("there are two")
+  expect not is_accepted(Draft { ..by_hand(), dilutions: [second, first] })
+  expect not is_accepted(Draft { ..by_hand(), dilutions: [first, first, second] })
+  expect not is_accepted(Draft { ..by_hand(), dilutions: [first] })
+}
+
+test "a dilution that isn't as strong as its label is refused" {
+  var draft = by_hand()
+  draft.dilutions[1].parent = stock
+  expect not is_accepted(draft)
+}
