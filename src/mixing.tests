@@ -1,0 +1,43 @@
+import ./example
+
+fn mixer(settings: Settings = Settings {}) -> Mixer {
+  Mixer.new(Rack.new(example.trial().pipettes, settings.largest_batch.units), settings)
+}
+
+// Returns the aliquot, the water and the number of batches.
+fn prepared(factor: Factor, drawn: Size, settings: Settings = Settings {}) -> (Int, Int, Int) {
+  (mix, batches) = mixer(settings).prepare(mixer(settings).reach([factor])[1], drawn)
+  (measure.total(mix.aliquot), measure.total(mix.water), batches)
+}
+
+test "the factors are round numbers" {
+  expect factors[..9] == [2, 4, 5, 10, 20, 25, 40, 50, 100] and factors.last() == 1_000_000
+}
+
+test "a batch grows with what's drawn from it, and with the spare" {
+  expect prepared(10, 5000) == (10_000, 90_000, 1)
+  expect prepared(10, 5000, Settings { allowed_error: 3 }) == (1000, 9000, 1)
+  expect prepared(10, 8001, Settings { allowed_error: 3 }) == (10_000, 90_000, 1)
+}
+
+test "more than the largest batch is mixed several times" {
+  expect prepared(10, 600_000) == (25_000, 225_000, 3)
+}
+
+test "a dilution that's too weak for one step needs another before it" {
+  expect mixer().reach([10_000]).size == 1
+  expect mixer().reach([10_000, 100]).map(source => (source.factor, source.parent))
+    == [(1, 1), (100, 1), (10_000, 100)]
+}
+
+test "a dilution comes straight from the stock when that's more exact" {
+  expect mixer().reach([10, 100]).map(source => source.parent) == [1, 1, 1]
+}
+
+test "no mix scatters more than the doses counted on" (drawn: u32) {
+  shared = mixer()
+  for source in shared.reach(factors)[1..] {
+    (mix, _) = shared.prepare(source, drawn)
+    expect accuracy.mix_scatter(mix, example.trial().pipettes) <= source.scatter + 1e-9
+  }
+}
