@@ -1,0 +1,131 @@
+import ./accuracy
+import ./example
+import ./helpers { bath_of, trial_of }
+import ./trial { ErrorPercent, Ingredient, Milliliters, Percent, Pipette, Stock, Tolerance }
+
+// Returns each dilution's dye, factor and parent's factor.
+fn dilutions(trial: Trial) -> List<Text> {
+  make_plan(trial).draft.dilutions.map(made => {
+    "{trial.stocks[made.solution.stock].dye} {made.solution.factor} from {made.parent.factor}"
+  })
+}
+
+fn shades(percents: [Percent]) -> Trial {
+  trial_of(percents.map(percent => bath_of([("Rot", percent)], name: "{percent}")))
+}
+
+fn is_all_made(trial: Trial) -> Bool {
+  make_plan(trial).draft.outcomes.all(outcome => outcome is :made(_))
+}
+
+test "doses that the stock can deliver need no dilution" {
+  expect dilutions(shades([0.1, 1, 4])).is_empty() and is_all_made(shades([0.1, 1, 4]))
+  expect dilutions(Trial {}).is_empty()
+}
+
+test "the example's pale shades share one dilution of each dye" {
+  expect is_all_made(example.trial())
+  expect make_plan(example.trial()).draft.dilutions.map(made => made.solution.stock) == [0, 1, 2]
+}
+
+test "a very tiny dose is diluted in two steps" {
+  plan = make_plan(shades([0.00001]))
+  expect plan.draft.outcomes is [:made(_)]
+  expect plan.draft.dilutions is [first, second] and second.parent == first.solution
+}
+
+test "a bath that's nearly full gets a stronger dilution of its own" {
+  roomy = bath_of([("Rot", 0.001)], name: "roomy")
+  tight = bath_of([("Gelb", 19.8), ("Rot", 0.02)], name: "tight")
+  expect is_all_made(trial_of([roomy, tight])) and dilutions(trial_of([roomy, tight])).size == 2
+}
+
+test "a weaker stock saves a dilution" {
+  var trial = shades([0.002, 2])
+  trial.stocks.push(Stock { dye: "Rot", strength: 0.1 })
+  expect is_all_made(trial) and dilutions(trial).is_empty()
+}
+
+test "a bath that can't be made costs no dilution, and doesn't stop the others" {
+  plan = make_plan(trial_of([bath_of([("Gelb", 30), ("Rot", 0.001)]), bath_of([("Rot", 1)])]))
+  expect plan.draft.outcomes is [:refused(:too_large(_)), :made(_)]
+  expect plan.draft.dilutions.is_empty()
+}
+
+test "a dilution that many baths share is mixed in several batches" {
+  var trial = shades([0.001, 0.05, 0.051, 0.052, 0.053, 0.054])
+  trial.settings.largest_batch = 50
+  trial.settings.spare = 60
+  expect make_plan(trial).draft.dilutions is [only]
+    and only.batches >= 2
+    and only.mix.size <= 50_000
+}
+
+type Digit = Int where 1 <= it <= 9
+type Exponent = Int where 0 <= it <= 5
+
+// A dose of up to 9.9 %, at any order of magnitude.
+data Amount { first: Digit, second: Digit, exponent: Exponent }
+
+fn Amount.percent(self) -> Percent { Percent.units((@first * 10 + @second) * 10.pow(@exponent)) }
+
+data Shade { gelb: Amount?, rot: Amount?, blau: Amount?, is_small: Bool }
+
+fn trial_from(shades: [Shade]) -> Trial {
+  trial_of(shades.first_items(6).map(shade => {
+    var bath = bath_of([], volume: if shade.is_small { 25 } else { 100 })
+    for (dye, wanted) in [("Gelb", shade.gelb), ("Rot", shade.rot), ("Blau", shade.blau)] {
+      if wanted is some(amount) {
+        bath.recipe.push(Ingredient { dye, percent: amount.percent() })
+      }
+    }
+
+    bath
+  }))
+}
+
+// Making the plan at all shows that it passed the check of the rules.
+fn check_plan(trial: Trial) {
+  plan = make_plan(trial)
+  for at, outcome in plan.draft.outcomes {
+    if outcome is :made(filling) {
+      error = accuracy.bath_error(plan, trial.baths[at], filling)
+      expect error <= F64(trial.settings.allowed_error) + 1e-6
+    }
+
+    // Sharing never costs a bath its place.
+    alone = make_plan(Trial { ..trial, baths: [trial.baths[at]] }).draft.outcomes[0]
+    expect (alone is :made(_)) == (outcome is :made(_))
+  }
+
+  for made in plan.draft.dilutions {
+    expect plan.draft.drawn_from(made.solution) > 0
+    expect made.mix.size <= trial.settings.largest_batch.units
+  }
+}
+
+test "every bath is within the allowed error, and every dilution is used" (shades: [Shade]) {
+  check_plan(trial_from(shades))
+}
+
+test "the same holds with odd pipettes and a second stock" (
+  shades: [Shade],
+  scales: [(Digit, Digit, Digit, Bool)],
+  allowed: Digit,
+) {
+  var trial = trial_from(shades.first_items(3))
+  trial.stocks.push(Stock { dye: "Rot", strength: 0.7 })
+  trial.settings.allowed_error = ErrorPercent(allowed)
+  trial.pipettes = scales.first_items(3).map(((digit, first_mark, marks, is_coarse)) => {
+    step = digit * if is_coarse { 500 } else { 10 }
+    Pipette {
+      name: "P",
+      smallest: Milliliters.units(step * first_mark),
+      largest: Milliliters.units(step * (first_mark + marks * marks - 1)),
+      step: Milliliters.units(step),
+      tolerance: Tolerance.units(step),
+    }
+  })
+
+  check_plan(trial)
+}
