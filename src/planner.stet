@@ -25,14 +25,29 @@ fn propose(trial: Trial) -> Draft {
   all_demands = trial.baths.map(bath => Demand.new(trial, bath))
   demands = all_demands.filter(demand => demand.cost(everything, rack) is not none)
   var search = Search { trial, rack, mixer, demands, shelf: everything }
-  for dye in trial.dyes() { search.drop_unneeded(dye) }
+  search.economize()
 
   outcomes = all_demands.map(demand => {
-    if demand.fill(search.shelf, rack) is some(filling) { return Outcome.made(filling) }
-    Outcome.refused(demand.problem(trial, everything, rack))
+    if demand.fill(search.shelf, search.rack) is some(filling) { return Outcome.made(filling) }
+    Outcome.refused(demand.problem(trial, everything, search.rack))
   })
 
   search.with_dilutions(outcomes)
+}
+
+// The dyes compete for room in the baths, so a change to one may allow a change to another. Each
+// change leaves fewer dilutions, or as many at a lower cost, so this ends.
+fn Search.economize(edit self) {
+  dyes = @trial.dyes()
+  loop {
+    before = copy @shelf
+    for dye in dyes { @drop_unneeded(dye) }
+    for dye in dyes { @merge_two(dye) }
+    if @shelf != before { continue }
+
+    for dye in dyes { @exchange_each(dye) }
+    if @shelf == before { return }
+  }
 }
 
 // Returns the dye's dilutions that are on the shelf, with the weakest first.
@@ -85,6 +100,44 @@ fn Search.drop_unneeded(edit self, dye: Str) {
     others = @dilutions_of(dye).filter(solution => solution != unneeded)
     if @cost_with(dye, others) is not none { @put_on_shelf(dye, others) }
   }
+}
+
+// Looks for one dilution that can do the work of two.
+fn Search.merge_two(edit self, dye: Str) {
+  kept = @dilutions_of(dye)
+  for at, first in kept {
+    for second in kept[at + 1..] {
+      others = kept.filter(solution => solution != first and solution != second)
+      if @add_best(dye, others, F64.infinity()) { return }
+    }
+  }
+}
+
+// What's left after dropping is only just weak enough, so a neighbor is often more exact for free.
+fn Search.exchange_each(edit self, dye: Str) {
+  for outgoing in @dilutions_of(dye) {
+    others = @dilutions_of(dye).filter(solution => solution != outgoing)
+    cost = @cost(dye) else panic("the shelf serves every bath")
+    if others.size < @dilutions_of(dye).size { _ = @add_best(dye, others, cost - 1e-6) }
+  }
+}
+
+// Puts `others` on the shelf together with the dilution that completes them at the least cost, if
+// there's one that costs less than `limit`.
+fn Search.add_best(edit self, dye: Str, others: List<Solution>, limit: F64) -> Bool {
+  var best: Solution? = none, least_cost = limit
+  for stock in 0..@trial.stocks.size {
+    if @trial.stocks[stock].dye != dye { continue }
+    for factor in mixing.factors {
+      candidate = Solution { stock, factor }
+      if others.has(candidate) { continue }
+      cost = @cost_with(dye, others + [candidate]) else continue
+      if cost < least_cost { (best, least_cost) = (candidate, cost) }
+    }
+  }
+
+  @put_on_shelf(dye, others + [best else return false])
+  true
 }
 
 // A dilution's size depends on those that are made from it, so this goes from the last to the

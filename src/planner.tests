@@ -1,6 +1,8 @@
+import random
 import ./accuracy
 import ./example
 import ./helpers { bath_of, trial_of }
+import ./plan { Factor }
 import ./trial { ErrorPercent, Ingredient, Milliliters, Percent, Pipette, Stock, Tolerance }
 
 // Returns each dilution's dye, factor and parent's factor.
@@ -128,4 +130,45 @@ test "the same holds with odd pipettes and a second stock" (
   })
 
   check_plan(trial)
+}
+
+// A slow reference for a trial with only Rot in its recipes. It tries every set of dilutions, with
+// the smallest sets first.
+fn fewest_dilutions(trial: Trial) -> Int {
+  rack = Rack.new(trial.pipettes, 250_000)
+  mixer = Mixer.new(rack, trial.settings)
+  everything = List.filled(trial.stocks.size, mixer.reach(mixing.factors))
+  demands = trial.baths.map(bath => Demand.new(trial, bath))
+  possible = demands.filter(demand => demand.fill(everything, rack) is not none)
+
+  var sets: List<List<Factor>> = [[]]
+  loop {
+    for factors in sets {
+      shelf = List.filled(trial.stocks.size, mixer.reach(factors))
+      if possible.all(demand => demand.cost(shelf, rack) is not none) { return factors.size }
+    }
+
+    sets = sets.flat_map(factors => {
+      weaker = mixing.factors.filter(factor => factors.all(earlier => earlier < factor))
+      weaker.map(factor => factors + [factor])
+    })
+  }
+}
+
+test "on 300 series of shades, it needs as few dilutions as trying every set does" {
+  var rng = random.new(1)
+  for _ in 0..300 {
+    var trial =
+      shades(List.filled_by(5, _ => Percent.units((10 + rng.below(90)) * 10.pow(rng.below(5)))))
+    for edit bath in trial.baths { bath.volume = Milliliters(5 + rng.below(100)) }
+    expect dilutions(trial).size == fewest_dilutions(trial)
+  }
+}
+
+test "of the dilutions that would do, it takes one that's easy and exact" {
+  plan = make_plan(shades([0.01]))
+  expect plan.draft.outcomes is [:made(filling)]
+    and filling.doses[0].transfers is [transfer]
+    and transfer.times == 1
+    and accuracy.bath_error(plan, plan.trial.baths[0], filling) < 1.0
 }
