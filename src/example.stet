@@ -17,8 +17,8 @@ pub fn trial() -> Trial {
       Stock { dye: "Blau", strength: 20 },
     ],
     pipettes: [
-      Pipette { name: "1 mL", smallest: 0.1, largest: 1, step: 0.01, tolerance: 0.006 },
-      Pipette { name: "10 mL", smallest: 1, largest: 10, step: 0.1, tolerance: 0.05 },
+      Pipette { name: "P1000", smallest: 0.1, largest: 1, step: 0.01, tolerance: 0.006 },
+      Pipette { name: "Glass 10", smallest: 1, largest: 10, step: 0.1, tolerance: 0.05 },
       Pipette { name: "Dispenser", smallest: 10, largest: 100, step: 1, tolerance: 0.3 },
     ],
   }

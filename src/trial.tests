@@ -26,8 +26,8 @@ test "a pipette, a stock or a recipe's dye can't be listed twice" {
   expect trial.conflict() == "Bath Elfenbein can't have Rot twice."
   trial.stocks.push(Stock { dye: "Rot", strength: 10 })
   expect trial.conflict() == "The stock Rot 10 g/L can't be listed twice."
-  trial.pipettes[0].name = "10 mL"
-  expect trial.conflict() == "Two pipettes can't both be called 10 mL."
+  trial.pipettes[0].name = "Glass 10"
+  expect trial.conflict() == "Two pipettes can't both be called Glass 10."
 }
 
 test "a scale begins and ends on a step" {

@@ -1,0 +1,151 @@
+// The preparation sheet, in working order.
+import unicode
+import unicode/wrapping
+import ./accuracy
+import ./measure { Transfer }
+import ./plan { Dilution, Filling, Plan, Solution }
+import ./trial { Bath }
+import ./wording { label, milliliters, number }
+
+// Paragraphs are wrapped to fit both a page and the screen.
+const width = 74.0
+
+pub type Kind = heading | subheading | warning | plain
+pub data Line { kind: Kind, text: Text }
+
+pub type Sheet { pub readonly lines: List<Line>, sections: Int }
+
+pub fn Sheet.new(plan: Plan) -> Sheet {
+  var sheet = Sheet { lines: [], sections: 0 }
+  sheet.add(:heading, "DYE TRIAL PIPETTING SHEET")
+  allowed = number(plan.trial.settings.allowed_error)
+  sheet.add(:plain, "{wording.summary(plan)}. The allowed error is {allowed} %.")
+  sheet.add_refusals(plan)
+  if plan.draft.outcomes.any(outcome => outcome is :made(_)) {
+    sheet.add_stocks(plan)
+    sheet.add_dilutions(plan)
+    sheet.add_baths(plan)
+    sheet.add_errors(plan)
+  }
+
+  sheet
+}
+
+pub fn Sheet.text(self) -> Text { @lines.map(line => line.text + "\n").join("") }
+
+fn Sheet.add(edit self, kind: Kind, paragraph: Str) {
+  for text in wrapping.at_spaces(paragraph, width, word => F64(unicode.display_width(word))) {
+    @lines.push(Line { kind, text })
+  }
+}
+
+fn Sheet.add_gap(edit self) { @lines.push(Line { kind: :plain, text: "" }) }
+
+fn Sheet.add_table(edit self, rows: [List<Text>], alignments: [unicode.Align]) {
+  for row in unicode.format_table(rows, alignments).lines() {
+    @lines.push(Line { kind: :plain, text: "  {row}" })
+  }
+}
+
+fn Sheet.add_section(edit self, title: Str) {
+  @sections += 1
+  @add_gap()
+  @add(:heading, "{@sections}. {title}")
+}
+
+fn Sheet.add_refusals(edit self, plan: Plan) {
+  for at, bath in plan.trial.baths {
+    :refused(problem) = plan.draft.outcomes[at] else continue
+    @add_gap()
+    @add(:warning, "NOT MADE: {bath.name}. {wording.explanation(plan.trial, bath, problem)}")
+  }
+}
+
+fn Sheet.add_stocks(edit self, plan: Plan) {
+  var rows = List<List<Text>>()
+  for index, stock in plan.trial.stocks {
+    drawn = plan.draft.drawn_from(Solution { stock: index })
+    if drawn > 0 {
+      rows.push(["[ ] {stock.label()}", milliliters(drawn), "will be drawn"])
+    }
+  }
+
+  if rows.is_empty() { return }
+  @add_section("SET OUT THE STOCKS")
+  @add_gap()
+  @add_table(rows, [:left, :right])
+}
+
+fn Sheet.add_dilutions(edit self, plan: Plan) {
+  if plan.draft.dilutions.is_empty() { return }
+  @add_section("MAKE THE DILUTIONS IN THIS ORDER, AND MIX EACH WELL")
+  for dilution in plan.draft.dilutions { @add_dilution(plan, dilution) }
+}
+
+fn Sheet.add_dilution(edit self, plan: Plan, dilution: Dilution) {
+  Dilution { solution, parent, mix, batches } = dilution
+  made = milliliters(mix.size * batches)
+  drawn = milliliters(plan.draft.drawn_from(solution))
+  strength = wording.strength(plan.trial, solution)
+  @add_gap()
+  @add(:subheading, "{label(plan, solution)} ({strength}): make {made}, use {drawn}")
+  if batches > 1 {
+    @add(:warning, "Mix this {batches} times, {milliliters(mix.size)} each, and pool the batches.")
+  }
+
+  @add_steps(steps(plan, "Water", mix.water) + steps(plan, label(plan, parent), mix.aliquot))
+}
+
+fn Sheet.add_baths(edit self, plan: Plan) {
+  @add_section("FILL THE BATHS")
+  for at, bath in plan.trial.baths {
+    if plan.draft.outcomes[at] is :made(filling) { @add_bath(plan, bath, filling) }
+  }
+}
+
+// The water goes first, so that a small dose isn't left on the wall of an empty beaker.
+fn Sheet.add_bath(edit self, plan: Plan, bath: Bath, filling: Filling) {
+  size = "{number(bath.fabric)} g in {milliliters(bath.volume.units)}"
+  error = wording.percent(accuracy.bath_error(plan, bath, filling))
+  @add_gap()
+  @add(:subheading, "{bath.name}: {size}, expected error {error}")
+
+  doses = filling.doses.flat_map(dose => steps(plan, label(plan, dose.solution), dose.transfers))
+  @add_steps(steps(plan, "Water", filling.water) + doses)
+}
+
+fn Sheet.add_steps(edit self, rows: [List<Text>]) { @add_table(rows, [:left, :right]) }
+
+fn steps(plan: Plan, liquid: Str, transfers: [Transfer]) -> List<List<Text>> {
+  transfers.map(transfer => {
+    times = if transfer.times > 1 { "{transfer.times} × " } else { "" }
+    pipette = plan.trial.pipettes[transfer.pipette]
+    row: List<Text> = [
+      "[ ] {liquid}",
+      "{times}{milliliters(transfer.volume)}",
+      "with {pipette.name}",
+    ]
+    row
+  })
+}
+
+fn Sheet.add_errors(edit self, plan: Plan) {
+  var rows: List<List<Text>> = [[Text("Bath")] + wording.dose_columns]
+  for at, bath in plan.trial.baths {
+    :made(filling) = plan.draft.outcomes[at] else continue
+    for index, row in wording.dose_rows(plan, bath, filling) {
+      rows.push([Text(if index == 0 { bath.name } else { "" })] + row)
+    }
+  }
+
+  if rows.size == 1 { return }
+  @add_section("WHERE THE ERRORS COME FROM")
+  @add_gap()
+  @add_table(rows, [:left, :left, :right, :right, :right, :right])
+  @add_gap()
+  @add(
+    :plain,
+    "A bath's expected error is the rounding plus the pipettes' share, for its worst dye.",
+  )
+  if not plan.draft.dilutions.is_empty() { @add(:plain, wording.star_note) }
+}

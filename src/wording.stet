@@ -1,0 +1,104 @@
+// How the screen and the sheet put a plan into words.
+import ./accuracy
+import ./plan { Filling, Plan, Problem, Solution }
+import ./trial { Bath, Trial }
+
+type Thousandths = Decimal(3)
+
+pub fn number<D: Decimal>(value: D) -> Text { value.text().without_trailing_zeros() }
+
+pub fn milliliters(microliters: Int) -> Text { "{number(Thousandths.units(microliters))} mL" }
+
+// For an amount that's only for information, which may be very small or very large.
+fn rough(value: F64) -> Text {
+  places = 3 - value.log10().floor().to_int_clamped(-20, 3)
+  value.to_fixed(places).without_trailing_zeros()
+}
+
+pub fn percent(error: F64) -> Text { "{error.to_fixed(2)} %" }
+
+fn signed_percent(error: F64) -> Text {
+  size = percent(error.abs())
+  if size == percent(0.0) { size } else if error > 0.0 { "+{size}" } else { "-{size}" }
+}
+
+// What's written on the bottle. The dilutions are numbered in working order.
+pub fn label(plan: Plan, solution: Solution) -> Text {
+  stock = plan.trial.stocks[solution.stock]
+  at = plan.draft.dilutions.find_where(made => made.solution == solution) else return stock.label()
+  "D{at + 1} {stock.dye} 1:{solution.factor}"
+}
+
+pub fn strength(trial: Trial, solution: Solution) -> Text {
+  "{rough(F64(trial.stocks[solution.stock].strength) / F64(solution.factor))} g/L"
+}
+
+pub fn summary(plan: Plan) -> Text {
+  made = plan.draft.outcomes.count(outcome => outcome is :made(_))
+  baths = plan.trial.baths.size.with_noun("bath", "baths")
+  dilutions = plan.draft.dilutions.size.with_noun("dilution", "dilutions")
+  "{made} of {baths} planned, with {dilutions}"
+}
+
+pub table headline(problem: Problem) -> Str {
+  :no_pipettes      => "no pipettes"
+  :no_stock(_)      => "no stock"
+  :volume_off_scale => "odd volume"
+  :too_large(_)     => "too large"
+  :too_small(_)     => "too tiny"
+  :too_coarse(_, _) => "too inexact"
+  :water_off_scale  => "too full"
+}
+
+// Says what's wrong, and what would help.
+pub fn explanation(trial: Trial, bath: Bath, problem: Problem) -> Text {
+  volume = milliliters(bath.volume.units)
+  match problem {
+    :no_pipettes => "No pipettes are listed."
+    :no_stock(dye) => "There's no stock of {dye}."
+    :volume_off_scale =>
+      "No marks on the pipettes add up to exactly {volume}. Change the bath's volume."
+    :too_large(needed) => {
+      "Its doses are too large to fit: they take {milliliters(needed.ceil().to_int_clamped(0, Int.max_value()))}, and the bath holds {volume}."
+        + " Use a stronger stock or a larger bath."
+    }
+    :too_small(dye) => {
+      "The dose of {dye} is too tiny to measure, even from the weakest dilution that can be mixed."
+        + " Add a finer pipette, or allow a larger batch."
+    }
+    :too_coarse(dye, error) => {
+      allowed = number(trial.settings.allowed_error)
+      "{dye} can only be dosed to within {percent(error)}, and {allowed} % is allowed."
+        + " Add a finer pipette, or allow more error."
+    }
+    :water_off_scale => {
+      "No marks on the pipettes add up to the water that its doses leave room for."
+        + " Use a stronger stock or a larger bath."
+    }
+  }
+}
+
+pub const dose_columns: List<Text> = ["Dye", "Recipe", "As stock", "Rounding", "Pipettes"]
+
+// Returns a row for each dose, to go under `dose_columns`. A star marks a dose that no pipette
+// could have taken from the stock.
+pub fn dose_rows(plan: Plan, bath: Bath, filling: Filling) -> List<List<Text>> {
+  var rows = List<List<Text>>()
+  for at, error in accuracy.dose_errors(plan, bath, filling) {
+    (ingredient, solution) = (bath.recipe[at], filling.doses[at].solution)
+    of_stock = bath.ideal_microliters(ingredient, plan.trial.stocks[solution.stock])
+    is_tiny = solution.factor > 1
+      and plan.trial.pipettes.all(pipette => of_stock + 1e-9 < F64(pipette.smallest.units))
+    rows.push([
+      ingredient.dye,
+      "{number(ingredient.percent)} %",
+      "{if is_tiny { "* " } else { "" }}{rough(of_stock / 1000.0)} mL",
+      signed_percent(error.rounding),
+      "±{percent(error.scatter)}",
+    ])
+  }
+
+  rows
+}
+
+pub const star_note = "* too tiny to measure from the stock"
