@@ -1,0 +1,203 @@
+// One item of a trial as it's being typed, and reading it back.
+import unicode
+import ./trial {
+  Bath, ErrorPercent, Grams, GramsPerLiter, Ingredient, Milliliters, Name, Percent, Pipette,
+  Settings, SpareMilliliters, Stock, Tolerance, Trial,
+}
+import ./wording { number }
+
+pub type Subject = bath | stock | pipette | settings
+
+pub data Field { label: Text, unit: Text = "", text: Text = "" }
+
+// `replaces` is the position of the item that's being changed, or none for a new one.
+pub data Entry { subject: Subject, replaces: Size?, fields: List<Field> }
+
+pub data Mistake { field: Size, message: Text }
+
+// A bath's fields end with one for each dye, whose label is the dye's name.
+const first_dye_field = 3
+
+// A series of baths is usually all of one size, so a new bath starts with that of the last.
+pub fn Entry.blank(trial: Trial, subject: Subject) -> Entry {
+  var entry = Entry { subject, replaces: none, fields: empty_fields(trial, subject) }
+  if subject is :bath and trial.baths.last() is some(last) {
+    entry.fields[1].text = number(last.fabric)
+    entry.fields[2].text = number(last.volume)
+  }
+
+  entry
+}
+
+pub fn Entry.of(trial: Trial, subject: Subject, index: Size) -> Entry {
+  var fields = empty_fields(trial, subject)
+  for at, text in texts_of(trial, subject, index) { fields[at].text = text }
+  Entry { subject, replaces: index, fields }
+}
+
+fn empty_fields(trial: Trial, subject: Subject) -> List<Field> {
+  match subject {
+    :bath => {
+      size: List<Field> = [
+        Field { label: "Name" },
+        Field { label: "Fabric", unit: "g" },
+        Field { label: "Bath volume", unit: "mL" },
+      ]
+      size + trial.dyes().map(dye => Field { label: dye, unit: "% of fabric" })
+    }
+    :stock => [Field { label: "Dye" }, Field { label: "Strength", unit: "g/L" }]
+    :pipette => [
+      Field { label: "Name" },
+      Field { label: "Smallest volume", unit: "mL" },
+      Field { label: "Largest volume", unit: "mL" },
+      Field { label: "Scale step", unit: "mL" },
+      Field { label: "Tolerance", unit: "± mL" },
+    ]
+    :settings => [
+      Field { label: "Allowed error", unit: "%" },
+      Field { label: "Largest batch", unit: "mL" },
+      Field { label: "Spare", unit: "mL" },
+    ]
+  }
+}
+
+fn texts_of(trial: Trial, subject: Subject, index: Size) -> List<Text> {
+  match subject {
+    :bath => {
+      bath = trial.baths[index]
+      size: List<Text> = [bath.name, number(bath.fabric), number(bath.volume)]
+      size + trial.dyes().map(dye => {
+        if bath.recipe.first_where(ingredient => ingredient.dye == dye) is some(found) {
+          number(found.percent)
+        } else {
+          ""
+        }
+      })
+    }
+    :stock => [trial.stocks[index].dye, number(trial.stocks[index].strength)]
+    :pipette => {
+      Pipette { name, smallest, largest, step, tolerance } = trial.pipettes[index]
+      [name, number(smallest), number(largest), number(step), number(tolerance)]
+    }
+    :settings => {
+      Settings { allowed_error, largest_batch, spare } = trial.settings
+      [number(allowed_error), number(largest_batch), number(spare)]
+    }
+  }
+}
+
+// Returns the trial with this entry in it.
+pub fn Entry.applied_to(self, trial: Trial) -> Trial fails Mistake {
+  var changed = trial
+  match @subject {
+    :bath => put(edit changed.baths, @replaces, @bath())
+    :stock => @put_stock(edit changed)
+    :pipette => put(edit changed.pipettes, @replaces, @pipette())
+    :settings => changed.settings = @settings()
+  }
+
+  if changed.conflict() is some(message) { fail Mistake { field: 0, message } }
+  changed
+}
+
+fn put<T>(edit items: List<T>, replaces: Size?, take item: T) {
+  if replaces is some(index) { items[index] = item } else { items.push(item) }
+}
+
+fn Entry.bath(self) -> Bath {
+  name = @name()
+  fabric = Grams.units(@amount<FourPlaces>(1, 0.0001, 5000))
+  var bath = Bath { name, fabric, volume: @vessel(2), recipe: [] }
+  for at in first_dye_field..@fields.size {
+    digits = @digits(at)
+    if digits.is_empty() or digits.to_float() == 0.0 { continue }
+    percent = Percent.units(@amount<SixPlaces>(at, 0, 100))
+    bath.recipe.push(Ingredient { dye: @fields[at].label, percent })
+  }
+
+  bath
+}
+
+// A dye that's already known keeps its spelling. If a dye's only stock gets a new name, the recipes
+// follow it.
+fn Entry.put_stock(self, edit trial: Trial) {
+  typed = @name()
+  strength = GramsPerLiter.units(@amount<FourPlaces>(1, 0.0001, 1000))
+
+  var renamed: Name? = none
+  if @replaces is some(index) {
+    before = trial.stocks[index].dye
+    if trial.stocks.count(stock => stock.dye == before) == 1 { renamed = before }
+  }
+
+  others = trial.dyes().filter(dye => some(dye) != renamed)
+  known = others.first_where(dye => unicode.name_key(dye) == unicode.name_key(typed))
+  put(edit trial.stocks, @replaces, Stock { dye: known else typed, strength })
+  if known is not none { return }
+
+  for edit bath in trial.baths {
+    for edit ingredient in bath.recipe {
+      if some(ingredient.dye) == renamed { ingredient.dye = typed }
+    }
+  }
+}
+
+fn Entry.pipette(self) -> Pipette {
+  (name, smallest, largest, step) = (@name(), @volume(1), @volume(2), @volume(3))
+  tolerance = Tolerance.units(@amount<FourPlaces>(4, 0, 5000))
+  if smallest > largest {
+    fail Mistake { field: 2, message: "The largest volume can't be less than the smallest." }
+  }
+
+  if not trial.is_scale(smallest, largest, step) {
+    fail Mistake { field: 3, message: "Both ends of the range have to be multiples of the step." }
+  }
+
+  Pipette { name, smallest, largest, step, tolerance }
+}
+
+fn Entry.settings(self) -> Settings {
+  Settings {
+    allowed_error: ErrorPercent.units(@amount<TwoPlaces>(0, 0.01, 50)),
+    largest_batch: @vessel(1),
+    spare: SpareMilliliters.units(@amount<ThreePlaces>(2, 0, 5000)),
+  }
+}
+
+fn Entry.name(self) -> Name {
+  Name.of(unicode.trim(@fields[0].text))
+    else fail Mistake { field: 0, message: "Type a name, with no control characters." }
+}
+
+// A decimal comma is as good as a point.
+fn Entry.digits(self, at: Size) -> Text { unicode.trim(@fields[at].text).replace(",", ".") }
+
+fn Entry.volume(self, at: Size) -> Milliliters {
+  Milliliters.units(@amount<ThreePlaces>(at, 0.001, 5000))
+}
+
+// A German reads 1.000 mL as a liter, and either reading is possible for a bath or a batch.
+fn Entry.vessel(self, at: Size) -> Milliliters {
+  if @digits(at).bytes is ['1'..='5', '.', _, _, _] {
+    message = "{@fields[at].label} is unclear. Write a liter as 1000, and one mL as 1 or 1.0000."
+    fail Mistake { field: at, message }
+  }
+
+  @volume(at)
+}
+
+type TwoPlaces = Decimal(2)
+type ThreePlaces = Decimal(3)
+type FourPlaces = Decimal(4)
+type SixPlaces = Decimal(6)
+
+// Returns the field's number as a count of D's smallest unit. It's never rounded.
+fn Entry.amount<D: Decimal>(self, at: Size, low: D, high: D) -> Int {
+  if D.read(@digits(at)) is some(value) and low.units <= value.units <= high.units {
+    return value.units
+  }
+
+  range = "{number(low)} to {number(high)}"
+  message = "{@fields[at].label} needs a number from {range}, with up to {D.places} decimals."
+  fail Mistake { field: at, message }
+}

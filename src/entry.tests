@@ -1,0 +1,89 @@
+import ./example
+import ./helpers { bath_of }
+
+fn typed(take entry: Entry, texts: [Str], trial: Trial = example.trial()) -> Trial {
+  for at, text in texts { entry.fields[at].text = text }
+  entry.applied_to(trial)
+}
+
+fn added(subject: Subject, texts: [Str]) -> Trial {
+  typed(Entry.blank(example.trial(), subject), texts)
+}
+
+test "a bath is read with commas or points, and leaves out blank and zero dyes" {
+  trial = added(:bath, [" Türkis ", "5,0", "100", "0,250", "", "0"])
+  expect trial.baths.last() == bath_of([("Gelb", 0.25)], name: "Türkis")
+}
+
+test "a new bath starts with the size of the last" {
+  expect Entry.blank(example.trial(), :bath).fields.map(field => field.text)
+    == ["", "5", "100", "", "", ""]
+}
+
+test "an item that's opened and saved is unchanged" {
+  trial = example.trial()
+  expect Entry.of(trial, each(Subject.all), each(0..3)).applied_to(trial) == trial
+}
+
+test "a mistake names its field" {
+  expect added(:bath, [" "]) fails Mistake { field: 0, .. }
+  expect added(:bath, ["oliv"]) fails Mistake { field: 0, .. }
+  expect added(:bath, ["A", each("", "0", "-1", "5 g", "5001", "1,2,3")]) fails Mistake {
+    field: 1,
+    ..,
+  }
+
+  expect added(:bath, ["A", "5", "100", "1", "0.0000001"]) fails Mistake {
+    field: 4,
+    message: "Rot needs a number from 0 to 100, with up to 6 decimals.",
+  }
+}
+
+test "a volume that might have a thousands separator is refused" {
+  expect added(:bath, ["A", "5", each("1.000", "2,500")]) fails Mistake { field: 2, .. }
+  expect added(:bath, ["A", "5", "1.0000"]).baths[6].volume == 1
+}
+
+test "a pipette's range has to fit its scale" {
+  expect added(:pipette, ["Bulb", "20", "20", "20", "0,03"]).pipettes.size == 4
+  expect added(:pipette, ["P", "2", "1", "1", "0"]) fails Mistake { field: 2, .. }
+  expect added(:pipette, ["P", "0.5", "5", "0.2", "0"]) fails Mistake { field: 3, .. }
+}
+
+test "a second stock of a dye takes that dye's spelling" {
+  expect added(:stock, ["ROT", "1"]).stocks.last() == Stock { dye: "Rot", strength: 1 }
+  expect added(:stock, ["rot", "10.0"]) fails Mistake { field: 0, .. }
+}
+
+test "renaming a dye's only stock renames it in the recipes" {
+  trial = typed(Entry.of(example.trial(), :stock, 1), ["ROT"])
+  expect trial.dyes() == ["Gelb", "ROT", "Blau"] and trial.baths[0].recipe[1].dye == "ROT"
+}
+
+test "recipes keep their dye if it has another stock, or if the stock becomes another dye's" {
+  two_stocks = added(:stock, ["Rot", "1"])
+  expect typed(Entry.of(two_stocks, :stock, 1), ["Pink"], two_stocks).baths == two_stocks.baths
+  expect typed(Entry.of(example.trial(), :stock, 1), ["Blau"]).baths == example.trial().baths
+}
+
+test "any text is either taken or explained" (subject: Subject, at: u8, text: Text) {
+  var entry = Entry.of(example.trial(), subject, 0)
+  entry.fields[at % entry.fields.size].text = text
+  _ = entry.applied_to(example.trial()) catch mistake {
+    expect mistake.field < entry.fields.size
+    return
+  }
+}
+
+test "each number's range is the same here as in the trial" {
+  extreme = each("0", "0.000001", "0.0001", "0.001", "0.01", "50", "100", "1000", "5000", "5001")
+  entry = Entry.of(example.trial(), each(Subject.all), 0)
+  for at in 0..entry.fields.size {
+    var tried = copy entry
+    tried.fields[at].text = extreme
+    _ = tried.applied_to(example.trial()) catch mistake {
+      expect mistake.field == at or entry.subject is :pipette
+      continue
+    }
+  }
+}
