@@ -131,7 +131,7 @@ fn Search.add_best(edit self, dye: Str, others: List<Solution>, limit: F64) -> B
     for factor in mixing.factors {
       candidate = Solution { stock, factor }
       if others.has(candidate) { continue }
-      cost = @cost_with(dye, others + [candidate]) else continue
+      cost = @cost_with(dye, copy others + [candidate]) else continue
       if cost < least_cost { (best, least_cost) = (candidate, cost) }
     }
   }

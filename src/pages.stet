@@ -1,0 +1,176 @@
+// The five pages of the form.
+import unicode
+import extra/term_ui as ui
+import extra/tui { Style }
+import ./accuracy
+import ./app { App }
+import ./plan { Plan, Solution }
+import ./sheet { Kind, Sheet }
+import ./trial { Settings }
+import ./wording { milliliters, number }
+
+pub const warning_style = Style { color: :red, bold: true }
+pub const muted_style = Style { dim: true }
+
+data Cell { text: Text, style: Style = Style {} }
+
+pub fn show(edit app: App) {
+  ui.component(app.page.name, () => match app.page {
+    :baths => baths(edit app)
+    :stocks => stocks(edit app)
+    :pipettes => pipettes(edit app)
+    :settings => settings(app.trial().settings)
+    :sheet => show_sheet(app.document.sheet)
+  })
+}
+
+fn rows(
+  edit app: App,
+  columns: [ui.TableColumn],
+  if_empty: Str,
+  cells: fn(Plan, Size) -> List<Cell>,
+) {
+  if app.row_count() == 0 {
+    ui.text(if_empty)
+    return ui.spacer()
+  }
+
+  app.selected = ui.table_list("rows", columns, app.row_count(), app.selected, (row, column) => {
+    cell = cells(app.document.plan, row)[column]
+    ui.label(cell.text, style: cell.style, align: columns[column].align)
+  })
+}
+
+const bath_columns = [
+  ui.TableColumn { title: "Bath", width: :at_most(18) },
+  ui.TableColumn { title: "Fabric", width: :fit, align: :right },
+  ui.TableColumn { title: "Volume", width: :fit, align: :right },
+  ui.TableColumn { title: "Recipe, in %" },
+  ui.TableColumn { title: "Error", width: :fixed(11), align: :right },
+]
+
+fn baths(edit app: App) {
+  hint = if app.trial().is_empty() {
+    "Start with your stock solutions (2) and pipettes (3), and then add the baths here. Or press x to try an example."
+  } else {
+    "No baths yet. Press a to add one."
+  }
+
+  rows(edit app, bath_columns, hint, bath_cells)
+  if app.selected < app.row_count() { bath_details(app.document.plan, app.selected) }
+}
+
+fn bath_cells(plan: Plan, row: Size) -> List<Cell> {
+  bath = plan.trial.baths[row]
+  recipe = bath.recipe.map(ingredient => "{ingredient.dye} {number(ingredient.percent)}")
+  [
+    Cell { text: bath.name },
+    Cell { text: "{number(bath.fabric)} g" },
+    Cell { text: milliliters(bath.volume.units) },
+    Cell { text: if recipe.is_empty() { "no dye" } else { recipe.join(", ") } },
+    match plan.draft.outcomes[row] {
+      :made(filling) => Cell { text: wording.percent(accuracy.bath_error(plan, bath, filling)) }
+      :refused(problem) => Cell { text: wording.headline(problem), style: warning_style }
+    },
+  ]
+}
+
+fn bath_details(plan: Plan, row: Size) {
+  bath = plan.trial.baths[row]
+  ui.panel(bath.name, height: :at_most(9), padding: (1, 0), () => match plan.draft.outcomes[row] {
+    :refused(problem) =>
+      ui.text(wording.explanation(plan.trial, bath, problem), style: warning_style)
+    :made(filling) if filling.doses.is_empty() => ui.text("Only water.")
+    :made(filling) => {
+      var table = [wording.dose_columns + [Text("From")]] + wording.dose_rows(plan, bath, filling)
+      for at, dose in filling.doses { table[at + 1].push(wording.label(plan, dose.solution)) }
+      text = unicode.format_table(table, [:left, :right, :right, :right, :right])
+      for at, line in text.lines() { ui.label(line, style: Style { bold: at == 0 }) }
+      if filling.doses.any(dose => dose.solution.factor > 1) {
+        ui.label(wording.star_note, style: muted_style)
+      }
+    }
+  })
+}
+
+const stock_columns = [
+  ui.TableColumn { title: "Dye", width: :at_most(30) },
+  ui.TableColumn { title: "Strength", width: :fixed(13), align: :right },
+  ui.TableColumn { title: "Needed", width: :fixed(13), align: :right },
+  ui.TableColumn { title: "Dilutions" },
+]
+
+fn stocks(edit app: App) {
+  hint = "No stock solutions yet. Press a to add one. A 1 % solution is 10 g/L."
+  rows(edit app, stock_columns, hint, (plan, row) => {
+    stock = plan.trial.stocks[row]
+    dilutions = plan.draft.dilutions.filter(made => made.solution.stock == row)
+    [
+      Cell { text: stock.dye },
+      Cell { text: "{number(stock.strength)} g/L" },
+      Cell { text: milliliters(plan.draft.drawn_from(Solution { stock: row })) },
+      Cell { text: dilutions.map(made => "1:{made.solution.factor}").join(", ") },
+    ]
+  })
+}
+
+const pipette_columns = [
+  ui.TableColumn { title: "Pipette", width: :at_most(24) },
+  ui.TableColumn { title: "Smallest", width: :fixed(12), align: :right },
+  ui.TableColumn { title: "Largest", width: :fixed(12), align: :right },
+  ui.TableColumn { title: "Step", width: :fixed(12), align: :right },
+  ui.TableColumn { title: "Tolerance", width: :fixed(12), align: :right },
+]
+
+fn pipettes(edit app: App) {
+  hint = "No pipettes yet. Press a to add one. List the cylinder or dispenser that you use for water, too."
+  rows(edit app, pipette_columns, hint, (plan, row) => {
+    pipette = plan.trial.pipettes[row]
+    [
+      Cell { text: pipette.name },
+      Cell { text: milliliters(pipette.smallest.units) },
+      Cell { text: milliliters(pipette.largest.units) },
+      Cell { text: milliliters(pipette.step.units) },
+      Cell { text: "±{number(pipette.tolerance)} mL" },
+    ]
+  })
+}
+
+fn settings(values: Settings) {
+  ui.column(height: :fill, gap: 1, () => {
+    setting(
+      "Allowed error: {number(values.allowed_error)} %",
+      "No dose may be expected to miss its recipe by more. A tighter limit takes more dilutions.",
+    )
+    setting(
+      "Largest batch: {milliliters(values.largest_batch.units)}",
+      "The most of a dilution to mix at once. If more is needed, batches are pooled.",
+    )
+    setting(
+      "Spare: {milliliters(values.spare.units)}",
+      "What's left of each dilution at the end, so that the pipette can still reach it.",
+    )
+  })
+}
+
+fn setting(value: Str, meaning: Str) {
+  ui.column(() => {
+    ui.label(value, style: Style { bold: true })
+    ui.text(meaning)
+  })
+}
+
+table style_of(kind: Kind) -> Style {
+  :heading    => Style { color: :cyan, bold: true }
+  :subheading => Style { bold: true }
+  :warning    => warning_style
+  :plain      => Style {}
+}
+
+// A line that's too wide wraps, since a step mustn't lose the name of its pipette.
+fn show_sheet(sheet: Sheet) {
+  ui.scroll_list("sheet", sheet.lines.size, at => {
+    line = sheet.lines[at]
+    ui.text(line.text, style: style_of(line.kind))
+  })
+}
