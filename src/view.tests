@@ -1,10 +1,12 @@
 // A Session runs the view with no terminal.
 import ./example
 import ./helpers { bath_of, trial_of }
-import ./trial { Trial }
+import ./trial { Bath, Stock, Trial }
 
 const down = "\x1b[B"
 const right = "\x1b[C"
+const escape = "\x1b"
+const clear = "\x15"
 const end = "\x1b[F"
 
 data Screen { app: App, session: ui.Session }
@@ -52,4 +54,80 @@ test "digits and arrows turn the pages" {
 test "each page can be drawn at any size" (columns: u8, rows: u8) {
   var screen = open(size: (Int(columns), Int(rows)))
   for key in ["2", "3", "4", "5"] { _ = screen.after(key) }
+}
+
+test "a trial is typed in from nothing" {
+  var screen = open(Trial {})
+  _ = screen.after("2aRot\t10\r")
+  expect screen.after("1aRosé\t5\t100\t0,002\r").contains("no pipettes")
+  _ = screen.after("3aFine\t0,1\t1\t0,01\t0,006\raWater{down}10{down}100{down}1{down}0.3\r")
+  expect screen.after("5").contains("1 of 1 bath planned, with 1 dilution")
+  expect screen.app.trial().baths == [bath_of([("Rot", 0.002)], name: "Rosé")]
+}
+
+test "a mistake keeps the dialog open, at the field to correct" {
+  var screen = open()
+  expect screen.after("aNeu\tx\t\t1\r").contains("Fabric needs a number")
+  expect screen.after("\x7f\r").contains("7 of 7 baths") and screen.app.selected == 6
+}
+
+test "letters in a dialog aren't shortcuts, and Esc drops what was typed" {
+  var screen = open()
+  expect screen.after("eqd5").contains("Elfenbeinqd5")
+  _ = screen.after(escape)
+  expect screen.app.entry is none and screen.app.trial() == example.trial()
+  expect not screen.session.has_quit()
+}
+
+test "a copy needs a name of its own, and leaves the original" {
+  var screen = open()
+  expect screen.after("c\r").contains("Two baths can't both be called Elfenbein.")
+  _ = screen.after(" 2\r")
+  expect screen.app.trial().baths
+    == example.trial().baths + [Bath { ..example.trial().baths[0], name: "Elfenbein 2" }]
+}
+
+test "a tighter limit replans at once" {
+  var screen = open()
+  expect screen.after("4e{clear}0,1\r1").contains("too inexact")
+}
+
+test "undo goes back through each change, to the page where it was made" {
+  var screen = open()
+  _ = screen.after("{end}d")
+  expect screen.app.selected == 4
+  expect screen.after("2d1").contains("no stock")
+  expect screen.after("u").contains("Gelb") and screen.app.page is :stocks
+  _ = screen.after("u")
+  expect screen.app.trial() == example.trial() and screen.app.selected == 5
+}
+
+test "with many dyes, the dialog scrolls to the field that's being typed" {
+  var trial = example.trial()
+  for number in 1..=40 {
+    trial.stocks.push(Stock { dye: "Dye {number}", strength: 10 })
+  }
+
+  var screen = open(trial)
+  _ = screen.after("aNeu")
+  expect screen.after("\t".repeat(45) + "7,77").contains("7,77")
+  expect screen.after("x\r").contains("Dye 40 needs a number")
+}
+
+test "no keys or clicks break the form, and undo always leads back" (choices: List<u8>) {
+  var screen = open()
+  for choice in choices.first_items(40) {
+    events = screen.session.active_events()
+    if choice >= 200 {
+      screen.session.send_keys("1")
+    } else {
+      screen.session.send_event(events[choice % events.size])
+    }
+
+    _ = screen.after("")
+    expect screen.app.selected < max(screen.app.row_count(), 1)
+  }
+
+  while not screen.app.history.is_empty() { screen.app.undo() }
+  expect screen.app.trial() == example.trial()
 }
