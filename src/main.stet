@@ -1,42 +1,123 @@
-// dyetrial
+// dyetrial [FOLDER]
 //
-// Shows a screen on the terminal until the user quits.
+// Shows the form until the user quits. The trial and its sheet are saved in FOLDER as they change.
 import cli
 import io
+import json
 import screen_io { ScreenIo }
+import system
 import terminal
 import extra/term_ui as ui
 import ./app { App }
+import ./storage
 import ./trial { Trial }
 import ./view
 
-// Plans the pipetting for a dye trial.
-data Options is cli.Cli {}
+// Plans the pipetting for a dye trial, and keeps the trial and its sheet in FOLDER.
+data Options {
+  folder: cli.File?,  // made if it's missing; the default is dye-trial
+}
+
+Options is cli.Cli { folder as "FOLDER" }
 
 // How long the program has to finish after a signal such as SIGTERM.
 const time_to_stop = 5s
+const save_delay = 200ms
+
+type Failure { message: LogLine }
+
+// `saved` is the trial that both files stand for, if they agree. `save_error` is why the last save
+// failed, if it did.
+type State { app: App, saved: Frozen<Trial>?, save_error: Text? = none }
+
+fn State.is_saved(self) -> Bool { @saved is some(trial) and trial.value == @app.trial() }
+
+fn open(folder: Path) -> State {
+  loaded = storage.load(folder) catch e {
+    reason: LogLine = match e {
+      io.Error(problem) => "{problem}"
+      json.Error(problem) => "{problem}"
+      storage.Conflict(conflict) => "{system.unquoted_line(conflict.message)}"
+    }
+
+    fail Failure { message: "can't read the saved trial: {reason}" }
+  }
+
+  app = App.new(loaded else Trial {})
+  has_sheet = storage.has_sheet(folder, app.document.value) catch e {
+    fail Failure { message: "can't read the saved sheet: {e}" }
+  }
+
+  is_current = loaded is none or has_sheet
+  State { saved: if is_current { Frozen.of(copy app.trial()) } else { none }, app }
+}
+
+fn save_changes(folder: Path, edit state: State) {
+  if state.is_saved() { return }
+
+  // A save that fails halfway leaves files that match neither this trial nor the one before.
+  state.saved = none
+  storage.save(folder, state.app.document.value)
+  (state.saved, state.save_error) = (Frozen.of(copy state.app.trial()), none)
+}
+
+// After a failure the form stays usable, and the save is tried again.
+fn show_and_save(folder: Path, edit state: State) {
+  view.show(
+    edit state.app,
+    sheet_path: "{folder.display()}/{storage.sheet_name}",
+    save_error: state.save_error,
+  )
+  if not state.is_saved() and ui.every("save", save_delay) {
+    save_changes(folder, edit state) catch e { state.save_error = "{e}" }
+  }
+}
 
 // Takes over the terminal, runs the view until it ends, and then puts the terminal back.
-fn run_on_screen(edit app: App) -> ui.Ending {
+fn run_on_screen(folder: Path, edit state: State) -> ui.Ending {
   (ending, received) = terminal.full_screen(time_to_stop, screen => with ScreenIo = screen.io() {
-    ui.run(edit app, (edit draft, edit provider) => with ui.View = edit provider {
-      view.show(edit draft)
+    ui.run(edit state, (edit draft, edit provider) => with ui.View = edit provider {
+      show_and_save(folder, edit draft)
     })
-  })
+  }) catch e {
+    fail Failure { message: "can't use the terminal: {e}" }
+  }
 
   // If a signal stopped the program, it exits by that signal once main has returned.
   if received is some(signal) { Signals.exit_with_signal(signal) }
   ending
 }
 
-fn main() -> u8 {
-  _ = cli.read<Options>("dyetrial") catch e { return cli.report(e) }
-  var app = App.new(Trial {})
-  ending = run_on_screen(edit app) catch e {
-    return io.report(1, "dyetrial: can't use the terminal: {e}")
+// Two forms on one folder would overwrite each other's work.
+fn reserve(folder: Path) -> io.Lock {
+  {
+    io.make_folders(folder)
+    io.lock("{folder}/", 0s)
+  } catch e {
+    if e.reason is :busy {
+      fail Failure { message: "this trial is already open in another window" }
+    }
+
+    fail Failure { message: "can't use the trial's folder: {e}" }
+  }
+}
+
+fn run(folder: Path) -> ui.Ending {
+  _lock = reserve(folder)
+  var state = open(folder)
+  ending = run_on_screen(folder, edit state)
+  save_changes(folder, edit state) catch e {
+    Console.print(json.encode(state.app.trial()))
+    fail Failure { message: "can't save the trial, so it's printed above: {e}" }
   }
 
-  // Save the user's work however it ended, but act on what they chose only after a quit.
+  ending
+}
+
+fn main() -> u8 {
+  options = cli.read<Options>("dyetrial") catch e { return cli.report(e) }
+  folder: Path = if options.folder is some(named) { named.path() } else { "dye-trial" }
+  ending = run(folder) catch failure { return io.report(1, "dyetrial: {failure.message}") }
   match ending {
     :quit => 0
     :interrupted => 130  // as a shell reports Ctrl-C

@@ -1,38 +1,166 @@
-// These tests run the real main on a fake terminal. Time is simulated, so waiting takes no time.
-import sockets { FakeSignals }
-import system { FakeEnv, FakeLog, FakeStdin, FakeStdout }
-import unix { FakeTerminal }
+// These tests run the real main on a simulated machine, so waiting takes no time.
+import extra/tui
+import server/scenarios {
+  HostProcess, becomes_true, power_loss, read_file, remove_file, run_command, set_disk_fault,
+  start_command, wait, write_file,
+}
+import ./app { Document }
+import ./example
 
-with Env = FakeEnv.new(),
-  Log = FakeLog.new(),
-  Signals = FakeSignals.new(),
-  Stdin = FakeStdin { input: [], stays_open: true },
-  Stdout, Console = FakeStdout.new(),
-  Terminal = FakeTerminal.new()
+const trial_file = "t/trial.json"
+const sheet_file = "t/pipetting-sheet.txt"
 
-test "q quits, and the terminal is put back" {
-  // If the q were lost, the program would rightly keep running.
-  run_as_written()
-  Stdin.after(1s, "x")
-  Stdin.after(2s, "q")
-  expect main() == 0 and Terminal.mode is :normal
-  expect Stdout.out.contains("Elfenbein")
+fn screen(form: HostProcess) -> Text {
+  var pane = tui.Pane.new(80, 24, 0)
+  _ = pane.push(form.terminal_output().bytes)
+  pane.frame(0).text()
 }
 
-test "Ctrl-C isn't a success" {
-  run_as_written()
-  Stdin.after(1s, "\x03")
-  expect main() == 130
+// Types the keys, and waits for the screen to show the text.
+fn press(form: HostProcess, keys: Str, expected: Str) {
+  form.type_text(keys)
+  expect becomes_true(2s, () => screen(form).contains(expected))
 }
 
-test "the terminal is put back after SIGTERM" {
-  run_as_written()  // If the signal were lost, the program would rightly keep running.
-  Signals.after(1s, :term)
-  _ = main()
-  expect Terminal.mode is :normal and Signals.exit_signal == :term
+fn start(arguments: Str = "t") -> HostProcess {
+  form = start_command(arguments, has_terminal: true)
+  expect becomes_true(2s, () => screen(form).contains("1 Baths"))
+  form
 }
 
-test "it says so if there's no terminal" {
-  Terminal.attached = false
-  expect main() == 1 and Log.lines.any(line => line.contains("can't use the terminal"))
+fn quit(form: HostProcess) {
+  form.type_text("q")
+  expect form.wait_for_exit(5s) == 0
+}
+
+fn saved_trial() -> Trial? { json.try_decode<Trial>(try read_file(trial_file)) }
+
+fn example_sheet() -> Text { Document.new(example.trial()).sheet.text() }
+
+test "a trial is saved with its sheet, and is there the next time" with scenarios {
+  scenarios.run(main, autostart: false, () => {
+    form = start()
+    form.type_text("x")
+    quit(form)
+    expect saved_trial() == example.trial() and read_file(sheet_file) == example_sheet()
+
+    again = start()
+    press(again, "5", "To print: t/pipetting-sheet.txt")
+    quit(again)
+  })
+}
+
+test "with no folder named, it uses dye-trial" with scenarios {
+  scenarios.run(main, autostart: false, () => {
+    form = start("")
+    form.type_text("x")
+    quit(form)
+    expect read_file("dye-trial/pipetting-sheet.txt") == example_sheet()
+  })
+}
+
+test "a change is kept after Ctrl-C, which isn't a success" with scenarios {
+  scenarios.run(main, autostart: false, () => {
+    form = start()
+    form.type_text("x\x03")
+    expect form.wait_for_exit(5s) == 130 and saved_trial() == example.trial()
+  })
+}
+
+test "a change is kept after SIGTERM, and a second later even after a power cut" with scenarios {
+  scenarios.run(main, autostart: false, () => {
+    form = start()
+    press(form, "x", "Elfenbein")
+    form.signal(:term)
+    _ = form.wait_for_exit(10s)
+    expect saved_trial() == example.trial()
+
+    press(start(), "d", "5 of 5 baths")
+    wait(1s)
+    power_loss()
+    expect saved_trial() is some(trial) and trial.baths.size == 5
+  })
+}
+
+test "a second form on the same folder is turned away" with scenarios {
+  scenarios.run(main, autostart: false, () => {
+    first = start()
+    second = run_command("t", has_terminal: true)
+    expect second.exit_code == 1 and (second.stdout + second.stderr).contains("already open")
+    quit(first)
+  })
+}
+
+test "a full disk is shown, leaves no old sheet to print, and is got over" with scenarios {
+  scenarios.run(main, autostart: false, () => {
+    form = start()
+    press(form, "x", "Elfenbein")
+    wait(1s)
+    set_disk_fault(:full)
+    press(form, "d", "Not saved")
+    expect saved_trial() == example.trial() and read_file(sheet_file) is none
+
+    set_disk_fault(:ok)
+    press(form, "u", "6 of 6 baths")
+    quit(form)
+    expect read_file(sheet_file) == example_sheet()
+  })
+}
+
+test "a trial that still can't be saved at the end is printed" with scenarios {
+  scenarios.run(main, autostart: false, () => {
+    form = start()
+    set_disk_fault(:full)
+    form.type_text("xq")
+    expect form.wait_for_exit(5s) == 1
+    expect form.terminal_output().contains(json.encode(example.trial()))
+  })
+}
+
+test "whatever fails, the trial stays readable and a sheet matches it" with scenarios {
+  scenarios.run(main, autostart: false, () => {
+    write_file(trial_file, json.encode(example.trial()))
+    write_file(sheet_file, example_sheet())
+    simulate(() => _ = run_command("t", input: "dq", has_terminal: true))
+
+    trial = saved_trial() else panic("the trial was lost")
+    expect trial.baths == example.trial().baths or trial.baths == example.trial().baths[1..]
+    if read_file(sheet_file) is some(sheet) { expect sheet == Document.new(trial).sheet.text() }
+
+    expect run_command("t", input: "dq", has_terminal: true).exit_code == 0
+    expect saved_trial() is some(later) and later.baths == trial.baths[1..]
+  })
+}
+
+test "a sheet that's missing or out of date is written again" with scenarios {
+  scenarios.run(main, autostart: false, () => {
+    write_file(trial_file, json.encode(example.trial()))
+    write_file(sheet_file, "old")
+    if each(false, true) { remove_file(sheet_file) }
+    quit(start())
+    expect read_file(sheet_file) == example_sheet()
+  })
+}
+
+test "a file that isn't a valid trial is left alone" with scenarios {
+  scenarios.run(main, autostart: false, () => {
+    valid = json.encode(example.trial())
+    damaged = each(
+      Text("shopping list"),
+      valid.replace("Marine", "Oliv"),
+      valid.replace(`"step":0.100`, `"step":0.300`),
+      valid.replace(`"spare"`, `"spar"`),
+    )
+    write_file(trial_file, damaged)
+    result = run_command("t", input: "q", has_terminal: true)
+    expect result.exit_code == 1 and read_file(trial_file) == damaged
+    expect (result.stdout + result.stderr).contains("can't read the saved trial")
+  })
+}
+
+test "it says so if there's no terminal" with scenarios {
+  scenarios.run(main, autostart: false, () => {
+    result = run_command("t")
+    expect result.exit_code == 1 and result.stderr.contains("can't use the terminal")
+  })
 }

@@ -9,13 +9,13 @@ import ./wording
 
 // This runs again after every key or timer, so change the state only inside a handler, such as
 // `if ui.is_pressed(…)` or `if ui.every(…)`.
-pub fn show(edit app: App) {
+pub fn show(edit app: App, sheet_path: Str, save_error: Text? = none) {
   ui.column(padding: (1, 0), () => {
     page_tabs(edit app)
     ui.separator()
     ui.column(height: :fill, () => pages.show(edit app))
     ui.separator()
-    status_line(app)
+    status_line(app, sheet_path, save_error)
     if app.entry is none { ui.key_help() } else { ui.label("") }
   })
 
@@ -54,7 +54,13 @@ fn page_tabs(edit app: App) {
   app.turn_to(Page.all[tab])
 }
 
-fn status_line(app: App) {
+fn status_line(app: App, sheet_path: Str, save_error: Text?) {
+  if save_error is some(reason) {
+    return ui.text("Not saved: {reason}", style: pages.warning_style)
+  }
+
+  if app.page is :sheet and not app.trial().is_empty() { ui.text("To print: {sheet_path}") }
+
   plan = app.document.plan
   is_complete = plan.draft.outcomes.all(outcome => outcome is :made(_))
   ui.label(wording.summary(plan), style: if is_complete { Style {} } else { pages.warning_style })

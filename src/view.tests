@@ -21,7 +21,9 @@ fn open(trial: Trial = example.trial(), size: (Int, Int) = (80, 24)) -> Screen {
 fn Screen.after(edit self, keys: Str) -> Text {
   @session.send_keys(keys)
   edit app = @app
-  @session.render((edit provider) => with ui.View = edit provider { show(edit app) }).text()
+  @session
+    .render((edit provider) => with ui.View = edit provider { show(edit app, "sheet.txt") })
+    .text()
 }
 
 test "an empty form says how to begin, and offers the example" {
