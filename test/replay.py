@@ -1,0 +1,202 @@
+#!/usr/bin/env python3
+"""Opens trials in the built program, $PROGRAM, and follows each printed sheet as a technician would.
+
+This shares nothing with the program. It reads only the sheet's text, and pours exact fractions.
+"""
+import fcntl
+import json
+import math
+import os
+import pty
+import random
+import re
+import struct
+import subprocess
+import termios
+import time
+from fractions import Fraction
+
+STEP = re.compile(r"  \[ \] (.+?)  +(?:(\d+) × )?([\d.]+) mL  with (.+)")
+STOCK = re.compile(r"  \[ \] ((.+) ([\d.]+) g/L)  +([\d.]+) mL  will be drawn")
+DILUTION = re.compile(r"(D\d+ (.+) 1:(\d+)) \(([\d.]+) g/L\): make ([\d.]+) mL, use ([\d.]+) mL")
+BATCHES = re.compile(r"Mix this (\d+) times")
+BATH = re.compile(r"(.+): ([\d.]+) g in ([\d.]+) mL, expected error ([\d.]+) %")
+
+
+def exact(number):
+    return Fraction(str(number))
+
+
+def sheet_for(trial):
+    """Opens the trial on a pseudo-terminal, quits, and returns the sheet."""
+    os.makedirs("trial", exist_ok=True)
+    with open("trial/trial.json", "w") as file:
+        json.dump(trial, file)
+    keyboard, terminal = pty.openpty()
+    fcntl.ioctl(terminal, termios.TIOCSWINSZ, struct.pack("4H", 24, 80, 0, 0))
+    mode = termios.tcgetattr(terminal)
+    program = subprocess.Popen([os.environ["PROGRAM"], "trial"], stdin=terminal, stdout=terminal)
+    os.close(terminal)
+
+    screen = b""
+    while b"quit" not in screen:
+        screen += os.read(keyboard, 4096)
+    os.write(keyboard, b"q")
+    try:
+        while os.read(keyboard, 4096):
+            pass
+    except OSError:
+        pass  # On Linux, this is how a read says that the program has closed the terminal.
+
+    assert program.wait() == 0
+    assert termios.tcgetattr(keyboard) == mode, "the terminal wasn't put back"
+    os.close(keyboard)
+    with open("trial/pipetting-sheet.txt", encoding="utf-8") as file:
+        return file.read()
+
+
+class Bottle:
+    def __init__(self, dye, strength, volume, to_leave, factor=1, scatter=0.0):
+        self.dye, self.strength, self.factor, self.scatter = dye, strength, factor, scatter
+        self.volume, self.to_leave = volume, to_leave
+
+
+class Bench:
+    def __init__(self, trial):
+        self.settings = trial["settings"]
+        self.pipettes = {pipette["name"]: pipette for pipette in trial["pipettes"]}
+        self.baths_to_do = {bath["name"]: bath for bath in trial["baths"]}
+        self.stocks = {(stock["dye"], exact(stock["strength"])) for stock in trial["stocks"]}
+        self.bottles = {}
+        self.filled = 0
+
+    def follow(self, sheet):
+        for paragraph in sheet.split("\n\n"):
+            first, *rest = lines = paragraph.splitlines()
+            if first.startswith("NOT MADE: "):
+                del self.baths_to_do[first.removeprefix("NOT MADE: ").split(".")[0]]
+            elif STOCK.fullmatch(first):
+                for line in lines:
+                    label, dye, strength, volume = STOCK.fullmatch(line).groups()
+                    assert (dye, exact(strength)) in self.stocks
+                    self.bottles[label] = Bottle(dye, exact(strength), exact(volume), 0)
+            elif heading := DILUTION.fullmatch(first):
+                self.dilute(*heading.groups(), rest)
+            elif heading := BATH.fullmatch(first):
+                self.fill(*heading.groups(), rest)
+
+        assert not self.baths_to_do, "a bath went missing"
+        assert all(bottle.volume == bottle.to_leave for bottle in self.bottles.values())
+
+    def pour(self, lines, batches=1):
+        """Returns the volume and the tolerance of each liquid in one batch."""
+        poured = {}
+        for line in lines:
+            liquid, times, volume, name = STEP.fullmatch(line).groups()
+            times, volume, pipette = int(times or 1), exact(volume), self.pipettes[name]
+            assert exact(pipette["smallest"]) <= volume <= exact(pipette["largest"]), line
+            assert volume % exact(pipette["step"]) == 0, line
+            if liquid != "Water":
+                self.bottles[liquid].volume -= volume * times * batches
+                assert self.bottles[liquid].volume >= 0, f"{liquid} ran out"
+            so_far, tolerance = poured.get(liquid, (0, 0))
+            poured[liquid] = (so_far + volume * times, tolerance + pipette["tolerance"] * times)
+        return poured
+
+    def dilute(self, label, dye, factor, strength, made, used, lines):
+        batches = int(BATCHES.match(lines.pop(0))[1]) if BATCHES.match(lines[0]) else 1
+        poured = self.pour(lines, batches)
+        water, water_tolerance = poured.pop("Water")
+        [(source, (aliquot, tolerance))] = poured.items()
+        parent, size = self.bottles[source], aliquot + water
+        assert parent.dye == dye and parent.factor * size / aliquot == int(factor)
+        assert size * batches == exact(made) and size <= exact(self.settings["largest_batch"])
+        assert exact(used) > 0 and exact(made) - exact(used) >= exact(self.settings["spare"])
+
+        true_strength = parent.strength * aliquot / size
+        assert math.isclose(true_strength, float(strength), rel_tol=0.001)
+        scatter = water / size * math.hypot(tolerance / aliquot, water_tolerance / water)
+        self.bottles[label] = Bottle(
+            dye, true_strength, exact(made), exact(made) - exact(used),
+            int(factor), math.hypot(scatter, parent.scatter))
+
+    def fill(self, name, fabric, volume, printed_error, lines):
+        bath = self.baths_to_do.pop(name)
+        poured = self.pour(lines)
+        assert exact(fabric) == exact(bath["fabric"])
+        assert sum(amount for amount, _ in poured.values()) == exact(volume) == exact(bath["volume"])
+
+        poured.pop("Water", None)
+        percents = {item["dye"]: exact(item["percent"]) for item in bath["recipe"]}
+        worst = 0
+        for source, (amount, tolerance) in poured.items():
+            bottle = self.bottles[source]
+            wanted = exact(fabric) * percents.pop(bottle.dye) / 100
+            share = amount / 1000 * bottle.strength / wanted
+            scatter = share * math.hypot(tolerance / amount, bottle.scatter)
+            worst = max(worst, 100 * (abs(share - 1) + scatter))
+        assert not percents, f"{name} lacks a dye"
+        assert abs(worst - float(printed_error)) < 0.00501, (name, worst)
+        assert worst < self.settings["allowed_error"] + 1e-6
+        self.filled += 1
+
+
+PIPETTES = [
+    dict(name=name, smallest=smallest, largest=largest, step=step, tolerance=tolerance)
+    for name, smallest, largest, step, tolerance in [
+        ("P200", 0.02, 0.2, 0.001, 0.0016),
+        ("P1000", 0.1, 1, 0.01, 0.006),
+        ("Glass 10", 1, 10, 0.1, 0.05),
+        ("Dispenser", 10, 100, 1, 0.3),
+        ("Bulb 5", 5, 5, 5, 0.015),
+        ("Narrow", 1.8, 2.4, 0.03, 0.01),
+        ("Cylinder", 50, 500, 5, 2.5),
+    ]
+]
+
+
+def trial_of(rng, baths, dyes, pipettes, volumes, settings):
+    names = [f"Grün {number}" for number in range(dyes)]
+    stocks = [dict(dye=dye, strength=rng.choice([5, 10, 12.5, 20])) for dye in names]
+    return dict(
+        pipettes=pipettes,
+        settings=settings,
+        stocks=stocks + [dict(dye=names[0], strength=0.8)],
+        baths=[
+            dict(name=f"B{number}", fabric=round(rng.uniform(2, 10), 2), volume=rng.choice(volumes), recipe=[
+                dict(dye=dye, percent=round(10 ** rng.uniform(-4.5, 0.5), 6))
+                for dye in rng.sample(names, rng.randint(0, min(dyes, 4)))
+            ])
+            for number in range(baths)
+        ])
+
+
+def replay(trial):
+    """Returns how many baths were filled."""
+    bench = Bench(trial)
+    bench.follow(sheet_for(trial))
+    return bench.filled
+
+
+def main():
+    rng = random.Random(1)
+    filled = 0
+    for _ in range(150):
+        settings = dict(
+            allowed_error=rng.choice([1, 2, 5]),
+            largest_batch=rng.choice([50, 250, 1000]),
+            spare=rng.choice([0, 2, 60]))
+        pipettes = rng.sample(PIPETTES, rng.randint(1, 5))
+        filled += replay(trial_of(rng, 8, 3, pipettes, [10, 30, 75, 100, 120.5], settings))
+    print(f"{filled} of 1200 baths filled with odd sets of pipettes")
+    assert filled > 600
+
+    # Far more than a day's work, with the largest bath and batch on the finest scale.
+    settings = dict(allowed_error=2, largest_batch=5000, spare=2)
+    started = time.monotonic()
+    assert replay(trial_of(rng, 500, 30, PIPETTES, [100, 250, 5000], settings)) == 500
+    print(f"500 baths took {time.monotonic() - started:.1f} s")
+
+
+if __name__ == "__main__":
+    main()
