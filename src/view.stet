@@ -76,13 +76,16 @@ table advice(subject: Subject) -> Str {
 // More than these scroll, so that a mistake and the keys stay in sight.
 const max_visible_fields = 14
 
+// Dyes' trade names are long, and often differ only at the end.
+const max_label_width = 44
+
 fn field_name(at: Size) -> Text { "field {at}" }
 
 fn entry_dialog(edit app: App) {
   edit entry = app.entry else return
   title = "{if entry.replaces is none { "New" } else { "Edit" }} {entry.subject.name}"
   var is_submitted = false, is_canceled = false
-  ui.dialog("entry", title, width: :fixed(66), () => {
+  ui.dialog("entry", title, width: :fixed(76), () => {
     height: ui.Length = :at_most(max_visible_fields)
     ui.scroll("fields", takes_focus: false, height: height, () => is_submitted = fields(edit entry))
     ui.separator()
@@ -110,7 +113,7 @@ fn fields(edit entry: Entry) -> Bool {
       ui.label(
         field.label,
         style: if has_focus { ui.theme().focus } else { Style {} },
-        width: :fixed(Size(min(widest, 26) + 1)),
+        width: :fixed(Size(min(widest, max_label_width) + 1)),
       )
       if ui.text_input(field_name(at), edit field.text, placeholder: "·") { is_submitted = true }
       ui.label(field.unit, style: pages.muted_style, width: :fixed(12))

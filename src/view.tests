@@ -133,3 +133,9 @@ test "no keys or clicks break the form, and undo always leads back" (choices: Li
   while not screen.app.history.is_empty() { screen.app.undo() }
   expect screen.app.trial() == example.trial()
 }
+
+test "a dye's long trade name is shown whole in the dialog" {
+  dye = "Remazol Brilliantblau R spezial Gran. 160 %"
+  var screen = open(Trial { stocks: [Stock { dye, strength: 10 }] })
+  expect screen.after("a").contains(dye)
+}

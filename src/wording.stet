@@ -37,7 +37,7 @@ pub fn summary(plan: Plan) -> Text {
   made = plan.draft.outcomes.count(outcome => outcome is :made(_))
   baths = plan.trial.baths.size.with_noun("bath", "baths")
   dilutions = plan.draft.dilutions.size.with_noun("dilution", "dilutions")
-  "{made} of {baths} planned, with {dilutions}"
+  "{made.with_commas()} of {baths} planned, with {dilutions}"
 }
 
 pub table headline(problem: Problem) -> Str {
@@ -50,6 +50,9 @@ pub table headline(problem: Problem) -> Str {
   :water_off_scale  => "too full"
 }
 
+// An amount that's just over a limit mustn't read as if it met it. The margin is for float noise.
+fn round_up(value: F64) -> F64 { (value - 1e-7).ceil() }
+
 // Says what's wrong, and what would help.
 pub fn explanation(trial: Trial, bath: Bath, problem: Problem) -> Text {
   volume = milliliters(bath.volume.units)
@@ -59,7 +62,8 @@ pub fn explanation(trial: Trial, bath: Bath, problem: Problem) -> Text {
     :volume_off_scale =>
       "No marks on the pipettes add up to exactly {volume}. Change the bath's volume."
     :too_large(needed) => {
-      "Its doses are too large to fit: they take {milliliters(needed.ceil().to_int_clamped(0, Int.max_value()))}, and the bath holds {volume}."
+      whole = round_up(needed).to_int() else panic("a recipe's ranges bound its volume")
+      "Its doses are too large to fit: they take {milliliters(whole)}, and the bath holds {volume}."
         + " Use a stronger stock or a larger bath."
     }
     :too_small(dye) => {
@@ -68,7 +72,8 @@ pub fn explanation(trial: Trial, bath: Bath, problem: Problem) -> Text {
     }
     :too_coarse(dye, error) => {
       allowed = number(trial.settings.allowed_error)
-      "{dye} can only be dosed to within {percent(error)}, and {allowed} % is allowed."
+      least = percent(round_up(error * 100.0) / 100.0)
+      "{dye} can only be dosed to within about {least}, and {allowed} % is allowed."
         + " Add a finer pipette, or allow more error."
     }
     :water_off_scale => {
