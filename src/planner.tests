@@ -3,7 +3,10 @@ import ./accuracy
 import ./example
 import ./helpers { bath_of, trial_of }
 import ./plan { Factor }
-import ./trial { ErrorPercent, Ingredient, Milliliters, Percent, Pipette, Stock, Tolerance }
+import ./trial {
+  ErrorPercent, Grams, GramsPerLiter, Ingredient, SpareMilliliters, Milliliters, Percent, Pipette,
+  Stock, Tolerance,
+}
 
 // Returns each dilution's dye, factor and parent's factor.
 fn dilutions(trial: Trial) -> List<Text> {
@@ -103,10 +106,28 @@ fn check_plan(trial: Trial) {
   for made in plan.draft.dilutions {
     expect plan.draft.drawn_from(made.solution) > 0
     expect made.mix.size <= trial.settings.largest_batch.units
+    expect is_needed(plan, made.solution)
   }
 }
 
-test "every bath is within the allowed error, and every dilution is used" (shades: [Shade]) {
+// Whether some bath of the plan couldn't be made from its other dilutions.
+fn is_needed(plan: Plan, solution: Solution) -> Bool {
+  rack = Rack.new(plan.trial.pipettes, 250_000)
+  mixer = Mixer.new(rack, plan.trial.settings)
+  others = plan.draft.dilutions.map(made => made.solution).filter(other => other != solution)
+  shelf = List.filled_by(plan.trial.stocks.size, stock => {
+    mixer.reach(others.filter(other => other.stock == stock).map(other => other.factor))
+  })
+
+  for at, bath in plan.trial.baths {
+    is_lost = Demand.new(plan.trial, bath).fill(shelf, rack) is none
+    if is_lost and plan.draft.outcomes[at] is :made(_) { return true }
+  }
+
+  false
+}
+
+test "every bath is within the allowed error, and every dilution is needed" (shades: [Shade]) {
   check_plan(trial_from(shades))
 }
 
@@ -129,6 +150,21 @@ test "the same holds with odd pipettes and a second stock" (
     }
   })
 
+  check_plan(trial)
+}
+
+test "the same holds for any weight, strength, percentage, tolerance and limit" (
+  fabric: Grams,
+  strength: GramsPerLiter,
+  percent: Percent,
+  tolerance: Tolerance,
+  allowed: ErrorPercent,
+  spare: SpareMilliliters,
+) {
+  var trial = shades([percent])
+  (trial.baths[0].fabric, trial.stocks[1].strength) = (fabric, strength)
+  (trial.settings.allowed_error, trial.settings.spare) = (allowed, spare)
+  trial.pipettes[1].tolerance = tolerance
   check_plan(trial)
 }
 
