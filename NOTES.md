@@ -22,3 +22,30 @@
    it can't be made. No bath goes missing.
 6. I make no dilution that I could have done without.
 7. What I've entered isn't lost, and the sheet that I print matches it.
+
+## Other rules
+- Volumes are whole microliters, up to 5,000 mL. Fabric is up to 5,000 g, and a stock up to 1,000 g/L.
+  A number with too many decimals is refused, and never rounded.
+- A bath or a batch of `1.000` or `2,500` mL is refused, since that may be a thousands separator.
+- A pipette's scale has a mark at each multiple of its step, and its range begins and ends on a mark.
+- A dose or an aliquot is measured with one pipette, filled several times if need be. Water may take
+  several pipettes.
+- Stocks are taken to be exact, and there's no limit to them. The sheet says how much will be drawn.
+- A dye may have several stocks, and a dose comes from one stock or one dilution.
+- Dilutions are 1:2, 1:4, 1:5, 1:10, 1:20, 1:25, 1:40, 1:50, 1:100 and so on, up to 1:1,000,000. 1:100
+  means one part of stock in 100 parts of solution.
+- Fewer dilutions come first, as long as every dose stays within the allowed error. Among as many,
+  smaller errors and fewer transfers are preferred. A bath is never given up to save a dilution.
+- Repeated fillings of a pipette add their tolerances in full, and separate measurements add as
+  squares. The water's tolerance counts in a dilution, but not in a bath, where it changes no dose.
+- Planning sets aside a third of the allowed error for each step of dilution, or a tenth more than the
+  best mix needs if that's more. So a diluted dose that would only just meet the limit may be refused.
+- A dilution that needs more than the largest batch is mixed several times, and pooled.
+- A bath with no dye is a blank, and gets only water.
+- Baths and pipettes need names of their own, ignoring case. Renaming a dye's only stock renames it in
+  the recipes. Deleting it leaves them alone, and their baths then say that there's no stock.
+- Undo goes back as far as the start of the session.
+- One folder can be open in only one form at a time. A trial.json that can't be read is left alone,
+  and the program exits with 1.
+- While a save fails, the form says so and keeps trying, and the folder may have no sheet. If it still
+  fails at the end, the trial is printed as JSON.
