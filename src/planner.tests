@@ -5,8 +5,9 @@ import ./helpers { bath_of, trial_of }
 import ./plan { Factor }
 import ./trial {
   ErrorPercent, Grams, GramsPerLiter, Ingredient, SpareMilliliters, Milliliters, Percent, Pipette,
-  Stock, Tolerance,
+  Settings, Stock, Tolerance,
 }
+import ./wording
 
 // Returns each dilution's dye, factor and parent's factor.
 fn dilutions(trial: Trial) -> List<Text> {
@@ -17,6 +18,10 @@ fn dilutions(trial: Trial) -> List<Text> {
 
 fn shades(percents: [Percent]) -> Trial {
   trial_of(percents.map(percent => bath_of([("Rot", percent)], name: "{percent}")))
+}
+
+fn allowing(allowed_error: ErrorPercent, trial: Trial) -> Trial {
+  Trial { ..trial, settings: Settings { ..trial.settings, allowed_error } }
 }
 
 fn is_all_made(trial: Trial) -> Bool {
@@ -64,6 +69,31 @@ test "a dilution that many baths share is mixed in several batches" {
   expect make_plan(trial).draft.dilutions is [only]
     and only.batches >= 2
     and only.mix.size <= 50_000
+}
+
+test "a dose that only just meets the limit is planned, with one dilution" {
+  trial = allowing(1, shades([each(0.0017, 0.0043, 0.0033)]))
+  expect is_all_made(trial) and dilutions(trial).size == 1
+  check_plan(trial)
+}
+
+test "a dose that only just meets the limit after two steps of dilution is planned" {
+  trial = allowing(1, shades([0.00045]))
+  expect is_all_made(trial) and dilutions(trial).size == 2
+  check_plan(trial)
+}
+
+test "five shades share one dilution at a tight limit" {
+  trial = allowing(1, shades([0.0016, 0.008, 0.0082, 0.048, 0.27]))
+  expect is_all_made(trial) and dilutions(trial).size == 1
+  check_plan(trial)
+}
+
+test "a bath that's too inexact names a limit at which it's planned" {
+  trial = allowing(0.25, shades([0.0017]))
+  expect make_plan(trial).draft.outcomes is [:refused(problem)]
+    and wording.explanation(trial, trial.baths[0], problem).contains("within about 0.98 %")
+  expect is_all_made(allowing(0.98, trial))
 }
 
 type Digit = Int where 1 <= it <= 9
