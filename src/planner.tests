@@ -2,10 +2,11 @@ import random
 import ./accuracy
 import ./example
 import ./helpers { bath_of, trial_of }
+import ./model { Model, every_dilution }
 import ./plan { Factor }
 import ./trial {
-  ErrorPercent, Grams, GramsPerLiter, Ingredient, SpareMilliliters, Milliliters, Percent, Pipette,
-  Settings, Stock, Tolerance,
+  ErrorPercent, Grams, GramsPerLiter, Ingredient, SpareMilliliters, Milliliters, Name, Percent,
+  Pipette, Settings, Stock, Tolerance,
 }
 import ./wording
 
@@ -122,36 +123,58 @@ fn trial_from(shades: [Shade]) -> Trial {
 // Making the plan at all shows that it passed the check of the rules.
 fn check_plan(trial: Trial) {
   plan = make_plan(trial)
+  with_everything = Model.new(trial, every_dilution(trial))
   for at, outcome in plan.draft.outcomes {
-    if outcome is :made(filling) {
-      error = accuracy.bath_error(plan, trial.baths[at], filling)
-      expect error <= F64(trial.settings.allowed_error) + 1e-6
-    }
+    bath = trial.baths[at]
+    expect (outcome is :made(_)) == with_everything.can_make(bath)
 
     // Sharing never costs a bath its place.
-    alone = make_plan(Trial { ..trial, baths: [trial.baths[at]] }).draft.outcomes[0]
-    expect (alone is :made(_)) == (outcome is :made(_))
+    alone = Trial { ..trial, baths: [bath] }
+    expect is_all_made(alone) == (outcome is :made(_))
+
+    if outcome is :refused(:too_coarse(dye, error)) { check_figure(alone, dye, error) }
+    if outcome is :made(filling) {
+      error = accuracy.bath_error(plan, bath, filling)
+      expect error <= F64(trial.settings.allowed_error) + 1e-6
+      expect is_all_made(allowing(tightest_limit(error), alone))
+    }
   }
 
+  solutions = plan.draft.dilutions.map(made => made.solution)
   for made in plan.draft.dilutions {
     expect plan.draft.drawn_from(made.solution) > 0
     expect made.mix.size <= trial.settings.largest_batch.units
-    expect is_needed(plan, made.solution)
+    expect loses_a_bath(plan, Model.new(trial, solutions.filter(other => other != made.solution)))
   }
 }
 
-// Whether some bath of the plan couldn't be made from its other dilutions.
-fn is_needed(plan: Plan, solution: Solution) -> Bool {
-  rack = Rack.new(plan.trial.pipettes, 250_000)
-  mixer = Mixer.new(rack, plan.trial.settings)
-  others = plan.draft.dilutions.map(made => made.solution).filter(other => other != solution)
-  shelf = List.filled_by(plan.trial.stocks.size, stock => {
-    mixer.reach(others.filter(other => other.stock == stock).map(other => other.factor))
-  })
+fn tightest_limit(error: F64) -> ErrorPercent {
+  var hundredths = 1
+  while not accuracy.is_allowed(error, ErrorPercent.units(hundredths)) { hundredths += 1 }
+  ErrorPercent.units(hundredths)
+}
 
+// The figure that's printed for the trial's only bath has to be the least that would do for the
+// dye.
+fn check_figure(trial: Trial, dye: Name, error: F64) {
+  bath = trial.baths[0]
+  words = wording.explanation(trial, bath, :too_coarse(dye, error))
+  printed = words.words().filter_map(word => word.to_float())[0]
+
+  ingredient = bath.recipe.first_where(listed => listed.dye == dye) else panic("it's in the recipe")
+  just_under = tightest_limit(min(printed - 0.01, 50.0))
+  expect Model.new(allowing(just_under, trial), every_dilution(trial))
+    .doses(bath, ingredient)
+    .is_empty()
+
+  if printed > 50.0 { return }  // The form doesn't take such a limit.
+  retried = make_plan(allowing(tightest_limit(printed), trial)).draft.outcomes[0]
+  expect not (retried is :refused(:too_coarse(named, _) | :too_small(named)) and named == dye)
+}
+
+fn loses_a_bath(plan: Plan, model: Model) -> Bool {
   for at, bath in plan.trial.baths {
-    is_lost = Demand.new(plan.trial, bath).fill(shelf, rack) is none
-    if is_lost and plan.draft.outcomes[at] is :made(_) { return true }
+    if plan.draft.outcomes[at] is :made(_) and not model.can_make(bath) { return true }
   }
 
   false
@@ -159,6 +182,13 @@ fn is_needed(plan: Plan, solution: Solution) -> Bool {
 
 test "every bath is within the allowed error, and every dilution is needed" (shades: [Shade]) {
   check_plan(trial_from(shades))
+}
+
+// The example's pipettes reach errors in this range, so here many doses are close to the limit.
+test "the same holds for limits from 0.5 to 1.5 %" (seed: u64) {
+  var rng = random.new(seed)
+  percents = List.filled_by(4, _ => Percent.units((10 + rng.below(90)) * 10.pow(rng.below(5))))
+  check_plan(allowing(ErrorPercent.units(50 + rng.below(101)), shades(percents)))
 }
 
 test "the same holds with odd pipettes and a second stock" (
