@@ -20,8 +20,13 @@
 4. A dilution is as strong as its label says.
 5. Each bath gets every dye of its recipe, within the error that I allow, or the sheet tells me why
    it can't be made. No bath goes missing.
-6. I make no dilution that I could have done without.
+6. I make no dilution that I could have done without: none can be left out with every planned bath
+   still within the limit from the solutions that remain. It needn't be the fewest of all sets.
 7. What I've entered isn't lost, and the sheet that I print matches it.
+8. One measure says whether a dose is exact enough: the expected error that the sheet would print for
+   it. So if the form can plan a bath within some error, it doesn't refuse it when I allow that error.
+9. The figure in "can only be dosed to within about" is the least error that the form can reach for
+   that dose, rounded up. With that figure allowed, the dose is no longer too inexact.
 
 ## Other rules
 - Volumes are whole microliters, up to 5,000 mL. Fabric is up to 5,000 g, and a stock up to 1,000 g/L.
@@ -38,8 +43,10 @@
   smaller errors and fewer transfers are preferred. A bath is never given up to save a dilution.
 - Repeated fillings of a pipette add their tolerances in full, and separate measurements add as
   squares. The water's tolerance counts in a dilution, but not in a bath, where it changes no dose.
-- Planning sets aside a third of the allowed error for each step of dilution, or a tenth more than the
-  best mix needs if that's more. So a diluted dose that would only just meet the limit may be refused.
+- Which baths and dilutions are made goes by the most exact mixes. Each dilution is then mixed in the
+  way that's the least work and keeps every dose within the limit. Work is the strokes, and one more
+  for each batch. One more stroke, or a larger batch, is accepted for a mix that adds at most a third
+  of the allowed error, or a tenth more than the most exact one.
 - A dilution that needs more than the largest batch is mixed several times, and pooled.
 - A bath with no dye is a blank, and gets only water.
 - Baths and pipettes need names of their own, ignoring case. Renaming a dye's only stock renames it in

@@ -1,6 +1,6 @@
 // The expected dosing error. All errors are in percent of the dye that the recipe asks for.
 import ./measure
-import ./plan { Dose, Filling, Mix, Plan, Solution }
+import ./plan { Dilution, Dose, Filling, Mix, Plan, Solution }
 import ./trial { Bath, ErrorPercent, Pipette }
 
 // `rounding` is known in advance, and comes from having to stop at a mark. `scatter` may go either
@@ -33,9 +33,10 @@ pub fn mix_scatter(mix: Mix, pipettes: [Pipette]) -> F64 {
 }
 
 // The stocks are taken to be exact.
-fn solution_scatter(plan: Plan, solution: Solution) -> F64 {
-  dilution = plan.draft.dilutions.first_where(made => made.solution == solution) else return 0.0
-  combine(mix_scatter(dilution.mix, plan.trial.pipettes), solution_scatter(plan, dilution.parent))
+pub fn solution_scatter(pipettes: [Pipette], dilutions: [Dilution], solution: Solution) -> F64 {
+  dilution = dilutions.first_where(made => made.solution == solution) else return 0.0
+  inherited = solution_scatter(pipettes, dilutions, dilution.parent)
+  combine(mix_scatter(dilution.mix, pipettes), inherited)
 }
 
 // Works out the error of each dose from the transfers that the sheet will list.
@@ -47,7 +48,7 @@ pub fn dose_errors(plan: Plan, bath: Bath, filling: Filling) -> List<DoseError> 
       of_stock * F64(solution.factor),
       measure.total(transfers),
       measure.tolerance(transfers, plan.trial.pipettes),
-      solution_scatter(plan, solution),
+      solution_scatter(plan.trial.pipettes, plan.draft.dilutions, solution),
     )
   })
 }

@@ -10,9 +10,9 @@ import ./trial { Bath, ErrorPercent, Ingredient, Trial }
 pub type Shelf = List<List<Source>>
 
 // One way to deliver a dose that would ideally be `ideal` microliters.
-data Draw { pipette: Size, volume: Microliters, strokes: Int, ideal: F64, tolerance: F64 }
+pub data Draw { pipette: Size, volume: Microliters, strokes: Int, ideal: F64, tolerance: F64 }
 
-fn Draw.error(self, source_scatter: F64) -> F64 {
+pub fn Draw.error(self, source_scatter: F64) -> F64 {
   DoseError(@ideal, @volume, @tolerance, source_scatter).expected()
 }
 
@@ -63,7 +63,8 @@ pub fn Demand.needs(self, dye: Str) -> Bool {
   @bath.recipe.any(ingredient => ingredient.dye == dye)
 }
 
-data Choice { solution: Solution, draw: Draw, cost: F64 }
+// `cost` is a measure of the dose's error and work.
+pub data Choice { solution: Solution, draw: Draw, cost: F64 }
 
 // One more stroke is worth it if it saves this share of the allowed error.
 const stroke_cost = 0.4
@@ -130,16 +131,11 @@ fn Fitting.complete(edit self, rack: Rack, room: Int) -> Bool {
   false
 }
 
-fn Demand.pick(self, shelf: Shelf, rack: Rack) -> List<Choice>? {
+// Returns a choice for each ingredient, if the bath can be made from this shelf.
+pub fn Demand.pick(self, shelf: Shelf, rack: Rack) -> List<Choice>? {
   if not rack.can_measure(@bath.volume.units) { return none }
   var fitting = try @fitting(shelf)
   if fitting.complete(rack, @bath.volume.units) { fitting.picked } else { none }
-}
-
-// Returns a measure of the bath's error and work, if it can be made from this shelf.
-pub fn Demand.cost(self, shelf: Shelf, rack: Rack) -> F64? {
-  picked = try @pick(shelf, rack)
-  picked.sum(choice => choice.cost)
 }
 
 pub fn Demand.fill(self, shelf: Shelf, rack: Rack) -> Filling? {

@@ -3,7 +3,7 @@ import ./accuracy
 import ./measure { Microliters }
 import ./plan { Factor, Mix, max_factor }
 import ./rack { Rack }
-import ./trial { Settings }
+import ./trial { ErrorPercent, Settings }
 
 // The dilutions that are considered: 1:2, 1:4, 1:5, 1:10, 1:20, 1:25 and so on.
 pub const factors: List<Factor> = round_numbers(max_factor)[1..].map(number => Factor(number))
@@ -24,12 +24,14 @@ fn round_numbers(limit: Int) -> List<Int> {
   numbers
 }
 
-// Doses are chosen before it's known how much of a dilution they'll need. So they count on
-// `scatter`, which none of these mixes exceeds.
-data Step { scatter: F64, mixes: List<Mix> }
+// A mix, and how much it adds to the scatter of a solution's strength.
+data Way { mix: Mix, scatter: F64 }
+
+// The ways to dilute by one ratio.
+data Step { most_exact: Way, ways: List<Way> }
 
 // `steps` has each ratio that can be mixed in one batch.
-pub type Mixer { steps: Map<Int, Step>, spare: Int }
+pub type Mixer { steps: Map<Int, Step>, spare: Int, allowed: ErrorPercent }
 
 pub fn Mixer.new(rack: Rack, settings: Settings) -> Mixer {
   var ratios = Set<Int>()
@@ -42,17 +44,15 @@ pub fn Mixer.new(rack: Rack, settings: Settings) -> Mixer {
 
   var steps = Map<Int, Step>()
   for ratio in ratios {
-    mixes = mixes_for(rack, ratio, settings.largest_batch.units)
-    best = mixes.min_by(mix => accuracy.mix_scatter(mix, rack.pipettes)) else continue
+    ways = mixes_for(rack, ratio, settings.largest_batch.units).map(mix => {
+      Way { scatter: accuracy.mix_scatter(mix, rack.pipettes), mix }
+    })
 
-    // A third of the allowed error costs the dose little, and leaves a choice of batch sizes.
-    least = accuracy.mix_scatter(best, rack.pipettes)
-    scatter = max(1.1 * least, F64(settings.allowed_error) / 3.0)
-    good_enough = mixes.filter(mix => accuracy.mix_scatter(mix, rack.pipettes) <= scatter)
-    steps[ratio] = Step { scatter, mixes: good_enough }
+    most_exact = ways.min_by(way => way.scatter) else continue
+    steps[ratio] = Step { most_exact, ways }
   }
 
-  Mixer { steps, spare: settings.spare.units }
+  Mixer { steps, spare: settings.spare.units, allowed: settings.allowed_error }
 }
 
 // An aliquot is a round volume or an end of its pipette's range. The water goes in with the fewest
@@ -86,7 +86,8 @@ fn with_one_pipette(rack: Rack, volume: Microliters) -> List<List<measure.Transf
   ways
 }
 
-// A solution that can be made, from the one whose factor is `parent`.
+// A solution that can be made, from the one whose factor is `parent`. `scatter` is the least that
+// any mix gives it.
 pub data Source { factor: Factor, parent: Factor, scatter: F64 }
 
 // Returns the stock itself, and each wanted dilution that can be made from it or from a stronger
@@ -100,7 +101,7 @@ pub fn Mixer.reach(self, wanted: [Factor]) -> List<Source> {
       some(Source {
         factor,
         parent: parent.factor,
-        scatter: accuracy.combine(parent.scatter, step.scatter),
+        scatter: accuracy.combine(parent.scatter, step.most_exact.scatter),
       })
     })
 
@@ -110,17 +111,44 @@ pub fn Mixer.reach(self, wanted: [Factor]) -> List<Source> {
   sources
 }
 
-// Returns the mix that covers `drawn` microliters and the spare with the least work, and how many
-// batches of it that takes.
-pub fn Mixer.prepare(self, source: Source, drawn: Size) -> (Mix, Size) {
+fn Mixer.step(self, ratio: Int) -> read Step {
+  @steps.get(ratio) else panic("the ratio came from `reach`")
+}
+
+// Returns the mix that `reach` counts on.
+pub fn Mixer.most_exact(self, ratio: Int) -> Mix { @step(ratio).most_exact.mix }
+
+// Of the mixes that are exact enough, returns the one that covers `drawn` microliters and the spare
+// with the least work, and how many batches of it that takes.
+pub fn Mixer.prepare(
+  self,
+  ratio: Int,
+  drawn: Size,
+  is_exact_enough: fn(Mix) -> Bool,
+) -> (Mix, Size) {
   claim result.1 * result.0.size >= drawn + @spare
 
   needed = drawn + @spare
-  step = @steps.get(source.factor / source.parent) else panic("the source came from `reach`")
-  easiest = step.mixes.min_by(mix => {
-    strokes = measure.stroke_count(mix.aliquot) + measure.stroke_count(mix.water)
-    (needed.ceil_div(mix.size), strokes, Int(mix.size))
-  }) else panic("a step has a mix")
+  ways = @easiest_first(@step(ratio), needed)
+  easiest = ways.first_where(way => is_exact_enough(way.mix))
+    else panic("the most exact mix is exact enough")
 
-  (easiest, needed.ceil_div(easiest.size))
+  (easiest.mix, needed.ceil_div(easiest.mix.size))
+}
+
+// One more stroke, or a larger batch, is worth it for a mix that costs the doses little. This only
+// orders the mixes. Whether one is exact enough is up to the errors of the doses.
+fn Mixer.easiest_first(self, step: Step, needed: Int) -> List<Way> {
+  slight = max(1.1 * step.most_exact.scatter, F64(@allowed) / 3.0)
+  step.ways.sorted_by(way => {
+    Way { mix, scatter } = way
+    batches = needed.ceil_div(mix.size)
+    handicap = if scatter <= slight { 0 } else { 1 }
+    (work(mix, batches) + handicap, max(scatter, slight), batches, Int(mix.size))
+  })
+}
+
+// Counts the strokes, and one more for mixing each batch.
+pub fn work(mix: Mix, batches: Int) -> Int {
+  batches * (measure.stroke_count(mix.aliquot) + measure.stroke_count(mix.water) + 1)
 }

@@ -6,7 +6,7 @@ fn mixer(settings: Settings = Settings {}) -> Mixer {
 
 // Returns the aliquot, the water and the number of batches.
 fn prepared(factor: Factor, drawn: Size, settings: Settings = Settings {}) -> (Int, Int, Int) {
-  (mix, batches) = mixer(settings).prepare(mixer(settings).reach([factor])[1], drawn)
+  (mix, batches) = mixer(settings).prepare(factor, drawn, _ => true)
   (measure.total(mix.aliquot), measure.total(mix.water), batches)
 }
 
@@ -34,10 +34,13 @@ test "a dilution comes straight from the stock when that's more exact" {
   expect mixer().reach([10, 100]).map(source => source.parent) == [1, 1, 1]
 }
 
-test "no mix scatters more than the doses counted on" (drawn: u32) {
-  shared = mixer()
+test "there's always a mix that scatters no more than the doses counted on" (drawn: u32) {
+  (shared, pipettes) = (mixer(), example.trial().pipettes)
   for source in shared.reach(factors)[1..] {
-    (mix, _) = shared.prepare(source, drawn)
-    expect accuracy.mix_scatter(mix, example.trial().pipettes) <= source.scatter + 1e-9
+    (mix, _) = shared.prepare(source.factor / source.parent, drawn, candidate => {
+      accuracy.mix_scatter(candidate, pipettes) <= source.scatter + 1e-9
+    })
+
+    expect accuracy.mix_scatter(mix, pipettes) <= source.scatter + 1e-9
   }
 }

@@ -10,9 +10,11 @@ import ./trial { Bath, Ingredient, Pipette, Trial }
 // `scatters` has each solution that can be made, and how exact it is at best.
 pub type Model { trial: Trial, rack: Rack, scatters: Map<Solution, F64> }
 
-const round_numbers: List<Int> = [1, 2, 4, 5] + [1, 10, 100, 1000, 10_000].flat_map(power => {
-  [10, 20, 25, 40, 50].map(number => number * power)
-}) + [1_000_000]
+const round_numbers: List<Int> = [1, 2, 4, 5]
+  + [1, 10, 100, 1000, 10_000].flat_map(power => {
+    [10, 20, 25, 40, 50].map(number => number * power)
+  })
+  + [1_000_000]
 
 pub fn every_dilution(trial: Trial) -> List<Solution> {
   var dilutions = List<Solution>()
@@ -44,7 +46,10 @@ pub fn Model.new(trial: Trial, dilutions: [Solution]) -> Model {
 
 fn Model.mixes(self, ratio: Int) -> List<Mix> {
   var volumes = copy round_numbers, mixes = List<Mix>()
-  for pipette in @trial.pipettes { volumes.extend([pipette.smallest.units, pipette.largest.units]) }
+  for pipette in @trial.pipettes {
+    volumes.extend([pipette.smallest.units, pipette.largest.units])
+  }
+
   for volume in volumes {
     size = volume * ratio
     if size > @trial.settings.largest_batch.units { continue }

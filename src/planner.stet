@@ -1,6 +1,9 @@
 // Plans a whole trial. It starts with every dilution that could be made, which shows which baths
-// are possible at all, and then does without as many dilutions as it can.
-import ./dosing { Demand, Shelf }
+// are possible at all, and then does without as many dilutions as it can. Both go by the most exact
+// mixes, and easier ones are only taken where the doses leave room for them.
+import ./accuracy
+import ./dosing { Choice, Demand, Shelf }
+import ./measure
 import ./mixing { Mixer }
 import ./plan { Dilution, Draft, Outcome, Plan, Solution }
 import ./rack { Rack }
@@ -23,7 +26,7 @@ fn propose(trial: Trial) -> Draft {
   everything = List.filled(trial.stocks.size, mixer.reach(mixing.factors))
 
   all_demands = trial.baths.map(bath => Demand.new(trial, bath))
-  demands = all_demands.filter(demand => demand.cost(everything, rack) is not none)
+  demands = all_demands.filter(demand => demand.pick(everything, rack) is not none)
   var search = Search { trial, rack, mixer, demands, shelf: everything }
   search.economize()
 
@@ -32,21 +35,22 @@ fn propose(trial: Trial) -> Draft {
     Outcome.refused(demand.problem(trial, everything, search.rack))
   })
 
-  search.with_dilutions(outcomes)
+  Draft { dilutions: search.dilutions(), outcomes }
 }
 
-// The dyes compete for room in the baths, so a change to one may allow a change to another. Each
-// change leaves fewer dilutions, or as many at a lower cost, so this ends.
+// The dyes compete for room in the baths, so a change to one may allow a change to another. It ends
+// at a shelf that has nothing to drop or merge, and that exchanging leads back to.
 fn Search.economize(edit self) {
   dyes = @trial.dyes()
-  loop {
+  var lean_shelves = List<Shelf>()
+  while not lean_shelves.has(@shelf) {
     before = copy @shelf
     for dye in dyes { @drop_unneeded(dye) }
     for dye in dyes { @merge_two(dye) }
     if @shelf != before { continue }
 
+    lean_shelves.push(before)
     for dye in dyes { @exchange_each(dye) }
-    if @shelf == before { return }
   }
 }
 
@@ -74,23 +78,45 @@ fn Search.put_on_shelf(edit self, dye: Str, solutions: [Solution]) {
   }
 }
 
-// Returns the cost of the dye's baths with these dilutions, or none if one of them can't be made.
-// The shelf is left as it was.
-fn Search.cost_with(edit self, dye: Str, solutions: [Solution]) -> F64? {
+// Returns what `judge` makes of the search with these dilutions of the dye. The shelf is left as it
+// was.
+fn Search.trying<T: Owned>(
+  edit self,
+  dye: Str,
+  solutions: [Solution],
+  judge: fn(Search) -> T,
+) -> T {
   before = @dilutions_of(dye)
   @put_on_shelf(dye, solutions)
-  cost = @cost(dye)
+  verdict = judge(self)
   @put_on_shelf(dye, before)
-  cost
+  verdict
 }
 
+// A tenth of what a stroke costs in a dose. That's enough to steer away from a dilution that needs
+// a laborious mix, and otherwise leaves the choice to the doses.
+const mixing_stroke_cost = 0.04
+
+// Returns the cost of the dye's baths and dilutions, or none if a bath can't be made.
 fn Search.cost(self, dye: Str) -> F64? {
-  var total = 0.0
-  for demand in @demands {
-    if demand.needs(dye) { total += try demand.cost(@shelf, @rack) }
+  doses = try @doses_in_baths_with(dye)
+  var work = 0
+  for index, stock in @trial.stocks {
+    if stock.dye != dye { continue }
+    work += @dilute(index, doses).sum(made => mixing.work(made.mix, made.batches))
   }
 
-  total
+  doses.sum(dose => dose.cost) + mixing_stroke_cost * F64(work)
+}
+
+// Returns none if one of those baths can't be made.
+fn Search.doses_in_baths_with(self, dye: Str) -> List<Choice>? {
+  var doses = List<Choice>()
+  for demand in @demands {
+    if demand.needs(dye) { doses.append(try demand.pick(@shelf, @rack)) }
+  }
+
+  doses
 }
 
 // Going from the weakest, a dilution stays only if some dose is too tiny for the stronger ones. So
@@ -98,7 +124,8 @@ fn Search.cost(self, dye: Str) -> F64? {
 fn Search.drop_unneeded(edit self, dye: Str) {
   for unneeded in @dilutions_of(dye) {
     others = @dilutions_of(dye).filter(solution => solution != unneeded)
-    if @cost_with(dye, others) is not none { @put_on_shelf(dye, others) }
+    is_served = @trying(dye, others, search => search.doses_in_baths_with(dye) is not none)
+    if is_served { @put_on_shelf(dye, others) }
   }
 }
 
@@ -131,7 +158,7 @@ fn Search.add_best(edit self, dye: Str, others: List<Solution>, limit: F64) -> B
     for factor in mixing.factors {
       candidate = Solution { stock, factor }
       if others.has(candidate) { continue }
-      cost = @cost_with(dye, copy others + [candidate]) else continue
+      cost = @trying(dye, copy others + [candidate], search => search.cost(dye)) else continue
       if cost < least_cost { (best, least_cost) = (candidate, cost) }
     }
   }
@@ -140,18 +167,47 @@ fn Search.add_best(edit self, dye: Str, others: List<Solution>, limit: F64) -> B
   true
 }
 
-// A dilution's size depends on those that are made from it, so this goes from the last to the
-// first.
-fn Search.with_dilutions(self, take outcomes: List<Outcome>) -> Draft {
-  var draft = Draft { dilutions: [], outcomes }
-  for stock, sources in reverse @shelf {
-    for source in reverse sources[1..] {
-      solution = Solution { stock, factor: source.factor }
-      (mix, batches) = @mixer.prepare(source, draft.drawn_from(solution))
-      parent = Solution { stock, factor: source.parent }
-      draft.dilutions.insert(0, Dilution { solution, parent, mix, batches })
-    }
+// Returns how to make the shelf's dilutions, in working order.
+fn Search.dilutions(self) -> List<Dilution> {
+  var dilutions = List<Dilution>()
+  for index, stock in @trial.stocks {
+    doses = @doses_in_baths_with(stock.dye) else panic("the shelf serves every bath")
+    dilutions.append(@dilute(index, doses))
   }
 
-  draft
+  dilutions
+}
+
+// The doses were chosen for the most exact mixes, so this starts with those. Each then gives way to
+// the easiest that keeps every dose within the limit. A dilution's size depends on those that are
+// made from it, so that goes from the last to the first.
+fn Search.dilute(self, stock: Size, all_doses: [Choice]) -> List<Dilution> {
+  doses = all_doses.filter(dose => dose.solution.stock == stock)
+  var dilutions = @shelf[stock][1..].map(source => Dilution {
+    solution: Solution { stock, factor: source.factor },
+    parent: Solution { stock, factor: source.parent },
+    mix: @mixer.most_exact(source.factor / source.parent),
+    batches: 0,
+  })
+
+  for at in reverse 0..dilutions.size {
+    Dilution { solution, parent, .. } = dilutions[at]
+    children = dilutions.filter(child => child.parent == solution)
+    drawn = doses.filter(dose => dose.solution == solution).sum(dose => Int(dose.draw.volume))
+      + children.sum(child => child.batches * measure.total(child.mix.aliquot))
+    (mix, batches) = @mixer.prepare(solution.factor / parent.factor, drawn, candidate => {
+      dilutions[at].mix = candidate
+      doses.all(dose => @is_within_limit(dose, dilutions))
+    })
+
+    dilutions[at] = Dilution { solution, parent, mix, batches }
+  }
+
+  dilutions
+}
+
+// This is the error that a sheet with these dilutions would print for the dose.
+fn Search.is_within_limit(self, dose: Choice, dilutions: [Dilution]) -> Bool {
+  scatter = accuracy.solution_scatter(@trial.pipettes, dilutions, dose.solution)
+  accuracy.is_allowed(dose.draw.error(scatter), @trial.settings.allowed_error)
 }

@@ -2,6 +2,7 @@ import random
 import ./accuracy
 import ./example
 import ./helpers { bath_of, trial_of }
+import ./measure
 import ./model { Model, every_dilution }
 import ./plan { Factor }
 import ./trial {
@@ -93,8 +94,27 @@ test "five shades share one dilution at a tight limit" {
 test "a bath that's too inexact names a limit at which it's planned" {
   trial = allowing(0.25, shades([0.0017]))
   expect make_plan(trial).draft.outcomes is [:refused(problem)]
-    and wording.explanation(trial, trial.baths[0], problem).contains("within about 0.98 %")
-  expect is_all_made(allowing(0.98, trial))
+    and wording.explanation(trial, trial.baths[0], problem).contains("within about 0.97 %")
+  expect is_all_made(allowing(each(0.97, 0.98), trial)) and not is_all_made(allowing(0.96, trial))
+}
+
+// Returns how many strokes it takes to make all the dilutions.
+fn mixing_strokes(trial: Trial) -> Int {
+  make_plan(trial).draft.dilutions.sum(made => {
+    made.batches * (measure.stroke_count(made.mix.aliquot) + measure.stroke_count(made.mix.water))
+  })
+}
+
+test "the most exact mix gives way to an easy one where the limit leaves room" {
+  // This takes 1 mL of 1:25, which is most exact as 10 mL in 250 mL, and easier as 4 in 100.
+  expect mixing_strokes(allowing(0.85, shades([0.008]))) == 4
+  expect mixing_strokes(allowing(1.5, shades([0.008]))) == 2
+}
+
+test "a dilution that needs a laborious mix is passed over for one that doesn't" {
+  var trial = allowing(1, shades([each(0.0033, 0.0054)]))
+  trial.pipettes.push(Pipette { name: "Bulb", smallest: 5, largest: 5, step: 5, tolerance: 0.015 })
+  expect mixing_strokes(trial) == 2
 }
 
 type Digit = Int where 1 <= it <= 9
@@ -241,7 +261,7 @@ fn fewest_dilutions(trial: Trial) -> Int {
   loop {
     for factors in sets {
       shelf = List.filled(trial.stocks.size, mixer.reach(factors))
-      if possible.all(demand => demand.cost(shelf, rack) is not none) { return factors.size }
+      if possible.all(demand => demand.pick(shelf, rack) is not none) { return factors.size }
     }
 
     sets = sets.flat_map(factors => {

@@ -16,31 +16,31 @@ test "the sheet has what's left out first, and then the work in order" {
     1. SET OUT THE STOCKS
 
       [ ] Gelb 10 g/L  6.1 mL  will be drawn
-      [ ] Rot 10 g/L     2 mL  will be drawn
+      [ ] Rot 10 g/L     1 mL  will be drawn
 
     2. MAKE THE DILUTIONS IN THIS ORDER, AND MIX EACH WELL
 
-    D1 Rot 1:50 (0.2 g/L): make 100 mL, use 1 mL
-      [ ] Water          98 mL  with Dispenser
-      [ ] Rot 10 g/L  2 × 1 mL  with P1000
+    D1 Rot 1:100 (0.1 g/L): make 100 mL, use 1 mL
+      [ ] Water       99 mL  with Dispenser
+      [ ] Rot 10 g/L   1 mL  with P1000
 
-    D2 Rot 1:10000 (0.001 g/L): make 200 mL, use 0.5 mL
-      [ ] Water        100 mL  with Dispenser
-      [ ] Water         99 mL  with Dispenser
-      [ ] D1 Rot 1:50    1 mL  with P1000
+    D2 Rot 1:20000 (0.0005 g/L): make 200 mL, use 1 mL
+      [ ] Water         100 mL  with Dispenser
+      [ ] Water          99 mL  with Dispenser
+      [ ] D1 Rot 1:100    1 mL  with P1000
 
     3. FILL THE BATHS
 
-    A: 5 g in 100 mL, expected error 1.52 %
-      [ ] Water            93 mL  with Dispenser
-      [ ] Water           0.4 mL  with P1000
-      [ ] D2 Rot 1:10000  0.5 mL  with P1000
+    A: 5 g in 100 mL, expected error 1.31 %
+      [ ] Water            92 mL  with Dispenser
+      [ ] Water           0.9 mL  with P1000
+      [ ] D2 Rot 1:20000    1 mL  with P1000
       [ ] Gelb 10 g/L     6.1 mL  with Glass 10
 
     4. WHERE THE ERRORS COME FROM
 
       Bath  Dye      Recipe      As stock  Rounding  Pipettes
-      A     Rot   0.00001 %  * 0.00005 mL    0.00 %   ±1.52 %
+      A     Rot   0.00001 %  * 0.00005 mL    0.00 %   ±1.12 %
             Gelb    1.226 %       6.13 mL   -0.49 %   ±0.82 %
 
     A bath's expected error is the rounding plus the pipettes' share, for its
