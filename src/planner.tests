@@ -11,6 +11,9 @@ import ./trial {
 }
 import ./wording
 
+// Unlike the example's pipettes, this one's tolerance is more than its step.
+const p200 = Pipette { name: "P200", smallest: 0.02, largest: 0.2, step: 0.001, tolerance: 0.0016 }
+
 // Returns each dilution's dye, factor and parent's factor.
 fn dilutions(trial: Trial) -> List<Text> {
   make_plan(trial).draft.dilutions.map(made => {
@@ -96,6 +99,13 @@ test "a bath that's too inexact names a limit at which it's planned" {
   expect make_plan(trial).draft.outcomes is [:refused(problem)]
     and wording.explanation(trial, trial.baths[0], problem).contains("within about 0.97 %")
   expect is_all_made(allowing(each(0.97, 0.98), trial)) and not is_all_made(allowing(0.96, trial))
+}
+
+test "a dose that's just over one full stroke needs no dilution" {
+  // 0.201 mL takes two strokes, for 1.59 %. One stroke of 0.2 mL gives 1.29 %.
+  var trial = allowing(1.5, shades([0.0402]))
+  trial.pipettes.push(p200)
+  expect is_all_made(trial) and dilutions(trial).is_empty()
 }
 
 // Returns how many strokes it takes to make all the dilutions.
