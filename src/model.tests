@@ -93,16 +93,26 @@ pub fn Model.doses(self, bath: Bath, ingredient: Ingredient) -> List<Int> {
   volumes.keys()
 }
 
-// A dose is rounded to the next mark up or down.
+// A dose goes to the next mark up or down, or to whichever of the pipette's marks is the most exact.
 fn Model.marks(self, pipette: Pipette, ideal: F64, scatter: F64, room: Int) -> List<Int> {
-  var marks = List<Int>()
-  for volume in measure.nearest_volumes(pipette, ideal) {
+  allowed = @trial.settings.allowed_error
+  leeway = ideal * F64(allowed) / 100.0 + 1.0
+  if ideal - leeway > F64(room) { return [] }
+
+  step = pipette.step.units
+  first = ((ideal - leeway) / F64(step)).to_int() else panic("it fits in the bath")
+  last = ((ideal + leeway) / F64(step)).to_int() else panic("it nearly fits in the bath")
+  var within = List<(Microliters, F64)>()
+  for mark in max(first, 1)..=last {
+    volume = Microliters(mark * step)
     strokes = measure.strokes_for(pipette, volume) else continue
     error = DoseError(ideal, volume, measure.stroke_tolerance(pipette, strokes), scatter).expected()
-    if volume <= room and accuracy.is_allowed(error, @trial.settings.allowed_error) {
-      marks.push(volume)
-    }
+    if accuracy.is_allowed(error, allowed) { within.push((volume, error)) }
   }
 
-  marks
+  (most_exact, _) = within.min_by(((_, error)) => error) else return []
+  nearest = measure.nearest_volumes(pipette, ideal)
+  within
+    .filter(((volume, _)) => volume <= room and (volume == most_exact or nearest.has(volume)))
+    .map(((volume, _)) => Int(volume))
 }

@@ -221,6 +221,19 @@ test "the same holds for limits from 0.5 to 1.5 %" (seed: u64) {
   check_plan(allowing(ErrorPercent.units(50 + rng.below(101)), shades(percents)))
 }
 
+test "the same holds for doses just over a number of full strokes" (
+  strokes: Digit,
+  excess: Digit,
+  allowed: Digit,
+) {
+  // 0.04 % is one stroke of the stock, and the excess is up to 0.00225 mL.
+  percent = Percent.units(40_000 * strokes + 50 * excess)
+  var trial = allowing(ErrorPercent.units(60 + 10 * allowed), shades([percent]))
+  trial.pipettes = [p200]
+  (trial.baths[0].volume, trial.settings.largest_batch) = (10, 10)
+  check_plan(trial)
+}
+
 test "the same holds with odd pipettes and a second stock" (
   shades: [Shade],
   scales: [(Digit, Digit, Digit, Bool)],
