@@ -35,6 +35,8 @@
 - A pipette's scale has a mark at each multiple of its step, and its range begins and ends on a mark.
 - A dose or an aliquot is measured with one pipette, filled several times if need be. Water may take
   several pipettes.
+- A dose is rounded to the next mark up or down. It may also stop at the pipette's last full stroke,
+  if that's less than one stroke's tolerance below those marks.
 - Stocks are taken to be exact, and there's no limit to them. The sheet says how much will be drawn.
 - A dye may have several stocks, and a dose comes from one stock or one dilution.
 - Dilutions are 1:2, 1:4, 1:5, 1:10, 1:20, 1:25, 1:40, 1:50, 1:100 and so on, up to 1:1,000,000. 1:100

@@ -47,10 +47,9 @@ fn offers_for(trial: Trial, bath: Bath, ingredient: Ingredient) -> List<Offer> {
 fn draws_near(trial: Trial, ideal: F64, room: Int) -> List<Draw> {
   var draws = List<Draw>()
   for index, pipette in trial.pipettes {
-    for volume in measure.nearest_volumes(pipette, ideal) {
+    for volume in measure.dose_volumes(pipette, ideal) {
       if volume > room { continue }
-      strokes =
-        measure.strokes_for(pipette, volume) else panic("it can deliver its nearest volumes")
+      strokes = measure.strokes_for(pipette, volume) else panic("it can deliver these volumes")
       tolerance = measure.stroke_tolerance(pipette, strokes)
       draws.push(Draw { pipette: index, volume, strokes, ideal, tolerance })
     }

@@ -76,3 +76,13 @@ pub fn nearest_volumes(pipette: Pipette, ideal: F64) -> List<Microliters> {
   above = max(mark_above, mark_above.ceil_div(largest) * smallest)
   [below, above].filter_map(volume => Microliters.of(volume))
 }
+
+// Returns the volumes that are worth trying for a dose. Stopping at the last full stroke may beat
+// the nearest ones, since it saves a stroke's tolerance.
+pub fn dose_volumes(pipette: Pipette, ideal: F64) -> List<Microliters> {
+  nearest = nearest_volumes(pipette, ideal)
+  lowest = nearest.first() else return nearest
+  excess = lowest % pipette.largest.units
+  full = Microliters.of(lowest - excess) else return nearest
+  if 0.0 < F64(excess) < stroke_tolerance(pipette, 1) { nearest + [full] } else { nearest }
+}

@@ -24,6 +24,14 @@ test "the nearest volumes skip what the pipette can't reach" {
   expect nearest_volumes(graduated, 1e15).is_empty()
 }
 
+test "a dose may stop at a full stroke, if it loses less than a stroke's tolerance" {
+  loose = Pipette { ..graduated, tolerance: 0.15 }
+  expect dose_volumes(loose, 20_150.0) == [20_100, 20_200, 20_000]
+  expect dose_volumes(loose, 20_250.0) == [20_200, 20_300]
+  expect dose_volumes(loose, 20_050.0) == [20_000, 20_100]
+  expect dose_volumes(graduated, 20_150.0) == [20_100, 20_200]
+}
+
 test "the nearest volumes can be delivered, and nothing between them can" (ideal: u16) {
   pipette = each(graduated, bulb, narrow)
   nearest = nearest_volumes(pipette, F64(ideal))

@@ -93,7 +93,8 @@ pub fn Model.doses(self, bath: Bath, ingredient: Ingredient) -> List<Int> {
   volumes.keys()
 }
 
-// A dose goes to the next mark up or down, or to whichever of the pipette's marks is the most exact.
+// A dose goes to the next mark up or down, or to whichever of the pipette's marks is the most
+// exact.
 fn Model.marks(self, pipette: Pipette, ideal: F64, scatter: F64, room: Int) -> List<Int> {
   allowed = @trial.settings.allowed_error
   leeway = ideal * F64(allowed) / 100.0 + 1.0
