@@ -1,16 +1,12 @@
 # Notes
 
 ## Open questions about the spec
-- **Is water a transfer too?** It's taken to be one, so water is also measured on the listed
-  pipettes' scales, and nothing is "filled up to the mark". A measuring cylinder or a dispenser can
-  be listed as a pipette.
-- **What is the expected dosing error?** It's taken to be the rounding to the scale, plus the
-  pipettes' tolerances, including those of the dilutions that the dose went through. A bath's error
-  is that of its worst dye. The technician sets how much is allowed.
-- **What happens to a bath that can't be made?** It's named at the top of the sheet with the reason,
-  and the other baths are still planned.
-- **Are salt, soda and other auxiliaries ingredients?** The spec names only dyes. Anything that's
-  dosed as a percentage of the fabric's weight can be entered as a dye. Grams per liter of bath can't.
+- **Is the limit compared with the error before or after it's rounded for printing?** It's taken to be
+  before, so that no dose is over the limit. So a dose of 1.004 % prints as 1.00 %, and isn't exact
+  enough at 1 %.
+- **May a dose be cut short to fit a full bath?** It's taken not to be, even within the limit. Where
+  101.25 mL of a dilution would be right for a 100 mL bath, the form doesn't give 100 mL. It uses a
+  stronger solution, which may be one more dilution.
 
 ## Rules that must always hold
 1. I can set every transfer on the pipette that's named: it's within its range and on its scale.
@@ -29,6 +25,14 @@
    that dose, rounded up. With that figure allowed, the dose is no longer too inexact.
 
 ## Other rules
+- Water is a transfer, so it's also measured on the listed pipettes' scales, and nothing is "filled up
+  to the mark".
+- The expected error is the rounding to the scale, plus the pipettes' tolerances, including those of
+  the dilutions that the dose went through. A bath's error is that of its worst dye.
+- A bath that can't be made is named at the top of the sheet, and the other baths are still planned.
+  It's given one reason, so once that's mended it may show another, such as its next dye.
+- Anything that's dosed as a percentage of the fabric's weight can be entered as a dye. Grams per
+  liter of bath can't.
 - Volumes are whole microliters, up to 5,000 mL. Fabric is up to 5,000 g, and a stock up to 1,000 g/L.
   A number with too many decimals is refused, and never rounded.
 - A bath or a batch of `1.000` or `2,500` mL is refused, since that may be a thousands separator.

@@ -44,8 +44,10 @@ for, plus the spare.
 **Only tested:** that the planner's plans pass that check, and that it refuses a bath only for the
 reason that it gives; that each dose is within the allowed error, and the errors that are printed; the
 sheet's text; the form; and saving. test/replay.py follows the printed sheets of the built program with
-exact fractions. The search isn't sure to find the fewest dilutions. Tests show that none of a plan's
-can be left out, and that it matches trying every set on 300 series of one dye.
+exact fractions. A slow model, src/model.tests, tries every mix on generated trials. It tests that no
+bath is refused that could be made within the limit, that a refusal's figure is the least that would
+do, and that none of a plan's dilutions can be left out. The search isn't sure to find the fewest
+dilutions, though it matches trying every set on 300 series of one dye.
 
 ## The code
 | In src/ | What it has |
