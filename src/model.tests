@@ -1,119 +1,147 @@
 // A slow model of which baths can be made from a set of dilutions. It tries every mix, parent and
-// mark, and goes only by the errors that the sheet would print. It judges mixing, dosing and the
-// planner, so it mustn't call them.
-import ./accuracy { DoseError }
-import ./measure { Microliters, Transfer }
-import ./plan { Factor, Mix, Solution }
-import ./rack { Rack }
-import ./trial { Bath, Ingredient, Pipette, Trial }
+// mark, and works out the errors in grams of dye, as NOTES.md describes them. It judges the
+// planner's errors, strokes and water too, so it takes only types from the planner's modules.
+import ./plan { Factor, Solution }
+import ./trial { Bath, Ingredient, Pipette, Stock, Trial }
+import ./water_model { Effort }
 
-// `scatters` has each solution that can be made, and how exact it is at best.
-pub type Model { trial: Trial, rack: Rack, scatters: Map<Solution, F64> }
+// `steps` has each ratio that can be mixed, and `scatters` each solution that can be made. Both say
+// how far its strength may be off at best, as a fraction.
+pub type Model { trial: Trial, steps: Map<Int, F64>, scatters: Map<Solution, F64> }
 
 const round_numbers: List<Int> = [1, 2, 4, 5]
-  + [1, 10, 100, 1000, 10_000].flat_map(power => {
+  + [1, 10, 100, 1000, 10_000, 100_000].flat_map(power => {
     [10, 20, 25, 40, 50].map(number => number * power)
   })
-  + [1_000_000]
 
-pub fn every_dilution(trial: Trial) -> List<Solution> {
-  var dilutions = List<Solution>()
-  for stock in 0..trial.stocks.size {
-    for factor in round_numbers[1..] { dilutions.push(Solution { stock, factor: Factor(factor) }) }
+const factors: List<Int> = round_numbers.filter(number => number <= 1_000_000)
+
+// It starts with every dilution that can be made.
+pub fn Model.new(trial: Trial) -> Model {
+  var ratios = Set<Int>(), dilutions = List<Solution>()
+  for factor in factors[1..] {
+    for parent in factors {
+      if parent < factor and factor % parent == 0 { ratios.add(factor / parent) }
+    }
+
+    for stock in 0..trial.stocks.size { dilutions.push(Solution { stock, factor: Factor(factor) }) }
   }
 
-  dilutions
+  var steps = Map<Int, F64>()
+  for ratio in ratios {
+    if mixes(trial, ratio).min_by(scatter => scatter) is some(least) { steps[ratio] = least }
+  }
+
+  Model { trial, steps, scatters: Map() }.with_only(dilutions)
 }
 
-// Baths and batches may hold up to 250 mL.
-pub fn Model.new(trial: Trial, dilutions: [Solution]) -> Model {
-  var model = Model { trial, rack: Rack.new(trial.pipettes, 250_000), scatters: Map() }
-  for stock in 0..trial.stocks.size { model.scatters[Solution { stock }] = 0.0 }
+pub fn Model.with_only(self, dilutions: [Solution]) -> Model {
+  var scatters = Map<Solution, F64>()
+  for stock in 0..@trial.stocks.size { scatters[Solution { stock }] = 0.0 }
   for solution in dilutions.sorted_by(dilution => dilution.factor) {
-    var found = List<F64>()
-    for parent, inherited in model.scatters {
-      if parent.stock != solution.stock or solution.factor % parent.factor != 0 { continue }
-      for mix in model.mixes(solution.factor / parent.factor) {
-        found.push(accuracy.combine(accuracy.mix_scatter(mix, trial.pipettes), inherited))
+    found = scatters.filter_map((parent, inherited) => {
+      if parent.stock != solution.stock or solution.factor % parent.factor != 0 { return none }
+      some(inherited.hypot(try @steps.get(solution.factor / parent.factor)))
+    })
+
+    if found.min_by(scatter => scatter) is some(least) { scatters[solution] = least }
+  }
+
+  Model { ..self, scatters }
+}
+
+// Returns the scatter of each way to dilute by this ratio. The strength is aliquot / size, and the
+// two terms are how much of it each liquid's tolerance can change.
+fn mixes(trial: Trial, ratio: Int) -> List<F64> {
+  var aliquots = copy round_numbers, scatters = List<F64>()
+  for pipette in trial.pipettes {
+    aliquots.extend([pipette.smallest.units, pipette.largest.units])
+  }
+
+  for aliquot in aliquots {
+    size = aliquot * ratio
+    if size > trial.settings.largest_batch.units { continue }
+    water = size - aliquot
+    for of_aliquot in trial.pipettes.filter_map(pipette => water_model.with_one(pipette, aliquot)) {
+      var waters = trial.pipettes.filter_map(pipette => water_model.with_one(pipette, water))
+      if water_model.with_any(trial.pipettes, water) is some(quickest) { waters.push(quickest) }
+      for of_water in waters {
+        by_aliquot = microliters_off(of_aliquot) * (1.0 / F64(aliquot) - 1.0 / F64(size))
+        scatters.push(by_aliquot.hypot(microliters_off(of_water) / F64(size)))
       }
     }
-
-    if found.min_by(scatter => scatter) is some(least) { model.scatters[solution] = least }
   }
 
-  model
+  scatters
 }
 
-fn Model.mixes(self, ratio: Int) -> List<Mix> {
-  var volumes = copy round_numbers, mixes = List<Mix>()
-  for pipette in @trial.pipettes {
-    volumes.extend([pipette.smallest.units, pipette.largest.units])
-  }
+fn microliters_off(effort: Effort) -> F64 { F64(effort.1) / 10.0 }
 
-  for volume in volumes {
-    size = volume * ratio
-    if size > @trial.settings.largest_batch.units { continue }
-    var waters = @with_one_pipette(size - volume)
-    if @rack.measure(size - volume) is some(quickest) { waters.push(quickest) }
-    for aliquot in @with_one_pipette(volume) {
-      for water in waters { mixes.push(Mix { size, aliquot, water }) }
-    }
-  }
-
-  mixes
-}
-
-fn Model.with_one_pipette(self, volume: Microliters) -> List<List<Transfer>> {
-  ways = List.filled_by(@trial.pipettes.size, at => measure.split(@trial.pipettes, at, volume))
-  ways.filter_map(way => way)
+pub fn Model.can_measure(self, volume: Int) -> Bool {
+  water_model.with_any(@trial.pipettes, volume) is not none
 }
 
 pub fn Model.can_make(self, bath: Bath) -> Bool {
-  @can_fill(bath.volume.units, bath.recipe.map(ingredient => @doses(bath, ingredient)))
+  allowed = F64(@trial.settings.allowed_error)
+  @can_fill(bath.volume.units, bath.recipe.map(ingredient => @doses(bath, ingredient, allowed)))
 }
 
 fn Model.can_fill(self, room: Int, doses: [List<Int>]) -> Bool {
   if room < 0 or doses.any(volumes => volumes.is_empty()) { return false }
-  first = doses.first() else return @rack.can_measure(room)
+  first = doses.first() else return @can_measure(room)
   first.any(volume => @can_fill(room - volume, doses[1..]))
 }
 
-// Returns each volume, of any solution, that doses the ingredient within the allowed error.
-pub fn Model.doses(self, bath: Bath, ingredient: Ingredient) -> List<Int> {
+// Returns each volume, of any solution, that doses the ingredient within `allowed` percent.
+pub fn Model.doses(self, bath: Bath, ingredient: Ingredient, allowed: F64) -> List<Int> {
   var volumes = Set<Int>()
   for solution, scatter in @scatters {
     stock = @trial.stocks[solution.stock]
     if stock.dye != ingredient.dye { continue }
-    ideal = bath.ideal_microliters(ingredient, stock) * F64(solution.factor)
-    for pipette in @trial.pipettes {
-      volumes.extend(@marks(pipette, ideal, scatter, bath.volume.units))
-    }
+    target = Target { bath, ingredient, stock, factor: solution.factor, scatter }
+    for pipette in @trial.pipettes { volumes.extend(target.marks(pipette, allowed)) }
   }
 
   volumes.keys()
 }
 
+// One ingredient, to be dosed from one solution.
+data Target { bath: Bath, ingredient: Ingredient, stock: Stock, factor: Int, scatter: F64 }
+
+// In percent.
+fn Target.error(self, volume: Int, effort: Effort) -> F64 {
+  wanted = F64(@bath.fabric) * F64(@ingredient.percent) / 100.0
+  grams_per_microliter = F64(@stock.strength) / F64(@factor) / 1e6
+  given = F64(volume) * grams_per_microliter
+  spread = (microliters_off(effort) * grams_per_microliter).hypot(given * @scatter)
+  100.0 * ((given - wanted).abs() + spread) / wanted
+}
+
 // A dose goes to the next mark up or down, or to whichever of the pipette's marks is the most
-// exact.
-fn Model.marks(self, pipette: Pipette, ideal: F64, scatter: F64, room: Int) -> List<Int> {
-  allowed = @trial.settings.allowed_error
-  leeway = ideal * F64(allowed) / 100.0 + 1.0
+// exact. Where the ideal volume is right on a mark, its last bit decides which neighbor counts as
+// the next, so that one number is the trial's own. No error depends on it.
+fn Target.marks(self, pipette: Pipette, allowed: F64) -> List<Int> {
+  ideal = @bath.ideal_microliters(@ingredient, @stock) * F64(@factor)
+  (room, leeway) = (@bath.volume.units, ideal * allowed / 100.0 + 1.0)
   if ideal - leeway > F64(room) { return [] }
 
   step = pipette.step.units
   first = ((ideal - leeway) / F64(step)).to_int() else panic("it fits in the bath")
   last = ((ideal + leeway) / F64(step)).to_int() else panic("it nearly fits in the bath")
-  var within = List<(Microliters, F64)>()
+  var errors = List<(Int, F64)>()
   for mark in max(first, 1)..=last {
-    volume = Microliters(mark * step)
-    strokes = measure.strokes_for(pipette, volume) else continue
-    error = DoseError(ideal, volume, measure.stroke_tolerance(pipette, strokes), scatter).expected()
-    if accuracy.is_allowed(error, allowed) { within.push((volume, error)) }
+    effort = water_model.with_one(pipette, mark * step) else continue
+    errors.push((mark * step, @error(mark * step, effort)))
   }
 
-  (most_exact, _) = within.min_by(((_, error)) => error) else return []
-  nearest = measure.nearest_volumes(pipette, ideal)
-  within
-    .filter(((volume, _)) => volume <= room and (volume == most_exact or nearest.has(volume)))
-    .map(((volume, _)) => Int(volume))
+  candidates = [
+    errors.last_where(((volume, _)) => F64(volume) <= ideal),
+    errors.first_where(((volume, _)) => F64(volume) > ideal),
+    errors.min_by(((_, error)) => error),
+  ]
+
+  candidates.filter_map(candidate => {
+    (volume, error) = try candidate
+    if volume <= room and error <= allowed + 1e-9 { some(volume) } else { none }
+  })
 }

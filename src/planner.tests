@@ -3,7 +3,7 @@ import ./accuracy
 import ./example
 import ./helpers { bath_of, trial_of }
 import ./measure
-import ./model { Model, every_dilution }
+import ./model { Model }
 import ./plan { Factor }
 import ./trial {
   ErrorPercent, Grams, GramsPerLiter, Ingredient, SpareMilliliters, Milliliters, Name, Percent,
@@ -153,7 +153,7 @@ fn trial_from(shades: [Shade]) -> Trial {
 // Making the plan at all shows that it passed the check of the rules.
 fn check_plan(trial: Trial) {
   plan = make_plan(trial)
-  with_everything = Model.new(trial, every_dilution(trial))
+  with_everything = Model.new(trial)
   for at, outcome in plan.draft.outcomes {
     bath = trial.baths[at]
     expect (outcome is :made(_)) == with_everything.can_make(bath)
@@ -162,7 +162,10 @@ fn check_plan(trial: Trial) {
     alone = Trial { ..trial, baths: [bath] }
     expect is_all_made(alone) == (outcome is :made(_))
 
-    if outcome is :refused(:too_coarse(dye, error)) { check_figure(alone, dye, error) }
+    if outcome is :refused(:too_coarse(dye, error)) {
+      check_figure(alone, with_everything, dye, error)
+    }
+
     if outcome is :made(filling) {
       error = accuracy.bath_error(plan, bath, filling)
       expect error <= F64(trial.settings.allowed_error) + 1e-6
@@ -174,7 +177,10 @@ fn check_plan(trial: Trial) {
   for made in plan.draft.dilutions {
     expect plan.draft.drawn_from(made.solution) > 0
     expect made.mix.size <= trial.settings.largest_batch.units
-    expect loses_a_bath(plan, Model.new(trial, solutions.filter(other => other != made.solution)))
+    expect loses_a_bath(
+      plan,
+      with_everything.with_only(solutions.filter(other => other != made.solution)),
+    )
   }
 }
 
@@ -186,16 +192,14 @@ fn tightest_limit(error: F64) -> ErrorPercent {
 
 // The figure that's printed for the trial's only bath has to be the least that would do for the
 // dye.
-fn check_figure(trial: Trial, dye: Name, error: F64) {
+fn check_figure(trial: Trial, model: Model, dye: Name, error: F64) {
   bath = trial.baths[0]
   words = wording.explanation(trial, bath, :too_coarse(dye, error))
   printed = words.words().filter_map(word => word.to_float())[0]
 
   ingredient = bath.recipe.first_where(listed => listed.dye == dye) else panic("it's in the recipe")
   just_under = tightest_limit(min(printed - 0.01, 50.0))
-  expect Model.new(allowing(just_under, trial), every_dilution(trial))
-    .doses(bath, ingredient)
-    .is_empty()
+  expect model.doses(bath, ingredient, F64(just_under)).is_empty()
 
   if printed > 50.0 { return }  // The form doesn't take such a limit.
   retried = make_plan(allowing(tightest_limit(printed), trial)).draft.outcomes[0]

@@ -1,5 +1,6 @@
 import ./example
 import ./trial { Milliliters, Tolerance }
+import ./water_model { Effort }
 
 fn strokes_of(rack: Rack, volume: Int) -> List<(Int, Int)> {
   transfers = rack.measure(volume) else panic("it can be measured")
@@ -53,6 +54,7 @@ test "it needs as few strokes as trying every mark does" (scales: [(Small, Small
 
     fewest.push(counts.min())
     expect rack.measure(volume).map(found => measure.stroke_count(found)) == fewest[volume]
+    expect effort_of(rack, volume) == water_model.with_any(pipettes, volume)
     for transfer in rack.measure(volume) else [] {
       expect has_mark(pipettes[transfer.pipette], transfer.volume)
     }
@@ -61,4 +63,20 @@ test "it needs as few strokes as trying every mark does" (scales: [(Small, Small
 
 fn has_mark(pipette: Pipette, volume: Int) -> Bool {
   pipette.smallest.units <= volume <= pipette.largest.units and volume % pipette.step.units == 0
+}
+
+fn effort_of(rack: Rack, volume: Int) -> Effort? {
+  transfers = try rack.measure(volume)
+  tolerance = transfers.sum(each => each.times * rack.pipettes[each.pipette].tolerance.units)
+  (measure.stroke_count(transfers), tolerance)
+}
+
+test "up to 5,000 mL, it takes the fewest and finest strokes" {
+  cylinder = Pipette { name: "Cylinder", smallest: 50, largest: 500, step: 5, tolerance: 2.5 }
+  pipettes = example.trial().pipettes + [cylinder]
+  rack = Rack.new(pipettes, 5_000_000)
+  for volume in 0..=5_000_000 by 15_625 {
+    expect effort_of(rack, volume) == water_model.with_any(pipettes, volume)
+    expect effort_of(rack, volume / 10 * 10) == water_model.with_any(pipettes, volume / 10 * 10)
+  }
 }
