@@ -4,10 +4,10 @@ import ./example
 import ./helpers { bath_of, trial_of }
 import ./measure
 import ./model { Model }
-import ./plan { Factor }
+import ./plan { Factor, Problem }
 import ./trial {
-  ErrorPercent, Grams, GramsPerLiter, Ingredient, SpareMilliliters, Milliliters, Name, Percent,
-  Pipette, Settings, Stock, Tolerance,
+  Bath, ErrorPercent, Grams, GramsPerLiter, Ingredient, SpareMilliliters, Milliliters, Name,
+  Percent, Pipette, Settings, Stock, Tolerance,
 }
 import ./wording
 
@@ -162,6 +162,7 @@ fn check_plan(trial: Trial) {
     alone = Trial { ..trial, baths: [bath] }
     expect is_all_made(alone) == (outcome is :made(_))
 
+    if outcome is :refused(problem) { check_reason(trial, with_everything, bath, problem) }
     if outcome is :refused(:too_coarse(dye, error)) {
       check_figure(alone, with_everything, dye, error)
     }
@@ -182,6 +183,37 @@ fn check_plan(trial: Trial) {
       with_everything.with_only(solutions.filter(other => other != made.solution)),
     )
   }
+}
+
+// What the sheet says of a refused bath has to be true.
+fn check_reason(trial: Trial, model: Model, bath: Bath, problem: Problem) {
+  allowed = F64(trial.settings.allowed_error)
+  doses = bath.recipe.map(ingredient => model.doses(bath, ingredient, allowed))
+  least = doses.sum(volumes => volumes.min() else 0)
+  match problem {
+    :no_pipettes => expect trial.pipettes.is_empty()
+    :no_stock(dye) => expect not trial.stocks.any(stock => stock.dye == dye)
+    :volume_off_scale => expect not model.can_measure(bath.volume.units)
+    :too_small(dye) | :too_coarse(dye, _) => expect bath.recipe.find_where(
+      listed => listed.dye == dye
+    ) is some(at) and doses[at].is_empty()
+    :too_large(needed) => {
+      undiluted = undiluted_microliters(trial, bath)
+      expect needed > F64(bath.volume.units)
+      expect needed == F64(least) or (needed / undiluted - 1.0).abs() < 1e-12
+    }
+    :water_off_scale =>
+      expect doses.all(volumes => not volumes.is_empty()) and least <= bath.volume.units
+  }
+}
+
+// Returns the room that the recipe would take, with each dye from its strongest stock.
+fn undiluted_microliters(trial: Trial, bath: Bath) -> F64 {
+  bath.recipe.sum(ingredient => {
+    stocks = trial.stocks.filter(stock => stock.dye == ingredient.dye)
+    strongest = stocks.map(stock => stock.strength).max() else panic("each dye has a stock")
+    F64(bath.fabric) * F64(ingredient.percent) * 1e4 / F64(strongest)
+  })
 }
 
 fn tightest_limit(error: F64) -> ErrorPercent {
@@ -272,6 +304,52 @@ test "the same holds for any weight, strength, percentage, tolerance and limit" 
   (trial.baths[0].fabric, trial.stocks[1].strength) = (fabric, strength)
   (trial.settings.allowed_error, trial.settings.spare) = (allowed, spare)
   trial.pipettes[1].tolerance = tolerance
+  check_plan(trial)
+}
+
+const coarse_pipettes: List<Pipette> = [
+  Pipette { name: "Glass 10", smallest: 1, largest: 10, step: 0.1, tolerance: 0.05 },
+  Pipette { name: "Bulb 25", smallest: 25, largest: 25, step: 25, tolerance: 0.03 },
+  Pipette { name: "Dispenser", smallest: 10, largest: 100, step: 1, tolerance: 0.3 },
+  Pipette { name: "Narrow", smallest: 180, largest: 240, step: 3, tolerance: 1 },
+  Pipette { name: "Cylinder", smallest: 50, largest: 500, step: 5, tolerance: 2.5 },
+  Pipette { name: "Flask", smallest: 2500, largest: 2500, step: 2500, tolerance: 0.8 },
+]
+
+// The scales are coarse so that the rack's table stays small.
+test "the same holds for baths and batches of up to 5,000 mL" (seed: u64) {
+  set_time_limit(120s)
+  var rng = random.new(seed), trial = trial_of([])
+  trial.pipettes = coarse_pipettes.filter(_ => rng.below(3) > 0)
+  trial.settings = Settings {
+    allowed_error: ErrorPercent.units(20 + rng.below(200)),
+    largest_batch: large_volume(edit rng),
+    spare: SpareMilliliters(rng.below(3).pow(10)),
+  }
+
+  for _ in 0..3 {
+    recipe = trial.dyes().first_items(1 + rng.below(3)).map(dye => Ingredient {
+      dye,
+      percent: Percent.units((10 + rng.below(90)) * 10.pow(rng.below(6))),
+    })
+
+    fabric = Grams(1 + rng.below(500))
+    trial.baths.push(Bath { name: "A", fabric, volume: large_volume(edit rng), recipe })
+  }
+
+  check_plan(trial)
+}
+
+fn large_volume(edit rng: random.Rng) -> Milliliters {
+  if rng.below(4) == 0 { 5000 } else { Milliliters(250 + 5 * rng.below(950)) }
+}
+
+test "the same holds for the largest bath and batch on the finest scale" {
+  set_time_limit(120s)
+  var trial = allowing(1, trial_of([bath_of([("Rot", 0.000003), ("Gelb", 40)], volume: 4999.999)]))
+  trial.pipettes.push(p200)
+  trial.settings.largest_batch = 5000
+  expect is_all_made(trial)
   check_plan(trial)
 }
 
