@@ -53,6 +53,7 @@ spec fn follows_the_rules(trial: Trial, draft: Draft) -> Bool {
     and every at in 0..draft.dilutions.size {
       can_be_made(trial, draft.dilutions[..at], draft.dilutions[at])
         and is_enough(trial, draft, draft.dilutions[at])
+        and all_uses(draft, draft.dilutions[at].solution) > 0
     }
 }
 
@@ -69,11 +70,13 @@ spec fn fills_the_bath(trial: Trial, made: [Dilution], bath: Bath, filling: Fill
       == bath.volume.units
 }
 
-// It's a new solution, made from one that's already there, and is as strong as its label says.
+// It's a new solution, made from one that's already there in batches that aren't too large, and is
+// as strong as its label says.
 spec fn can_be_made(trial: Trial, earlier: [Dilution], dilution: Dilution) -> Bool {
   is_at_hand(trial, earlier, dilution.parent)
     and not is_at_hand(trial, earlier, dilution.solution)
     and dilution.solution.stock == dilution.parent.stock
+    and dilution.mix.size <= trial.settings.largest_batch.units
     and can_be_set(dilution.mix.aliquot, trial.pipettes)
     and can_be_set(dilution.mix.water, trial.pipettes)
     and volume_of(dilution.mix.aliquot) + volume_of(dilution.mix.water) == dilution.mix.size
@@ -133,8 +136,9 @@ fn is_sound(trial: Trial, draft: Draft) -> Bool {
 
   for at, dilution in draft.dilutions {
     if not is_sound_dilution(trial, draft.dilutions[..at], dilution) { return false }
-    needed = draft.drawn_from(dilution.solution) + trial.settings.spare.units
-    if dilution.batches * dilution.mix.size < needed { return false }
+    drawn = draft.drawn_from(dilution.solution)
+    if drawn <= 0 { return false }
+    if dilution.batches * dilution.mix.size < drawn + trial.settings.spare.units { return false }
   }
 
   true
@@ -161,6 +165,7 @@ fn is_sound_dilution(trial: Trial, earlier: [Dilution], dilution: Dilution) -> B
   exists(trial, earlier, parent)
     and not exists(trial, earlier, solution)
     and solution.stock == parent.stock
+    and mix.size <= trial.settings.largest_batch.units
     and are_on_scale(mix.aliquot, trial.pipettes)
     and are_on_scale(mix.water, trial.pipettes)
     and total(mix.aliquot) + total(mix.water) == mix.size

@@ -84,3 +84,18 @@ test "a dilution that isn't as strong as its label is refused" {
   draft.dilutions[1].parent = stock
   expect not is_accepted(draft)
 }
+
+test "a batch that's over the largest is refused" {
+  var trial = one_bath()
+  trial.settings.largest_batch = 10
+  expect is_accepted(by_hand(), trial)
+  trial.settings.largest_batch = 9.999
+  expect not is_accepted(by_hand(), trial)
+}
+
+test "a dilution that nothing draws from is refused" {
+  var draft = by_hand()
+  solution = Solution { stock: 1, factor: 10 }
+  draft.dilutions.push(Dilution { ..draft.dilutions[0], solution, parent: Solution { stock: 1 } })
+  expect not is_accepted(draft)
+}
