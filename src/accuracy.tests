@@ -8,12 +8,12 @@ fn once(pipette: Size, volume: Microliters) -> List<Transfer> {
 }
 
 test "rounding and scatter add up, whichever way the rounding goes" {
-  error = DoseError(1000.0, each(990, 1010), 6.0, 0.0)
+  error = DoseError(1000.0, each(990.0, 1010.0), 6.0, 0.0)
   expect error.expected().to_fixed(3) == "1.600"
 }
 
 test "an error that's exactly at the limit is allowed" {
-  expect is_allowed(DoseError(350.0, 350, 7.0, 0.0).expected(), 2)
+  expect is_allowed(DoseError(350.0, 350.0, 7.0, 0.0).expected(), 2)
   expect not is_allowed(2.001, 2)
 }
 

@@ -13,7 +13,7 @@ pub type Shelf = List<List<Source>>
 pub data Draw { pipette: Size, volume: Microliters, strokes: Int, ideal: F64, tolerance: F64 }
 
 pub fn Draw.error(self, source_scatter: F64) -> F64 {
-  DoseError(@ideal, @volume, @tolerance, source_scatter).expected()
+  DoseError(@ideal, F64(@volume), @tolerance, source_scatter).expected()
 }
 
 // The draws for one ingredient, from each dilution of one stock.

@@ -31,11 +31,20 @@ pub fn stroke_count(transfers: [Transfer]) -> Int { transfers.sum(transfer => In
 // Returns how far that many strokes may be off, in microliters. A pipette tends to be off the same
 // way each time, so they add up in full.
 pub fn stroke_tolerance(pipette: Pipette, strokes: Int) -> F64 {
-  F64(pipette.tolerance) * 1000.0 * F64(strokes)
+  F64(pipette.tolerance.units * strokes) / 10.0
+}
+
+// In tenths of a microliter, so that the sum doesn't depend on how the strokes are grouped.
+pub spec fn tolerance_of(transfers: [Transfer], pipettes: [Pipette]) -> Int {
+  transfers.sum(
+    transfer => (pipettes.get(transfer.pipette)?.tolerance.units else 0) * transfer.times
+  )
 }
 
 pub fn tolerance(transfers: [Transfer], pipettes: [Pipette]) -> F64 {
-  transfers.sum(transfer => stroke_tolerance(pipettes[transfer.pipette], transfer.times))
+  claim identical(result, F64(tolerance_of(transfers, pipettes)) / 10.0)
+
+  F64(transfers.sum(transfer => pipettes[transfer.pipette].tolerance.units * transfer.times)) / 10.0
 }
 
 // Returns the fewest times that the pipette has to be filled to deliver the volume, if it can.

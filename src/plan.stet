@@ -1,7 +1,8 @@
 // A plan for a trial, and the rules that it has to meet. The planner may propose anything, but a
 // Plan only comes from `Plan.checked`, so no sheet is written for one that breaks a rule.
+import ./accuracy { dose_error, error_of, is_allowed }
 import ./measure { Microliters, Transfer, is_on_scale, total, volume_of }
-import ./trial { Bath, Name, Pipette, Trial }
+import ./trial { Bath, Ingredient, Name, Pipette, Trial }
 
 pub const max_factor = 1_000_000
 
@@ -57,17 +58,32 @@ spec fn follows_the_rules(trial: Trial, draft: Draft) -> Bool {
     }
 }
 
-// Each dye of the recipe is dosed from a solution of that dye, and the bath is exactly full.
+// Each dye of the recipe has its dose, and the bath is exactly full.
 spec fn fills_the_bath(trial: Trial, made: [Dilution], bath: Bath, filling: Filling) -> Bool {
   filling.doses.size == bath.recipe.size
     and every at in 0..filling.doses.size {
-      is_at_hand(trial, made, filling.doses[at].solution)
-        and trial.stocks[filling.doses[at].solution.stock].dye == bath.recipe[at].dye
-        and can_be_set(filling.doses[at].transfers, trial.pipettes)
+      is_dose_of(trial, made, bath, bath.recipe[at], filling.doses[at])
     }
     and can_be_set(filling.water, trial.pipettes)
     and filling.doses.sum(dose => volume_of(dose.transfers)) + volume_of(filling.water)
       == bath.volume.units
+}
+
+// It's from a solution of that dye, and its expected error is within the limit.
+spec fn is_dose_of(
+  trial: Trial,
+  made: [Dilution],
+  bath: Bath,
+  ingredient: Ingredient,
+  dose: Dose,
+) -> Bool {
+  is_at_hand(trial, made, dose.solution)
+    and trial.stocks[dose.solution.stock].dye == ingredient.dye
+    and can_be_set(dose.transfers, trial.pipettes)
+    and is_allowed(
+      error_of(trial, made, bath, ingredient, dose).expected(),
+      trial.settings.allowed_error,
+    )
 }
 
 // It's a new solution, made from one that's already there in batches that aren't too large, and is
@@ -107,6 +123,54 @@ spec fn is_at_hand(trial: Trial, made: [Dilution], solution: Solution) -> Bool {
 
 spec fn can_be_set(transfers: [Transfer], pipettes: [Pipette]) -> Bool {
   every transfer in transfers { is_on_scale(transfer, pipettes) }
+}
+
+// No swatch gets the wrong shade. The grams of dye in each dose are the recipe's share of the
+// fabric's weight, give or take the allowed error. This is worked out without the formula for the
+// expected error, so a slip in that can't hide here.
+pub proof fn gives_the_recipe(plan: Plan, row: Size, at: Size) {
+  require row < plan.trial.baths.size, at < plan.trial.baths[row].recipe.size
+
+  claim if plan.draft.outcomes[row] is :made(filling) {
+    has_the_dye(
+      plan.trial,
+      plan.trial.baths[row],
+      plan.trial.baths[row].recipe[at],
+      filling.doses[at],
+    )
+  }
+
+  bath = plan.trial.baths[row]
+  if plan.draft.outcomes[row] is :made(filling) {
+    dose = filling.doses[at]
+    prove 0 <= volume_of(dose.transfers) <= bath.volume.units
+    exact_enough_is_close(plan.trial, plan.draft.dilutions, bath, bath.recipe[at], dose)
+  }
+}
+
+spec fn has_the_dye(trial: Trial, bath: Bath, ingredient: Ingredient, dose: Dose) -> Bool {
+  stock = trial.stocks.get(dose.solution.stock) else return false
+  given = F64(volume_of(dose.transfers)) * F64(stock.strength) / F64(dose.solution.factor) / 1e6
+  wanted = F64(bath.fabric) * F64(ingredient.percent) / 100.0
+  stock.dye == ingredient.dye
+    and (given / wanted - 1.0).abs() * 100.0 <= F64(trial.settings.allowed_error) + 1e-8
+}
+
+proof fn exact_enough_is_close(
+  trial: Trial,
+  made: [Dilution],
+  bath: Bath,
+  ingredient: Ingredient,
+  dose: Dose,
+) {
+  require is_dose_of(trial, made, bath, ingredient, dose)
+  require 0 <= volume_of(dose.transfers) <= bath.volume.units
+
+  claim has_the_dye(trial, bath, ingredient, dose)
+
+  error = error_of(trial, made, bath, ingredient, dose)
+  prove error.scatter >= 0.0
+  prove is_allowed(error.rounding.abs(), trial.settings.allowed_error)
 }
 
 // Returns how many microliters of the solution go into baths and further dilutions.
@@ -152,6 +216,8 @@ fn is_sound_filling(trial: Trial, made: [Dilution], bath: Bath, filling: Filling
     if not exists(trial, made, dose.solution) { return false }
     if trial.stocks[dose.solution.stock].dye != bath.recipe[at].dye { return false }
     if not are_on_scale(dose.transfers, trial.pipettes) { return false }
+    error = dose_error(trial, made, bath, bath.recipe[at], dose).expected()
+    if not is_allowed(error, trial.settings.allowed_error) { return false }
   }
 
   dyes = filling.doses.sum(dose => total(dose.transfers))

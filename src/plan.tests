@@ -99,3 +99,32 @@ test "a dilution that nothing draws from is refused" {
   draft.dilutions.push(Dilution { ..draft.dilutions[0], solution, parent: Solution { stock: 1 } })
   expect not is_accepted(draft)
 }
+
+test "a dose that's doubled, halved or empty is refused, even if the water makes up for it" {
+  (transfers, water) =
+    each((once(2, 16_000), 84_000), (once(1, 4000), 96_000), (List<Transfer>(), 100_000))
+  doses: List<Dose> = [Dose { solution: hundredth, transfers }]
+  var draft = by_hand(Filling { doses, water: once(2, water) }), trial = one_bath()
+
+  // A second bath draws from the dilution, so that only the dose is at fault.
+  trial.baths.push(trial.baths[0])
+  draft.dilutions[1].batches = 3
+  draft.outcomes.push(:made(filling()))
+  expect not is_accepted(draft, trial)
+  draft.outcomes[0] = :made(filling())
+  expect is_accepted(draft, trial)
+}
+
+// The dose's own stroke is 0.625 %, and with its two dilutions it comes to 1.214 %.
+test "a dose is refused as soon as its expected error is over the limit" {
+  var trial = one_bath()
+  trial.settings.allowed_error = 1.22
+  expect is_accepted(by_hand(), trial)
+  trial.settings.allowed_error = 1.21
+  expect not is_accepted(by_hand(), trial)
+}
+
+test "a dose that's between marks is refused" {
+  doses: List<Dose> = [Dose { solution: hundredth, transfers: once(1, 3950) + once(1, 4050) }]
+  expect not is_accepted(by_hand(Filling { ..filling(), doses }))
+}
