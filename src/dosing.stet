@@ -1,10 +1,12 @@
 // Choosing the doses of one bath from the solutions that are at hand.
+part proofs/dosing
+
 import ./accuracy { DoseError }
 import ./measure { Microliters }
 import ./mixing { Source }
 import ./plan { Dose, Factor, Filling, Problem, Solution }
 import ./rack { Rack }
-import ./trial { Bath, ErrorPercent, Ingredient, Trial }
+import ./trial { Bath, ErrorPercent, Ingredient, Pipette, Trial }
 
 // The solutions that are at hand, for each of the trial's stocks.
 pub type Shelf = List<List<Source>>
@@ -16,38 +18,130 @@ pub fn Draw.error(self, source_scatter: F64) -> F64 {
   DoseError(@ideal, F64(@volume), @tolerance, source_scatter).expected()
 }
 
+// `cost` is a measure of the dose's error and work.
+pub data Choice { solution: Solution, draw: Draw, cost: F64 }
+
+// Whether there's any way to make the bath from this shelf.
+pub spec fn is_possible(trial: Trial, bath: Bath, shelf: Shelf, rack: Rack) -> Bool {
+  rack.reaches(bath.volume.units)
+    and any picks: List<Choice> { makes_the_bath(trial, bath, shelf, rack, picks) }
+}
+
+// There's a dose for each ingredient, and they leave room that can be measured as water.
+pub spec fn makes_the_bath(
+  trial: Trial,
+  bath: Bath,
+  shelf: Shelf,
+  rack: Rack,
+  picks: [Choice],
+) -> Bool {
+  picks.size == bath.recipe.size
+    and every at in 0..picks.size { is_choice(trial, bath, bath.recipe[at], shelf, picks[at]) }
+    and rack.reaches(bath.volume.units - room_taken(picks))
+}
+
+pub spec fn room_taken(picks: [Choice]) -> Int { picks.sum(choice => choice.draw.volume) }
+
+// It's a draw of the right dye, from a solution on the shelf, and is within the allowed error.
+pub spec fn is_choice(
+  trial: Trial,
+  bath: Bath,
+  ingredient: Ingredient,
+  shelf: Shelf,
+  choice: Choice,
+) -> Bool {
+  stock = trial.stocks.get(choice.solution.stock) else return false
+  ideal = bath.ideal_microliters(ingredient, stock) * F64(choice.solution.factor)
+  stock.dye == ingredient.dye
+    and is_draw(trial.pipettes, ideal, bath.volume.units, choice.draw)
+    and is_exact_from(shelf, choice, trial.settings.allowed_error)
+}
+
+pub spec fn is_exact_from(shelf: Shelf, choice: Choice, allowed: ErrorPercent) -> Bool {
+  choice.solution.stock < shelf.size and any source in shelf[choice.solution.stock] {
+    source.factor == choice.solution.factor
+      and accuracy.is_allowed(choice.draw.error(source.scatter), allowed)
+  }
+}
+
+// It's one of the volumes that are tried for this dose with this pipette, and fits in the bath.
+pub spec fn is_draw(pipettes: [Pipette], ideal: F64, room: Int, draw: Draw) -> Bool {
+  pipette = pipettes.get(draw.pipette) else return false
+  measure.is_dose_volume(pipette, ideal, draw.volume)
+    and draw.volume <= room
+    and draw.strokes == draw.volume.ceil_div(pipette.largest.units)
+    and identical(draw.ideal, ideal)
+    and identical(draw.tolerance, F64(pipette.tolerance.units * draw.strokes) / 10.0)
+}
+
 // The draws for one ingredient, from each dilution of one stock.
 data Offer { stock: Size, draws: Map<Factor, List<Draw>> }
 
 // All that could go into a bath, worked out once, since the search tries many shelves on it.
-pub type Demand { bath: Bath, allowed: ErrorPercent, offers: List<List<Offer>> }
+pub type Demand {
+  pub readonly trial: ProofOnly<Trial>,
+  pub readonly bath: Bath,
+  allowed: ErrorPercent,
+  offers: List<List<Offer>>,
+}
+  claim @allowed == @trial.settings.allowed_error
+  claim @offers.size == @bath.recipe.size
+    and every at in 0..@offers.size { are_the_offers(@trial, @bath, @bath.recipe[at], @offers[at]) }
 
 pub fn Demand.new(trial: Trial, bath: Bath) -> Demand {
+  claim result.trial == trial and result.bath == bath
+
   offers = bath.recipe.map(ingredient => offers_for(trial, bath, ingredient))
-  Demand { bath, allowed: trial.settings.allowed_error, offers }
+  Demand { trial: proof_only(trial), bath, allowed: trial.settings.allowed_error, offers }
 }
 
 fn offers_for(trial: Trial, bath: Bath, ingredient: Ingredient) -> List<Offer> {
+  claim are_the_offers(trial, bath, ingredient, result)
+
   var offers = List<Offer>()
   for index, stock in trial.stocks {
-    if stock.dye != ingredient.dye { continue }
-    of_stock = bath.ideal_microliters(ingredient, stock)
-    var draws = Map<Factor, List<Draw>>()
-    draws[1] = draws_near(trial, of_stock, bath.volume.units)
-    for factor in mixing.factors {
-      draws[factor] = draws_near(trial, of_stock * F64(factor), bath.volume.units)
-    }
-
-    offers.push(Offer { stock: index, draws })
+    if stock.dye == ingredient.dye { offers.push(offer_from(trial, bath, ingredient, index)) }
   }
 
   offers
 }
 
-fn draws_near(trial: Trial, ideal: F64, room: Int) -> List<Draw> {
+fn offer_from(trial: Trial, bath: Bath, ingredient: Ingredient, stock: Size) -> Offer {
+  require stock < trial.stocks.size
+
+  claim result.stock == stock and has_its_draws(trial, bath, ingredient, result)
+
+  of_stock = bath.ideal_microliters(ingredient, trial.stocks[stock])
+  var draws = Map<Factor, List<Draw>>()
+  for factor in [Factor(1)] + mixing.factors {
+    draws[factor] = draws_near(trial.pipettes, of_stock * F64(factor), bath.volume.units)
+  }
+
+  Offer { stock, draws }
+}
+
+fn draws_near(pipettes: [Pipette], ideal: F64, room: Int) -> List<Draw> {
+  claim are_the_draws(pipettes, ideal, room, result)
+
   var draws = List<Draw>()
-  for index, pipette in trial.pipettes {
-    for volume in measure.dose_volumes(pipette, ideal) {
+  for index, pipette in pipettes {
+    invariant are_the_draws(pipettes[..index], ideal, room, draws)
+
+    volumes = measure.dose_volumes(pipette, ideal)
+    prove every volume: Microliters {
+      measure.is_dose_volume(pipette, ideal, volume) == volumes.has(volume)
+    }
+
+    for done, volume in volumes {
+      invariant every draw in draws { is_draw(pipettes[..index + 1], ideal, room, draw) }
+      invariant every draw: Draw {
+        if is_draw(pipettes, ideal, room, draw)
+            and (draw.pipette < index
+              or draw.pipette == index and volumes[..done].has(draw.volume)) {
+          any found in draws { identical(found, draw) }
+        }
+      }
+
       if volume > room { continue }
       strokes = measure.strokes_for(pipette, volume) else panic("it can deliver these volumes")
       tolerance = measure.stroke_tolerance(pipette, strokes)
@@ -62,34 +156,75 @@ pub fn Demand.needs(self, dye: Str) -> Bool {
   @bath.recipe.any(ingredient => ingredient.dye == dye)
 }
 
-// `cost` is a measure of the dose's error and work.
-pub data Choice { solution: Solution, draw: Draw, cost: F64 }
-
 // One more stroke is worth it if it saves this share of the allowed error.
 const stroke_cost = 0.4
 
-fn for_each_draw(offers: [Offer], shelf: Shelf, visit: fn(Solution, Draw, F64)) {
-  for offer in offers {
-    for source in shelf[offer.stock] {
-      draws = offer.draws.get(source.factor) else panic("every factor has its draws")
-      solution = Solution { stock: offer.stock, factor: source.factor }
-      for draw in draws { visit(solution, draw, draw.error(source.scatter)) }
-    }
-  }
+fn Offer.draws_from(self, source: Source) -> read List<Draw> {
+  @draws.get(source.factor) else panic("every factor has its draws")
 }
 
 // Returns the draws that are exact enough for one ingredient, with the best first.
-fn Demand.choices(self, offers: [Offer], shelf: Shelf) -> List<Choice> {
-  var choices = List<Choice>()
-  for_each_draw(offers, shelf, (solution, draw, error) => {
-    if accuracy.is_allowed(error, @allowed) {
-      cost = error / F64(@allowed) + stroke_cost * F64(draw.strokes)
-      choices.push(Choice { solution, draw, cost })
-    }
-  })
+fn Demand.choices(self, at: Size, shelf: Shelf) -> List<Choice> {
+  require at < @offers.size
 
+  claim are_the_choices(@trial, @bath, @bath.recipe[at], shelf, result)
+
+  var choices = List<Choice>()
+  for done, offer in @offers[at] {
+    invariant every choice in choices { is_choice(@trial, @bath, @bath.recipe[at], shelf, choice) }
+    invariant every earlier in @offers[at][..done] { @covers(choices, earlier, shelf) }
+
+    @add_choices(edit choices, offer, shelf)
+  }
+
+  prove every choice: Choice {
+    if is_choice(@trial, @bath, @bath.recipe[at], shelf, choice) {
+      has_volume(choices, choice.draw.volume)
+    }
+  } by {
+    is_covered(self, at, shelf, choices, choice)
+  }
+
+  spec unsorted = choices
   choices.sort_by(choice => choice.cost)
+  prove keeps_volumes(unsorted, choices)
   choices
+}
+
+fn Demand.add_choices(self, edit choices: List<Choice>, offer: Offer, shelf: Shelf) {
+  claim keeps_volumes(old choices, choices) and @covers(choices, offer, shelf)
+  claim every choice in choices {
+    is_among(choice, old choices) or @is_offered(choice, offer, shelf)
+  }
+
+  for done, source in shelf[offer.stock] {
+    invariant keeps_volumes(old choices, choices)
+    invariant every choice in choices {
+      is_among(choice, old choices) or @is_offered(choice, offer, shelf)
+    }
+
+    invariant every earlier in shelf[offer.stock][..done] {
+      @covers_source(choices, offer, earlier)
+    }
+
+    solution = Solution { stock: offer.stock, factor: source.factor }
+    draws = offer.draws_from(source)
+    spec before = choices
+    for tried, draw in draws {
+      invariant keeps_volumes(before, choices)
+      invariant every choice in choices {
+        is_among(choice, old choices) or @is_offered(choice, offer, shelf)
+      }
+
+      invariant @covers_draws(choices, draws[..tried], source)
+
+      error = draw.error(source.scatter)
+      if accuracy.is_allowed(error, @allowed) {
+        cost = error / F64(@allowed) + stroke_cost * F64(draw.strokes)
+        choices.push(Choice { solution, draw, cost })
+      }
+    }
+  }
 }
 
 // A search for one choice for each ingredient, such that the rest of the bath can be measured as
@@ -102,7 +237,15 @@ data Fitting {
 }
 
 fn Demand.fitting(self, shelf: Shelf) -> Fitting? {
-  choices = @offers.map(offers => @choices(offers, shelf))
+  claim if result is some(fitting) {
+    @has_the_choices(shelf, fitting.choices) and fitting.is_fresh()
+  }
+
+  claim if result is none {
+    any ingredient in @bath.recipe { are_the_choices(@trial, @bath, ingredient, shelf, []) }
+  }
+
+  choices = List.filled_by(@offers.size, at => @choices(at, shelf))
   var least = List.filled(choices.size + 1, 0)
   for at, candidates in reverse choices {
     smallest = try candidates.min_by(choice => choice.draw.volume)
@@ -115,11 +258,28 @@ fn Demand.fitting(self, shelf: Shelf) -> Fitting? {
 // Picks the remaining ingredients. It tries everything before it gives up, so adding a solution to
 // the shelf never spoils a bath.
 fn Fitting.complete(edit self, rack: Rack, room: Int) -> Bool {
+  proved require @is_on_track(rack)
+
+  claim identical(@choices, old @choices) and @least == old @least and @is_on_track(rack)
+  claim if result {
+    @picked.size == @choices.size
+      and rack.reaches(room + room_taken(old @picked) - room_taken(@picked))
+  } else {
+    identical(@picked, old @picked) and not fits(@choices, rack, @picked.size, room)
+  }
+
   at = @picked.size
   if at == @choices.size { return rack.can_measure(room) }
+  proof takes_the_least(@choices, @least, rack, at, room)
   if room < @least[at] or @dead_ends.has((at, room)) { return false }
 
   for index in 0..@choices[at].size {
+    invariant identical(@choices, old @choices) and @least == old @least and @is_on_track(rack)
+    invariant identical(@picked, old @picked)
+    invariant every tried in @choices[at][..index] {
+      not fits(@choices, rack, at + 1, room - tried.draw.volume)
+    }
+
     choice = @choices[at][index]
     @picked.push(choice)
     if @complete(rack, room - choice.draw.volume) { return true }
@@ -132,8 +292,19 @@ fn Fitting.complete(edit self, rack: Rack, room: Int) -> Bool {
 
 // Returns a choice for each ingredient, if the bath can be made from this shelf.
 pub fn Demand.pick(self, shelf: Shelf, rack: Rack) -> List<Choice>? {
+  claim (result is not none) == is_possible(@trial, @bath, shelf, rack)
+  claim if result is some(picks) { makes_the_bath(@trial, @bath, shelf, rack, picks) }
+
   if not rack.can_measure(@bath.volume.units) { return none }
   var fitting = try @fitting(shelf)
+  prove every picks: List<Choice> {
+    if makes_the_bath(@trial, @bath, shelf, rack, picks) {
+      fits(fitting.choices, rack, 0, @bath.volume.units)
+    }
+  } by {
+    picks_fit(fitting.choices, rack, picks, 0, @bath.volume.units)
+  }
+
   if fitting.complete(rack, @bath.volume.units) { fitting.picked } else { none }
 }
 
@@ -167,7 +338,7 @@ pub fn Demand.problem(self, trial: Trial, shelf: Shelf, rack: Rack) -> Problem {
   if of_strongest > F64(@bath.volume.units) { return :too_large(of_strongest) }
 
   for at, offers in @offers {
-    if @choices(offers, shelf).is_empty() { return unmeasurable(@bath.recipe[at], offers, shelf) }
+    if @choices(at, shelf).is_empty() { return unmeasurable(@bath.recipe[at], offers, shelf) }
   }
 
   fitting = @fitting(shelf) else panic("each ingredient has a choice")
@@ -177,10 +348,14 @@ pub fn Demand.problem(self, trial: Trial, shelf: Shelf, rack: Rack) -> Problem {
 
 fn unmeasurable(ingredient: Ingredient, offers: [Offer], shelf: Shelf) -> Problem {
   var least_error = F64.infinity(), is_below_every_range = true
-  for_each_draw(offers, shelf, (_, draw, error) => {
-    least_error = min(least_error, error)
-    if F64(draw.volume) <= draw.ideal { is_below_every_range = false }
-  })
+  for offer in offers {
+    for source in shelf[offer.stock] {
+      for draw in offer.draws_from(source) {
+        least_error = min(least_error, draw.error(source.scatter))
+        if F64(draw.volume) <= draw.ideal { is_below_every_range = false }
+      }
+    }
+  }
 
   if is_below_every_range {
     :too_small(ingredient.dye)

@@ -47,8 +47,18 @@ pub fn tolerance(transfers: [Transfer], pipettes: [Pipette]) -> F64 {
   F64(transfers.sum(transfer => pipettes[transfer.pipette].tolerance.units * transfer.times)) / 10.0
 }
 
+// Whether some number of strokes adds up to the volume. The fewest are the likeliest to be in
+// range.
+pub spec fn can_deliver(pipette: Pipette, volume: Int) -> Bool {
+  volume % pipette.step.units == 0
+    and volume.ceil_div(pipette.largest.units) * pipette.smallest.units <= volume
+}
+
 // Returns the fewest times that the pipette has to be filled to deliver the volume, if it can.
 pub fn strokes_for(pipette: Pipette, volume: Microliters) -> Times? {
+  claim (result is not none) == can_deliver(pipette, volume)
+  claim if result is some(strokes) { strokes == volume.ceil_div(pipette.largest.units) }
+
   strokes = volume.ceil_div(pipette.largest.units)
   if volume % pipette.step.units != 0 or strokes * pipette.smallest.units > volume { return none }
   strokes
@@ -58,7 +68,13 @@ pub fn strokes_for(pipette: Pipette, volume: Microliters) -> Times? {
 pub fn split(pipettes: [Pipette], index: Size, volume: Microliters) -> List<Transfer>? {
   require index < pipettes.size
 
+  claim (result is not none) == can_deliver(pipettes[index], volume)
   claim if result is some(transfers) { volume_of(transfers) == volume }
+  claim if result is some(transfers) {
+    tolerance_of(transfers, pipettes)
+      == pipettes[index].tolerance.units * volume.ceil_div(pipettes[index].largest.units)
+  }
+
   claim if result is some(transfers) {
     every transfer in transfers { is_on_scale(transfer, pipettes) }
   }
@@ -75,6 +91,8 @@ pub fn split(pipettes: [Pipette], index: Size, volume: Microliters) -> List<Tran
 
 // Returns the nearest volumes below and above `ideal` that the pipette can deliver.
 pub fn nearest_volumes(pipette: Pipette, ideal: F64) -> List<Microliters> {
+  claim every volume in result { can_deliver(pipette, volume) }
+
   (smallest, largest, step) = (pipette.smallest.units, pipette.largest.units, pipette.step.units)
   whole = ideal.floor().to_int(0, 2 * max_microliters) else return []
   mark_below = whole / step * step
@@ -83,15 +101,47 @@ pub fn nearest_volumes(pipette: Pipette, ideal: F64) -> List<Microliters> {
   // With n strokes it reaches from n × smallest to n × largest, which may leave gaps.
   below = min(mark_below, mark_below / smallest * largest)
   above = max(mark_above, mark_above.ceil_div(largest) * smallest)
+  proof multiple_is_on_scale(largest, step, mark_below / smallest)
+  proof multiple_is_on_scale(smallest, step, mark_above.ceil_div(largest))
+  proof delivers_in(pipette, mark_below / smallest, below)
+  proof delivers_in(pipette, mark_above.ceil_div(largest), above)
   [below, above].filter_map(volume => Microliters.of(volume))
 }
 
 // Returns the volumes that are worth trying for a dose. Stopping at the last full stroke may beat
 // the nearest ones, since it saves a stroke's tolerance.
 pub fn dose_volumes(pipette: Pipette, ideal: F64) -> List<Microliters> {
+  claim every volume in result { can_deliver(pipette, volume) }
+
   nearest = nearest_volumes(pipette, ideal)
   lowest = nearest.first() else return nearest
   excess = lowest % pipette.largest.units
   full = Microliters.of(lowest - excess) else return nearest
+  proof multiple_is_on_scale(
+    pipette.largest.units,
+    pipette.step.units,
+    lowest / pipette.largest.units,
+  )
+  proof delivers_in(pipette, lowest / pipette.largest.units, full)
   if 0.0 < F64(excess) < stroke_tolerance(pipette, 1) { nearest + [full] } else { nearest }
+}
+
+pub spec fn is_dose_volume(pipette: Pipette, ideal: F64, volume: Microliters) -> Bool {
+  opaque
+  dose_volumes(pipette, ideal).has(volume)
+}
+
+proof fn multiple_is_on_scale(mark: Int, step: Int, times: Int) {
+  require step > 0, mark % step == 0
+
+  claim times * mark % step == 0
+
+  prove times * mark == times * (mark / step) * step
+}
+
+proof fn delivers_in(pipette: Pipette, strokes: Int, volume: Int) {
+  require volume % pipette.step.units == 0
+  require strokes * pipette.smallest.units <= volume <= strokes * pipette.largest.units
+
+  claim can_deliver(pipette, volume)
 }

@@ -49,10 +49,21 @@ fn Rack.cost(self, volume: Int) -> Int? {
   if cost == unreachable { none } else { cost }
 }
 
-pub fn Rack.can_measure(self, volume: Int) -> Bool { @cost(volume) is not none }
+pub spec fn Rack.reaches(self, volume: Int) -> Bool {
+  0 <= volume < @costs.size * @unit
+    and volume % @unit == 0
+    and @costs[volume / @unit] != unreachable
+}
+
+pub fn Rack.can_measure(self, volume: Int) -> Bool {
+  claim result == @reaches(volume)
+
+  @cost(volume) is not none
+}
 
 // Delivers exactly this volume, in the fewest strokes.
 pub fn Rack.measure(self, volume: Int) -> List<Transfer>? {
+  claim (result is not none) == @reaches(volume)
   claim if result is some(transfers) { volume_of(transfers) == volume }
   claim if result is some(transfers) {
     every transfer in transfers { is_on_scale(transfer, @pipettes) }
