@@ -1,3 +1,4 @@
+import ./bench { Bench }
 import ./example
 import ./measure { Microliters, Transfer }
 import ./plan { Dilution, Draft }
@@ -37,7 +38,8 @@ test "a dose carries the scatter of each dilution that it went through" {
     outcomes: [:made(filling)],
   }
 
-  checked = Plan.checked(Trial { ..example.trial(), baths: [bath] }, draft) else panic("it's sound")
+  bench = Bench.new(Trial { ..example.trial(), baths: [bath] })
+  checked = Plan.checked(bench, draft) else panic("it's sound")
 
   error = dose_errors(checked, bath, filling)[0]
   expect error.rounding.to_fixed(3) == "-0.621" and error.scatter.to_fixed(3) == "1.206"

@@ -1,6 +1,8 @@
 // A plan for a trial, and the rules that it has to meet. The planner may propose anything, but a
 // Plan only comes from `Plan.checked`, so no sheet is written for one that breaks a rule.
 import ./accuracy { dose_error, error_of, is_allowed }
+import ./bench { Bench }
+import ./dosing { Demand, is_possible }
 import ./measure { Microliters, Transfer, is_on_scale, total, volume_of }
 import ./trial { Bath, Ingredient, Name, Pipette, Trial }
 
@@ -35,13 +37,30 @@ pub type Outcome = made(Filling) | refused(Problem)
 // The dilutions are in working order, and the outcomes in the order of the trial's baths.
 pub data Draft { dilutions: List<Dilution>, outcomes: List<Outcome> }
 
-pub type Plan { pub readonly trial: Trial, pub readonly draft: Draft }
+pub type Plan { pub readonly trial: Trial, pub readonly draft: Draft, bench: ProofOnly<Bench> }
   claim follows_the_rules(@trial, @draft)
+  claim @bench.trial == @trial and refuses_only_the_impossible(@bench, @draft.outcomes)
 
-pub fn Plan.checked(take trial: Trial, take draft: Draft) -> Plan? {
-  claim (result is not none) == follows_the_rules(trial, draft)
+pub fn Plan.checked(bench: Bench, take draft: Draft) -> Plan? {
+  claim (result is not none)
+    == (follows_the_rules(bench.trial, draft)
+      and refuses_only_the_impossible(bench, draft.outcomes))
+  claim if result is some(plan) { plan.trial == bench.trial and identical(plan.draft, draft) }
 
-  if is_sound(trial, draft) { Plan { trial, draft } } else { none }
+  if not is_sound(bench.trial, draft) or not are_refusals_needed(bench, draft.outcomes) {
+    return none
+  }
+
+  Plan { trial: bench.trial, draft, bench: proof_only(bench) }
+}
+
+// No bath is given up if there's a way to make it, from any of the solutions that can be mixed.
+pub spec fn refuses_only_the_impossible(bench: Bench, outcomes: [Outcome]) -> Bool {
+  every at, bath in bench.trial.baths {
+    if outcomes.get(at) is some(:refused(_)) {
+      not is_possible(bench.trial, bath, bench.everything, bench.rack)
+    }
+  }
 }
 
 spec fn follows_the_rules(trial: Trial, draft: Draft) -> Bool {
@@ -187,6 +206,17 @@ fn Outcome.drawn_from(self, solution: Solution) -> Int {
 
   :made(filling) = self else return 0
   filling.doses.sum(dose => if dose.solution == solution { total(dose.transfers) } else { 0 })
+}
+
+fn are_refusals_needed(bench: Bench, outcomes: [Outcome]) -> Bool {
+  claim result == refuses_only_the_impossible(bench, outcomes)
+
+  for at, bath in bench.trial.baths {
+    if outcomes.get(at) is not some(:refused(_)) { continue }
+    if Demand.new(bench.trial, bath).pick(bench.everything, bench.rack) is not none { return false }
+  }
+
+  true
 }
 
 fn is_sound(trial: Trial, draft: Draft) -> Bool {

@@ -34,7 +34,7 @@ fn by_hand(bath: Filling = filling()) -> Draft {
 }
 
 fn is_accepted(draft: Draft, trial: Trial = one_bath()) -> Bool {
-  Plan.checked(trial, draft) is not none
+  Plan.checked(Bench.new(trial), draft) is not none
 }
 
 test "a sound plan is accepted, and its uses are counted" {
@@ -127,4 +127,17 @@ test "a dose is refused as soon as its expected error is over the limit" {
 test "a dose that's between marks is refused" {
   doses: List<Dose> = [Dose { solution: hundredth, transfers: once(1, 3950) + once(1, 4050) }]
   expect not is_accepted(by_hand(Filling { ..filling(), doses }))
+}
+
+test "a plan that gives up a bath is refused, unless there's no way to make it" {
+  // The first can be dosed from the stock, and the others take one and two dilutions.
+  var trial = one_bath()
+  trial.baths[0].recipe[0].percent = each(1, 0.016, 0.00001)
+  problem =
+    each(Problem.no_pipettes, :too_small("Gelb"), :too_coarse("Gelb", 6.0), :water_off_scale)
+  draft = Draft { dilutions: [], outcomes: [:refused(problem)] }
+  expect not is_accepted(draft, trial)
+
+  trial.settings.allowed_error = 0.1
+  expect is_accepted(draft, trial)
 }

@@ -2,37 +2,33 @@
 // are possible at all, and then does without as many dilutions as it can. Both go by the most exact
 // mixes, and easier ones are only taken where the doses leave room for them.
 import ./accuracy
+import ./bench { Bench }
 import ./dosing { Choice, Demand, Shelf }
 import ./measure
-import ./mixing { Mixer }
+import ./mixing
 import ./plan { Dilution, Draft, Outcome, Plan, Solution }
-import ./rack { Rack }
 import ./trial { Trial }
 
 // `demands` has the baths that can be made, and the shelf always serves them all.
-data Search { trial: Trial, rack: Rack, mixer: Mixer, demands: List<Demand>, shelf: Shelf }
+data Search { bench: read Bench, demands: List<Demand>, shelf: Shelf }
 
 pub fn make_plan(trial: Trial) -> Plan {
   claim result.trial == trial
 
-  Plan.checked(trial, propose(trial)) else panic("the planner broke one of the rules of a plan")
+  bench = Bench.new(trial)
+  Plan.checked(bench, propose(bench)) else panic("the planner broke one of the rules of a plan")
 }
 
-fn propose(trial: Trial) -> Draft {
-  var largest = trial.settings.largest_batch
-  for bath in trial.baths { largest = max(largest, bath.volume) }
-  rack = Rack.new(trial.pipettes, largest.units)
-  mixer = Mixer.new(rack, trial.settings)
-  everything = List.filled(trial.stocks.size, mixer.reach(mixing.factors))
-
+fn propose(bench: Bench) -> Draft {
+  Bench { trial, rack, everything, .. } = bench
   all_demands = trial.baths.map(bath => Demand.new(trial, bath))
   demands = all_demands.filter(demand => demand.pick(everything, rack) is not none)
-  var search = Search { trial, rack, mixer, demands, shelf: everything }
+  var search = Search { bench, demands, shelf: everything }
   search.economize()
 
   outcomes = all_demands.map(demand => {
-    if demand.fill(search.shelf, search.rack) is some(filling) { return Outcome.made(filling) }
-    Outcome.refused(demand.problem(trial, everything, search.rack))
+    if demand.fill(search.shelf, rack) is some(filling) { return Outcome.made(filling) }
+    Outcome.refused(demand.problem(trial, everything, rack))
   })
 
   Draft { dilutions: search.dilutions(), outcomes }
@@ -41,7 +37,7 @@ fn propose(trial: Trial) -> Draft {
 // The dyes compete for room in the baths, so a change to one may allow a change to another. It ends
 // at a shelf that has nothing to drop or merge, and that exchanging leads back to.
 fn Search.economize(edit self) {
-  dyes = @trial.dyes()
+  dyes = @bench.trial.dyes()
   var lean_shelves = List<Shelf>()
   while not lean_shelves.has(@shelf) {
     before = copy @shelf
@@ -57,7 +53,7 @@ fn Search.economize(edit self) {
 // Returns the dye's dilutions that are on the shelf, with the weakest first.
 fn Search.dilutions_of(self, dye: Str) -> List<Solution> {
   var solutions = List<Solution>()
-  for index, stock in @trial.stocks {
+  for index, stock in @bench.trial.stocks {
     if stock.dye != dye { continue }
     for source in @shelf[index][1..] {
       solutions.push(Solution { stock: index, factor: source.factor })
@@ -65,16 +61,16 @@ fn Search.dilutions_of(self, dye: Str) -> List<Solution> {
   }
 
   solutions.sorted_by(solution => {
-    (F64(@trial.stocks[solution.stock].strength) / F64(solution.factor), -solution.factor)
+    (F64(@bench.trial.stocks[solution.stock].strength) / F64(solution.factor), -solution.factor)
   })
 }
 
 // Replaces the dye's dilutions on the shelf.
 fn Search.put_on_shelf(edit self, dye: Str, solutions: [Solution]) {
-  for index, stock in @trial.stocks {
+  for index, stock in @bench.trial.stocks {
     if stock.dye != dye { continue }
     wanted = solutions.filter(solution => solution.stock == index).map(solution => solution.factor)
-    @shelf[index] = @mixer.reach(wanted)
+    @shelf[index] = @bench.mixer.reach(wanted)
   }
 }
 
@@ -101,7 +97,7 @@ const mixing_stroke_cost = 0.04
 fn Search.cost(self, dye: Str) -> F64? {
   doses = try @doses_in_baths_with(dye)
   var work = 0
-  for index, stock in @trial.stocks {
+  for index, stock in @bench.trial.stocks {
     if stock.dye != dye { continue }
     work += @dilute(index, doses).sum(made => mixing.work(made.mix, made.batches))
   }
@@ -113,7 +109,7 @@ fn Search.cost(self, dye: Str) -> F64? {
 fn Search.doses_in_baths_with(self, dye: Str) -> List<Choice>? {
   var doses = List<Choice>()
   for demand in @demands {
-    if demand.needs(dye) { doses.append(try demand.pick(@shelf, @rack)) }
+    if demand.needs(dye) { doses.append(try demand.pick(@shelf, @bench.rack)) }
   }
 
   doses
@@ -153,8 +149,8 @@ fn Search.exchange_each(edit self, dye: Str) {
 // there's one that costs less than `limit`.
 fn Search.add_best(edit self, dye: Str, others: List<Solution>, limit: F64) -> Bool {
   var best: Solution? = none, least_cost = limit
-  for stock in 0..@trial.stocks.size {
-    if @trial.stocks[stock].dye != dye { continue }
+  for stock in 0..@bench.trial.stocks.size {
+    if @bench.trial.stocks[stock].dye != dye { continue }
     for factor in mixing.factors {
       candidate = Solution { stock, factor }
       if others.has(candidate) { continue }
@@ -170,7 +166,7 @@ fn Search.add_best(edit self, dye: Str, others: List<Solution>, limit: F64) -> B
 // Returns how to make the shelf's dilutions, in working order.
 fn Search.dilutions(self) -> List<Dilution> {
   var dilutions = List<Dilution>()
-  for index, stock in @trial.stocks {
+  for index, stock in @bench.trial.stocks {
     doses = @doses_in_baths_with(stock.dye) else panic("the shelf serves every bath")
     dilutions.append(@dilute(index, doses))
   }
@@ -186,7 +182,7 @@ fn Search.dilute(self, stock: Size, all_doses: [Choice]) -> List<Dilution> {
   var dilutions = @shelf[stock][1..].map(source => Dilution {
     solution: Solution { stock, factor: source.factor },
     parent: Solution { stock, factor: source.parent },
-    mix: @mixer.most_exact(source.factor / source.parent),
+    mix: @bench.mixer.most_exact(source.factor / source.parent),
     batches: 0,
   })
 
@@ -195,7 +191,7 @@ fn Search.dilute(self, stock: Size, all_doses: [Choice]) -> List<Dilution> {
     children = dilutions.filter(child => child.parent == solution)
     drawn = doses.filter(dose => dose.solution == solution).sum(dose => Int(dose.draw.volume))
       + children.sum(child => child.batches * measure.total(child.mix.aliquot))
-    (mix, batches) = @mixer.prepare(solution.factor / parent.factor, drawn, candidate => {
+    (mix, batches) = @bench.mixer.prepare(solution.factor / parent.factor, drawn, candidate => {
       dilutions[at].mix = candidate
       doses.all(dose => @is_within_limit(dose, dilutions))
     })
@@ -208,6 +204,6 @@ fn Search.dilute(self, stock: Size, all_doses: [Choice]) -> List<Dilution> {
 
 // This is the error that a sheet with these dilutions would print for the dose.
 fn Search.is_within_limit(self, dose: Choice, dilutions: [Dilution]) -> Bool {
-  scatter = accuracy.solution_scatter(@trial.pipettes, dilutions, dose.solution)
-  accuracy.is_allowed(dose.draw.error(scatter), @trial.settings.allowed_error)
+  scatter = accuracy.solution_scatter(@bench.trial.pipettes, dilutions, dose.solution)
+  accuracy.is_allowed(dose.draw.error(scatter), @bench.trial.settings.allowed_error)
 }

@@ -356,9 +356,8 @@ test "the same holds for the largest bath and batch on the finest scale" {
 // A slow reference for a trial with only Rot in its recipes. It tries every set of dilutions, with
 // the smallest sets first.
 fn fewest_dilutions(trial: Trial) -> Int {
-  rack = Rack.new(trial.pipettes, 250_000)
-  mixer = Mixer.new(rack, trial.settings)
-  everything = List.filled(trial.stocks.size, mixer.reach(mixing.factors))
+  bench = Bench.new(trial)
+  Bench { rack, mixer, everything, .. } = bench
   demands = trial.baths.map(bath => Demand.new(trial, bath))
   possible = demands.filter(demand => demand.fill(everything, rack) is not none)
 
