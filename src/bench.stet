@@ -12,6 +12,13 @@ pub type Bench {
   pub readonly mixer: Mixer,
   pub readonly everything: Shelf,
 }
+  claim @rack.pipettes == @trial.pipettes
+  claim @mixer.pipettes == @trial.pipettes and @mixer.settings == @trial.settings
+  claim can_be_mixed(@trial, @mixer, @everything)
+
+pub spec fn can_be_mixed(trial: Trial, mixer: Mixer, shelf: Shelf) -> Bool {
+  shelf.size == trial.stocks.size and every sources in shelf { mixer.is_series(sources) }
+}
 
 pub fn Bench.new(trial: Trial) -> Bench {
   claim result.trial == trial

@@ -16,6 +16,10 @@ pub spec fn is_on_scale(transfer: Transfer, pipettes: [Pipette]) -> Bool {
     and transfer.volume % pipette.step.units == 0
 }
 
+pub spec fn can_be_set(transfers: [Transfer], pipettes: [Pipette]) -> Bool {
+  every transfer in transfers { is_on_scale(transfer, pipettes) }
+}
+
 pub spec fn volume_of(transfers: [Transfer]) -> Int {
   transfers.sum(transfer => transfer.volume * transfer.times)
 }

@@ -1,9 +1,9 @@
 // The ways to make one solution from another, and which solutions that puts within reach.
 import ./accuracy
-import ./measure { Microliters }
+import ./measure { Microliters, Transfer, can_be_set, volume_of }
 import ./plan { Factor, Mix, max_factor }
 import ./rack { Rack }
-import ./trial { ErrorPercent, Settings }
+import ./trial { Pipette, Settings }
 
 // The dilutions that are considered: 1:2, 1:4, 1:5, 1:10, 1:20, 1:25 and so on.
 pub const factors: List<Factor> = round_numbers(max_factor)[1..].map(number => Factor(number))
@@ -24,6 +24,15 @@ fn round_numbers(limit: Int) -> List<Int> {
   numbers
 }
 
+// Whether the mix can be measured, fits in one batch, and dilutes by exactly this ratio.
+pub spec fn is_mix(mix: Mix, ratio: Int, pipettes: [Pipette], largest_batch: Int) -> Bool {
+  mix.size <= largest_batch
+    and can_be_set(mix.aliquot, pipettes)
+    and can_be_set(mix.water, pipettes)
+    and volume_of(mix.aliquot) + volume_of(mix.water) == mix.size
+    and volume_of(mix.aliquot) * ratio == mix.size
+}
+
 // A mix, and how much it adds to the scatter of a solution's strength.
 data Way { mix: Mix, scatter: F64 }
 
@@ -31,9 +40,24 @@ data Way { mix: Mix, scatter: F64 }
 data Step { most_exact: Way, ways: List<Way> }
 
 // `steps` has each ratio that can be mixed in one batch.
-pub type Mixer { steps: Map<Int, Step>, spare: Int, allowed: ErrorPercent }
+pub type Mixer {
+  pub readonly pipettes: ProofOnly<List<Pipette>>,
+  pub readonly settings: Settings,
+  steps: Map<Int, Step>,
+}
+  claim every ratio, step in @steps {
+    is_step(step, ratio, @pipettes, @settings.largest_batch.units)
+  }
+
+spec fn is_step(step: Step, ratio: Int, pipettes: [Pipette], largest_batch: Int) -> Bool {
+  every way in step.ways { is_mix(way.mix, ratio, pipettes, largest_batch) }
+    and any way in step.ways { way.mix == step.most_exact.mix }
+    and identical(step.most_exact.scatter, accuracy.scatter_of_mix(step.most_exact.mix, pipettes))
+}
 
 pub fn Mixer.new(rack: Rack, settings: Settings) -> Mixer {
+  claim result.pipettes == rack.pipettes and result.settings == settings
+
   var ratios = Set<Int>()
   for factor in factors {
     ratios.add(factor)
@@ -52,12 +76,14 @@ pub fn Mixer.new(rack: Rack, settings: Settings) -> Mixer {
     steps[ratio] = Step { most_exact, ways }
   }
 
-  Mixer { steps, spare: settings.spare.units, allowed: settings.allowed_error }
+  Mixer { pipettes: proof_only(rack.pipettes), settings, steps }
 }
 
 // An aliquot is a round volume or an end of its pipette's range. The water goes in with the fewest
 // strokes, or with any one pipette, which may be more exact.
 fn mixes_for(rack: Rack, ratio: Int, largest_batch: Microliters) -> List<Mix> {
+  claim every mix in result { is_mix(mix, ratio, rack.pipettes, largest_batch) }
+
   var volumes = Set.of(round_numbers(largest_batch))
   for pipette in rack.pipettes {
     volumes.extend([pipette.smallest.units, pipette.largest.units])
@@ -77,8 +103,10 @@ fn mixes_for(rack: Rack, ratio: Int, largest_batch: Microliters) -> List<Mix> {
   mixes
 }
 
-fn with_one_pipette(rack: Rack, volume: Microliters) -> List<List<measure.Transfer>> {
-  var ways = List<List<measure.Transfer>>()
+fn with_one_pipette(rack: Rack, volume: Microliters) -> List<List<Transfer>> {
+  claim every way in result { can_be_set(way, rack.pipettes) and volume_of(way) == volume }
+
+  var ways = List<List<Transfer>>()
   for index in 0..rack.pipettes.size {
     if measure.split(rack.pipettes, index, volume) is some(transfers) { ways.push(transfers) }
   }
@@ -90,18 +118,57 @@ fn with_one_pipette(rack: Rack, volume: Microliters) -> List<List<measure.Transf
 // any mix gives it.
 pub data Source { factor: Factor, parent: Factor, scatter: F64 }
 
+// The stock comes first, and each of the others is made from one that's before it.
+pub spec fn Mixer.is_series(self, sources: [Source]) -> Bool {
+  sources.size > 0
+    and sources[0].factor == 1
+    and identical(sources[0].scatter, 0.0)
+    and every later in 0..sources.size {
+      every earlier in 0..later { sources[earlier].factor < sources[later].factor }
+    }
+    and every source in sources {
+      if source.factor > 1 {
+        factors.has(source.factor) and any parent in sources { @is_made_from(source, parent) }
+      }
+    }
+}
+
+pub spec fn Mixer.is_made_from(self, source: Source, parent: Source) -> Bool {
+  mix = @best_mix(source.factor / parent.factor) else return false
+  source.parent == parent.factor
+    and parent.factor < source.factor
+    and source.factor % parent.factor == 0
+    and identical(
+      source.scatter,
+      accuracy.combine(accuracy.scatter_of_mix(mix, @pipettes), parent.scatter),
+    )
+}
+
+pub spec fn Mixer.best_mix(self, ratio: Int) -> Mix? {
+  step = @steps.get(ratio) else return none
+  step.most_exact.mix
+}
+
 // Returns the stock itself, and each wanted dilution that can be made from it or from a stronger
 // one of them. Each takes the parent that leaves it the most exact.
 pub fn Mixer.reach(self, wanted: [Factor]) -> List<Source> {
+  claim @is_series(result)
+
   var sources: List<Source> = [Source { factor: 1, parent: 1, scatter: 0.0 }]
-  for factor in wanted.sorted() {
+  for at, factor in factors {
+    invariant @is_series(sources)
+    invariant every source in sources {
+      every later in factors[at..] { source.factor < later }
+    }
+
+    if not wanted.has(factor) { continue }
     routes = sources.filter_map(parent => {
       if factor % parent.factor != 0 { return none }
       step = try @steps.get(factor / parent.factor)
       some(Source {
         factor,
         parent: parent.factor,
-        scatter: accuracy.combine(parent.scatter, step.most_exact.scatter),
+        scatter: accuracy.combine(step.most_exact.scatter, parent.scatter),
       })
     })
 
@@ -116,36 +183,39 @@ fn Mixer.step(self, ratio: Int) -> read Step {
 }
 
 // Returns the mix that `reach` counts on.
-pub fn Mixer.most_exact(self, ratio: Int) -> Mix { @step(ratio).most_exact.mix }
+pub fn Mixer.most_exact(self, ratio: Int) -> Mix {
+  claim @best_mix(ratio) == some(result)
+  claim is_mix(result, ratio, @pipettes, @settings.largest_batch.units)
 
-// Of the mixes that are exact enough, returns the one that covers `drawn` microliters and the spare
-// with the least work, and how many batches of it that takes.
-pub fn Mixer.prepare(
-  self,
-  ratio: Int,
-  drawn: Size,
-  is_exact_enough: fn(Mix) -> Bool,
-) -> (Mix, Size) {
-  claim result.1 * result.0.size >= drawn + @spare
-
-  needed = drawn + @spare
-  ways = @easiest_first(@step(ratio), needed)
-  easiest = ways.first_where(way => is_exact_enough(way.mix))
-    else panic("the most exact mix is exact enough")
-
-  (easiest.mix, needed.ceil_div(easiest.mix.size))
+  @step(ratio).most_exact.mix
 }
 
-// One more stroke, or a larger batch, is worth it for a mix that costs the doses little. This only
-// orders the mixes. Whether one is exact enough is up to the errors of the doses.
-fn Mixer.easiest_first(self, step: Step, needed: Int) -> List<Way> {
-  slight = max(1.1 * step.most_exact.scatter, F64(@allowed) / 3.0)
-  step.ways.sorted_by(way => {
+// Returns how many batches cover `drawn` microliters and the spare.
+pub fn Mixer.batches(self, mix: Mix, drawn: Size) -> Size {
+  claim result * mix.size >= drawn + @settings.spare.units
+
+  (drawn + @settings.spare.units).ceil_div(mix.size)
+}
+
+// Returns the mixes for this ratio, beginning with the one that covers `drawn` microliters with the
+// least work. One more stroke, or a larger batch, is worth it for a mix that costs the doses
+// little. This only orders the mixes. Whether one is exact enough is up to the errors of the doses.
+pub fn Mixer.easiest_first(self, ratio: Int, drawn: Size) -> List<Mix> {
+  claim every mix in result { is_mix(mix, ratio, @pipettes, @settings.largest_batch.units) }
+  claim any mix in result { @best_mix(ratio) == some(mix) }
+
+  step = @step(ratio)
+  slight = max(1.1 * step.most_exact.scatter, F64(@settings.allowed_error) / 3.0)
+  ways = step.ways.sorted_by(way => {
     Way { mix, scatter } = way
-    batches = needed.ceil_div(mix.size)
+    batches = @batches(mix, drawn)
     handicap = if scatter <= slight { 0 } else { 1 }
     (work(mix, batches) + handicap, max(scatter, slight), batches, Int(mix.size))
   })
+
+  var mixes = List<Mix>()
+  for way in take ways { mixes.push(take way.mix) }
+  mixes
 }
 
 // Counts the strokes, and one more for mixing each batch.

@@ -6,8 +6,8 @@ fn mixer(settings: Settings = Settings {}) -> Mixer {
 
 // Returns the aliquot, the water and the number of batches.
 fn prepared(factor: Factor, drawn: Size, settings: Settings = Settings {}) -> (Int, Int, Int) {
-  (mix, batches) = mixer(settings).prepare(factor, drawn, _ => true)
-  (measure.total(mix.aliquot), measure.total(mix.water), batches)
+  mix = mixer(settings).easiest_first(factor, drawn)[0]
+  (measure.total(mix.aliquot), measure.total(mix.water), mixer(settings).batches(mix, drawn))
 }
 
 test "the factors are round numbers" {
@@ -37,10 +37,7 @@ test "a dilution comes straight from the stock when that's more exact" {
 test "there's always a mix that scatters no more than the doses counted on" (drawn: u32) {
   (shared, pipettes) = (mixer(), example.trial().pipettes)
   for source in shared.reach(factors)[1..] {
-    (mix, _) = shared.prepare(source.factor / source.parent, drawn, candidate => {
-      accuracy.mix_scatter(candidate, pipettes) <= source.scatter + 1e-9
-    })
-
-    expect accuracy.mix_scatter(mix, pipettes) <= source.scatter + 1e-9
+    mixes = shared.easiest_first(source.factor / source.parent, drawn)
+    expect mixes.any(mix => accuracy.mix_scatter(mix, pipettes) <= source.scatter + 1e-9)
   }
 }

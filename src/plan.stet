@@ -3,7 +3,7 @@
 import ./accuracy { dose_error, error_of, is_allowed }
 import ./bench { Bench }
 import ./dosing { Demand, is_possible }
-import ./measure { Microliters, Transfer, is_on_scale, total, volume_of }
+import ./measure { Microliters, Transfer, can_be_set, total, volume_of }
 import ./trial { Bath, Ingredient, Name, Pipette, Trial }
 
 pub const max_factor = 1_000_000
@@ -138,10 +138,6 @@ spec fn uses_in_bath(outcome: Outcome, solution: Solution) -> Int {
 spec fn is_at_hand(trial: Trial, made: [Dilution], solution: Solution) -> Bool {
   solution.stock < trial.stocks.size
     and (solution.factor == 1 or any dilution in made { dilution.solution == solution })
-}
-
-spec fn can_be_set(transfers: [Transfer], pipettes: [Pipette]) -> Bool {
-  every transfer in transfers { is_on_scale(transfer, pipettes) }
 }
 
 // No swatch gets the wrong shade. The grams of dye in each dose are the recipe's share of the

@@ -191,12 +191,10 @@ fn Search.dilute(self, stock: Size, all_doses: [Choice]) -> List<Dilution> {
     children = dilutions.filter(child => child.parent == solution)
     drawn = doses.filter(dose => dose.solution == solution).sum(dose => Int(dose.draw.volume))
       + children.sum(child => child.batches * measure.total(child.mix.aliquot))
-    (mix, batches) = @bench.mixer.prepare(solution.factor / parent.factor, drawn, candidate => {
-      dilutions[at].mix = candidate
-      doses.all(dose => @is_within_limit(dose, dilutions))
-    })
-
-    dilutions[at] = Dilution { solution, parent, mix, batches }
+    for mix in @bench.mixer.easiest_first(solution.factor / parent.factor, drawn) {
+      dilutions[at] = Dilution { solution, parent, mix, batches: @bench.mixer.batches(mix, drawn) }
+      if doses.all(dose => @is_within_limit(dose, dilutions)) { break }
+    }
   }
 
   dilutions

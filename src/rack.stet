@@ -14,6 +14,8 @@ fn stroke_cost(pipette: Pipette) -> Int { 1_000_000_000 + pipette.tolerance.unit
 
 // The rack can measure volumes up to `limit`.
 pub fn Rack.new(pipettes: [Pipette], limit: Microliters) -> Rack {
+  claim result.pipettes == pipettes
+
   var unit: Microliters = if pipettes.first() is some(first) { first.step.units } else { limit }
   for pipette in pipettes { unit = unit.gcd(pipette.step.units) }
 
