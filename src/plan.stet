@@ -107,7 +107,7 @@ spec fn is_dose_of(
 
 // It's a new solution, made from one that's already there in batches that aren't too large, and is
 // as strong as its label says.
-spec fn can_be_made(trial: Trial, earlier: [Dilution], dilution: Dilution) -> Bool {
+pub spec fn can_be_made(trial: Trial, earlier: [Dilution], dilution: Dilution) -> Bool {
   is_at_hand(trial, earlier, dilution.parent)
     and not is_at_hand(trial, earlier, dilution.solution)
     and dilution.solution.stock == dilution.parent.stock
@@ -125,7 +125,15 @@ spec fn is_enough(trial: Trial, draft: Draft, dilution: Dilution) -> Bool {
 }
 
 spec fn all_uses(draft: Draft, solution: Solution) -> Int {
-  draft.outcomes.sum(outcome => uses_in_bath(outcome, solution)) + draft.dilutions.sum(child => {
+  uses_in_baths(draft.outcomes, solution) + uses_in_dilutions(draft.dilutions, solution)
+}
+
+pub spec fn uses_in_baths(outcomes: [Outcome], solution: Solution) -> Int {
+  outcomes.sum(outcome => uses_in_bath(outcome, solution))
+}
+
+pub spec fn uses_in_dilutions(dilutions: [Dilution], solution: Solution) -> Int {
+  dilutions.sum(child => {
     if child.parent == solution { child.batches * volume_of(child.mix.aliquot) } else { 0 }
   })
 }
@@ -135,7 +143,7 @@ spec fn uses_in_bath(outcome: Outcome, solution: Solution) -> Int {
   filling.doses.sum(dose => if dose.solution == solution { volume_of(dose.transfers) } else { 0 })
 }
 
-spec fn is_at_hand(trial: Trial, made: [Dilution], solution: Solution) -> Bool {
+pub spec fn is_at_hand(trial: Trial, made: [Dilution], solution: Solution) -> Bool {
   solution.stock < trial.stocks.size
     and (solution.factor == 1 or any dilution in made { dilution.solution == solution })
 }
@@ -192,7 +200,13 @@ proof fn exact_enough_is_close(
 pub fn Draft.drawn_from(self, solution: Solution) -> Int {
   claim result == all_uses(self, solution)
 
-  @outcomes.sum(outcome => outcome.drawn_from(solution)) + @dilutions.sum(child => {
+  @outcomes.sum(outcome => outcome.drawn_from(solution)) + drawn_by_dilutions(@dilutions, solution)
+}
+
+pub fn drawn_by_dilutions(dilutions: [Dilution], solution: Solution) -> Int {
+  claim result == uses_in_dilutions(dilutions, solution)
+
+  dilutions.sum(child => {
     if child.parent == solution { child.batches * total(child.mix.aliquot) } else { 0 }
   })
 }

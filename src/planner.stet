@@ -1,16 +1,17 @@
 // Plans a whole trial. It starts with every dilution that could be made, which shows which baths
 // are possible at all, and then does without as many dilutions as it can. Both go by the most exact
 // mixes, and easier ones are only taken where the doses leave room for them.
-import ./accuracy
-import ./bench { Bench }
-import ./dosing { Choice, Demand, Shelf }
-import ./measure
+import ./bench { Bench, can_be_mixed }
+import ./diluting
+import ./dosing { Choice, Demand, Shelf, is_exact_from }
 import ./mixing
-import ./plan { Dilution, Draft, Outcome, Plan, Solution }
+import ./plan { Draft, Outcome, Plan, Solution }
 import ./trial { Trial }
 
 // `demands` has the baths that can be made, and the shelf always serves them all.
-data Search { bench: read Bench, demands: List<Demand>, shelf: Shelf }
+type Search { bench: read Bench, demands: List<Demand>, shelf: Shelf }
+  claim can_be_mixed(@bench.trial, @bench.mixer, @shelf)
+  claim every demand in @demands { demand.trial == @bench.trial }
 
 pub fn make_plan(trial: Trial) -> Plan {
   claim result.trial == trial
@@ -31,7 +32,11 @@ fn propose(bench: Bench) -> Draft {
     Outcome.refused(demand.problem(trial, everything, rack))
   })
 
-  Draft { dilutions: search.dilutions(), outcomes }
+  doses = search.demands.flat_map(demand => {
+    demand.pick(search.shelf, rack) else panic("the shelf serves every bath")
+  })
+
+  Draft { dilutions: diluting.of_all_stocks(bench, search.shelf, doses), outcomes }
 }
 
 // The dyes compete for room in the baths, so a change to one may allow a change to another. It ends
@@ -99,7 +104,9 @@ fn Search.cost(self, dye: Str) -> F64? {
   var work = 0
   for index, stock in @bench.trial.stocks {
     if stock.dye != dye { continue }
-    work += @dilute(index, doses).sum(made => mixing.work(made.mix, made.batches))
+    own = doses.filter(dose => dose.solution.stock == index)
+    dilutions = diluting.dilute(@bench, index, @shelf[index], own)
+    work += dilutions.sum(made => mixing.work(made.mix, made.batches))
   }
 
   doses.sum(dose => dose.cost) + mixing_stroke_cost * F64(work)
@@ -107,6 +114,12 @@ fn Search.cost(self, dye: Str) -> F64? {
 
 // Returns none if one of those baths can't be made.
 fn Search.doses_in_baths_with(self, dye: Str) -> List<Choice>? {
+  claim if result is some(doses) {
+    every dose in doses {
+      is_exact_from(@shelf, dose, @bench.trial.settings.allowed_error)
+    }
+  }
+
   var doses = List<Choice>()
   for demand in @demands {
     if demand.needs(dye) { doses.append(try demand.pick(@shelf, @bench.rack)) }
@@ -161,47 +174,4 @@ fn Search.add_best(edit self, dye: Str, others: List<Solution>, limit: F64) -> B
 
   @put_on_shelf(dye, others + [best else return false])
   true
-}
-
-// Returns how to make the shelf's dilutions, in working order.
-fn Search.dilutions(self) -> List<Dilution> {
-  var dilutions = List<Dilution>()
-  for index, stock in @bench.trial.stocks {
-    doses = @doses_in_baths_with(stock.dye) else panic("the shelf serves every bath")
-    dilutions.append(@dilute(index, doses))
-  }
-
-  dilutions
-}
-
-// The doses were chosen for the most exact mixes, so this starts with those. Each then gives way to
-// the easiest that keeps every dose within the limit. A dilution's size depends on those that are
-// made from it, so that goes from the last to the first.
-fn Search.dilute(self, stock: Size, all_doses: [Choice]) -> List<Dilution> {
-  doses = all_doses.filter(dose => dose.solution.stock == stock)
-  var dilutions = @shelf[stock][1..].map(source => Dilution {
-    solution: Solution { stock, factor: source.factor },
-    parent: Solution { stock, factor: source.parent },
-    mix: @bench.mixer.most_exact(source.factor / source.parent),
-    batches: 0,
-  })
-
-  for at in reverse 0..dilutions.size {
-    Dilution { solution, parent, .. } = dilutions[at]
-    children = dilutions.filter(child => child.parent == solution)
-    drawn = doses.filter(dose => dose.solution == solution).sum(dose => Int(dose.draw.volume))
-      + children.sum(child => child.batches * measure.total(child.mix.aliquot))
-    for mix in @bench.mixer.easiest_first(solution.factor / parent.factor, drawn) {
-      dilutions[at] = Dilution { solution, parent, mix, batches: @bench.mixer.batches(mix, drawn) }
-      if doses.all(dose => @is_within_limit(dose, dilutions)) { break }
-    }
-  }
-
-  dilutions
-}
-
-// This is the error that a sheet with these dilutions would print for the dose.
-fn Search.is_within_limit(self, dose: Choice, dilutions: [Dilution]) -> Bool {
-  scatter = accuracy.solution_scatter(@bench.trial.pipettes, dilutions, dose.solution)
-  accuracy.is_allowed(dose.draw.error(scatter), @bench.trial.settings.allowed_error)
 }
