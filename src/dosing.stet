@@ -153,6 +153,8 @@ fn draws_near(pipettes: [Pipette], ideal: F64, room: Int) -> List<Draw> {
 }
 
 pub fn Demand.needs(self, dye: Str) -> Bool {
+  claim result == any ingredient in @bath.recipe { ingredient.dye == dye }
+
   @bath.recipe.any(ingredient => ingredient.dye == dye)
 }
 

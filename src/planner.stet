@@ -3,7 +3,7 @@
 // mixes, and easier ones are only taken where the doses leave room for them.
 import ./bench { Bench, can_be_mixed }
 import ./diluting
-import ./dosing { Choice, Demand, Shelf, is_exact_from }
+import ./dosing { Choice, Demand, Shelf, is_exact_from, is_possible }
 import ./mixing
 import ./plan { Draft, Outcome, Plan, Solution }
 import ./trial { Trial }
@@ -12,6 +12,11 @@ import ./trial { Trial }
 type Search { bench: read Bench, demands: List<Demand>, shelf: Shelf }
   claim can_be_mixed(@bench.trial, @bench.mixer, @shelf)
   claim every demand in @demands { demand.trial == @bench.trial }
+  claim serves(@bench, @demands, @shelf)
+
+spec fn serves(bench: Bench, demands: [Demand], shelf: Shelf) -> Bool {
+  every demand in demands { is_possible(bench.trial, demand.bath, shelf, bench.rack) }
+}
 
 pub fn make_plan(trial: Trial) -> Plan {
   claim result.trial == trial
@@ -70,28 +75,25 @@ fn Search.dilutions_of(self, dye: Str) -> List<Solution> {
   })
 }
 
-// Replaces the dye's dilutions on the shelf.
-fn Search.put_on_shelf(edit self, dye: Str, solutions: [Solution]) {
+// Returns the shelf as it would be with these dilutions of the dye.
+fn Search.shelf_with(self, dye: Str, solutions: [Solution]) -> Shelf {
+  claim @is_variant(dye, result)
+
+  var shelf = copy @shelf
   for index, stock in @bench.trial.stocks {
     if stock.dye != dye { continue }
     wanted = solutions.filter(solution => solution.stock == index).map(solution => solution.factor)
-    @shelf[index] = @bench.mixer.reach(wanted)
+    shelf[index] = @bench.mixer.reach(wanted)
   }
+
+  shelf
 }
 
-// Returns what `judge` makes of the search with these dilutions of the dye. The shelf is left as it
-// was.
-fn Search.trying<T: Owned>(
-  edit self,
-  dye: Str,
-  solutions: [Solution],
-  judge: fn(Search) -> T,
-) -> T {
-  before = @dilutions_of(dye)
-  @put_on_shelf(dye, solutions)
-  verdict = judge(self)
-  @put_on_shelf(dye, before)
-  verdict
+// Whether the shelf differs from the search's own only in this dye.
+spec fn Search.is_variant(self, dye: Str, shelf: Shelf) -> Bool {
+  can_be_mixed(@bench.trial, @bench.mixer, shelf) and every index, stock in @bench.trial.stocks {
+    if stock.dye != dye { identical(shelf[index], @shelf[index]) }
+  }
 }
 
 // A tenth of what a stroke costs in a dose. That's enough to steer away from a dilution that needs
@@ -99,30 +101,37 @@ fn Search.trying<T: Owned>(
 const mixing_stroke_cost = 0.04
 
 // Returns the cost of the dye's baths and dilutions, or none if a bath can't be made.
-fn Search.cost(self, dye: Str) -> F64? {
-  doses = try @doses_in_baths_with(dye)
+fn Search.cost(self, dye: Str, shelf: Shelf) -> F64? {
+  proved require @is_variant(dye, shelf)
+
+  claim (result is not none) == serves(@bench, @demands, shelf)
+
+  doses = try @doses_in_baths_with(dye, shelf)
   var work = 0
   for index, stock in @bench.trial.stocks {
     if stock.dye != dye { continue }
     own = doses.filter(dose => dose.solution.stock == index)
-    dilutions = diluting.dilute(@bench, index, @shelf[index], own)
+    dilutions = diluting.dilute(@bench, index, shelf[index], own)
     work += dilutions.sum(made => mixing.work(made.mix, made.batches))
   }
 
   doses.sum(dose => dose.cost) + mixing_stroke_cost * F64(work)
 }
 
-// Returns none if one of those baths can't be made.
-fn Search.doses_in_baths_with(self, dye: Str) -> List<Choice>? {
+// Returns none if one of those baths can't be made. The other baths aren't affected.
+fn Search.doses_in_baths_with(self, dye: Str, shelf: Shelf) -> List<Choice>? {
+  proved require @is_variant(dye, shelf)
+
+  claim (result is not none) == serves(@bench, @demands, shelf)
   claim if result is some(doses) {
     every dose in doses {
-      is_exact_from(@shelf, dose, @bench.trial.settings.allowed_error)
+      is_exact_from(shelf, dose, @bench.trial.settings.allowed_error)
     }
   }
 
   var doses = List<Choice>()
   for demand in @demands {
-    if demand.needs(dye) { doses.append(try demand.pick(@shelf, @bench.rack)) }
+    if demand.needs(dye) { doses.append(try demand.pick(shelf, @bench.rack)) }
   }
 
   doses
@@ -133,8 +142,8 @@ fn Search.doses_in_baths_with(self, dye: Str) -> List<Choice>? {
 fn Search.drop_unneeded(edit self, dye: Str) {
   for unneeded in @dilutions_of(dye) {
     others = @dilutions_of(dye).filter(solution => solution != unneeded)
-    is_served = @trying(dye, others, search => search.doses_in_baths_with(dye) is not none)
-    if is_served { @put_on_shelf(dye, others) }
+    shelf = @shelf_with(dye, others)
+    if @doses_in_baths_with(dye, shelf) is not none { @shelf = shelf }
   }
 }
 
@@ -153,7 +162,7 @@ fn Search.merge_two(edit self, dye: Str) {
 fn Search.exchange_each(edit self, dye: Str) {
   for outgoing in @dilutions_of(dye) {
     others = @dilutions_of(dye).filter(solution => solution != outgoing)
-    cost = @cost(dye) else panic("the shelf serves every bath")
+    cost = @cost(dye, @shelf) else panic("the shelf serves every bath")
     if others.size < @dilutions_of(dye).size { _ = @add_best(dye, others, cost - 1e-6) }
   }
 }
@@ -161,17 +170,18 @@ fn Search.exchange_each(edit self, dye: Str) {
 // Puts `others` on the shelf together with the dilution that completes them at the least cost, if
 // there's one that costs less than `limit`.
 fn Search.add_best(edit self, dye: Str, others: List<Solution>, limit: F64) -> Bool {
-  var best: Solution? = none, least_cost = limit
+  var best: Shelf? = none, least_cost = limit
   for stock in 0..@bench.trial.stocks.size {
     if @bench.trial.stocks[stock].dye != dye { continue }
     for factor in mixing.factors {
       candidate = Solution { stock, factor }
       if others.has(candidate) { continue }
-      cost = @trying(dye, copy others + [candidate], search => search.cost(dye)) else continue
-      if cost < least_cost { (best, least_cost) = (candidate, cost) }
+      shelf = @shelf_with(dye, copy others + [candidate])
+      cost = @cost(dye, shelf) else continue
+      if cost < least_cost { (best, least_cost) = (shelf, cost) }
     }
   }
 
-  @put_on_shelf(dye, others + [best else return false])
+  @shelf = best else return false
   true
 }
