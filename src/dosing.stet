@@ -2,7 +2,7 @@
 part proofs/dosing
 
 import ./accuracy { DoseError }
-import ./measure { Microliters }
+import ./measure { Microliters, can_be_set, tolerance_of, volume_of }
 import ./mixing { Source }
 import ./plan { Dose, Factor, Filling, Problem, Solution }
 import ./rack { Rack }
@@ -310,19 +310,36 @@ pub fn Demand.pick(self, shelf: Shelf, rack: Rack) -> List<Choice>? {
   if fitting.complete(rack, @bath.volume.units) { fitting.picked } else { none }
 }
 
-pub fn Demand.fill(self, shelf: Shelf, rack: Rack) -> Filling? {
-  picked = try @pick(shelf, rack)
-  doses = picked.map(choice => Dose {
+// Turns the picks into transfers, and adds the water.
+pub fn Demand.fill(self, picks: [Choice], rack: Rack) -> Filling {
+  proved require rack.pipettes == @trial.pipettes
+  proved require any shelf: Shelf { makes_the_bath(@trial, @bath, shelf, rack, picks) }
+
+  claim result.doses.size == picks.size
+    and every at in 0..picks.size { carries_out(@trial, result.doses[at], picks[at]) }
+  claim can_be_set(result.water, @trial.pipettes)
+  claim result.doses.sum(dose => volume_of(dose.transfers)) + volume_of(result.water)
+    == @bath.volume.units
+
+  doses = picks.map(choice => Dose {
     solution: choice.solution,
     transfers: measure.split(rack.pipettes, choice.draw.pipette, choice.draw.volume)
       else panic("a draw is a volume that its pipette can deliver"),
   })
 
-  room = @bath.volume.units - picked.sum(choice => Int(choice.draw.volume))
+  room = @bath.volume.units - picks.sum(choice => Int(choice.draw.volume))
   Filling {
     doses,
     water: rack.measure(room) else panic("the picks leave room that can be measured"),
   }
+}
+
+// The transfers deliver the volume that was chosen, with the tolerance that was counted on.
+pub spec fn carries_out(trial: Trial, dose: Dose, choice: Choice) -> Bool {
+  dose.solution == choice.solution
+    and can_be_set(dose.transfers, trial.pipettes)
+    and volume_of(dose.transfers) == choice.draw.volume
+    and identical(F64(tolerance_of(dose.transfers, trial.pipettes)) / 10.0, choice.draw.tolerance)
 }
 
 // Says why a bath can't be made from this shelf. Call it only for one that can't.

@@ -9,7 +9,7 @@ fn outcome(trial: Trial, factors: [Factor] = []) -> Outcome {
   sources = Mixer.new(rack, trial.settings).reach(factors)
   shelf = trial.stocks.map(_ => sources)
   demand = Demand.new(trial, trial.baths[0])
-  if demand.fill(shelf, rack) is some(filling) { return :made(filling) }
+  if demand.pick(shelf, rack) is some(picks) { return :made(demand.fill(picks, rack)) }
   :refused(demand.problem(trial, shelf, rack))
 }
 

@@ -63,7 +63,7 @@ pub spec fn refuses_only_the_impossible(bench: Bench, outcomes: [Outcome]) -> Bo
   }
 }
 
-spec fn follows_the_rules(trial: Trial, draft: Draft) -> Bool {
+pub spec fn follows_the_rules(trial: Trial, draft: Draft) -> Bool {
   draft.outcomes.size == trial.baths.size
     and every at in 0..draft.outcomes.size {
       if draft.outcomes[at] is :made(filling) {
@@ -78,7 +78,7 @@ spec fn follows_the_rules(trial: Trial, draft: Draft) -> Bool {
 }
 
 // Each dye of the recipe has its dose, and the bath is exactly full.
-spec fn fills_the_bath(trial: Trial, made: [Dilution], bath: Bath, filling: Filling) -> Bool {
+pub spec fn fills_the_bath(trial: Trial, made: [Dilution], bath: Bath, filling: Filling) -> Bool {
   filling.doses.size == bath.recipe.size
     and every at in 0..filling.doses.size {
       is_dose_of(trial, made, bath, bath.recipe[at], filling.doses[at])
@@ -138,7 +138,7 @@ pub spec fn uses_in_dilutions(dilutions: [Dilution], solution: Solution) -> Int 
   })
 }
 
-spec fn uses_in_bath(outcome: Outcome, solution: Solution) -> Int {
+pub spec fn uses_in_bath(outcome: Outcome, solution: Solution) -> Int {
   :made(filling) = outcome else return 0
   filling.doses.sum(dose => if dose.solution == solution { volume_of(dose.transfers) } else { 0 })
 }

@@ -1,12 +1,18 @@
 // Plans a whole trial. It starts with every dilution that could be made, which shows which baths
 // are possible at all, and then does without as many dilutions as it can. Both go by the most exact
 // mixes, and easier ones are only taken where the doses leave room for them.
+part proofs/planner
+
 import ./bench { Bench, can_be_mixed }
-import ./diluting
-import ./dosing { Choice, Demand, Shelf, is_exact_from, is_possible }
+import ./diluting { uses_in_doses }
+import ./dosing { Choice, Demand, Shelf, carries_out, is_choice, is_exact_from, is_possible }
+import ./measure { can_be_set, volume_of }
 import ./mixing
-import ./plan { Draft, Outcome, Plan, Solution }
-import ./trial { Trial }
+import ./plan {
+  Dose, Draft, Filling, Outcome, Plan, Solution, fills_the_bath, follows_the_rules,
+  refuses_only_the_impossible, uses_in_bath, uses_in_baths,
+}
+import ./trial { Bath, Trial }
 
 // `demands` has the baths that can be made, and the shelf always serves them all.
 type Search { bench: read Bench, demands: List<Demand>, shelf: Shelf }
@@ -18,6 +24,8 @@ spec fn serves(bench: Bench, demands: [Demand], shelf: Shelf) -> Bool {
   every demand in demands { is_possible(bench.trial, demand.bath, shelf, bench.rack) }
 }
 
+// The draft is proved to pass the check. That still runs, so that the tests catch a slip before it
+// gets as far as the prover.
 pub fn make_plan(trial: Trial) -> Plan {
   claim result.trial == trial
 
@@ -26,22 +34,66 @@ pub fn make_plan(trial: Trial) -> Plan {
 }
 
 fn propose(bench: Bench) -> Draft {
+  claim follows_the_rules(bench.trial, result)
+  claim refuses_only_the_impossible(bench, result.outcomes)
+
   Bench { trial, rack, everything, .. } = bench
-  all_demands = trial.baths.map(bath => Demand.new(trial, bath))
-  demands = all_demands.filter(demand => demand.pick(everything, rack) is not none)
-  var search = Search { bench, demands, shelf: everything }
+  demands = trial.baths.map(bath => Demand.new(trial, bath))
+  shelf = lean_shelf(bench, demands)
+
+  var outcomes = List<Outcome>(), doses = List<Choice>()
+  for at, demand in demands {
+    invariant outcomes.size == at and refuses_only_the_impossible(bench, outcomes)
+    invariant every row, outcome in outcomes {
+      if outcome is :made(filling) {
+        is_filled_from(trial, trial.baths[row], shelf, doses, filling)
+      }
+    }
+
+    invariant every dose in doses { is_exact_from(shelf, dose, trial.settings.allowed_error) }
+    invariant every solution: Solution {
+      uses_in_baths(outcomes, solution) == uses_in_doses(doses, solution)
+    }
+
+    picks = demand.pick(shelf, rack) else {
+      outcomes.push(:refused(demand.problem(trial, everything, rack)))
+      continue
+    }
+
+    filling = demand.fill(picks, rack)
+    prove every solution: Solution {
+      uses_in_bath(:made(filling), solution) == uses_in_doses(picks, solution)
+    } by {
+      draws_as_picked(trial, filling.doses, picks, solution)
+    }
+
+    outcomes.push(:made(filling))
+    doses.extend(picks)
+  }
+
+  dilutions = diluting.of_all_stocks(bench, shelf, doses)
+  prove every row, outcome in outcomes {
+    if outcome is :made(filling) { fills_the_bath(trial, dilutions, trial.baths[row], filling) }
+  }
+
+  Draft { dilutions, outcomes }
+}
+
+// Returns a shelf that serves every bath that can be made at all, with few dilutions.
+fn lean_shelf(bench: Bench, all_demands: [Demand]) -> Shelf {
+  proved require every demand in all_demands { demand.trial == bench.trial }
+
+  claim can_be_mixed(bench.trial, bench.mixer, result)
+  claim every demand in all_demands {
+    if is_possible(bench.trial, demand.bath, bench.everything, bench.rack) {
+      is_possible(bench.trial, demand.bath, result, bench.rack)
+    }
+  }
+
+  demands = all_demands.filter(demand => demand.pick(bench.everything, bench.rack) is not none)
+  var search = Search { bench, demands, shelf: bench.everything }
   search.economize()
-
-  outcomes = all_demands.map(demand => {
-    if demand.fill(search.shelf, rack) is some(filling) { return Outcome.made(filling) }
-    Outcome.refused(demand.problem(trial, everything, rack))
-  })
-
-  doses = search.demands.flat_map(demand => {
-    demand.pick(search.shelf, rack) else panic("the shelf serves every bath")
-  })
-
-  Draft { dilutions: diluting.of_all_stocks(bench, search.shelf, doses), outcomes }
+  search.shelf
 }
 
 // The dyes compete for room in the baths, so a change to one may allow a change to another. It ends

@@ -359,7 +359,7 @@ fn fewest_dilutions(trial: Trial) -> Int {
   bench = Bench.new(trial)
   Bench { rack, mixer, everything, .. } = bench
   demands = trial.baths.map(bath => Demand.new(trial, bath))
-  possible = demands.filter(demand => demand.fill(everything, rack) is not none)
+  possible = demands.filter(demand => demand.pick(everything, rack) is not none)
 
   var sets: List<List<Factor>> = [[]]
   loop {
