@@ -175,7 +175,8 @@ fn ease(bench: Bench, edit dilutions: List<Dilution>, at: Size, drawn: Size, dos
     if doses.all(dose => is_within_limit(bench.trial, dilutions, dose)) { return }
   }
 
-  panic("the most exact mix is exact enough")
+  // The loop has returned by the time that it reaches the mix that the dilution had.
+  prove false
 }
 
 // This is the error that a sheet with these dilutions would print for the dose.

@@ -6,10 +6,17 @@ import ./measure { Microliters, can_be_set, tolerance_of, volume_of }
 import ./mixing { Source }
 import ./plan { Dose, Factor, Filling, Problem, Solution }
 import ./rack { Rack }
+import ./sure { sure }
 import ./trial { Bath, ErrorPercent, Ingredient, Pipette, Trial }
 
 // The solutions that are at hand, for each of the trial's stocks.
 pub type Shelf = List<List<Source>>
+
+pub spec fn has_round_factors(shelf: Shelf) -> Bool {
+  every sources in shelf {
+    every source in sources { source.factor == 1 or mixing.factors.has(source.factor) }
+  }
+}
 
 // One way to deliver a dose that would ideally be `ideal` microliters.
 pub data Draw { pipette: Size, volume: Microliters, strokes: Int, ideal: F64, tolerance: F64 }
@@ -143,7 +150,7 @@ fn draws_near(pipettes: [Pipette], ideal: F64, room: Int) -> List<Draw> {
       }
 
       if volume > room { continue }
-      strokes = measure.strokes_for(pipette, volume) else panic("it can deliver these volumes")
+      strokes = sure(measure.strokes_for(pipette, volume))
       tolerance = measure.stroke_tolerance(pipette, strokes)
       draws.push(Draw { pipette: index, volume, strokes, ideal, tolerance })
     }
@@ -162,12 +169,15 @@ pub fn Demand.needs(self, dye: Str) -> Bool {
 const stroke_cost = 0.4
 
 fn Offer.draws_from(self, source: Source) -> read List<Draw> {
-  @draws.get(source.factor) else panic("every factor has its draws")
+  proved require @draws.has(source.factor)
+
+  @draws.get(source.factor) else never
 }
 
 // Returns the draws that are exact enough for one ingredient, with the best first.
 fn Demand.choices(self, at: Size, shelf: Shelf) -> List<Choice> {
   require at < @offers.size
+  proved require has_round_factors(shelf)
 
   claim are_the_choices(@trial, @bath, @bath.recipe[at], shelf, result)
 
@@ -194,6 +204,8 @@ fn Demand.choices(self, at: Size, shelf: Shelf) -> List<Choice> {
 }
 
 fn Demand.add_choices(self, edit choices: List<Choice>, offer: Offer, shelf: Shelf) {
+  proved require has_round_factors(shelf) and has_every_factor(offer)
+
   claim keeps_volumes(old choices, choices) and @covers(choices, offer, shelf)
   claim every choice in choices {
     is_among(choice, old choices) or @is_offered(choice, offer, shelf)
@@ -239,6 +251,8 @@ data Fitting {
 }
 
 fn Demand.fitting(self, shelf: Shelf) -> Fitting? {
+  proved require has_round_factors(shelf)
+
   claim if result is some(fitting) {
     @has_the_choices(shelf, fitting.choices) and fitting.is_fresh()
   }
@@ -294,6 +308,8 @@ fn Fitting.complete(edit self, rack: Rack, room: Int) -> Bool {
 
 // Returns a choice for each ingredient, if the bath can be made from this shelf.
 pub fn Demand.pick(self, shelf: Shelf, rack: Rack) -> List<Choice>? {
+  proved require has_round_factors(shelf)
+
   claim (result is not none) == is_possible(@trial, @bath, shelf, rack)
   claim if result is some(picks) { makes_the_bath(@trial, @bath, shelf, rack, picks) }
 
@@ -323,15 +339,11 @@ pub fn Demand.fill(self, picks: [Choice], rack: Rack) -> Filling {
 
   doses = picks.map(choice => Dose {
     solution: choice.solution,
-    transfers: measure.split(rack.pipettes, choice.draw.pipette, choice.draw.volume)
-      else panic("a draw is a volume that its pipette can deliver"),
+    transfers: sure(measure.split(rack.pipettes, choice.draw.pipette, choice.draw.volume)),
   })
 
   room = @bath.volume.units - picks.sum(choice => Int(choice.draw.volume))
-  Filling {
-    doses,
-    water: rack.measure(room) else panic("the picks leave room that can be measured"),
-  }
+  Filling { doses, water: sure(rack.measure(room)) }
 }
 
 // The transfers deliver the volume that was chosen, with the tolerance that was counted on.
@@ -344,6 +356,8 @@ pub spec fn carries_out(trial: Trial, dose: Dose, choice: Choice) -> Bool {
 
 // Says why a bath can't be made from this shelf. Call it only for one that can't.
 pub fn Demand.problem(self, trial: Trial, shelf: Shelf, rack: Rack) -> Problem {
+  proved require has_round_factors(shelf)
+
   if trial.pipettes.is_empty() { return :no_pipettes }
 
   var of_strongest = 0.0
@@ -360,12 +374,14 @@ pub fn Demand.problem(self, trial: Trial, shelf: Shelf, rack: Rack) -> Problem {
     if @choices(at, shelf).is_empty() { return unmeasurable(@bath.recipe[at], offers, shelf) }
   }
 
-  fitting = @fitting(shelf) else panic("each ingredient has a choice")
+  fitting = sure(@fitting(shelf))
   least = fitting.least[0]
   if least > @bath.volume.units { :too_large(F64(least)) } else { :water_off_scale }
 }
 
 fn unmeasurable(ingredient: Ingredient, offers: [Offer], shelf: Shelf) -> Problem {
+  proved require has_round_factors(shelf) and every offer in offers { has_every_factor(offer) }
+
   var least_error = F64.infinity(), is_below_every_range = true
   for offer in offers {
     for source in shelf[offer.stock] {

@@ -96,6 +96,13 @@ pub fn split(pipettes: [Pipette], index: Size, volume: Microliters) -> List<Tran
 // Returns the nearest volumes below and above `ideal` that the pipette can deliver.
 pub fn nearest_volumes(pipette: Pipette, ideal: F64) -> List<Microliters> {
   claim every volume in result { can_deliver(pipette, volume) }
+  claim if ideal.floor().to_int(0, max_microliters) is some(whole) {
+    every other: Microliters {
+      if can_deliver(pipette, other) {
+        any volume in result { other <= volume <= whole or whole < volume <= other }
+      }
+    }
+  }
 
   (smallest, largest, step) = (pipette.smallest.units, pipette.largest.units, pipette.step.units)
   whole = ideal.floor().to_int(0, 2 * max_microliters) else return []
@@ -115,6 +122,7 @@ pub fn nearest_volumes(pipette: Pipette, ideal: F64) -> List<Microliters> {
 // Returns the volumes that are worth trying for a dose. Stopping at the last full stroke may beat
 // the nearest ones, since it saves a stroke's tolerance.
 pub fn dose_volumes(pipette: Pipette, ideal: F64) -> List<Microliters> {
+  claim every volume in nearest_volumes(pipette, ideal) { result.has(volume) }
   claim every volume in result { can_deliver(pipette, volume) }
 
   nearest = nearest_volumes(pipette, ideal)

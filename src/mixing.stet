@@ -179,11 +179,15 @@ pub fn Mixer.reach(self, wanted: [Factor]) -> List<Source> {
 }
 
 fn Mixer.step(self, ratio: Int) -> read Step {
-  @steps.get(ratio) else panic("the ratio came from `reach`")
+  proved require @best_mix(ratio) is not none
+
+  @steps.get(ratio) else never
 }
 
 // Returns the mix that `reach` counts on.
 pub fn Mixer.most_exact(self, ratio: Int) -> Mix {
+  proved require @best_mix(ratio) is not none
+
   claim @best_mix(ratio) == some(result)
   claim is_mix(result, ratio, @pipettes, @settings.largest_batch.units)
 
@@ -201,6 +205,8 @@ pub fn Mixer.batches(self, mix: Mix, drawn: Size) -> Size {
 // least work. One more stroke, or a larger batch, is worth it for a mix that costs the doses
 // little. This only orders the mixes. Whether one is exact enough is up to the errors of the doses.
 pub fn Mixer.easiest_first(self, ratio: Int, drawn: Size) -> List<Mix> {
+  proved require @best_mix(ratio) is not none
+
   claim every mix in result { is_mix(mix, ratio, @pipettes, @settings.largest_batch.units) }
   claim any mix in result { @best_mix(ratio) == some(mix) }
 

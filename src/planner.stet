@@ -12,6 +12,7 @@ import ./plan {
   Dose, Draft, Filling, Outcome, Plan, Solution, fills_the_bath, follows_the_rules,
   refuses_only_the_impossible, uses_in_bath, uses_in_baths,
 }
+import ./sure { sure }
 import ./trial { Bath, Trial }
 
 // `demands` has the baths that can be made, and the shelf always serves them all.
@@ -30,7 +31,7 @@ pub fn make_plan(trial: Trial) -> Plan {
   claim result.trial == trial
 
   bench = Bench.new(trial)
-  Plan.checked(bench, propose(bench)) else panic("the planner broke one of the rules of a plan")
+  sure(Plan.checked(bench, propose(bench)))
 }
 
 fn propose(bench: Bench) -> Draft {
@@ -90,9 +91,22 @@ fn lean_shelf(bench: Bench, all_demands: [Demand]) -> Shelf {
     }
   }
 
-  demands = all_demands.filter(demand => demand.pick(bench.everything, bench.rack) is not none)
+  var demands = List<Demand>()
+  for at, demand in all_demands {
+    invariant every earlier in all_demands[..at] {
+      if is_possible(bench.trial, earlier.bath, bench.everything, bench.rack) {
+        any kept in demands { kept.bath == earlier.bath }
+      }
+    }
+
+    if demand.pick(bench.everything, bench.rack) is not none { demands.push(demand) }
+  }
+
+  spec possible = demands
   var search = Search { bench, demands, shelf: bench.everything }
   search.economize()
+  prove identical(search.demands, possible) and identical(search.bench, bench)
+  prove serves(bench, possible, search.shelf)
   search.shelf
 }
 
@@ -214,7 +228,7 @@ fn Search.merge_two(edit self, dye: Str) {
 fn Search.exchange_each(edit self, dye: Str) {
   for outgoing in @dilutions_of(dye) {
     others = @dilutions_of(dye).filter(solution => solution != outgoing)
-    cost = @cost(dye, @shelf) else panic("the shelf serves every bath")
+    cost = sure(@cost(dye, @shelf))
     if others.size < @dilutions_of(dye).size { _ = @add_best(dye, others, cost - 1e-6) }
   }
 }

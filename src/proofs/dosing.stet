@@ -9,9 +9,13 @@ spec fn are_the_draws(pipettes: [Pipette], ideal: F64, room: Int, draws: [Draw])
   }
 }
 
+spec fn has_every_factor(offer: Offer) -> Bool {
+  offer.draws.has(1) and every factor in mixing.factors { offer.draws.has(factor) }
+}
+
 spec fn has_its_draws(trial: Trial, bath: Bath, ingredient: Ingredient, offer: Offer) -> Bool {
   stock = trial.stocks.get(offer.stock) else return false
-  every factor, draws in offer.draws {
+  has_every_factor(offer) and every factor, draws in offer.draws {
     are_the_draws(
       trial.pipettes,
       bath.ideal_microliters(ingredient, stock) * F64(factor),
