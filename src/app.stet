@@ -17,8 +17,11 @@ pub table Page | title: Str   | subject: Subject? {
 
 // A trial and all that follows from it. It's only made whole, so the sheet is never out of date.
 pub type Document { pub readonly plan: Plan, pub readonly sheet: Sheet }
+  claim @sheet == Sheet.new(@plan)
 
 pub fn Document.new(trial: Trial) -> Document {
+  claim result.plan.trial == trial
+
   plan = planner.make_plan(trial)
   Document { sheet: Sheet.new(plan), plan }
 }
@@ -54,12 +57,27 @@ pub fn App.turn_to(edit self, page: Page) {
 }
 
 fn App.change_to(edit self, trial: Trial) {
+  claim @trial() == trial
+  claim if trial == (old self).trial() {
+    @history == old @history
+  } else {
+    @history.last() is some(version)
+      and version.trial == (old self).trial()
+      and @history[..@history.size - 1] == old @history
+  }
+
   if trial == @trial() { return }
   @history.push(Frozen.of(Version { trial: @trial(), page: @page, selected: @selected }))
   @document = Frozen.of(Document.new(trial))
 }
 
 pub fn App.undo(edit self) {
+  claim if (old @history).last() is some(version) {
+    @trial() == version.trial and @history + [version] == old @history
+  } else {
+    @trial() == (old self).trial()
+  }
+
   version = @history.pop() else return
   @document = Frozen.of(Document.new(version.trial))
   (@page, @selected) = (version.page, version.selected)

@@ -28,7 +28,21 @@ pub fn has_sheet(folder: Path, document: Document) -> Bool {
 
 // The old sheet goes first, so that a failure can't leave it beside the new trial to be printed.
 pub fn save(folder: Path, document: Document) {
+  // These give the order and the contents. Which file each call names is only tested.
+  claim before io.save(_, _, _) { io.remove returned _ }
+  claim before io.save(_, bytes, _) {
+    if io.save called {
+      io.save never failed and bytes == document.sheet.text().bytes
+    } else {
+      bytes == contents(document.plan.trial).bytes
+    }
+  }
+
+  claim if succeeds { io.save.calls.size == 2 and io.save never failed }
+
   io.remove("{folder}/{sheet_name}")
-  io.save("{folder}/{trial_name}", json.pretty(json.encode(document.plan.trial)) + "\n")
+  io.save("{folder}/{trial_name}", contents(document.plan.trial))
   io.save("{folder}/{sheet_name}", document.sheet.text())
 }
+
+fn contents(trial: Trial) -> Text { json.pretty(json.encode(trial)) + "\n" }
