@@ -88,6 +88,9 @@ pub fn split(pipettes: [Pipette], index: Size, volume: Microliters) -> List<Tran
   marks = volume / step
   shorter = marks / strokes * step
   longer_count = marks % strokes
+
+  // Without this, the proof that the strokes are in range takes a long search.
+  proof equal_shares(pipettes[index], volume, strokes)
   rest = Transfer { pipette: index, volume: shorter, times: strokes - longer_count }
   if longer_count == 0 { return [rest] }
   [Transfer { pipette: index, volume: shorter + step, times: longer_count }, rest]
@@ -156,4 +159,20 @@ proof fn delivers_in(pipette: Pipette, strokes: Int, volume: Int) {
   require strokes * pipette.smallest.units <= volume <= strokes * pipette.largest.units
 
   claim can_deliver(pipette, volume)
+}
+
+proof fn equal_shares(pipette: Pipette, volume: Int, strokes: Int) {
+  require strokes > 0, volume % pipette.step.units == 0
+  require strokes * pipette.smallest.units <= volume <= strokes * pipette.largest.units
+
+  spec step = pipette.step.units
+  spec shorter = volume / step / strokes * step
+  claim shorter % step == 0 and (shorter + step) % step == 0
+  claim pipette.smallest.units <= shorter <= pipette.largest.units
+  claim volume / step % strokes == 0 or shorter + step <= pipette.largest.units
+
+  (lowest, highest) = (pipette.smallest.units / step, pipette.largest.units / step)
+  prove strokes * lowest <= volume / step <= strokes * highest
+  prove lowest <= volume / step / strokes <= highest
+  prove volume / step % strokes == 0 or volume / step / strokes < highest
 }
