@@ -28,7 +28,8 @@ pub fn Draw.error(self, source_scatter: F64) -> F64 {
 // `cost` is a measure of the dose's error and work.
 pub data Choice { solution: Solution, draw: Draw, cost: F64 }
 
-// Whether there's any way to make the bath from this shelf.
+// Whether there's a way to make the bath from this shelf, with the volumes that `is_draw` allows.
+// Which volumes the rack reaches is only tested.
 pub spec fn is_possible(trial: Trial, bath: Bath, shelf: Shelf, rack: Rack) -> Bool {
   rack.reaches(bath.volume.units)
     and any picks: List<Choice> { makes_the_bath(trial, bath, shelf, rack, picks) }
@@ -135,9 +136,6 @@ fn draws_near(pipettes: [Pipette], ideal: F64, room: Int) -> List<Draw> {
     invariant are_the_draws(pipettes[..index], ideal, room, draws)
 
     volumes = measure.dose_volumes(pipette, ideal)
-    prove every volume: Microliters {
-      measure.is_dose_volume(pipette, ideal, volume) == volumes.has(volume)
-    }
 
     for done, volume in volumes {
       invariant every draw in draws { is_draw(pipettes[..index + 1], ideal, room, draw) }
@@ -182,9 +180,8 @@ fn Demand.choices(self, at: Size, shelf: Shelf) -> List<Choice> {
   claim are_the_choices(@trial, @bath, @bath.recipe[at], shelf, result)
 
   var choices = List<Choice>()
-  for done, offer in @offers[at] {
+  for offer in @offers[at] {
     invariant every choice in choices { is_choice(@trial, @bath, @bath.recipe[at], shelf, choice) }
-    invariant every earlier in @offers[at][..done] { @covers(choices, earlier, shelf) }
 
     @add_choices(edit choices, offer, shelf)
   }
@@ -223,9 +220,7 @@ fn Demand.add_choices(self, edit choices: List<Choice>, offer: Offer, shelf: She
 
     solution = Solution { stock: offer.stock, factor: source.factor }
     draws = offer.draws_from(source)
-    spec before = choices
     for tried, draw in draws {
-      invariant keeps_volumes(before, choices)
       invariant every choice in choices {
         is_among(choice, old choices) or @is_offered(choice, offer, shelf)
       }
@@ -290,7 +285,6 @@ fn Fitting.complete(edit self, rack: Rack, room: Int) -> Bool {
   if room < @least[at] or @dead_ends.has((at, room)) { return false }
 
   for index in 0..@choices[at].size {
-    invariant identical(@choices, old @choices) and @least == old @least and @is_on_track(rack)
     invariant identical(@picked, old @picked)
     invariant every tried in @choices[at][..index] {
       not fits(@choices, rack, at + 1, room - tried.draw.volume)

@@ -1,5 +1,5 @@
-// A plan for a trial, and the rules that it has to meet. The planner may propose anything, but a
-// Plan only comes from `Plan.checked`, so no sheet is written for one that breaks a rule.
+// A plan for a trial, and the rules that it has to meet. A Plan only comes from `Plan.checked`, so
+// no sheet is written for one that breaks a rule.
 import ./accuracy { dose_error, error_of, is_allowed }
 import ./bench { Bench }
 import ./dosing { Demand, is_possible }
@@ -150,7 +150,8 @@ pub spec fn is_at_hand(trial: Trial, made: [Dilution], solution: Solution) -> Bo
 
 // No swatch gets the wrong shade. The grams of dye in each dose are the recipe's share of the
 // fabric's weight, give or take the allowed error. This is worked out without the formula for the
-// expected error, so a slip in that can't hide here.
+// expected error, so a slip in that can't let a wrong amount through. The margin is for float
+// noise.
 pub proof fn gives_the_recipe(plan: Plan, row: Size, at: Size) {
   require row < plan.trial.baths.size, at < plan.trial.baths[row].recipe.size
 

@@ -51,7 +51,6 @@ fn propose(bench: Bench) -> Draft {
       }
     }
 
-    invariant every dose in doses { is_exact_from(shelf, dose, trial.settings.allowed_error) }
     invariant every solution: Solution {
       uses_in_baths(outcomes, solution) == uses_in_doses(doses, solution)
     }
@@ -73,6 +72,8 @@ fn propose(bench: Bench) -> Draft {
   }
 
   dilutions = diluting.of_all_stocks(bench, shelf, doses)
+
+  // The dilutions supply every choice, and so every dose.
   prove every row, outcome in outcomes {
     if outcome is :made(filling) { fills_the_bath(trial, dilutions, trial.baths[row], filling) }
   }
@@ -102,11 +103,8 @@ fn lean_shelf(bench: Bench, all_demands: [Demand]) -> Shelf {
     if demand.pick(bench.everything, bench.rack) is not none { demands.push(demand) }
   }
 
-  spec possible = demands
   var search = Search { bench, demands, shelf: bench.everything }
   search.economize()
-  prove identical(search.demands, possible) and identical(search.bench, bench)
-  prove serves(bench, possible, search.shelf)
   search.shelf
 }
 

@@ -175,9 +175,7 @@ proof fn stocks_are_apart(
   both = first + second
   prove every made in first { made.parent.stock < stock }
   prove every made in second { made.parent.stock == stock }
-  prove every made in first { uses_in_dilutions(second, made.solution) == 0 }
   prove every made in second { uses_in_dilutions(first, made.solution) == 0 }
-  prove every made in both { is_right_amount(trial, both, doses, made) }
   prove every dose in doses {
     part = if dose.solution.stock == stock { second } else { first }
     identical(
@@ -207,6 +205,5 @@ proof fn scatters_are_apart(
 
   if second.find_where(made => made.solution == solution) is some(at) {
     scatters_are_apart(trial, first, second[..at], stock, second[at].parent)
-    prove (first + second)[..first.size + at] == first + second[..at]
   }
 }

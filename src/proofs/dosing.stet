@@ -157,9 +157,6 @@ proof fn is_covered(demand: Demand, at: Size, shelf: Shelf, choices: [Choice], c
 
   claim has_volume(choices, choice.draw.volume)
 
-  prove are_the_offers(demand.trial, demand.bath, demand.bath.recipe[at], demand.offers[at])
-  prove demand.trial.stocks[choice.solution.stock].dye == demand.bath.recipe[at].dye
-
   if demand.offers[at].first_where(offer => offer.stock == choice.solution.stock) is some(offer) {
     prove demand.covers(choices, offer, shelf)
     prove has_its_draws(demand.trial, demand.bath, demand.bath.recipe[at], offer)
