@@ -7,12 +7,16 @@
 - **May a dose be cut short to fit a full bath?** It's taken not to be, even within the limit. Where
   101.25 mL of a dilution would be right for a 100 mL bath, the form doesn't give 100 mL. It uses a
   stronger solution, which may be one more dilution.
+- **If a dose is right on a mark, may it move to the next one, so that the water can be measured?**
+  Today one neighbor is tried, and float noise decides which. With the example's pipettes, 0.91 mL of
+  stock in a 1 mL bath is planned (as 0.9 mL) for 0.182 % on 5 g, but refused for 0.91 % on 1 g.
+  Trying both would settle it and lose no bath, but could change other sheets too.
 
 ## Rules that must always hold
 1. I can set every transfer on the pipette that's named: it's within its range and on its scale.
 2. Each bath's ingredients and water add up exactly to its volume.
 3. I never run out of a dilution. It's made before I need it, and there's enough for all its uses,
-   including further dilutions.
+   including further dilutions. No batch of it is over my largest batch.
 4. A dilution is as strong as its label says.
 5. Each bath gets every dye of its recipe, within the error that I allow, or the sheet tells me why
    it can't be made. No bath goes missing.

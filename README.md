@@ -29,25 +29,43 @@ cylinder as a pipette. Here's one bath from the example's sheet:
       [ ] D2 Rot 1:200   35 mL  with Dispenser
 
 ## How sure it is
-**Proved:** when a volume is split into transfers, they add up exactly to it, and each is within its
-pipette's range and on its scale. The batches chosen for a dilution hold the amount that was asked
-for, plus the spare.
-
-**Checked on every plan,** by a check that's proved to accept exactly the plans that meet these rules
-(src/plan.stet). No sheet can be made from a plan that hasn't passed it.
+**Proved of every plan,** for any trial (src/plan.stet has the claims):
 - Every transfer is within a listed pipette's range and on its scale.
 - Each bath's doses and water add up exactly to its volume, with one dose of each dye in its recipe.
-- Each dilution is made before it's used, is as strong as its label says, and is enough for all its
-  uses, including further dilutions.
-- Each bath is either planned or marked as not made.
+- Each dose's expected error is within the limit. Apart from that formula, the grams of dye in its
+  volume are the recipe's, give or take the limit. Both allow 0.00000001 % for float noise.
+- Each dilution is made before it's used, is as strong as its label says, and is mixed in batches no
+  larger than the largest. Something draws from it, and there's enough for all its uses, including
+  further dilutions, and the spare.
+- Each bath is either planned or marked as not made. It's only refused if no choice of doses is
+  within the limit and leaves room that water can fill. That covers the stocks and every dilution
+  that was found to be mixable, with each pipette's nearest marks. So saving a dilution never costs a
+  bath. Finding the mixable dilutions, their most exact mixes, and the volumes of water that can be
+  measured is only tested.
 
-**Only tested:** that the planner's plans pass that check, and that it refuses a bath only for the
-reason that it gives; that each dose is within the allowed error, and the errors that are printed; the
-sheet's text; the form; and saving. test/replay.py follows the printed sheets of the built program with
-exact fractions. A slow model, src/model.tests, tries every mix on generated trials. It tests that no
-bath is refused that could be made within the limit, that a refusal's figure is the least that would
-do, and that none of a plan's dilutions can be left out. The search isn't sure to find the fewest
-dilutions, though it matches trying every set on 300 series of one dye.
+No sheet can be made from a plan that hasn't passed a check, which is proved to accept exactly the
+plans that meet those rules. The planner's plan is proved to pass it.
+
+**Proved of the form:** its sheet is the one for its plan. A change to the trial is pushed for undo,
+and undo takes back just the last one. A save first removes a file, then writes the trial, and only
+then writes its sheet. That the file it removes is the old sheet is only tested.
+
+**Where the proofs stop.** They're about calls that finish, and don't show that planning does. Some
+indexes and sums are checked as the program runs, and so is the table that water is measured from
+(src/rack.stet). If such a check failed during an edit, the form would say so and stay as it was before
+that key. If it failed as a trial is opened, the program would end, and leave the files alone.
+
+**Only tested:** that the formula for the expected error counts the tolerances rightly; that no
+dilution could be left out; the reason and the figure that a refusal gives; the sheet's text; what the
+keys do; reading what's typed; and that saving survives faults.
+- test/replay.py follows the printed sheets of the built program with exact fractions.
+- A slow model, src/model.tests, tries every mix on generated trials, with baths and batches of up to
+  5,000 mL. It tests that no bath is refused that could be made within the limit, that a refusal's
+  reason is true and its figure the least that would do, and that none of a plan's dilutions can be
+  left out. It works out errors, strokes and water by itself. It shares only a dose's ideal volume
+  with the planner, to tell which marks are next to it.
+- The search isn't sure to find the fewest dilutions, though it matches trying every set on 300
+  series of one dye.
 
 ## The code
 | In src/ | What it has |
@@ -55,7 +73,9 @@ dilutions, though it matches trying every set on 300 series of one dye.
 | trial, example | What's entered |
 | measure, rack | A volume as transfers, with one pipette or with several |
 | plan, accuracy | A plan, its rules and its expected errors |
-| mixing, dosing, planner | Making one dilution, dosing one bath, and sharing dilutions |
+| mixing, bench | The ways to mix a dilution, and which ones a trial's pipettes can make |
+| dosing, diluting, planner | Dosing one bath, making the dilutions for the doses, and sharing them |
+| sure, proofs/ | Unwrapping what's proved to be there, and the lemmas of those three modules |
 | wording, sheet | The sheet |
 | entry, app, pages, view | The form |
 | storage, main | The folder and the terminal |
