@@ -37,17 +37,17 @@ cylinder as a pipette. Here's one bath from the example's sheet:
 - Each dilution is made before it's used, is as strong as its label says, and is mixed in batches no
   larger than the largest. Something draws from it, and there's enough for all its uses, including
   further dilutions, and the spare.
-- Each bath is either planned or marked as not made. It's only refused if no choice of doses is
-  within the limit and leaves room that water can fill. That covers the stocks and every dilution
-  that was found to be mixable, with each pipette's nearest marks. So saving a dilution never costs a
-  bath. Finding the mixable dilutions, their most exact mixes, and the volumes of water that can be
-  measured is only tested.
+- Each bath is either planned or marked as not made. It's only refused if its volume can't be
+  measured, or no choice of doses is within the limit and leaves room that water can fill. That covers
+  the stocks and every dilution that was found to be mixable, with each pipette's nearest marks. So
+  saving a dilution never costs a bath. Finding the mixable dilutions, their most exact mixes, and the
+  volumes that can be measured is only tested.
 
 No sheet can be made from a plan that hasn't passed a check, which is proved to accept exactly the
 plans that meet those rules. The planner's plan is proved to pass it.
 
-**Proved of the form:** its sheet is the one for its plan. A change to the trial is pushed for undo,
-and undo takes back just the last one. A save first removes a file, then writes the trial, and only
+**Proved of the form:** its sheet is the one for its plan. A change keeps the trial as it was
+before, and undo brings back just that. A save first removes a file, then writes the trial, and only
 then writes its sheet. That the file it removes is the old sheet is only tested.
 
 **Where the proofs stop.** They're about calls that finish, and don't show that planning does. Some
