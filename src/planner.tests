@@ -108,6 +108,19 @@ test "a dose that's just over one full stroke needs no dilution" {
   expect is_all_made(trial) and dilutions(trial).is_empty()
 }
 
+test "listing a coarse cylinder doesn't cost a bath that the finer pipettes can make" {
+  // 80 mL of water is most exact as 3 × 25 mL and 5 mL, though the cylinder takes one stroke.
+  bulb = Pipette { name: "Bulb 25", smallest: 25, largest: 25, step: 25, tolerance: 0.03 }
+  cylinder = Pipette { name: "Cylinder", smallest: 50, largest: 500, step: 5, tolerance: 2.5 }
+  var trial = allowing(0.8, shades([0.0025]))
+  trial.settings.largest_batch = 100
+  trial.pipettes[2] = bulb
+  expect is_all_made(trial)
+
+  trial.pipettes.push(cylinder)
+  expect is_all_made(trial)
+}
+
 // Returns how many strokes it takes to make all the dilutions.
 fn mixing_strokes(trial: Trial) -> Int {
   make_plan(trial).draft.dilutions.sum(made => {
