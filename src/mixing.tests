@@ -1,4 +1,6 @@
+import random
 import ./example
+import ./trial { Milliliters, Tolerance }
 
 fn mixer(settings: Settings = Settings {}) -> Mixer {
   Mixer.new(Rack.new(example.trial().pipettes, settings.largest_batch.units), settings)
@@ -39,5 +41,39 @@ test "there's always a mix that scatters no more than the doses counted on" (dra
   for source in shared.reach(factors)[1..] {
     mixes = shared.easiest_first(source.factor / source.parent, drawn)
     expect mixes.any(mix => accuracy.mix_scatter(mix, pipettes) <= source.scatter + 1e-9)
+  }
+}
+
+// It has up to 10 marks, holds up to 50 mL, and is right to within 0.1 to 2 % of that.
+fn any_pipette(edit rng: random.Rng) -> Pipette {
+  (step, marks) = ([100, 500, 1000, 5000][rng.below(4)], 1 + rng.below(10))
+  Pipette {
+    name: "P",
+    smallest: Milliliters.units(step * (1 + rng.below(marks))),
+    largest: Milliliters.units(step * marks),
+    step: Milliliters.units(step),
+    tolerance: Tolerance.units(step * marks * (1 + rng.below(20)) / 100),
+  }
+}
+
+fn everything(pipettes: [Pipette], largest_batch: Milliliters) -> List<Source> {
+  Mixer.new(Rack.new(pipettes, largest_batch.units), Settings { largest_batch }).reach(factors)
+}
+
+// She could always leave the new pipette in the drawer, or mix the smaller batch.
+test "another pipette or a larger batch never loses a dilution, or makes it less exact" (
+  seed: u64,
+) {
+  var rng = random.new(seed), pipettes = List<Pipette>(), largest_batch = 50
+  var before = List<Source>()
+  for _ in 0..6 {
+    pipettes.insert(rng.below(pipettes.size + 1), any_pipette(edit rng))
+    largest_batch += 25 * rng.below(2)
+    now = everything(pipettes, Milliliters(largest_batch))
+    for was in before {
+      expect now.any(source => source.factor == was.factor and source.scatter <= was.scatter + 1e-9)
+    }
+
+    before = now
   }
 }

@@ -3,7 +3,7 @@
 // planner's errors, strokes and water too, so it takes only types from the planner's modules.
 import ./plan { Factor, Solution }
 import ./trial { Bath, Ingredient, Pipette, Stock, Trial }
-import ./water_model { Effort }
+import ./water_model { Tolerances }
 
 // `steps` has each ratio that can be mixed, and `scatters` each solution that can be made. Both say
 // how far its strength may be off at best, as a fraction.
@@ -27,9 +27,12 @@ pub fn Model.new(trial: Trial) -> Model {
     for stock in 0..trial.stocks.size { dilutions.push(Solution { stock, factor: Factor(factor) }) }
   }
 
+  waters = Tolerances.new(trial.pipettes, trial.settings.largest_batch.units)
   var steps = Map<Int, F64>()
   for ratio in ratios {
-    if mixes(trial, ratio).min_by(scatter => scatter) is some(least) { steps[ratio] = least }
+    if mixes(trial, waters, ratio).min_by(scatter => scatter) is some(least) {
+      steps[ratio] = least
+    }
   }
 
   Model { trial, steps, scatters: Map() }.with_only(dilutions)
@@ -50,9 +53,10 @@ pub fn Model.with_only(self, dilutions: [Solution]) -> Model {
   Model { ..self, scatters }
 }
 
-// Returns the scatter of each way to dilute by this ratio. The strength is aliquot / size, and the
-// two terms are how much of it each liquid's tolerance can change.
-fn mixes(trial: Trial, ratio: Int) -> List<F64> {
+// Returns the scatter of each aliquot that dilutes by this ratio, with the most exact water. The
+// strength is aliquot / size, and the two terms are how much of it each liquid's tolerance can
+// change.
+fn mixes(trial: Trial, waters: Tolerances, ratio: Int) -> List<F64> {
   var aliquots = copy round_numbers, scatters = List<F64>()
   for pipette in trial.pipettes {
     aliquots.extend([pipette.smallest.units, pipette.largest.units])
@@ -61,21 +65,18 @@ fn mixes(trial: Trial, ratio: Int) -> List<F64> {
   for aliquot in aliquots {
     size = aliquot * ratio
     if size > trial.settings.largest_batch.units { continue }
-    water = size - aliquot
-    for of_aliquot in trial.pipettes.filter_map(pipette => water_model.with_one(pipette, aliquot)) {
-      var waters = trial.pipettes.filter_map(pipette => water_model.with_one(pipette, water))
-      if water_model.with_any(trial.pipettes, water) is some(quickest) { waters.push(quickest) }
-      for of_water in waters {
-        by_aliquot = microliters_off(of_aliquot) * (1.0 / F64(aliquot) - 1.0 / F64(size))
-        scatters.push(by_aliquot.hypot(microliters_off(of_water) / F64(size)))
-      }
+    of_water = waters.of(size - aliquot) else continue
+    for pipette in trial.pipettes {
+      (_, of_aliquot) = water_model.with_one(pipette, aliquot) else continue
+      by_aliquot = microliters_off(of_aliquot) * (1.0 / F64(aliquot) - 1.0 / F64(size))
+      scatters.push(by_aliquot.hypot(microliters_off(of_water) / F64(size)))
     }
   }
 
   scatters
 }
 
-fn microliters_off(effort: Effort) -> F64 { F64(effort.1) / 10.0 }
+fn microliters_off(tolerance: Int) -> F64 { F64(tolerance) / 10.0 }
 
 pub fn Model.can_measure(self, volume: Int) -> Bool {
   water_model.with_any(@trial.pipettes, volume) is not none
@@ -109,11 +110,11 @@ pub fn Model.doses(self, bath: Bath, ingredient: Ingredient, allowed: F64) -> Li
 data Target { bath: Bath, ingredient: Ingredient, stock: Stock, factor: Int, scatter: F64 }
 
 // In percent.
-fn Target.error(self, volume: Int, effort: Effort) -> F64 {
+fn Target.error(self, volume: Int, tolerance: Int) -> F64 {
   wanted = F64(@bath.fabric) * F64(@ingredient.percent) / 100.0
   grams_per_microliter = F64(@stock.strength) / F64(@factor) / 1e6
   given = F64(volume) * grams_per_microliter
-  spread = (microliters_off(effort) * grams_per_microliter).hypot(given * @scatter)
+  spread = (microliters_off(tolerance) * grams_per_microliter).hypot(given * @scatter)
   100.0 * ((given - wanted).abs() + spread) / wanted
 }
 
@@ -130,8 +131,8 @@ fn Target.marks(self, pipette: Pipette, allowed: F64) -> List<Int> {
   last = ((ideal + leeway) / F64(step)).to_int() else panic("it nearly fits in the bath")
   var errors = List<(Int, F64)>()
   for mark in max(first, 1)..=last {
-    effort = water_model.with_one(pipette, mark * step) else continue
-    errors.push((mark * step, @error(mark * step, effort)))
+    (_, tolerance) = water_model.with_one(pipette, mark * step) else continue
+    errors.push((mark * step, @error(mark * step, tolerance)))
   }
 
   candidates = [

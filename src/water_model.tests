@@ -1,5 +1,4 @@
-// A slow model of measuring a volume. It judges measure and rack, so it mustn't call them. It has
-// no table, and so no largest volume.
+// A slow model of measuring a volume. It judges measure and rack, so it mustn't call them.
 import ./trial { Pipette }
 
 // The strokes, and then the sum of their tolerances, in tenths of a microliter. Less is better.
@@ -48,4 +47,34 @@ fn share_out(largest_first: [Pipette], volume: Int) -> Effort? {
   }
 
   best
+}
+
+// `least[n]` is the least tolerance with which any strokes add up to n × `unit` microliters.
+pub type Tolerances { unit: Int, least: List<Int?> }
+
+// Tries each mark on top of each volume that has been reached. The coarse scales go first, since
+// they reach few volumes.
+pub fn Tolerances.new(pipettes: [Pipette], limit: Int) -> Tolerances {
+  var unit = limit
+  for pipette in pipettes { unit = unit.gcd(pipette.step.units) }
+
+  var least: List<Int?> = [0]
+  least.grow_to(limit / unit + 1, none)
+  for pipette in pipettes.sorted_by(pipette => -pipette.step.units) {
+    (first, last) = (pipette.smallest.units / unit, pipette.largest.units / unit)
+    step = pipette.step.units / unit
+    for from in 0..least.size {
+      so_far = least[from] else continue
+      sum = so_far + pipette.tolerance.units
+      for to in from + first..=min(from + last, least.size - 1) by step {
+        least[to] = min(sum, least[to] else sum)
+      }
+    }
+  }
+
+  Tolerances { unit, least }
+}
+
+pub fn Tolerances.of(self, volume: Int) -> Int? {
+  if volume % @unit == 0 { @least[volume / @unit] } else { none }
 }
