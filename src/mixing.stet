@@ -66,9 +66,11 @@ pub fn Mixer.new(rack: Rack, settings: Settings) -> Mixer {
     }
   }
 
+  largest_batch = settings.largest_batch.units
+  exact_rack = Rack.new(rack.pipettes, largest_batch, :least_tolerance)
   var steps = Map<Int, Step>()
   for ratio in ratios {
-    ways = mixes_for(rack, ratio, settings.largest_batch.units).map(mix => {
+    ways = mixes_for(rack, exact_rack, ratio, largest_batch).map(mix => {
       Way { scatter: accuracy.mix_scatter(mix, rack.pipettes), mix }
     })
 
@@ -79,9 +81,11 @@ pub fn Mixer.new(rack: Rack, settings: Settings) -> Mixer {
   Mixer { pipettes: proof_only(rack.pipettes), settings, steps }
 }
 
-// An aliquot is a round volume or an end of its pipette's range. The water goes in with the fewest
-// strokes, or with any one pipette, which may be more exact.
-fn mixes_for(rack: Rack, ratio: Int, largest_batch: Microliters) -> List<Mix> {
+// An aliquot is a round volume or an end of its pipette's range. The water goes in with any one
+// pipette, with the fewest strokes, or with the least tolerance.
+fn mixes_for(rack: Rack, exact_rack: Rack, ratio: Int, largest_batch: Microliters) -> List<Mix> {
+  proved require exact_rack.pipettes == rack.pipettes
+
   claim every mix in result { is_mix(mix, ratio, rack.pipettes, largest_batch) }
 
   var volumes = Set.of(round_numbers(largest_batch))
@@ -93,8 +97,9 @@ fn mixes_for(rack: Rack, ratio: Int, largest_batch: Microliters) -> List<Mix> {
   for volume in volumes {
     size = volume * ratio
     if size > largest_batch { continue }
-    quickest_water = rack.measure(size - volume) else continue
-    waters = with_one_pipette(rack, size - volume) + [quickest_water]
+    var waters = with_one_pipette(rack, size - volume)
+    waters.push_unique(rack.measure(size - volume) else continue)
+    waters.push_unique(exact_rack.measure(size - volume) else continue)
     for aliquot in with_one_pipette(rack, volume) {
       for water in waters { mixes.push(Mix { size, aliquot, water }) }
     }

@@ -97,8 +97,9 @@ test "five shades share one dilution at a tight limit" {
 test "a bath that's too inexact names a limit at which it's planned" {
   trial = allowing(0.25, shades([0.0017]))
   expect make_plan(trial).draft.outcomes is [:refused(problem)]
-    and wording.explanation(trial, trial.baths[0], problem).contains("within about 0.97 %")
-  expect is_all_made(allowing(each(0.97, 0.98), trial)) and not is_all_made(allowing(0.96, trial))
+    and wording.explanation(trial, trial.baths[0], problem).contains("within about 0.96 %")
+  expect is_all_made(allowing(each(0.96, 0.97, 0.98), trial))
+  expect not is_all_made(allowing(0.95, trial))
 }
 
 test "a dose that's just over one full stroke needs no dilution" {

@@ -5,15 +5,28 @@ import ./trial { Pipette }
 
 const unreachable = Int.max_value()
 
+// What comes first when there's more than one way to measure a volume. The other breaks a tie.
+pub type Aim = fewest_strokes | least_tolerance
+
 // `costs[n]` is the least cost of delivering n × `unit` microliters. Every mark on every pipette is
 // a multiple of `unit`.
-pub type Rack { pub readonly pipettes: List<Pipette>, unit: Microliters, costs: List<Int> }
+pub type Rack {
+  pub readonly pipettes: List<Pipette>,
+  aim: Aim,
+  unit: Microliters,
+  costs: List<Int>,
+}
 
-// The fewest strokes are best, and among those the finest pipettes.
-fn stroke_cost(pipette: Pipette) -> Int { 1_000_000_000 + pipette.tolerance.units }
+// The weights are large, but keep the cost of 5 liters within an Int for any pipette.
+fn Aim.stroke_cost(self, pipette: Pipette) -> Int {
+  match self {
+    :fewest_strokes => 1_000_000_000 + pipette.tolerance.units
+    :least_tolerance => 30_000 * pipette.tolerance.units + 1
+  }
+}
 
 // The rack can measure volumes up to `limit`.
-pub fn Rack.new(pipettes: [Pipette], limit: Microliters) -> Rack {
+pub fn Rack.new(pipettes: [Pipette], limit: Microliters, aim: Aim = :fewest_strokes) -> Rack {
   claim result.pipettes == pipettes
 
   var unit: Microliters = if pipettes.first() is some(first) { first.step.units } else { limit }
@@ -21,13 +34,16 @@ pub fn Rack.new(pipettes: [Pipette], limit: Microliters) -> Rack {
 
   var costs = List.filled(limit / unit + 1, unreachable)
   costs[0] = 0
-  for pipette in pipettes { add_pipette(edit costs, pipette, unit) }
-  Rack { pipettes, unit, costs }
+  for pipette in pipettes {
+    add_pipette(edit costs, pipette, unit, aim.stroke_cost(pipette))
+  }
+
+  Rack { pipettes, aim, unit, costs }
 }
 
 // Lowers each cost that a stroke of this pipette improves. The volumes that are one stroke below a
 // given one form a window, so a sliding minimum finds the best without trying every mark.
-fn add_pipette(edit costs: List<Int>, pipette: Pipette, unit: Microliters) {
+fn add_pipette(edit costs: List<Int>, pipette: Pipette, unit: Microliters, stroke_cost: Int) {
   (shortest, longest) = (pipette.smallest.units / unit, pipette.largest.units / unit)
   step = pipette.step.units / unit
   var window = Deque<Int>()  // positions, in rising order of cost
@@ -40,7 +56,7 @@ fn add_pipette(edit costs: List<Int>, pipette: Pipette, unit: Microliters) {
       if window[0] < at - longest { window.pop_front() }
 
       before = costs[window[0]]
-      if before != unreachable { costs[at] = min(costs[at], before + stroke_cost(pipette)) }
+      if before != unreachable { costs[at] = min(costs[at], before + stroke_cost) }
     }
   }
 }
@@ -63,7 +79,7 @@ pub fn Rack.can_measure(self, volume: Int) -> Bool {
   @cost(volume) is not none
 }
 
-// Delivers exactly this volume, in the fewest strokes.
+// Delivers exactly this volume, in the way that best meets the rack's aim.
 pub fn Rack.measure(self, volume: Int) -> List<Transfer>? {
   claim (result is not none) == @reaches(volume)
   claim if result is some(transfers) { volume_of(transfers) == volume }
@@ -91,7 +107,7 @@ pub fn Rack.measure(self, volume: Int) -> List<Transfer>? {
 // Whether a cheapest way to deliver `volume` begins with these strokes.
 fn Rack.is_best_start(self, volume: Int, pipette: Size, stroke: Int, times: Int) -> Bool {
   rest = @cost(volume - stroke * times) else return false
-  @cost(volume) == rest + stroke_cost(@pipettes[pipette]) * times
+  @cost(volume) == rest + @aim.stroke_cost(@pipettes[pipette]) * times
 }
 
 fn Rack.largest_best_stroke(self, volume: Int) -> Transfer {

@@ -1,6 +1,6 @@
 import ./example
 import ./trial { Milliliters, Tolerance }
-import ./water_model { Effort }
+import ./water_model { Effort, Tolerances }
 
 fn strokes_of(rack: Rack, volume: Int) -> List<(Int, Int)> {
   transfers = rack.measure(volume) else panic("it can be measured")
@@ -32,7 +32,9 @@ test "what no mix of marks adds up to is refused" {
 
 type Small = Int where 1 <= it <= 9
 
-test "it needs as few strokes as trying every mark does" (scales: [(Small, Small, Small)]) {
+test "it needs as few strokes, or as little tolerance, as trying every mark does" (
+  scales: [(Small, Small, Small)],
+) {
   pipettes = scales.first_items(3).map(((step, first_mark, marks)) => Pipette {
     name: "P",
     smallest: Milliliters.units(step * first_mark),
@@ -42,6 +44,8 @@ test "it needs as few strokes as trying every mark does" (scales: [(Small, Small
   })
 
   rack = Rack.new(pipettes, 200)
+  exact_rack = Rack.new(pipettes, 200, :least_tolerance)
+  tolerances = Tolerances.new(pipettes, 200)
 
   var fewest: List<Int?> = [0]
   for volume in 1..=200 {
@@ -55,6 +59,7 @@ test "it needs as few strokes as trying every mark does" (scales: [(Small, Small
     fewest.push(counts.min())
     expect rack.measure(volume).map(found => measure.stroke_count(found)) == fewest[volume]
     expect effort_of(rack, volume) == water_model.with_any(pipettes, volume)
+    expect effort_of(exact_rack, volume).map(effort => effort.1) == tolerances.of(volume)
     for transfer in rack.measure(volume) else [] {
       expect has_mark(pipettes[transfer.pipette], transfer.volume)
     }
@@ -79,4 +84,16 @@ test "up to 5,000 mL, it takes the fewest and finest strokes" {
     expect effort_of(rack, volume) == water_model.with_any(pipettes, volume)
     expect effort_of(rack, volume / 10 * 10) == water_model.with_any(pipettes, volume / 10 * 10)
   }
+}
+
+test "the least tolerance may take more strokes, but no more than it has to" {
+  bulb = Pipette { name: "Bulb 5", smallest: 5, largest: 5, step: 5, tolerance: 0.015 }
+  cylinder = Pipette { name: "Cylinder", smallest: 50, largest: 500, step: 5, tolerance: 2.5 }
+  rack = Rack.new(example.trial().pipettes + [bulb, cylinder], 250_000, :least_tolerance)
+  expect strokes_of(rack, 211_000) == [(2, 100_000), (2, 5000), (1, 1000)]
+}
+
+test "the loosest pipette can measure 5 liters, a microliter at a time" {
+  loose = Pipette { name: "P", smallest: 0.001, largest: 0.001, step: 0.001, tolerance: 5000 }
+  expect strokes_of(Rack.new([loose], 5_000_000, each(Aim.all)), 5_000_000) == [(5_000_000, 1)]
 }
