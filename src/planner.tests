@@ -122,6 +122,12 @@ test "listing a coarse cylinder doesn't cost a bath that the finer pipettes can 
   expect is_all_made(trial)
 }
 
+test "a dilution that's exact enough from an odd aliquot needs no other before it" {
+  // 1:400 is too inexact as 0.5 mL in 200 mL, but not as 0.62 mL in 248 mL.
+  trial = allowing(1.25, shades([0.0005]))
+  expect is_all_made(trial) and dilutions(trial) == ["Rot 400 from 1"]
+}
+
 // Returns how many strokes it takes to make all the dilutions.
 fn mixing_strokes(trial: Trial) -> Int {
   make_plan(trial).draft.dilutions.sum(made => {
