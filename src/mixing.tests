@@ -1,6 +1,8 @@
 import random
 import ./example
-import ./trial { Milliliters, Tolerance }
+import ./model { Model }
+import ./plan { Solution }
+import ./trial { Milliliters, Stock, Tolerance, Trial }
 
 fn mixer(settings: Settings = Settings {}) -> Mixer {
   Mixer.new(Rack.new(example.trial().pipettes, settings.largest_batch.units), settings)
@@ -75,5 +77,21 @@ test "another pipette or a larger batch never loses a dilution, or makes it less
     }
 
     before = now
+  }
+}
+
+test "it finds each dilution that any mixes can make, and as exactly as they can" (seed: u64) {
+  var rng = random.new(seed)
+  trial = Trial {
+    stocks: [Stock { dye: "Rot", strength: 10 }],
+    pipettes: List.filled_by(1 + rng.below(4), _ => any_pipette(edit rng)),
+    settings: Settings { largest_batch: Milliliters(1 + rng.below(300)) },
+  }
+
+  found = everything(trial.pipettes, trial.settings.largest_batch)
+  model = Model.new(trial)
+  expect found.map(source => Solution { stock: 0, factor: source.factor }) == model.scatters.keys()
+  for at, least in model.scatters.values() {
+    expect (found[at].scatter - 100.0 * least).abs() < 1e-9
   }
 }

@@ -7,7 +7,7 @@ import ./water_model { Tolerances }
 
 // `steps` has each ratio that can be mixed, and `scatters` each solution that can be made. Both say
 // how far its strength may be off at best, as a fraction.
-pub type Model { trial: Trial, steps: Map<Int, F64>, scatters: Map<Solution, F64> }
+pub type Model { trial: Trial, steps: Map<Int, F64>, pub readonly scatters: Map<Solution, F64> }
 
 const round_numbers: List<Int> = [1, 2, 4, 5]
   + [1, 10, 100, 1000, 10_000, 100_000].flat_map(power => {
@@ -30,9 +30,7 @@ pub fn Model.new(trial: Trial) -> Model {
   waters = Tolerances.new(trial.pipettes, trial.settings.largest_batch.units)
   var steps = Map<Int, F64>()
   for ratio in ratios {
-    if mixes(trial, waters, ratio).min_by(scatter => scatter) is some(least) {
-      steps[ratio] = least
-    }
+    if least_scatter(trial, waters, ratio) is some(least) { steps[ratio] = least }
   }
 
   Model { trial, steps, scatters: Map() }.with_only(dilutions)
@@ -53,27 +51,23 @@ pub fn Model.with_only(self, dilutions: [Solution]) -> Model {
   Model { ..self, scatters }
 }
 
-// Returns the scatter of each aliquot that dilutes by this ratio, with the most exact water. The
-// strength is aliquot / size, and the two terms are how much of it each liquid's tolerance can
-// change.
-fn mixes(trial: Trial, waters: Tolerances, ratio: Int) -> List<F64> {
-  var aliquots = copy round_numbers, scatters = List<F64>()
+// Tries every aliquot that dilutes by this ratio, with the most exact water. The strength is
+// aliquot / size, and the two terms are how much of it each liquid's tolerance can change.
+fn least_scatter(trial: Trial, waters: Tolerances, ratio: Int) -> F64? {
+  var least: F64? = none
   for pipette in trial.pipettes {
-    aliquots.extend([pipette.smallest.units, pipette.largest.units])
-  }
-
-  for aliquot in aliquots {
-    size = aliquot * ratio
-    if size > trial.settings.largest_batch.units { continue }
-    of_water = waters.of(size - aliquot) else continue
-    for pipette in trial.pipettes {
+    step = pipette.step.units
+    for aliquot in step..=trial.settings.largest_batch.units / ratio by step {
+      size = aliquot * ratio
+      of_water = waters.of(size - aliquot) else continue
       (_, of_aliquot) = water_model.with_one(pipette, aliquot) else continue
       by_aliquot = microliters_off(of_aliquot) * (1.0 / F64(aliquot) - 1.0 / F64(size))
-      scatters.push(by_aliquot.hypot(microliters_off(of_water) / F64(size)))
+      scatter = by_aliquot.hypot(microliters_off(of_water) / F64(size))
+      least = min(scatter, least else scatter)
     }
   }
 
-  scatters
+  least
 }
 
 fn microliters_off(tolerance: Int) -> F64 { F64(tolerance) / 10.0 }
