@@ -81,8 +81,8 @@ pub fn Mixer.new(rack: Rack, settings: Settings) -> Mixer {
   Mixer { pipettes: proof_only(rack.pipettes), settings, steps }
 }
 
-// An aliquot is a round volume or an end of its pipette's range. The water goes in with any one
-// pipette, with the fewest strokes, or with the least tolerance.
+// An aliquot is a round volume, an end of its pipette's range, or the most exact of all. The water
+// goes in with any one pipette, with the fewest strokes, or with the least tolerance.
 fn mixes_for(rack: Rack, exact_rack: Rack, ratio: Int, largest_batch: Microliters) -> List<Mix> {
   proved require exact_rack.pipettes == rack.pipettes
 
@@ -92,6 +92,8 @@ fn mixes_for(rack: Rack, exact_rack: Rack, ratio: Int, largest_batch: Microliter
   for pipette in rack.pipettes {
     volumes.extend([pipette.smallest.units, pipette.largest.units])
   }
+
+  if most_exact_aliquot(exact_rack, ratio, largest_batch) is some(volume) { volumes.add(volume) }
 
   var mixes = List<Mix>()
   for volume in volumes {
@@ -106,6 +108,27 @@ fn mixes_for(rack: Rack, exact_rack: Rack, ratio: Int, largest_batch: Microliter
   }
 
   mixes
+}
+
+// Tries every mark, and returns the volume that scatters the least.
+fn most_exact_aliquot(exact_rack: Rack, ratio: Int, largest_batch: Microliters) -> Microliters? {
+  var best: Microliters? = none, least = F64.infinity()
+  for pipette in exact_rack.pipettes {
+    for volume in pipette.smallest.units..=largest_batch / ratio by pipette.step.units {
+      strokes = measure.strokes_for(pipette, volume) else continue
+      of_aliquot = measure.stroke_tolerance(pipette, strokes) / F64(volume)
+      if of_aliquot >= least { continue }
+
+      water = volume * (ratio - 1)
+      tolerance = exact_rack.least_tolerance(water) else continue
+      scatter = accuracy.combine(of_aliquot, tolerance / F64(water))
+
+      // The margin keeps float noise from favoring a multiple of the same mix.
+      if scatter < least - 1e-15 { (best, least) = (volume, scatter) }
+    }
+  }
+
+  best
 }
 
 fn with_one_pipette(rack: Rack, volume: Microliters) -> List<List<Transfer>> {

@@ -17,11 +17,15 @@ pub type Rack {
   costs: List<Int>,
 }
 
-// The weights are large, but keep the cost of 5 liters within an Int for any pipette.
+// What an aim puts first weighs this much more than the other. The weights are large, but keep the
+// cost of 5 liters within an Int for any pipette.
+const stroke_weight = 1_000_000_000
+const tolerance_weight = 30_000
+
 fn Aim.stroke_cost(self, pipette: Pipette) -> Int {
   match self {
-    :fewest_strokes => 1_000_000_000 + pipette.tolerance.units
-    :least_tolerance => 30_000 * pipette.tolerance.units + 1
+    :fewest_strokes => stroke_weight + pipette.tolerance.units
+    :least_tolerance => tolerance_weight * pipette.tolerance.units + 1
   }
 }
 
@@ -77,6 +81,14 @@ pub fn Rack.can_measure(self, volume: Int) -> Bool {
   claim result == @reaches(volume)
 
   @cost(volume) is not none
+}
+
+// Returns how far `measure` may be off, in microliters, without working out its strokes. Each
+// 30,000 strokes overstate that by a tenth of a microliter, so it's only for comparing volumes.
+pub fn Rack.least_tolerance(self, volume: Int) -> F64? {
+  require @aim is :least_tolerance
+
+  @cost(volume).map(cost => F64(cost / tolerance_weight) / 10.0)
 }
 
 // Delivers exactly this volume, in the way that best meets the rack's aim.
