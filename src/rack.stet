@@ -38,20 +38,31 @@ pub fn Rack.new(pipettes: [Pipette], limit: Microliters, aim: Aim = :fewest_stro
 
   var costs = List.filled(limit / unit + 1, unreachable)
   costs[0] = 0
-  for pipette in pipettes {
-    add_pipette(edit costs, pipette, unit, aim.stroke_cost(pipette))
+
+  // The coarse scales go first, since they reach few volumes.
+  var spacing = 0
+  for pipette in pipettes.sorted_by(pipette => -pipette.step.units) {
+    spacing = spacing.gcd(pipette.step.units / unit)
+    add_pipette(edit costs, pipette, unit, spacing, aim.stroke_cost(pipette))
   }
 
   Rack { pipettes, aim, unit, costs }
 }
 
 // Lowers each cost that a stroke of this pipette improves. The volumes that are one stroke below a
-// given one form a window, so a sliding minimum finds the best without trying every mark.
-fn add_pipette(edit costs: List<Int>, pipette: Pipette, unit: Microliters, stroke_cost: Int) {
+// given one form a window, so a sliding minimum finds the best without trying every mark. Only the
+// positions that are a multiple of `spacing` can be reached so far.
+fn add_pipette(
+  edit costs: List<Int>,
+  pipette: Pipette,
+  unit: Microliters,
+  spacing: Int,
+  stroke_cost: Int,
+) {
   (shortest, longest) = (pipette.smallest.units / unit, pipette.largest.units / unit)
   step = pipette.step.units / unit
   var window = Deque<Int>()  // positions, in rising order of cost
-  for offset in 0..min(step, costs.size) {
+  for offset in 0..min(step, costs.size) by spacing {
     window.clear()
     for at in offset + shortest..costs.size by step {
       entering = at - shortest
