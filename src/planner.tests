@@ -128,6 +128,12 @@ test "a dilution that's exact enough from an odd aliquot needs no other before i
   expect is_all_made(trial) and dilutions(trial) == ["Rot 400 from 1"]
 }
 
+test "a dose that's right on a mark can move to the one below, to leave room for water" {
+  // Both are 0.91 mL of stock, which would leave too little water to measure.
+  (fabric, percent) = each((Grams(5), Percent(0.182)), (Grams(1), Percent(0.91)))
+  expect is_all_made(trial_of([Bath { ..bath_of([("Rot", percent)], volume: 1), fabric }]))
+}
+
 // Returns how many strokes it takes to make all the dilutions.
 fn mixing_strokes(trial: Trial) -> Int {
   make_plan(trial).draft.dilutions.sum(made => {
