@@ -113,10 +113,11 @@ fn Target.error(self, volume: Int, tolerance: Int) -> F64 {
 }
 
 // A dose goes to the next mark up or down, or to whichever of the pipette's marks is the most
-// exact. Where the ideal volume is right on a mark, its last bit decides which neighbor counts as
-// the next, so that one number is the trial's own. No error depends on it.
+// exact. The ideal volume is kept as a fraction, to tell when it's right on a mark.
 fn Target.marks(self, pipette: Pipette, allowed: F64) -> List<Int> {
-  ideal = @bath.ideal_microliters(@ingredient, @stock) * F64(@factor)
+  numerator = i128(@bath.fabric.units) * @ingredient.percent.units * @factor
+  denominator = i128(@stock.strength.units) * 100
+  ideal = F64(numerator) / F64(denominator)
   (room, leeway) = (@bath.volume.units, ideal * allowed / 100.0 + 1.0)
   if ideal - leeway > F64(room) { return [] }
 
@@ -130,8 +131,9 @@ fn Target.marks(self, pipette: Pipette, allowed: F64) -> List<Int> {
   }
 
   candidates = [
-    errors.last_where(((volume, _)) => F64(volume) <= ideal),
-    errors.first_where(((volume, _)) => F64(volume) > ideal),
+    errors.last_where(((volume, _)) => denominator * volume < numerator),
+    errors.first_where(((volume, _)) => denominator * volume == numerator),
+    errors.first_where(((volume, _)) => denominator * volume > numerator),
     errors.min_by(((_, error)) => error),
   ]
 

@@ -333,6 +333,28 @@ test "the same holds for any weight, strength, percentage, tolerance and limit" 
   check_plan(trial)
 }
 
+// Plans one dose of this many microliters of stock, with batches too small for any dilution.
+fn verdict_on(dose: Int, room: Int, allowed: ErrorPercent, fabric: Int, strength: Int) -> Text {
+  var trial = allowing(allowed, shades([Percent.units(100 * dose * strength / fabric)]))
+  (trial.baths[0].fabric, trial.baths[0].volume) = (Grams(fabric), Milliliters.units(room))
+  (trial.stocks[1].strength, trial.settings.largest_batch) = (GramsPerLiter(strength), 0.1)
+  check_plan(trial)
+  :refused(problem) = make_plan(trial).draft.outcomes[0] else return "made"
+  wording.explanation(trial, trial.baths[0], problem)
+}
+
+test "the same volume of stock gets the same verdict, whatever the weight and the strength" (
+  marks: u8,
+) {
+  // The dose is on a mark or at the end of a range, and fills the bath or leaves too little room.
+  dose = 100 + 10 * marks
+  (room, allowed) = (dose + each(0, 10, 90), ErrorPercent.units(each(10, 500)))
+  expected = verdict_on(dose, room, allowed, fabric: 5, strength: 10)
+  for (fabric, strength) in [(1, 10), (2, 3), (4, 7)] {
+    expect verdict_on(dose, room, allowed, fabric, strength) == expected
+  }
+}
+
 const coarse_pipettes: List<Pipette> = [
   Pipette { name: "Glass 10", smallest: 1, largest: 10, step: 0.1, tolerance: 0.05 },
   Pipette { name: "Bulb 25", smallest: 25, largest: 25, step: 25, tolerance: 0.03 },
