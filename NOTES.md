@@ -7,10 +7,6 @@
 - **May a dose be cut short to fit a full bath?** It's taken not to be, even within the limit. Where
   101.25 mL of a dilution would be right for a 100 mL bath, the form doesn't give 100 mL. It uses a
   stronger solution, which may be one more dilution.
-- **If a dose is right on a mark, may it move to the next one, so that the water can be measured?**
-  Today one neighbor is tried, and float noise decides which. With the example's pipettes, 0.91 mL of
-  stock in a 1 mL bath is planned (as 0.9 mL) for 0.182 % on 5 g, but refused for 0.91 % on 1 g.
-  Trying both would settle it and lose no bath, but could change other sheets too.
 
 ## Rules that must always hold
 1. I can set every transfer on the pipette that's named: it's within its range and on its scale.
@@ -43,8 +39,9 @@
 - A pipette's scale has a mark at each multiple of its step, and its range begins and ends on a mark.
 - A dose or an aliquot is measured with one pipette, filled several times if need be. Water may take
   several pipettes.
-- A dose is rounded to the next mark up or down. It may also stop at the pipette's last full stroke,
-  if that's less than one stroke's tolerance below those marks.
+- A dose is rounded to the next mark up or down, and one that's right on a mark may move to either
+  neighbor. It may also stop at the pipette's last full stroke, if that's less than one stroke's
+  tolerance below those marks.
 - Stocks are taken to be exact, and there's no limit to them. The sheet says how much will be drawn.
 - A dye may have several stocks, and a dose comes from one stock or one dilution.
 - Dilutions are 1:2, 1:4, 1:5, 1:10, 1:20, 1:25, 1:40, 1:50, 1:100 and so on, up to 1:1,000,000. 1:100

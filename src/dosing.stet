@@ -362,7 +362,7 @@ pub fn Demand.problem(self, trial: Trial, shelf: Shelf, rack: Rack) -> Problem {
   }
 
   if not rack.can_measure(@bath.volume.units) { return :volume_off_scale }
-  if of_strongest > F64(@bath.volume.units) { return :too_large(of_strongest) }
+  if of_strongest > F64(@bath.volume.units) + measure.noise { return :too_large(of_strongest) }
 
   for at, offers in @offers {
     if @choices(at, shelf).is_empty() { return unmeasurable(@bath.recipe[at], offers, shelf) }
@@ -381,7 +381,7 @@ fn unmeasurable(ingredient: Ingredient, offers: [Offer], shelf: Shelf) -> Proble
     for source in shelf[offer.stock] {
       for draw in offer.draws_from(source) {
         least_error = min(least_error, draw.error(source.scatter))
-        if F64(draw.volume) <= draw.ideal { is_below_every_range = false }
+        if F64(draw.volume) <= draw.ideal + measure.noise { is_below_every_range = false }
       }
     }
   }

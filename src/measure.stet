@@ -4,6 +4,9 @@ import ./trial { Pipette }
 // No single bath or batch holds more than 5 liters.
 const max_microliters = 5_000_000
 
+// An ideal volume is a float, so it may miss a whole number of microliters by less than this.
+pub const noise = 1e-7
+
 pub type Microliters = Int where 1 <= it <= max_microliters
 pub type Times = Int where 1 <= it <= max_microliters
 
@@ -124,14 +127,21 @@ pub fn nearest_volumes(pipette: Pipette, ideal: F64) -> List<Microliters> {
   [below, above].filter_map(volume => Microliters.of(volume))
 }
 
-// Returns the volumes that are worth trying for a dose. Stopping at the last full stroke may beat
-// the nearest ones, since it saves a stroke's tolerance.
+// Returns the volumes that are worth trying for a dose. One that's right on a mark has a neighbor
+// on either side. Stopping at the last full stroke may beat the nearest ones, since it saves a
+// stroke's tolerance.
 pub fn dose_volumes(pipette: Pipette, ideal: F64) -> List<Microliters> {
   claim every volume in nearest_volumes(pipette, ideal) { result.has(volume) }
   claim every volume in result { can_deliver(pipette, volume) }
 
-  nearest = nearest_volumes(pipette, ideal)
-  lowest = nearest.first() else return nearest
+  var nearest = nearest_volumes(pipette, ideal)
+  if (ideal - ideal.round()).abs() < noise {
+    for nudged in [ideal - noise, ideal + noise] {
+      for volume in nearest_volumes(pipette, nudged) { nearest.push_unique(volume) }
+    }
+  }
+
+  lowest = nearest.min() else return nearest
   excess = lowest % pipette.largest.units
   full = Microliters.of(lowest - excess) else return nearest
   if 0.0 < F64(excess) < stroke_tolerance(pipette, 1) { nearest + [full] } else { nearest }

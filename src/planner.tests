@@ -347,7 +347,7 @@ test "the same volume of stock gets the same verdict, whatever the weight and th
   marks: u8,
 ) {
   // The dose is on a mark or at the end of a range, and fills the bath or leaves too little room.
-  dose = 100 + 10 * marks
+  dose = 100 + 10 * Int(marks)
   (room, allowed) = (dose + each(0, 10, 90), ErrorPercent.units(each(10, 500)))
   expected = verdict_on(dose, room, allowed, fabric: 5, strength: 10)
   for (fabric, strength) in [(1, 10), (2, 3), (4, 7)] {
