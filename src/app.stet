@@ -27,14 +27,24 @@ pub fn Document.new(trial: Trial) -> Document {
 }
 
 // This is copied for each key, so the large parts are frozen.
-pub data App {
-  document: Frozen<Document>,
-  page: Page = :baths,
-  selected: Size = 0,
-  entry: Entry? = none,      // what's being typed
-  mistake: Mistake? = none,  // why that was refused
-  history: List<Frozen<Version>> = [],
+pub type App {
+  pub readonly document: Frozen<Document>,
+  pub page: Page = :baths,
+  pub selected: Size = 0,
+  pub entry: Entry? = none,      // what's being typed
+  pub mistake: Mistake? = none,  // why that was refused
+  pub readonly history: List<Frozen<Version>> = [],
 }
+  // Whatever changes the trial keeps the old one for undo.
+  claim every method except [undo] {
+    if @document.plan.trial == (old @document).plan.trial {
+      @history == old @history
+    } else {
+      @history.last() is some(version)
+        and version.trial == (old @document).plan.trial
+        and @history[..@history.size - 1] == old @history
+    }
+  }
 
 // The trial before a change, and where that change was made.
 pub data Version { trial: Trial, page: Page, selected: Size }
@@ -58,13 +68,6 @@ pub fn App.turn_to(edit self, page: Page) {
 
 fn App.change_to(edit self, trial: Trial) {
   claim @trial() == trial
-  claim if trial == (old self).trial() {
-    @history == old @history
-  } else {
-    @history.last() is some(version)
-      and version.trial == (old self).trial()
-      and @history[..@history.size - 1] == old @history
-  }
 
   if trial == @trial() { return }
   @history.push(Frozen.of(Version { trial: @trial(), page: @page, selected: @selected }))
