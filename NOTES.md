@@ -6,7 +6,16 @@
   enough at 1 %.
 - **May a dose be cut short to fit a full bath?** It's taken not to be, even within the limit. Where
   101.25 mL of a dilution would be right for a 100 mL bath, the form doesn't give 100 mL. It uses a
-  stronger solution, which may be one more dilution.
+  stronger solution, which may be one more dilution. Nor does a dose go past its next marks to leave
+  room for water. So with the example's pipettes, 0.925 mL of stock in a 1 mL bath is refused even at
+  5 %, though 0.9 mL would do. The alternative is any mark that's within the limit.
+- **Should a dose take more strokes to save a laborious mix?** Today the doses are chosen first, and
+  the mixes have to suit them. So a dose that saves two strokes, and only just meets the limit, can
+  call for water in 84 small strokes where 20 would have done. The alternative is to choose them
+  together, which takes a longer search at each edit.
+- **Should `1.000` be refused for fabric, a pipette or the spare,** as it is for a bath? It's read as
+  1, since a balance shows a 5 g swatch as `5,000`. So a kilogram that's typed that way gets the dye for
+  a gram, and its sheet says "1 g".
 
 ## Rules that must always hold
 1. I can set every transfer on the pipette that's named: it's within its range and on its scale.
@@ -39,6 +48,8 @@
 - A pipette's scale has a mark at each multiple of its step, and its range begins and ends on a mark.
 - A dose or an aliquot is measured with one pipette, filled several times if need be. Water may take
   several pipettes.
+- An aliquot is a round volume, an end of a pipette's range, or the volume that makes the most exact
+  mix, such as 0.62 mL in 248 mL.
 - A dose is rounded to the next mark up or down, and one that's right on a mark may move to either
   neighbor. It may also stop at the pipette's last full stroke, if that's less than one stroke's
   tolerance below those marks.
@@ -57,7 +68,8 @@
 - A dilution that needs more than the largest batch is mixed several times, and pooled.
 - A bath with no dye is a blank, and gets only water.
 - Baths and pipettes need names of their own, ignoring case. Renaming a dye's only stock renames it in
-  the recipes. Deleting it leaves them alone, and their baths then say that there's no stock.
+  the recipes, unless another dye has the new name. That, or deleting the stock, leaves them alone, and
+  their baths then say that there's no stock.
 - Undo goes back as far as the start of the session.
 - One folder can be open in only one form at a time. A trial.json that can't be read is left alone,
   and the program exits with 1.

@@ -39,14 +39,14 @@ cylinder as a pipette. Here's one bath from the example's sheet:
   further dilutions, and the spare.
 - Each bath is either planned or marked as not made. It's only refused if its volume can't be
   measured, or no choice of doses is within the limit and leaves room that water can fill. That covers
-  the stocks and every dilution that was found to be mixable, with each pipette's nearest marks. So
-  saving a dilution never costs a bath. Finding the mixable dilutions, their most exact mixes, and the
-  volumes that can be measured is only tested.
+  the stocks and every dilution that was found to be mixable, with one pipette for each dose, at its
+  nearest marks. So saving a dilution never costs a bath. Finding the mixable dilutions, their most
+  exact mixes, and the volumes that can be measured is only tested.
 
 No sheet can be made from a plan that hasn't passed a check, which is proved to accept exactly the
 plans that meet those rules. The planner's plan is proved to pass it.
 
-**Proved of the form:** its sheet is the one for its plan. A change keeps the trial as it was
+**Proved of the form:** its sheet is the one for its plan. Every change keeps the trial as it was
 before, and undo brings back just that. A save first removes a file, then writes the trial, and only
 then writes its sheet. That the file it removes is the old sheet is only tested.
 
@@ -62,8 +62,9 @@ keys do; reading what's typed; and that saving survives faults.
 - A slow model, src/model.tests, tries every mix on generated trials, with baths and batches of up to
   5,000 mL. It tests that no bath is refused that could be made within the limit, that a refusal's
   reason is true and its figure the least that would do, and that none of a plan's dilutions can be
-  left out. It works out errors, strokes and water by itself. It shares only a dose's ideal volume
-  with the planner, to tell which marks are next to it.
+  left out. It works out doses, errors, strokes and water by itself, and tries every mark as an
+  aliquot. Like the planner, it keeps a dose to the next marks or the most exact one.
+- Another pipette or a larger batch never loses a dilution, or makes it less exact.
 - The search isn't sure to find the fewest dilutions, though it matches trying every set on 300
   series of one dye.
 
