@@ -7,7 +7,12 @@ import ./water_model { Tolerances }
 
 // `steps` has each ratio that can be mixed, and `scatters` each solution that can be made. Both say
 // how far its strength may be off at best, as a fraction.
-pub type Model { trial: Trial, steps: Map<Int, F64>, pub readonly scatters: Map<Solution, F64> }
+pub type Model {
+  trial: Trial,
+  waters: Frozen<Tolerances>,
+  steps: Map<Int, F64>,
+  pub readonly scatters: Map<Solution, F64>,
+}
 
 const round_numbers: List<Int> = [1, 2, 4, 5]
   + [1, 10, 100, 1000, 10_000, 100_000].flat_map(power => {
@@ -27,13 +32,16 @@ pub fn Model.new(trial: Trial) -> Model {
     for stock in 0..trial.stocks.size { dilutions.push(Solution { stock, factor: Factor(factor) }) }
   }
 
-  waters = Tolerances.new(trial.pipettes, trial.settings.largest_batch.units)
+  var largest = trial.settings.largest_batch
+  for bath in trial.baths { largest = max(largest, bath.volume) }
+  waters = Tolerances.new(trial.pipettes, largest.units)
+
   var steps = Map<Int, F64>()
   for ratio in ratios {
     if least_scatter(trial, waters, ratio) is some(least) { steps[ratio] = least }
   }
 
-  Model { trial, steps, scatters: Map() }.with_only(dilutions)
+  Model { trial, waters: Frozen.of(waters), steps, scatters: Map() }.with_only(dilutions)
 }
 
 pub fn Model.with_only(self, dilutions: [Solution]) -> Model {
@@ -72,9 +80,7 @@ fn least_scatter(trial: Trial, waters: Tolerances, ratio: Int) -> F64? {
 
 fn microliters_off(tolerance: Int) -> F64 { F64(tolerance) / 10.0 }
 
-pub fn Model.can_measure(self, volume: Int) -> Bool {
-  water_model.with_any(@trial.pipettes, volume) is not none
-}
+pub fn Model.can_measure(self, volume: Int) -> Bool { @waters.value.of(volume) is not none }
 
 pub fn Model.can_make(self, bath: Bath) -> Bool {
   allowed = F64(@trial.settings.allowed_error)
