@@ -1,21 +1,7 @@
 # Notes
 
 ## Open questions about the spec
-- **Is the limit compared with the error before or after it's rounded for printing?** It's taken to be
-  before, so that no dose is over the limit. So a dose of 1.004 % prints as 1.00 %, and isn't exact
-  enough at 1 %.
-- **May a dose be cut short to fit a full bath?** It's taken not to be, even within the limit. Where
-  101.25 mL of a dilution would be right for a 100 mL bath, the form doesn't give 100 mL. It uses a
-  stronger solution, which may be one more dilution. Nor does a dose go past its next marks to leave
-  room for water. So with the example's pipettes, 0.925 mL of stock in a 1 mL bath is refused even at
-  5 %, though 0.9 mL would do. The alternative is any mark that's within the limit.
-- **Should a dose take more strokes to save a laborious mix?** Today the doses are chosen first, and
-  the mixes have to suit them. So a dose that saves two strokes, and only just meets the limit, can
-  call for water in 84 small strokes where 20 would have done. The alternative is to choose them
-  together, which takes a longer search at each edit.
-- **Should `1.000` be refused for fabric, a pipette or the spare,** as it is for a bath? It's read as
-  1, since a balance shows a 5 g swatch as `5,000`. So a kilogram that's typed that way gets the dye for
-  a gram, and its sheet says "1 g".
+None.
 
 ## Rules that must always hold
 1. I can set every transfer on the pipette that's named: it's within its range and on its scale.
@@ -38,6 +24,8 @@
   to the mark".
 - The expected error is the rounding to the scale, plus the pipettes' tolerances, including those of
   the dilutions that the dose went through. A bath's error is that of its worst dye.
+- The limit is compared with the error before it's rounded. So a dose of 1.004 % prints as 1.00 %, and
+  isn't exact enough at 1 %.
 - A bath that can't be made is named at the top of the sheet, and the other baths are still planned.
   It's given one reason, so once that's mended it may show another, such as its next dye.
 - Anything that's dosed as a percentage of the fabric's weight can be entered as a dye. Grams per
@@ -45,6 +33,7 @@
 - Volumes are whole microliters, up to 5,000 mL. Fabric is up to 5,000 g, and a stock up to 1,000 g/L.
   A number with too many decimals is refused, and never rounded.
 - A bath or a batch of `1.000` or `2,500` mL is refused, since that may be a thousands separator.
+- `1.000` is 1 for fabric, a pipette and the spare, as a balance shows it.
 - A pipette's scale has a mark at each multiple of its step, and its range begins and ends on a mark.
 - A dose or an aliquot is measured with one pipette, filled several times if need be. Water may take
   several pipettes.
@@ -53,6 +42,9 @@
 - A dose is rounded to the next mark up or down, and one that's right on a mark may move to either
   neighbor. It may also stop at the pipette's last full stroke, if that's less than one stroke's
   tolerance below those marks.
+- A dose isn't cut short to fit a full bath, and doesn't go past its next marks to leave room for
+  water, even within the limit. So with the example's pipettes, 0.925 mL of stock in a 1 mL bath is
+  refused at 5 %.
 - Stocks are taken to be exact, and there's no limit to them. The sheet says how much will be drawn.
 - A dye may have several stocks, and a dose comes from one stock or one dilution.
 - Dilutions are 1:2, 1:4, 1:5, 1:10, 1:20, 1:25, 1:40, 1:50, 1:100 and so on, up to 1:1,000,000. 1:100
@@ -65,6 +57,7 @@
   way that's the least work and keeps every dose within the limit. Work is the strokes, and one more
   for each batch. One more stroke, or a larger batch, is accepted for a mix that adds at most a third
   of the allowed error, or a tenth more than the most exact one.
+- Doses are chosen first, and the mixes suit them, even where another dose would save a laborious mix.
 - A dilution that needs more than the largest batch is mixed several times, and pooled.
 - A bath with no dye is a blank, and gets only water.
 - Baths and pipettes need names of their own, ignoring case. Renaming a dye's only stock renames it in

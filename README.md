@@ -20,8 +20,9 @@ stocks and pipettes for another trial, copy the folder.
 | `u`, `q` | Undo, quit |
 | Tab or ↑ ↓, Enter, Esc | In a dialog: move, save, cancel |
 
-Numbers take a decimal comma or a point. Water is measured too, so list your dispenser or measuring
-cylinder as a pipette. Here's one bath from the example's sheet:
+Numbers take a decimal comma or a point. No number takes a thousands separator, so write a thousand as
+`1000`. Water is measured too, so list your dispenser or measuring cylinder as a pipette. Here's one
+bath from the example's sheet:
 
     Rosé: 5 g in 100 mL, expected error 1.09 %
       [ ] Water          64 mL  with Dispenser
