@@ -1,6 +1,6 @@
 // Small trials for the tests, with the example's stocks and pipettes.
 import ./example
-import ./trial { Bath, Ingredient, Milliliters, Name, Percent, Trial }
+import ./trial { Bath, Ingredient, Milliliters, Name, Percent, Stock, Trial }
 
 // With 5 g of fabric, 1 % of Gelb or Rot is 5 mL of its stock.
 pub fn bath_of(dyes: [(Name, Percent)], volume: Milliliters = 100, name: Name = "A") -> Bath {
@@ -9,3 +9,15 @@ pub fn bath_of(dyes: [(Name, Percent)], volume: Milliliters = 100, name: Name = 
 }
 
 pub fn trial_of(baths: [Bath]) -> Trial { Trial { ..example.trial(), baths } }
+
+pub const trade_dyes: List<(Name, Percent)> = [
+  ("Remazol Brillantgelb 4GL gran 150%", 0.012),
+  ("Remazol Brillantrot F3B gran", 0.009),
+  ("Remazol Brillantblau R spez.", 0.02),
+]
+
+// One bath of 5.03 g in 100 mL, with a stock of 10 g/L for each of its dyes.
+pub fn hellgrau(dyes: [(Name, Percent)]) -> Trial {
+  bath = Bath { ..bath_of(dyes, name: "Hellgrau"), fabric: 5.03 }
+  Trial { ..trial_of([bath]), stocks: dyes.map(((dye, _)) => Stock { dye, strength: 10 }) }
+}

@@ -1,6 +1,6 @@
 // A Session runs the view with no terminal.
 import ./example
-import ./helpers { bath_of, trial_of }
+import ./helpers { bath_of, hellgrau, trade_dyes, trial_of }
 import ./trial { Bath, Stock, Trial }
 
 const down = "\x1b[B"
@@ -138,4 +138,22 @@ test "a dye's long trade name is shown whole in the dialog" {
   dye = "Remazol Brilliantblau R spezial Gran. 160 %"
   var screen = open(Trial { stocks: [Stock { dye, strength: 10 }] })
   expect screen.after("a").contains(dye)
+}
+
+// Returns the cells of each row in the panel under the baths, apart from its header.
+fn panel_rows(shown: Str) -> List<List<Text>> {
+  inside = shown.lines().filter_map(line => line.strip_prefix(" │")?.strip_suffix("│"))
+  inside[1..].map(line => {
+    line.split_text("  ").filter(cell => not cell.is_blank()).map(cell => Text(cell.trim()))
+  })
+}
+
+test "trade names leave room for each dose's figures and source" {
+  var screen = open(hellgrau(trade_dyes))
+  expect panel_rows(screen.after("")) == [
+    ["Remazol…4GL gran 150%", "0.012 %", "* 0.06036 mL", "-0.60 %", "±1.06 %", "D1 1:100"],
+    ["Remazol…trot F3B gran", "0.009 %", "* 0.04527 mL", "+0.51 %", "±0.87 %", "D2 1:200"],
+    ["Remazol…tblau R spez.", "0.02 %", "0.1006 mL", "-0.60 %", "±0.80 %", "D3 1:10"],
+    ["* too tiny to measure from the stock"],
+  ]
 }
