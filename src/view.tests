@@ -1,7 +1,9 @@
 // A Session runs the view with no terminal.
+import random
 import ./example
 import ./helpers { bath_of, hellgrau, trade_dyes, trial_of }
-import ./trial { Bath, Stock, Trial }
+import ./plan { Plan, Solution }
+import ./trial { Bath, GramsPerLiter, Name, Percent, Pipette, Stock, Trial }
 
 const down = "\x1b[B"
 const right = "\x1b[C"
@@ -156,4 +158,78 @@ test "trade names leave room for each dose's figures and source" {
     ["Remazol…tblau R spez.", "0.02 %", "0.1006 mL", "-0.60 %", "±0.80 %", "D3 1:10"],
     ["* too tiny to measure from the stock"],
   ]
+}
+
+// Expects the rows to be the first doses of the chosen bath, with the figures that the sheet
+// prints.
+fn check_doses(app: App, rows: [List<Text>]) {
+  plan = app.document.plan
+  :made(filling) = plan.draft.outcomes[app.selected] else panic("the bath wasn't planned")
+  printed = wording.dose_rows(plan, plan.trial.baths[app.selected], filling)
+  for at, row in rows {
+    expect row[1..] == printed[at][1..] + [source_of(plan, filling.doses[at].solution)]
+
+    dye = printed[at][0]
+    match row[0].cut_text("…") {
+      (start, some(rest)) => expect dye.starts_with(start) and dye.ends_with(rest) and rest != ""
+      (whole, none) => expect whole == dye
+    }
+  }
+}
+
+// The bottle's label, without the dye's name.
+fn source_of(plan: Plan, solution: Solution) -> Text {
+  wording.label(plan, solution).replace("{plan.trial.stocks[solution.stock].dye} ", "")
+}
+
+const name_parts: List<Text> = [
+  "Remazol ",
+  "Brillantgrün ",
+  "x",
+  "150 % ",
+  "活性红",
+  "Rose\u{301} ",
+]
+
+// The names are of any length, and the doses range from tiny ones to ones that need no dilution.
+fn drawn_dyes(edit rng: random.Rng, count: Size) -> List<(Name, Percent)> {
+  List.filled_by(count, at => {
+    parts = List.filled_by(rng.below(12), _ => name_parts[rng.below(name_parts.size)])
+    (Name("{parts.join("")}F{at}"), Percent.units(10 + rng.below(10.pow(2 + rng.below(4)))))
+  })
+}
+
+fn drawn_size(edit rng: random.Rng) -> (Int, Int) {
+  if rng.below(2) == 0 { (80, 24) } else { (80 + rng.below(80), 24 + rng.below(24)) }
+}
+
+test "from 80 columns up, every figure and source is whole, whatever the names" (seed: u64) {
+  var rng = random.new(seed)
+  dyes = drawn_dyes(edit rng, 3)
+  var trial = hellgrau(dyes)
+  for edit stock in trial.stocks {
+    stock.strength = GramsPerLiter.units(10_000 + rng.below(2_000_000))
+  }
+
+  var screen = open(trial, drawn_size(edit rng))
+  rows = panel_rows(screen.after(""))
+  check_doses(screen.app, rows[..dyes.size])
+}
+
+test "the widest figures fit in 80 columns" {
+  var trial = hellgrau([(trade_dyes[0].0, 0.001003), (trade_dyes[1].0, 99.999999)])
+  trial.baths[0].fabric = 0.0001
+  for edit stock in trial.stocks { stock.strength = 999.9999 }
+  trial.pipettes.push(Pipette {
+    name: "P10",
+    smallest: 0.001,
+    largest: 0.01,
+    step: 0.001,
+    tolerance: 0,
+  })
+
+  var screen = open(trial)
+  rows = panel_rows(screen.after(""))
+  check_doses(screen.app, rows[..2])
+  expect rows[0][2] == "* 0.000000001003 mL" and rows[0][5].ends_with("1:1000000")
 }
