@@ -4,9 +4,9 @@ import extra/term_ui as ui
 import extra/tui { Style }
 import ./accuracy
 import ./app { App }
-import ./plan { Plan, Solution }
+import ./plan { Filling, Plan, Solution }
 import ./sheet { Kind, Sheet }
-import ./trial { Settings }
+import ./trial { Bath, Settings }
 import ./wording { milliliters, number }
 
 pub const warning_style = Style { color: :red, bold: true }
@@ -81,16 +81,27 @@ fn bath_details(plan: Plan, row: Size) {
     :refused(problem) =>
       ui.text(wording.explanation(plan.trial, bath, problem), style: warning_style)
     :made(filling) if filling.doses.is_empty() => ui.text("Only water.")
-    :made(filling) => {
-      var table = [wording.dose_columns + [Text("From")]] + wording.dose_rows(plan, bath, filling)
-      for at, dose in filling.doses { table[at + 1].push(wording.label(plan, dose.solution)) }
-      text = unicode.format_table(table, [:left, :right, :right, :right, :right])
-      for at, line in text.lines() { ui.label(line, style: Style { bold: at == 0 }) }
-      if filling.doses.any(dose => dose.solution.factor > 1) {
-        ui.label(wording.star_note, style: muted_style)
-      }
-    }
+    :made(filling) => ui.with_size(height: :fit, (width, _) => doses(plan, bath, filling, width))
   })
+}
+
+fn doses(plan: Plan, bath: Bath, filling: Filling, width: Size) {
+  var table = [wording.dose_columns + [Text("From")]] + wording.dose_rows(plan, bath, filling)
+  for at, dose in filling.doses { table[at + 1].push(wording.short_label(plan, dose.solution)) }
+  text = format_doses(table, width)
+  for at, line in text.lines() { ui.label(line, style: Style { bold: at == 0 }) }
+  if filling.doses.any(dose => dose.solution.factor > 1) {
+    ui.label(wording.star_note, style: muted_style)
+  }
+}
+
+// The names, in the first column, get only the width that the other columns leave.
+fn format_doses(take table: List<List<Text>>, width: Size) -> Text {
+  alignments: List<unicode.Align> = [:left, :right, :right, :right, :right]
+  nameless = unicode.format_table(table.map(row => [Text("")] + row[1..]), alignments)
+  taken = nameless.lines().map(unicode.display_width).max() else panic("the table has a header")
+  for edit row in table { row[0] = wording.shortened(row[0], width - taken) }
+  unicode.format_table(table, alignments)
 }
 
 const stock_columns = [

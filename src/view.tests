@@ -37,7 +37,7 @@ test "an empty form says how to begin, and offers the example" {
 
 test "the selected bath shows its tiny doses, and where they come from" {
   var screen = open()
-  expect screen.after("").contains("* 0.003 mL") and screen.after("").contains("D2 Rot 1:200")
+  expect panel_rows(screen.after(""))[1] is ["Rot", _, "* 0.003 mL", _, _, "D2 1:200"]
   expect screen.after(down.repeat(5)).contains("11.25 mL")
 }
 

@@ -1,4 +1,5 @@
 // How the screen and the sheet put a plan into words.
+import unicode
 import ./accuracy
 import ./plan { Filling, Plan, Problem, Solution }
 import ./trial { Bath, Trial }
@@ -22,11 +23,31 @@ fn signed_percent(error: F64) -> Text {
   if size == percent(0.0) { size } else if error > 0.0 { "+{size}" } else { "-{size}" }
 }
 
-// What's written on the bottle. The dilutions are numbered in working order.
+// The dilutions are numbered in working order. A stock has no number.
+fn dilution_number(plan: Plan, solution: Solution) -> Text? {
+  plan.draft.dilutions.find_where(made => made.solution == solution).map(at => "D{at + 1}")
+}
+
+// What's written on the bottle.
 pub fn label(plan: Plan, solution: Solution) -> Text {
   stock = plan.trial.stocks[solution.stock]
-  at = plan.draft.dilutions.find_where(made => made.solution == solution) else return stock.label()
-  "D{at + 1} {stock.dye} 1:{solution.factor}"
+  bottle = dilution_number(plan, solution) else return stock.label()
+  "{bottle} {stock.dye} 1:{solution.factor}"
+}
+
+// The label for where the dye has been named already.
+pub fn short_label(plan: Plan, solution: Solution) -> Text {
+  stock = plan.trial.stocks[solution.stock]
+  bottle = dilution_number(plan, solution) else return "{number(stock.strength)} g/L"
+  "{bottle} 1:{solution.factor}"
+}
+
+// Cuts out the middle of a name that's too wide. Trade names often differ only at the end, so that
+// gets most of the room.
+pub fn shortened(name: Str, width: Int) -> Text {
+  if unicode.display_width(name) <= width { return name }
+  start = unicode.truncate(name, width / 3, ellipsis: "")
+  start + unicode.truncate_start(name, width - unicode.display_width(start))
 }
 
 pub fn strength(trial: Trial, solution: Solution) -> Text {
