@@ -233,3 +233,20 @@ test "the widest figures fit in 80 columns" {
   check_doses(screen.app, rows[..2])
   expect rows[0][2] == "* 0.000000001003 mL" and rows[0][5].ends_with("1:1000000")
 }
+
+fn numbered_dyes(count: Size) -> List<(Name, Percent)> {
+  List.filled_by(count, at => (Name("F{at}"), Percent(0.5)))
+}
+
+test "the panel shows all of eight dyes" {
+  var screen = open(hellgrau(numbered_dyes(8)))
+  expect panel_rows(screen.after("")).map(row => row[0]).join(" ") == "F0 F1 F2 F3 F4 F5 F6 F7"
+}
+
+test "of thirty dyes, the panel says how many are left for the sheet" {
+  var screen = open(hellgrau(numbered_dyes(30)))
+  rows = panel_rows(screen.after(""))
+  expect rows.last() == ["16 more dyes are on the sheet."] and rows.size == 14 + 1
+  check_doses(screen.app, rows[..14])
+  expect screen.after("").contains("Hellgrau 5.03 g 100 mL")
+}
