@@ -11,7 +11,7 @@ const escape = "\x1b"
 const clear = "\x15"
 const end = "\x1b[F"
 
-data Screen { app: App, session: ui.Session }
+data Screen { app: App, session: ui.Session, save_error: Text? = none }
 
 fn open(trial: Trial = example.trial(), size: (Int, Int) = (80, 24)) -> Screen {
   var screen = Screen { app: App.new(trial), session: ui.Session.new(size) }
@@ -23,8 +23,11 @@ fn open(trial: Trial = example.trial(), size: (Int, Int) = (80, 24)) -> Screen {
 fn Screen.after(edit self, keys: Str) -> Text {
   @session.send_keys(keys)
   edit app = @app
+  save_error = @save_error
   @session
-    .render((edit provider) => with ui.View = edit provider { show(edit app, "sheet.txt") })
+    .render((edit provider) => with ui.View = edit provider {
+      show(edit app, "sheet.txt", save_error)
+    })
     .text()
 }
 
@@ -249,4 +252,50 @@ test "of thirty dyes, the panel says how many are left for the sheet" {
   expect rows.last() == ["16 more dyes are on the sheet."] and rows.size == 14 + 1
   check_doses(screen.app, rows[..14])
   expect screen.after("").contains("Hellgrau 5.03 g 100 mL")
+}
+
+fn check_panel(app: App, shown: Str) {
+  bath = app.trial().baths[app.selected]
+  listed = shown.lines().filter(line => line.contains(" 5.03 g "))
+  expect listed.any(line => line.starts_with(" {bath.name} "))
+
+  rows = panel_rows(shown).filter(row => row.size > 1)
+  check_doses(app, rows)
+  if rows.any(row => row[2].starts_with("*")) {
+    expect shown.contains("* too tiny to measure from the stock")
+  }
+
+  left_out = bath.recipe.size - rows.size
+  if left_out == 0 {
+    expect not shown.contains("on the sheet")
+  } else {
+    expect shown.contains("│ {left_out} more dye")
+
+    // No row is empty, or goes to another bath.
+    expect listed.size == 1 and not shown.lines().any(line => line.replace("│", "").is_blank())
+  }
+}
+
+test "from 80 by 24 up, each dye is shown or counted, under its bath's row" (seed: u64) {
+  set_time_limit(120s)
+  var rng = random.new(seed)
+  dyes = numbered_dyes(30).map(((dye, percent)) => {
+    (dye, if rng.below(15) == 0 { Percent(0.012) } else { percent })
+  })
+
+  var trial = hellgrau(dyes)
+  whole = trial.baths[0]
+  trial.baths = List.filled_by(1 + rng.below(20), at => {
+    Bath { ..whole, name: "B{at}", recipe: whole.recipe[rng.below(dyes.size)..] }
+  })
+
+  var screen = open(trial, drawn_size(edit rng))
+  for _ in 0..8 {
+    if rng.below(3) == 0 { screen.session.resize(drawn_size(edit rng)) }
+
+    // A failure's message takes several rows from the page.
+    screen.save_error = if rng.below(4) == 0 { "the disk is full ".repeat(12) } else { none }
+    shown = screen.after(down.repeat(rng.below(4)))
+    check_panel(screen.app, shown)
+  }
 }
