@@ -18,7 +18,8 @@ None.
    it. So if the form can plan a bath within some error, it doesn't refuse it when I allow that error.
 9. The figure in "can only be dosed to within about" is the least error that the form can reach for
    that dose, rounded up. With that figure allowed, the dose is no longer too inexact.
-10. From 80 by 24 up, the panel under the baths never cuts off a dose's figure or source.
+10. From 80 by 24 up, the panel under the baths never cuts off a dose's figure or source, or leaves
+    out a dye without saying so.
 
 ## Other rules
 - Water is a transfer, so it's also measured on the listed pipettes' scales, and nothing is "filled up
@@ -66,6 +67,8 @@ None.
   their baths then say that there's no stock.
 - The panel gives a dose's source without the dye's name, as `D1 1:100` or `10 g/L`. A name that doesn't
   fit beside the figures is shortened in the middle, and keeps more of its end than of its start.
+- The panel grows with a bath's dyes, until only the chosen bath's row is left above it. Then it says
+  how many more are on the sheet. It has the star's note only when it shows a star.
 - Undo goes back as far as the start of the session.
 - One folder can be open in only one form at a time. A trial.json that can't be read is left alone,
   and the program exits with 1.

@@ -49,6 +49,9 @@ const bath_columns = [
   ui.TableColumn { title: "Error", width: :fixed(11), align: :right },
 ]
 
+// The list of baths keeps its header and the chosen row, however many dyes the panel has.
+const least_list_height = 2
+
 fn baths(edit app: App) {
   hint = if app.trial().is_empty() {
     "Start with your stock solutions (2) and pipettes (3), and then add the baths here. Or press x to try an example."
@@ -56,8 +59,12 @@ fn baths(edit app: App) {
     "No baths yet. Press a to add one."
   }
 
-  rows(edit app, bath_columns, hint, bath_cells)
-  if app.selected < app.row_count() { bath_details(app.document.plan, app.selected) }
+  ui.with_size((width, height) => {
+    rows(edit app, bath_columns, hint, bath_cells)
+    if app.selected < app.row_count() {
+      bath_details(app.document.plan, app.selected, width, max(height - least_list_height, 0))
+    }
+  })
 }
 
 fn bath_cells(plan: Plan, row: Size) -> List<Cell> {
@@ -75,28 +82,41 @@ fn bath_cells(plan: Plan, row: Size) -> List<Cell> {
   ]
 }
 
-fn bath_details(plan: Plan, row: Size) {
+fn bath_details(plan: Plan, row: Size, width: Size, max_height: Size) {
   bath = plan.trial.baths[row]
-  ui.panel(bath.name, height: :at_most(9), padding: (1, 0), () => match plan.draft.outcomes[row] {
-    :refused(problem) =>
-      ui.text(wording.explanation(plan.trial, bath, problem), style: warning_style)
-    :made(filling) if filling.doses.is_empty() => ui.text("Only water.")
-    :made(filling) => ui.with_size(height: :fit, (width, _) => doses(plan, bath, filling, width))
+  (inner_width, inner_height) = (width - 4, max_height - 2)  // less the border and the padding
+  ui.panel(bath.name, height: :at_most(max_height), padding: (1, 0), () => {
+    match plan.draft.outcomes[row] {
+      :refused(problem) =>
+        ui.text(wording.explanation(plan.trial, bath, problem), style: warning_style)
+      :made(filling) if filling.doses.is_empty() => ui.text("Only water.")
+      :made(filling) => doses(plan, bath, filling, inner_width, inner_height)
+    }
   })
 }
 
-fn doses(plan: Plan, bath: Bath, filling: Filling, width: Size) {
-  var table = [wording.dose_columns + [Text("From")]] + wording.dose_rows(plan, bath, filling)
-  for at, dose in filling.doses { table[at + 1].push(wording.short_label(plan, dose.solution)) }
-  text = format_doses(table, width)
+fn doses(plan: Plan, bath: Bath, filling: Filling, width: Int, height: Int) {
+  var all = wording.dose_rows(plan, bath, filling)
+  for at, dose in filling.doses { all[at].push(wording.short_label(plan, dose.solution)) }
+
+  // The header takes one row, and the notes share another.
+  needed = 1 + all.size + (if all.any(wording.has_star) { 1 } else { 0 })
+  shown = if needed <= height { all[..] } else { all.first_items(max(height - 2, 0)) }
+
+  text = format_doses([wording.dose_columns + [Text("From")]] + shown, width)
   for at, line in text.lines() { ui.label(line, style: Style { bold: at == 0 }) }
-  if filling.doses.any(dose => dose.solution.factor > 1) {
-    ui.label(wording.star_note, style: muted_style)
-  }
+  ui.row(gap: 2, () => {
+    if shown.size < all.size {
+      more = (all.size - shown.size).with_noun("more dye is", "more dyes are")
+      ui.label("{more} on the sheet.")
+    }
+
+    if shown.any(wording.has_star) { ui.label(wording.star_note, style: muted_style) }
+  })
 }
 
 // The names, in the first column, get only the width that the other columns leave.
-fn format_doses(take table: List<List<Text>>, width: Size) -> Text {
+fn format_doses(take table: List<List<Text>>, width: Int) -> Text {
   alignments: List<unicode.Align> = [:left, :right, :right, :right, :right]
   nameless = unicode.format_table(table.map(row => [Text("")] + row[1..]), alignments)
   taken = nameless.lines().map(unicode.display_width).max() else panic("the table has a header")

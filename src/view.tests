@@ -249,8 +249,8 @@ test "the panel shows all of eight dyes" {
 test "of thirty dyes, the panel says how many are left for the sheet" {
   var screen = open(hellgrau(numbered_dyes(30)))
   rows = panel_rows(screen.after(""))
-  expect rows.last() == ["16 more dyes are on the sheet."] and rows.size == 14 + 1
-  check_doses(screen.app, rows[..14])
+  expect rows.last() == ["17 more dyes are on the sheet."] and rows.size == 13 + 1
+  check_doses(screen.app, rows[..13])
   expect screen.after("").contains("Hellgrau 5.03 g 100 mL")
 }
 
@@ -259,7 +259,7 @@ fn check_panel(app: App, shown: Str) {
   listed = shown.lines().filter(line => line.contains(" 5.03 g "))
   expect listed.any(line => line.starts_with(" {bath.name} "))
 
-  rows = panel_rows(shown).filter(row => row.size > 1)
+  rows = panel_rows(shown).filter(row => row.size > 2)  // The last row may hold two notes.
   check_doses(app, rows)
   if rows.any(row => row[2].starts_with("*")) {
     expect shown.contains("* too tiny to measure from the stock")

@@ -127,4 +127,6 @@ pub fn dose_rows(plan: Plan, bath: Bath, filling: Filling) -> List<List<Text>> {
   rows
 }
 
+pub fn has_star(dose_row: List<Text>) -> Bool { dose_row[2].starts_with("*") }
+
 pub const star_note = "* too tiny to measure from the stock"
