@@ -1,4 +1,4 @@
-import ./helpers { bath_of, trial_of }
+import ./helpers { bath_of, hellgrau, trade_dyes, trial_of }
 import ./planner
 import ./trial { Trial }
 
@@ -66,4 +66,14 @@ test "a dilution that takes several batches says so" {
 test "a large round amount keeps its zeros" {
   expect sheet_for(trial_of([Bath { ..bath_of([("Rot", 2)], volume: 5000), fabric: 1000 }]))
     .contains("2 %   2000 mL")
+}
+
+test "a long heading keeps a volume with its unit" {
+  expected = """
+    D1 Remazol Brillantgelb 4GL gran 150% 1:100 (0.1 g/L): make 100 mL, use
+    6 mL
+      [ ] Water                                      99 mL  with Dispenser
+      [ ] Remazol Brillantgelb 4GL gran 150% 10 g/L   1 mL  with P1000
+    """
+  expect sheet_for(hellgrau(trade_dyes)).contains(expected)
 }
