@@ -1,6 +1,6 @@
 import ./helpers { bath_of, hellgrau, trade_dyes, trial_of }
 import ./planner
-import ./trial { Trial }
+import ./trial { Name, Trial }
 
 fn sheet_for(trial: Trial) -> Text { Sheet.new(planner.make_plan(trial)).text() }
 
@@ -76,4 +76,21 @@ test "a long heading keeps a volume with its unit" {
       [ ] Remazol Brillantgelb 4GL gran 150% 10 g/L   1 mL  with P1000
     """
   expect sheet_for(hellgrau(trade_dyes)).contains(expected)
+}
+
+// As the names grow, each word of each heading and refusal comes to the end of a line.
+test "no line breaks between a number and its unit, however long the names" {
+  padding = "x".repeat(each(1..=80))
+  dye = Name("{padding} 150 %")
+  var trial = hellgrau([(dye, 0.012)])
+  trial.baths[0].name = "{padding} (2  g/L)"
+  trial.baths.push(bath_of([(dye, 30)], name: "{padding} too large"))
+  trial.baths.push(bath_of([], volume: 100.001, name: "{padding} odd volume"))
+  trial.settings.allowed_error = each(2, 0.1)
+
+  for line in sheet_for(trial).lines() {
+    first_word = line.trim().cut(' ').0.trim_chars(ascii_set(".,:)"))
+    expect first_word is not "mL" | "g" | "g/L" | "%"
+    expect not line.chars.any(char => char.is_unsafe_to_print())
+  }
 }
