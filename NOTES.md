@@ -69,6 +69,7 @@ None.
   fit beside the figures is shortened in the middle, and keeps more of its end than of its start.
 - The panel grows with a bath's dyes, until only the chosen bath's row is left above it. Then it says
   how many more are on the sheet. It has the star's note only when it shows a star.
+- No line of the printed sheet breaks between a number and its mL, g, g/L or %, even inside a name.
 - Undo goes back as far as the start of the session.
 - One folder can be open in only one form at a time. A trial.json that can't be read is left alone,
   and the program exits with 1.

@@ -34,9 +34,34 @@ pub fn Sheet.new(plan: Plan) -> Sheet {
 pub fn Sheet.text(self) -> Text { @lines.map(line => line.text + "\n").join("") }
 
 fn Sheet.add(edit self, kind: Kind, paragraph: Str) {
-  for text in wrapping.at_spaces(paragraph, width, word => F64(unicode.display_width(word))) {
-    @lines.push(Line { kind, text })
+  tied = with_units_tied(paragraph)
+  for text in wrapping.at_spaces(tied, width, word => F64(unicode.display_width(untied(word)))) {
+    @lines.push(Line { kind, text: untied(text) })
   }
+}
+
+// This stands for a space where no line may break. Unlike a no-break space, it can't be in a name.
+const tie = "\x00"
+
+fn with_units_tied(paragraph: Str) -> Text {
+  var tied = ""
+  for word in paragraph.words() {
+    if not tied.is_empty() {
+      tied.add(if is_unit(word) { tie } else { " " })
+    }
+
+    tied.add(word)
+  }
+
+  tied
+}
+
+fn untied(text: Str) -> Text { text.replace(tie, " ") }
+
+// It's mL, g, g/L or %, with any punctuation that follows.
+fn is_unit(word: Str) -> Bool {
+  (letters, _) = unicode.split_prefix_where(word, unicode.is_letter)
+  letters is "mL" | "g" or word.starts_with("%")
 }
 
 fn Sheet.add_gap(edit self) { @lines.push(Line { kind: :plain, text: "" }) }
