@@ -87,3 +87,21 @@ test "each number's range is the same here as in the trial" {
     }
   }
 }
+
+// Types a bath's volume or the largest batch, and returns what's saved.
+fn saved_vessel(is_bath: Bool, text: Str) -> Milliliters {
+  if is_bath { return added(:bath, ["A", "5", text]).baths[6].volume }
+  typed(Entry.of(example.trial(), :settings, 0), ["2", text]).settings.largest_batch
+}
+
+test "a plus or a leading zero doesn't make an unclear volume clear" {
+  is_bath = each(true, false)
+  expect saved_vessel(is_bath, each("+1.000", "01.000", "+2,500")) fails Mistake { .. }
+  expect saved_vessel(is_bath, "1000") == 1000 and saved_vessel(is_bath, "1.0000") == 1
+}
+
+test "fabric, a pipette and the spare are read as a balance shows them" {
+  expect added(:bath, ["A", "5,000"]).baths[6].fabric == 5
+  expect added(:pipette, ["P", "1.000", "1.000", "1.000", "0"]).pipettes[3].largest == 1
+  expect typed(Entry.of(example.trial(), :settings, 0), ["2", "250", "1.000"]).settings.spare == 1
+}
