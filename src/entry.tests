@@ -105,3 +105,16 @@ test "fabric, a pipette and the spare are read as a balance shows them" {
   expect added(:pipette, ["P", "1.000", "1.000", "1.000", "0"]).pipettes[3].largest == 1
   expect typed(Entry.of(example.trial(), :settings, 0), ["2", "250", "1.000"]).settings.spare == 1
 }
+
+test "however a volume is spelled, it's unclear if it could be 1 to 5 liters, and else exact" {
+  (whole, decimals) = (each(0, 1, 5, 6, 10, 100), each("", "5", "25", "000", "125", "1250"))
+  text = "{each("", "+", " +")}{"0".repeat(each(0..3))}{whole}{each(".", ",")}{decimals}"
+  ten_thousandths = "{whole}{decimals.pad_end(4, '0')}".to_int()
+  for is_bath in [true, false] {
+    if ten_thousandths == 0 or (1 <= whole <= 5 and decimals.size == 3) {
+      expect saved_vessel(is_bath, text) fails Mistake { .. }
+    } else {
+      expect some(saved_vessel(is_bath, text).units * 10) == ten_thousandths
+    }
+  }
+}
