@@ -177,8 +177,13 @@ fn Entry.volume(self, at: Size) -> Milliliters {
 }
 
 // A German reads 1.000 mL as a liter, and either reading is possible for a bath or a batch.
+fn is_unclear(digits: Str) -> Bool {
+  (_, significant) = unicode.split_prefix_where(digits, char => char is '+' | '0')
+  significant.bytes is ['1'..='5', '.', _, _, _]
+}
+
 fn Entry.vessel(self, at: Size) -> Milliliters {
-  if @digits(at).bytes is ['1'..='5', '.', _, _, _] {
+  if is_unclear(@digits(at)) {
     message = "{@fields[at].label} is unclear. Write a liter as 1000, and one mL as 1 or 1.0000."
     fail Mistake { field: at, message }
   }
