@@ -299,3 +299,12 @@ test "from 80 by 24 up, each dye is shown or counted, under its bath's row" (see
     check_panel(screen.app, shown)
   }
 }
+
+test "a percentage that's too small for a float is refused, and only a zero leaves a dye out" {
+  var screen = open()
+  expect screen.after("aNeu\t\t\t1\t1e-400\t\r").contains("Rot needs a number")
+  expect screen.session.focused_name() == field_name(4) and screen.app.trial() == example.trial()
+
+  _ = screen.after("{clear}{each("0", "0,00")}\r")
+  expect screen.app.trial().baths.last() == bath_of([("Gelb", 1)], name: "Neu")
+}
