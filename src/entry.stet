@@ -104,7 +104,25 @@ fn put<T>(edit items: List<T>, replaces: Size?, take item: T) {
   if replaces is some(index) { items[index] = item } else { items.push(item) }
 }
 
+// The field's text is exactly this many of D's smallest unit.
+spec fn Entry.says<D: Decimal>(self, at: Size, units: Int) -> Bool {
+  D.read(@digits(at)) is some(typed) and typed.units == units
+}
+
+// The dye is in the recipe as it was typed, unless its field is blank or a true zero.
+spec fn Entry.is_dye_kept(self, at: Size, recipe: [Ingredient]) -> Bool {
+  @digits(at).is_empty() or @says<SixPlaces>(at, 0) or any ingredient in recipe {
+    ingredient.dye == @fields[at].label and @says<SixPlaces>(at, ingredient.percent.units)
+  }
+}
+
 fn Entry.bath(self) -> Bath {
+  claim if succeeds {
+    @says<FourPlaces>(1, result.fabric.units)
+      and @says<ThreePlaces>(2, result.volume.units)
+      and every at in first_dye_field..@fields.size { @is_dye_kept(at, result.recipe) }
+  }
+
   name = @name()
   fabric = Grams.units(@amount<FourPlaces>(1, 0.0001, 5000))
   var bath = Bath { name, fabric, volume: @vessel(2), recipe: [] }
@@ -121,6 +139,10 @@ fn Entry.bath(self) -> Bath {
 // A dye that's already known keeps its spelling. If a dye's only stock gets a new name, the recipes
 // follow it.
 fn Entry.put_stock(self, edit trial: Trial) {
+  claim if succeeds {
+    @says<FourPlaces>(1, trial.stocks[@replaces else (old trial).stocks.size].strength.units)
+  }
+
   typed = @name()
   strength = GramsPerLiter.units(@amount<FourPlaces>(1, 0.0001, 1000))
 
@@ -143,6 +165,13 @@ fn Entry.put_stock(self, edit trial: Trial) {
 }
 
 fn Entry.pipette(self) -> Pipette {
+  claim if succeeds {
+    @says<ThreePlaces>(1, result.smallest.units)
+      and @says<ThreePlaces>(2, result.largest.units)
+      and @says<ThreePlaces>(3, result.step.units)
+      and @says<FourPlaces>(4, result.tolerance.units)
+  }
+
   (name, smallest, largest, step) = (@name(), @volume(1), @volume(2), @volume(3))
   tolerance = Tolerance.units(@amount<FourPlaces>(4, 0, 5000))
   if smallest > largest {
@@ -157,6 +186,12 @@ fn Entry.pipette(self) -> Pipette {
 }
 
 fn Entry.settings(self) -> Settings {
+  claim if succeeds {
+    @says<TwoPlaces>(0, result.allowed_error.units)
+      and @says<ThreePlaces>(1, result.largest_batch.units)
+      and @says<ThreePlaces>(2, result.spare.units)
+  }
+
   Settings {
     allowed_error: ErrorPercent.units(@amount<TwoPlaces>(0, 0.01, 50)),
     largest_batch: @vessel(1),
