@@ -20,6 +20,7 @@ None.
    that dose, rounded up. With that figure allowed, the dose is no longer too inexact.
 10. From 80 by 24 up, the panel under the baths never cuts off a dose's figure or source, or leaves
     out a dye without saying so.
+11. A number that I type is saved exactly or refused. Only a blank or a true zero leaves a dye out.
 
 ## Other rules
 - Water is a transfer, so it's also measured on the listed pipettes' scales, and nothing is "filled up

@@ -127,10 +127,10 @@ fn Entry.bath(self) -> Bath {
   fabric = Grams.units(@amount<FourPlaces>(1, 0.0001, 5000))
   var bath = Bath { name, fabric, volume: @vessel(2), recipe: [] }
   for at in first_dye_field..@fields.size {
-    digits = @digits(at)
-    if digits.is_empty() or digits.to_float() == 0.0 { continue }
-    percent = Percent.units(@amount<SixPlaces>(at, 0, 100))
-    bath.recipe.push(Ingredient { dye: @fields[at].label, percent })
+    if @digits(at).is_empty() { continue }
+    units = @amount<SixPlaces>(at, 0, 100)
+    if units == 0 { continue }
+    bath.recipe.push(Ingredient { dye: @fields[at].label, percent: Percent.units(units) })
   }
 
   bath
