@@ -118,3 +118,8 @@ test "however a volume is spelled, it's unclear if it could be 1 to 5 liters, an
     }
   }
 }
+
+test "a bath of 1.125 mL can be opened and saved again" {
+  trial = added(:bath, ["A", "5", "1.1250"])
+  expect Entry.of(trial, :bath, 6).applied_to(trial) == trial
+}
