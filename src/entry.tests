@@ -123,3 +123,12 @@ test "a bath of 1.125 mL can be opened and saved again" {
   trial = added(:bath, ["A", "5", "1.1250"])
   expect Entry.of(trial, :bath, 6).applied_to(trial) == trial
 }
+
+test "each volume that a dialog fills in is taken as it stands" (microliters: u16) {
+  volume = Milliliters.units(1 + Int(microliters) % 7000)
+  var trial = example.trial()
+  (trial.baths[5].volume, trial.settings.largest_batch) = (volume, volume)
+  expect Entry.of(trial, :bath, 5).applied_to(trial) == trial
+  expect Entry.of(trial, :settings, 0).applied_to(trial) == trial
+  expect typed(Entry.blank(trial, :bath), ["A"], trial).baths[6].volume == volume
+}
