@@ -36,7 +36,8 @@ None.
 - Volumes are whole microliters, up to 5,000 mL. Fabric is up to 5,000 g, and a stock up to 1,000 g/L.
   A number with too many decimals is refused, and never rounded.
 - A bath or a batch of `1.000` or `2,500` mL is refused, since that may be a thousands separator. A
-  plus or leading zeros make no difference. `6.000` is 6 mL, since no bath holds 6 liters.
+  plus or leading zeros make no difference. `6.000` is 6 mL, since no bath holds 6 liters. A dialog
+  fills in 1.125 mL as `1.1250`.
 - `1.000` is 1 for fabric, a pipette and the spare, as a balance shows it.
 - A pipette's scale has a mark at each multiple of its step, and its range begins and ends on a mark.
 - A dose or an aliquot is measured with one pipette, filled several times if need be. Water may take

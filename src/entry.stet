@@ -23,7 +23,7 @@ pub fn Entry.blank(trial: Trial, subject: Subject) -> Entry {
   var entry = Entry { subject, replaces: none, fields: empty_fields(trial, subject) }
   if subject is :bath and trial.baths.last() is some(last) {
     entry.fields[1].text = number(last.fabric)
-    entry.fields[2].text = number(last.volume)
+    entry.fields[2].text = vessel_text(last.volume)
   }
 
   entry
@@ -65,7 +65,7 @@ fn texts_of(trial: Trial, subject: Subject, index: Size) -> List<Text> {
   match subject {
     :bath => {
       bath = trial.baths[index]
-      size: List<Text> = [bath.name, number(bath.fabric), number(bath.volume)]
+      size: List<Text> = [bath.name, number(bath.fabric), vessel_text(bath.volume)]
       size + trial.dyes().map(dye => {
         if bath.recipe.first_where(ingredient => ingredient.dye == dye) is some(found) {
           number(found.percent)
@@ -81,7 +81,7 @@ fn texts_of(trial: Trial, subject: Subject, index: Size) -> List<Text> {
     }
     :settings => {
       Settings { allowed_error, largest_batch, spare } = trial.settings
-      [number(allowed_error), number(largest_batch), number(spare)]
+      [number(allowed_error), vessel_text(largest_batch), number(spare)]
     }
   }
 }
@@ -215,6 +215,12 @@ fn Entry.volume(self, at: Size) -> Milliliters {
 fn is_unclear(digits: Str) -> Bool {
   (_, significant) = unicode.split_prefix_where(digits, char => char is '+' | '0')
   significant.bytes is ['1'..='5', '.', _, _, _]
+}
+
+// A fourth decimal keeps a saved volume from being refused as unclear.
+fn vessel_text(volume: Milliliters) -> Text {
+  text = number(volume)
+  if is_unclear(text) { text + "0" } else { text }
 }
 
 fn Entry.vessel(self, at: Size) -> Milliliters {
