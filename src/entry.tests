@@ -132,3 +132,18 @@ test "each volume that a dialog fills in is taken as it stands" (microliters: u1
   expect Entry.of(trial, :settings, 0).applied_to(trial) == trial
   expect typed(Entry.blank(trial, :bath), ["A"], trial).baths[6].volume == volume
 }
+
+test "invisible characters are dropped from a name before it's checked" {
+  with_a = added(:bath, ["A"])
+  expect typed(Entry.blank(with_a, :bath), ["A\u{200b}"], with_a) fails Mistake {
+    field: 0,
+    message: "Two baths can't both be called A.",
+  }
+
+  expect added(:bath, ["\u{200b}"]) fails Mistake {
+    field: 0,
+    message: "Type a name, with no control characters.",
+  }
+
+  expect added(:stock, ["Ro\u{ad}t", "1"]).stocks.last() == Stock { dye: "Rot", strength: 1 }
+}

@@ -6,6 +6,7 @@ import server/scenarios {
 }
 import ./app { Document }
 import ./example
+import ./helpers { bath_of, trial_of }
 
 const trial_file = "t/trial.json"
 const sheet_file = "t/pipetting-sheet.txt"
@@ -139,6 +140,17 @@ test "a sheet that's missing or out of date is written again" with scenarios {
     if each(false, true) { remove_file(sheet_file) }
     quit(start())
     expect read_file(sheet_file) == example_sheet()
+  })
+}
+
+test "a trial that was saved with invisible characters in its names opens" with scenarios {
+  scenarios.run(main, autostart: false, () => {
+    trial = trial_of([bath_of([("Rot", 1)]), bath_of([("Rot", 2)], name: "A\u{200b}")])
+    write_file(trial_file, json.encode(trial))
+    form = start()
+    press(form, "5", "2 of 2 baths planned")
+    quit(form)
+    expect saved_trial() == trial
   })
 }
 
