@@ -147,3 +147,65 @@ test "invisible characters are dropped from a name before it's checked" {
 
   expect added(:stock, ["Ro\u{ad}t", "1"]).stocks.last() == Stock { dye: "Rot", strength: 1 }
 }
+
+fn any_invisible() -> Str {
+  each("\u{ad}", "\u{200b}", "\u{200c}", "\u{200d}", "\u{2060}", "\u{feff}")
+}
+
+// Returns the changed trial, or else why the name was refused.
+fn named(entry: Entry, name: Str, trial: Trial) -> (Trial?, Mistake?) {
+  changed = typed(entry, [name], trial) catch mistake { return (none, mistake) }
+  (changed, none)
+}
+
+test "a name is treated the same with an invisible character anywhere in it" {
+  trial = example.trial()
+  entry = Entry {
+    ..Entry.of(trial, each(:bath, :stock, :pipette), 0),
+    replaces: each(none, some(0)),
+  }
+
+  invisible = any_invisible().repeat(each(1, 2))
+  for name in ["", " ", " Neu 2 ", "oliv", "Rot", "Dispenser"] {
+    for at in 0..=name.size {
+      expect named(entry, "{name[..at]}{invisible}{name[at..]}", trial) == named(entry, name, trial)
+    }
+  }
+}
+
+// An older trial, in which Elfenbein, Gelb and P1000 end in an invisible character.
+fn older_trial() -> Trial {
+  invisible = any_invisible()
+  var trial = example.trial()
+  trial.baths = [bath_of([("Gelb{invisible}", 1)], name: "Elfenbein{invisible}")]
+  (trial.stocks[0].dye, trial.pipettes[0].name) = ("Gelb{invisible}", "P1000{invisible}")
+  trial
+}
+
+test "a new name can't become the twin of an older one" {
+  trial = older_trial()
+  copy_of_first = Entry { ..Entry.of(trial, each(:bath, :stock, :pipette), 0), replaces: none }
+  name = match copy_of_first.subject {
+    :bath => "elfenbein"
+    :stock => "Gelb"
+    else => "P1000"
+  }
+
+  expect copy_of_first.applied_to(trial) fails Mistake { field: 0, .. }
+  expect typed(copy_of_first, [name], trial) fails Mistake { field: 0, .. }
+}
+
+test "an older dye can be given a stock, whether or not it has one" {
+  var trial = older_trial()
+  if each(false, true) { trial.stocks.remove(0) }
+  expect typed(Entry.blank(trial, :stock), ["Gelb", "1"], trial).dyes() == trial.dyes()
+}
+
+test "older twins can each be opened and saved, and keep their own names" {
+  var trial = older_trial()
+  trial.baths.push(example.trial().baths[0])
+  trial.stocks.insert(1, example.trial().stocks[0])
+  trial.pipettes.insert(1, example.trial().pipettes[0])
+  expect Entry.of(trial, each(Subject.all), each(0, 1)).applied_to(trial) == trial
+  expect typed(Entry.blank(trial, :stock), ["Gelb", "1"], trial).stocks.last()?.dye == "Gelb"
+}
