@@ -68,6 +68,9 @@ None.
 - Baths and pipettes need names of their own, ignoring case. Renaming a dye's only stock renames it in
   the recipes, unless another dye has the new name. That, or deleting the stock, leaves them alone, and
   their baths then say that there's no stock.
+- U+00AD, U+200B, U+200C, U+200D, U+2060 and U+FEFF are dropped from a name that's typed or pasted,
+  before it's checked. A saved name that has them keeps them until it's changed, and a typed name is
+  compared with it as if it had none. Letters that merely look alike make different names.
 - The panel gives a dose's source without the dye's name, as `D1 1:100` or `10 g/L`. A name that doesn't
   fit beside the figures is shortened in the middle, and keeps more of its end than of its start.
 - The panel grows with a bath's dyes, until only the chosen bath's row is left above it. Then it says

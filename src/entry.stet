@@ -90,9 +90,9 @@ fn texts_of(trial: Trial, subject: Subject, index: Size) -> List<Text> {
 pub fn Entry.applied_to(self, trial: Trial) -> Trial fails Mistake {
   var changed = trial
   match @subject {
-    :bath => put(edit changed.baths, @replaces, @bath())
+    :bath => put(edit changed.baths, @replaces, @bath(trial.baths))
     :stock => @put_stock(edit changed)
-    :pipette => put(edit changed.pipettes, @replaces, @pipette())
+    :pipette => put(edit changed.pipettes, @replaces, @pipette(trial.pipettes))
     :settings => changed.settings = @settings()
   }
 
@@ -116,14 +116,14 @@ spec fn Entry.is_dye_kept(self, at: Size, recipe: [Ingredient]) -> Bool {
   }
 }
 
-fn Entry.bath(self) -> Bath {
+fn Entry.bath(self, baths: [Bath]) -> Bath {
   claim if succeeds {
     @says<FourPlaces>(1, result.fabric.units)
       and @says<ThreePlaces>(2, result.volume.units)
       and every at in first_dye_field..@fields.size { @is_dye_kept(at, result.recipe) }
   }
 
-  name = @name()
+  name = @name(baths.map(bath => bath.name))
   fabric = Grams.units(@amount<FourPlaces>(1, 0.0001, 5000))
   var bath = Bath { name, fabric, volume: @vessel(2), recipe: [] }
   for at in first_dye_field..@fields.size {
@@ -143,7 +143,8 @@ fn Entry.put_stock(self, edit trial: Trial) {
     @says<FourPlaces>(1, trial.stocks[@replaces else (old trial).stocks.size].strength.units)
   }
 
-  typed = @name()
+  stocked = trial.stocks.map(stock => stock.dye)
+  typed = @name(stocked + trial.dyes().filter(dye => not stocked.has(dye)))
   strength = GramsPerLiter.units(@amount<FourPlaces>(1, 0.0001, 1000))
 
   var renamed: Name? = none
@@ -153,7 +154,7 @@ fn Entry.put_stock(self, edit trial: Trial) {
   }
 
   others = trial.dyes().filter(dye => some(dye) != renamed)
-  known = others.first_where(dye => unicode.name_key(dye) == unicode.name_key(typed))
+  known = others.first_where(dye => is_same_name(dye, typed))
   put(edit trial.stocks, @replaces, Stock { dye: known else typed, strength })
   if known is not none { return }
 
@@ -164,7 +165,7 @@ fn Entry.put_stock(self, edit trial: Trial) {
   }
 }
 
-fn Entry.pipette(self) -> Pipette {
+fn Entry.pipette(self, pipettes: [Pipette]) -> Pipette {
   claim if succeeds {
     @says<ThreePlaces>(1, result.smallest.units)
       and @says<ThreePlaces>(2, result.largest.units)
@@ -172,7 +173,8 @@ fn Entry.pipette(self) -> Pipette {
       and @says<FourPlaces>(4, result.tolerance.units)
   }
 
-  (name, smallest, largest, step) = (@name(), @volume(1), @volume(2), @volume(3))
+  name = @name(pipettes.map(pipette => pipette.name))
+  (smallest, largest, step) = (@volume(1), @volume(2), @volume(3))
   tolerance = Tolerance.units(@amount<FourPlaces>(4, 0, 5000))
   if smallest > largest {
     fail Mistake { field: 2, message: "The largest volume can't be less than the smallest." }
@@ -199,9 +201,35 @@ fn Entry.settings(self) -> Settings {
   }
 }
 
-fn Entry.name(self) -> Name {
-  Name.of(unicode.trim(@fields[0].text))
+// `names` are those in use, and `replaces` is a position among them. In an older trial they may
+// have invisible characters. Such a name is kept until it's changed, and one that's typed like it
+// takes its spelling, so that the two count as the same.
+fn Entry.name(self, take names: List<Name>) -> Name {
+  if @replaces is some(index) {
+    own = names.remove(index)
+    if @fields[0].text == own { return own }
+  }
+
+  typed = Name.of(unicode.trim(visible(@fields[0].text)))
     else fail Mistake { field: 0, message: "Type a name, with no control characters." }
+  if names.any(name => is_same_name(name, typed)) { return typed }
+  names.first_where(name => is_same_name(visible(name), typed)) else typed
+}
+
+fn is_same_name(first: Str, second: Str) -> Bool {
+  unicode.name_key(first) == unicode.name_key(second)
+}
+
+// Drops the soft hyphen, the zero-width space, the joiners and the byte-order mark.
+fn visible(text: Str) -> Text {
+  var kept = ""
+  for char in text.chars {
+    if char is not '\u{ad}' | '\u{200b}'..='\u{200d}' | '\u{2060}' | '\u{feff}' {
+      kept.push_char(char)
+    }
+  }
+
+  kept
 }
 
 // A decimal comma is as good as a point.
