@@ -51,6 +51,11 @@ plans that meet those rules. The planner's plan is proved to pass it.
 before, and undo brings back just that. A save first removes a file, then writes the trial, and only
 then writes its sheet. That the file it removes is the old sheet is only tested.
 
+**Proved of typed numbers:** if a bath, a stock, a pipette or the settings are accepted, each of their
+numbers is exactly what its field says, and only a blank or a true zero leaves a dye out. Trimming a
+field and reading its comma as a point, which entries are accepted, and that they then reach the saved
+trial are only tested.
+
 **Where the proofs stop.** They're about calls that finish, and don't show that planning does. Some
 indexes and sums are checked as the program runs, and so is the table that water is measured from
 (src/rack.stet). If such a check failed during an edit, the form would say so and stay as it was before
@@ -58,7 +63,9 @@ that key. If it failed as a trial is opened, the program would end, and leave th
 
 **Only tested:** that the formula for the expected error counts the tolerances rightly; that no
 dilution could be left out; the reason and the figure that a refusal gives; the sheet's text; what the
-keys do; reading what's typed; and that saving survives faults.
+screen shows and the keys do; reading names; and that saving survives faults.
+- The panel under the baths is read back on generated screens from 80 by 24 up. Every figure and source
+  is whole, and each dye is shown or counted.
 - test/replay.py follows the printed sheets of the built program with exact fractions.
 - A slow model, src/model.tests, tries every mix on generated trials, with baths and batches of up to
   5,000 mL. It tests that no bath is refused that could be made within the limit, that a refusal's
