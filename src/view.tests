@@ -172,7 +172,7 @@ fn check_doses(app: App, rows: [List<Text>]) {
   for at, row in rows {
     expect row[1..] == printed[at][1..] + [source_of(plan, filling.doses[at].solution)]
 
-    dye = printed[at][0]
+    dye = printed[at][0].replace("\u{200b}", "")  // A zero-width space isn't drawn.
     match row[0].cut_text("…") {
       (start, some(rest)) => expect dye.starts_with(start) and dye.ends_with(rest) and rest != ""
       (whole, none) => expect whole == dye
@@ -191,6 +191,8 @@ const name_parts: List<Text> = [
   "x",
   "150 % ",
   "活性红",
+  "❤\u{fe0f}",
+  "Ro\u{ad}t\u{200b}",
   "Rose\u{301} ",
 ]
 
