@@ -1,16 +1,20 @@
 # Notes
 
 ## Open questions about the spec
-None.
+- Should an auxiliary's time outlive its last stock? For now it doesn't, so a new stock of it that's
+  left blank goes in at the start.
+- Is a stock that's renamed to another auxiliary a "new stock" of it? For now it is, so a blank time
+  takes that auxiliary's, and doesn't move it to the start.
+- What becomes of a time that's typed for a dye? For now the entry is refused until it's blank or 0.
 
 ## Rules that must always hold
 1. I can set every transfer on the pipette that's named: it's within its range and on its scale.
-2. Each bath's ingredients and water add up exactly to its volume.
+2. Each bath's water, dyes and auxiliaries, including the later ones, add up exactly to its volume.
 3. I never run out of a dilution. It's made before I need it, and there's enough for all its uses,
    including further dilutions. No batch of it is over my largest batch.
 4. A dilution is as strong as its label says.
-5. Each bath gets every dye of its recipe, within the error that I allow, or the sheet tells me why
-   it can't be made. No bath goes missing.
+5. Each bath gets every dye and auxiliary of its recipe, within the error that I allow for its kind, or
+   the sheet tells me why it can't be made. No bath goes missing, and no dye gets the auxiliaries' limit.
 6. I make no dilution that I could have done without: none can be left out with every planned bath
    still within the limit from the solutions that remain. It needn't be the fewest of all sets.
 7. What I've entered isn't lost, and the sheet that I print matches it.
@@ -19,20 +23,38 @@ None.
 9. The figure in "can only be dosed to within about" is the least error that the form can reach for
    that dose, rounded up. With that figure allowed, the dose is no longer too inexact.
 10. From 80 by 24 up, the panel under the baths never cuts off a dose's figure or source, or leaves
-    out a dye without saying so.
-11. A number that I type is saved exactly or refused. Only a blank or a true zero leaves a dye out.
+    out a dose without saying so.
+11. A number that I type is saved exactly or refused. Only a blank or a true zero leaves a dye or an
+    auxiliary out.
+12. Each auxiliary of a planned bath is on the sheet exactly once, at its time, and gives its g/L of the
+    full bath. A bath that isn't made gets no additions.
+13. A name is a dye or an auxiliary, never both, and keeps its kind while a recipe has it, even with no
+    stock. All the stocks of an auxiliary have one time.
+14. A bath with a liquor ratio has the volume that its weight and that ratio give.
 
 ## Other rules
 - Water is a transfer, so it's also measured on the listed pipettes' scales, and nothing is "filled up
   to the mark".
 - The expected error is the rounding to the scale, plus the pipettes' tolerances, including those of
-  the dilutions that the dose went through. A bath's error is that of its worst dye.
+  the dilutions that the dose went through. A bath's error is that of its worst dye, and 0 with none.
 - The limit is compared with the error before it's rounded. So a dose of 1.004 % prints as 1.00 %, and
   isn't exact enough at 1 %.
 - A bath that can't be made is named at the top of the sheet, and the other baths are still planned.
   It's given one reason, so once that's mended it may show another, such as its next dye.
-- Anything that's dosed as a percentage of the fabric's weight can be entered as a dye. Grams per
-  liter of bath can't.
+- Anything that's dosed as a percentage of the fabric's weight can be entered as a dye, and anything
+  in grams per liter of bath as an auxiliary, from 0.0001 to 1,000 g/L with up to four decimals.
+- Auxiliaries follow the dyes' rules for stocks, dilutions, refusals, room and renaming. Their own limit,
+  from 0.01 to 50 % and 5 % at first, stands wherever the dyes' does, and a refusal quotes the one missed.
+- Auxiliaries are shown after the dyes. The sheet states both limits if any recipe has an auxiliary. A
+  trial with no auxiliary in a recipe and no ratio has the sheet that it had before there were any.
+- An auxiliary's time is 0 to 600 whole minutes, and blank or 0 is the start. Saving a stock's time sets
+  it for the auxiliary's other stocks, but a new stock that's left blank takes theirs.
+- A bath is filled with water, the starting auxiliaries and then the dyes, and says what it holds if
+  more comes later. Later additions have the next section, by time and then by bath. Within a bath and
+  a time, auxiliaries go in the order that their first stocks now have on the Stocks page.
+- A liquor ratio is 1:1 to 1:200, with up to one decimal. The volume is weight times ratio, to the
+  nearest 0.1 mL with a half going up, and is refused if that's 0 or over 5,000 mL. Editing, copying and
+  the next new bath keep the ratio, and typing a plain volume drops it.
 - Volumes are whole microliters, up to 5,000 mL. Fabric is up to 5,000 g, and a stock up to 1,000 g/L.
   A number with too many decimals is refused, and never rounded.
 - A bath or a batch of `1.000` or `2,500` mL is refused, since that may be a thousands separator. A
@@ -64,7 +86,7 @@ None.
   of the allowed error, or a tenth more than the most exact one.
 - Doses are chosen first, and the mixes suit them, even where another dose would save a laborious mix.
 - A dilution that needs more than the largest batch is mixed several times, and pooled.
-- A bath with no dye is a blank, and gets only water.
+- A bath with no dye and no auxiliary is a blank, and gets only water.
 - Baths and pipettes need names of their own, ignoring case. Renaming a dye's only stock renames it in
   the recipes, unless another dye has the new name. That, or deleting the stock, leaves them alone, and
   their baths then say that there's no stock.
@@ -73,7 +95,7 @@ None.
   compared with it as if it had none. Letters that merely look alike make different names.
 - The panel gives a dose's source without the dye's name, as `D1 1:100` or `10 g/L`. A name that doesn't
   fit beside the figures is shortened in the middle, and keeps more of its end than of its start.
-- The panel grows with a bath's dyes, until only the chosen bath's row is left above it. Then it says
+- The panel grows with a bath's doses, until only the chosen bath's row is left above it. Then it says
   how many more are on the sheet. It has the star's note only when it shows a star.
 - No line of the printed sheet breaks between a number and its mL, g, g/L or %, even inside a name.
 - Undo goes back as far as the start of the session.
