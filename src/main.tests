@@ -154,6 +154,18 @@ test "a trial that was saved with invisible characters in its names opens" with 
   })
 }
 
+// The example's folder, as the program wrote it before it had auxiliaries and liquor ratios.
+const older_trial: [u8] = embed "older/trial.json"
+const older_sheet: [u8] = embed "older/pipetting-sheet.txt"
+
+test "an older trial opens, and gets the same sheet byte for byte" with scenarios {
+  scenarios.run(main, autostart: false, () => {
+    write_file(trial_file, older_trial)
+    quit(start())
+    expect saved_trial() == example.trial() and read_file(sheet_file) == older_sheet.utf8()
+  })
+}
+
 test "a file that isn't a valid trial is left alone" with scenarios {
   scenarios.run(main, autostart: false, () => {
     valid = json.encode(example.trial())
