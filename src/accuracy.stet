@@ -1,4 +1,4 @@
-// The expected dosing error. All errors are in percent of the dye that the recipe asks for.
+// The expected dosing error. All errors are in percent of the amount that the recipe asks for.
 import ./measure { tolerance_of, volume_of }
 import ./plan { Dilution, Dose, Filling, Mix, Plan, Solution }
 import ./trial { Bath, ErrorPercent, Ingredient, Pipette, Trial }

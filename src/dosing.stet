@@ -50,7 +50,7 @@ pub spec fn makes_the_bath(
 
 pub spec fn room_taken(picks: [Choice]) -> Int { picks.sum(choice => choice.draw.volume) }
 
-// It's a draw of the right dye, from a solution on the shelf, and is within the allowed error.
+// It's a draw of the right ingredient, from a solution on the shelf, and within the allowed error.
 pub spec fn is_choice(
   trial: Trial,
   bath: Bath,
@@ -60,7 +60,7 @@ pub spec fn is_choice(
 ) -> Bool {
   stock = trial.stocks.get(choice.solution.stock) else return false
   ideal = bath.ideal_microliters(ingredient, stock) * F64(choice.solution.factor)
-  stock.dye == ingredient.dye
+  stock.name == ingredient.name
     and is_draw(trial.pipettes, ideal, bath.volume.units, choice.draw)
     and is_exact_from(shelf, choice, trial.settings.allowed_error)
 }
@@ -108,7 +108,7 @@ fn offers_for(trial: Trial, bath: Bath, ingredient: Ingredient) -> List<Offer> {
 
   var offers = List<Offer>()
   for index, stock in trial.stocks {
-    if stock.dye == ingredient.dye { offers.push(offer_from(trial, bath, ingredient, index)) }
+    if stock.name == ingredient.name { offers.push(offer_from(trial, bath, ingredient, index)) }
   }
 
   offers
@@ -157,10 +157,10 @@ fn draws_near(pipettes: [Pipette], ideal: F64, room: Int) -> List<Draw> {
   draws
 }
 
-pub fn Demand.needs(self, dye: Str) -> Bool {
-  claim result == any ingredient in @bath.recipe { ingredient.dye == dye }
+pub fn Demand.needs(self, name: Str) -> Bool {
+  claim result == any ingredient in @bath.recipe { ingredient.name == name }
 
-  @bath.recipe.any(ingredient => ingredient.dye == dye)
+  @bath.recipe.any(ingredient => ingredient.name == name)
 }
 
 // One more stroke is worth it if it saves this share of the allowed error.
@@ -356,8 +356,8 @@ pub fn Demand.problem(self, trial: Trial, shelf: Shelf, rack: Rack) -> Problem {
 
   var of_strongest = 0.0
   for ingredient in @bath.recipe {
-    stocks = trial.stocks.filter(stock => stock.dye == ingredient.dye)
-    strongest = stocks.max_by(stock => stock.strength) else return :no_stock(ingredient.dye)
+    stocks = trial.stocks.filter(stock => stock.name == ingredient.name)
+    strongest = stocks.max_by(stock => stock.strength) else return :no_stock(ingredient.name)
     of_strongest += @bath.ideal_microliters(ingredient, strongest)
   }
 
@@ -387,8 +387,8 @@ fn unmeasurable(ingredient: Ingredient, offers: [Offer], shelf: Shelf) -> Proble
   }
 
   if is_below_every_range {
-    :too_small(ingredient.dye)
+    :too_small(ingredient.name)
   } else {
-    :too_coarse(ingredient.dye, least_error)
+    :too_coarse(ingredient.name, least_error)
   }
 }

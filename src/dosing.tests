@@ -44,7 +44,7 @@ test "a dose that's in range but not exact enough says how close it gets" {
 test "doses that don't fit together are refused, unless there's a stronger stock" {
   var trial = trial_of([bath_of([("Gelb", 12), ("Rot", 12)])])
   expect outcome(trial) is :refused(:too_large(needed)) and needed.round() == 120_000.0
-  trial.stocks.push(Stock { dye: "Rot", strength: 100 })
+  trial.stocks.push(Stock { name: "Rot", strength: 100 })
   expect volumes(outcome(trial)) == ([(1, 60_000), (1, 6000)], 34_000)
 }
 

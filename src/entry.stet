@@ -67,14 +67,14 @@ fn texts_of(trial: Trial, subject: Subject, index: Size) -> List<Text> {
       bath = trial.baths[index]
       size: List<Text> = [bath.name, number(bath.fabric), vessel_text(bath.volume)]
       size + trial.dyes().map(dye => {
-        if bath.recipe.first_where(ingredient => ingredient.dye == dye) is some(found) {
+        if bath.recipe.first_where(ingredient => ingredient.name == dye) is some(found) {
           number(found.percent)
         } else {
           ""
         }
       })
     }
-    :stock => [trial.stocks[index].dye, number(trial.stocks[index].strength)]
+    :stock => [trial.stocks[index].name, number(trial.stocks[index].strength)]
     :pipette => {
       Pipette { name, smallest, largest, step, tolerance } = trial.pipettes[index]
       [name, number(smallest), number(largest), number(step), number(tolerance)]
@@ -112,7 +112,7 @@ spec fn Entry.says<D: Decimal>(self, at: Size, units: Int) -> Bool {
 // The dye is in the recipe as it was typed, unless its field is blank or a true zero.
 spec fn Entry.is_dye_kept(self, at: Size, recipe: [Ingredient]) -> Bool {
   @digits(at).is_empty() or @says<SixPlaces>(at, 0) or any ingredient in recipe {
-    ingredient.dye == @fields[at].label and @says<SixPlaces>(at, ingredient.percent.units)
+    ingredient.name == @fields[at].label and @says<SixPlaces>(at, ingredient.percent.units)
   }
 }
 
@@ -130,7 +130,7 @@ fn Entry.bath(self, baths: [Bath]) -> Bath {
     if @digits(at).is_empty() { continue }
     units = @amount<SixPlaces>(at, 0, 100)
     if units == 0 { continue }
-    bath.recipe.push(Ingredient { dye: @fields[at].label, percent: Percent.units(units) })
+    bath.recipe.push(Ingredient { name: @fields[at].label, percent: Percent.units(units) })
   }
 
   bath
@@ -143,24 +143,24 @@ fn Entry.put_stock(self, edit trial: Trial) {
     @says<FourPlaces>(1, trial.stocks[@replaces else (old trial).stocks.size].strength.units)
   }
 
-  stocked = trial.stocks.map(stock => stock.dye)
+  stocked = trial.stocks.map(stock => stock.name)
   typed = @name(stocked + trial.dyes().filter(dye => not stocked.has(dye)))
   strength = GramsPerLiter.units(@amount<FourPlaces>(1, 0.0001, 1000))
 
   var renamed: Name? = none
   if @replaces is some(index) {
-    before = trial.stocks[index].dye
-    if trial.stocks.count(stock => stock.dye == before) == 1 { renamed = before }
+    before = trial.stocks[index].name
+    if trial.stocks.count(stock => stock.name == before) == 1 { renamed = before }
   }
 
   others = trial.dyes().filter(dye => some(dye) != renamed)
   known = others.first_where(dye => is_same_name(dye, typed))
-  put(edit trial.stocks, @replaces, Stock { dye: known else typed, strength })
+  put(edit trial.stocks, @replaces, Stock { name: known else typed, strength })
   if known is not none { return }
 
   for edit bath in trial.baths {
     for edit ingredient in bath.recipe {
-      if some(ingredient.dye) == renamed { ingredient.dye = typed }
+      if some(ingredient.name) == renamed { ingredient.name = typed }
     }
   }
 }

@@ -51,13 +51,13 @@ test "a pipette's range has to fit its scale" {
 }
 
 test "a second stock of a dye takes that dye's spelling" {
-  expect added(:stock, ["ROT", "1"]).stocks.last() == Stock { dye: "Rot", strength: 1 }
+  expect added(:stock, ["ROT", "1"]).stocks.last() == Stock { name: "Rot", strength: 1 }
   expect added(:stock, ["rot", "10.0"]) fails Mistake { field: 0, .. }
 }
 
 test "renaming a dye's only stock renames it in the recipes" {
   trial = typed(Entry.of(example.trial(), :stock, 1), ["ROT"])
-  expect trial.dyes() == ["Gelb", "ROT", "Blau"] and trial.baths[0].recipe[1].dye == "ROT"
+  expect trial.dyes() == ["Gelb", "ROT", "Blau"] and trial.baths[0].recipe[1].name == "ROT"
 }
 
 test "recipes keep their dye if it has another stock, or if the stock becomes another dye's" {
@@ -145,7 +145,7 @@ test "invisible characters are dropped from a name before it's checked" {
     message: "Type a name, with no control characters.",
   }
 
-  expect added(:stock, ["Ro\u{ad}t", "1"]).stocks.last() == Stock { dye: "Rot", strength: 1 }
+  expect added(:stock, ["Ro\u{ad}t", "1"]).stocks.last() == Stock { name: "Rot", strength: 1 }
 }
 
 fn any_invisible() -> Str {
@@ -178,7 +178,7 @@ fn older_trial() -> Trial {
   invisible = any_invisible()
   var trial = example.trial()
   trial.baths = [bath_of([("Gelb{invisible}", 1)], name: "Elfenbein{invisible}")]
-  (trial.stocks[0].dye, trial.pipettes[0].name) = ("Gelb{invisible}", "P1000{invisible}")
+  (trial.stocks[0].name, trial.pipettes[0].name) = ("Gelb{invisible}", "P1000{invisible}")
   trial
 }
 
@@ -207,5 +207,5 @@ test "older twins can each be opened and saved, and keep their own names" {
   trial.stocks.insert(1, example.trial().stocks[0])
   trial.pipettes.insert(1, example.trial().pipettes[0])
   expect Entry.of(trial, each(Subject.all), each(0, 1)).applied_to(trial) == trial
-  expect typed(Entry.blank(trial, :stock), ["Gelb", "1"], trial).stocks.last()?.dye == "Gelb"
+  expect typed(Entry.blank(trial, :stock), ["Gelb", "1"], trial).stocks.last()?.name == "Gelb"
 }

@@ -12,9 +12,9 @@ pub fn trial() -> Trial {
       swatch("Marine", [("Rot", 0.8), ("Blau", 4.5)]),
     ],
     stocks: [
-      Stock { dye: "Gelb", strength: 10 },
-      Stock { dye: "Rot", strength: 10 },
-      Stock { dye: "Blau", strength: 20 },
+      Stock { name: "Gelb", strength: 10 },
+      Stock { name: "Rot", strength: 10 },
+      Stock { name: "Blau", strength: 20 },
     ],
     pipettes: [
       Pipette { name: "P1000", smallest: 0.1, largest: 1, step: 0.01, tolerance: 0.006 },
@@ -25,6 +25,6 @@ pub fn trial() -> Trial {
 }
 
 fn swatch(name: Name, dyes: [(Name, Percent)]) -> Bath {
-  recipe = dyes.map(((dye, percent)) => Ingredient { dye, percent })
+  recipe = dyes.map(((dye, percent)) => Ingredient { name: dye, percent })
   Bath { name, fabric: 5, volume: 100, recipe }
 }

@@ -4,7 +4,7 @@ import ./trial { Bath, Ingredient, Milliliters, Name, Percent, Stock, Trial }
 
 // With 5 g of fabric, 1 % of Gelb or Rot is 5 mL of its stock.
 pub fn bath_of(dyes: [(Name, Percent)], volume: Milliliters = 100, name: Name = "A") -> Bath {
-  recipe = dyes.map(((dye, percent)) => Ingredient { dye, percent })
+  recipe = dyes.map(((dye, percent)) => Ingredient { name: dye, percent })
   Bath { name, fabric: 5, volume, recipe }
 }
 
@@ -19,5 +19,5 @@ pub const trade_dyes: List<(Name, Percent)> = [
 // One bath of 5.03 g in 100 mL, with a stock of 10 g/L for each of its dyes.
 pub fn hellgrau(dyes: [(Name, Percent)]) -> Trial {
   bath = Bath { ..bath_of(dyes, name: "Hellgrau"), fabric: 5.03 }
-  Trial { ..trial_of([bath]), stocks: dyes.map(((dye, _)) => Stock { dye, strength: 10 }) }
+  Trial { ..trial_of([bath]), stocks: dyes.map(((dye, _)) => Stock { name: dye, strength: 10 }) }
 }

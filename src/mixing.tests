@@ -83,7 +83,7 @@ test "another pipette or a larger batch never loses a dilution, or makes it less
 test "it finds each dilution that any mixes can make, and as exactly as they can" (seed: u64) {
   var rng = random.new(seed)
   trial = Trial {
-    stocks: [Stock { dye: "Rot", strength: 10 }],
+    stocks: [Stock { name: "Rot", strength: 10 }],
     pipettes: List.filled_by(1 + rng.below(4), _ => any_pipette(edit rng)),
     settings: Settings { largest_batch: Milliliters(1 + rng.below(300)) },
   }

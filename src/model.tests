@@ -98,7 +98,7 @@ pub fn Model.doses(self, bath: Bath, ingredient: Ingredient, allowed: F64) -> Li
   var volumes = Set<Int>()
   for solution, scatter in @scatters {
     stock = @trial.stocks[solution.stock]
-    if stock.dye != ingredient.dye { continue }
+    if stock.name != ingredient.name { continue }
     target = Target { bath, ingredient, stock, factor: solution.factor, scatter }
     for pipette in @trial.pipettes { volumes.extend(target.marks(pipette, allowed)) }
   }

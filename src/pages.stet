@@ -69,7 +69,7 @@ fn baths(edit app: App) {
 
 fn bath_cells(plan: Plan, row: Size) -> List<Cell> {
   bath = plan.trial.baths[row]
-  recipe = bath.recipe.map(ingredient => "{ingredient.dye} {number(ingredient.percent)}")
+  recipe = bath.recipe.map(ingredient => "{ingredient.name} {number(ingredient.percent)}")
   [
     Cell { text: bath.name },
     Cell { text: "{number(bath.fabric)} g" },
@@ -137,7 +137,7 @@ fn stocks(edit app: App) {
     stock = plan.trial.stocks[row]
     dilutions = plan.draft.dilutions.filter(made => made.solution.stock == row)
     [
-      Cell { text: stock.dye },
+      Cell { text: stock.name },
       Cell { text: "{number(stock.strength)} g/L" },
       Cell { text: milliliters(plan.draft.drawn_from(Solution { stock: row })) },
       Cell { text: dilutions.map(made => "1:{made.solution.factor}").join(", ") },

@@ -27,9 +27,9 @@ pub type Problem =
   | no_pipettes
   | no_stock(Name)
   | volume_off_scale
-  | too_large(microliters: F64)        // what its dyes take at the least
-  | too_small(Name)                    // even from the weakest solution that can be made
-  | too_coarse(dye: Name, error: F64)  // the least error that's possible, in percent
+  | too_large(microliters: F64)         // what its doses take at the least
+  | too_small(Name)                     // even from the weakest solution that can be made
+  | too_coarse(name: Name, error: F64)  // the least error that's possible, in percent
   | water_off_scale
 
 pub type Outcome = made(Filling) | refused(Problem)
@@ -77,7 +77,7 @@ pub spec fn follows_the_rules(trial: Trial, draft: Draft) -> Bool {
     }
 }
 
-// Each dye of the recipe has its dose, and the bath is exactly full.
+// Each ingredient of the recipe has its dose, and the bath is exactly full.
 pub spec fn fills_the_bath(trial: Trial, made: [Dilution], bath: Bath, filling: Filling) -> Bool {
   filling.doses.size == bath.recipe.size
     and every at in 0..filling.doses.size {
@@ -88,7 +88,7 @@ pub spec fn fills_the_bath(trial: Trial, made: [Dilution], bath: Bath, filling: 
       == bath.volume.units
 }
 
-// It's from a solution of that dye, and its expected error is within the limit.
+// It's from a solution of that ingredient, and its expected error is within the limit.
 spec fn is_dose_of(
   trial: Trial,
   made: [Dilution],
@@ -97,7 +97,7 @@ spec fn is_dose_of(
   dose: Dose,
 ) -> Bool {
   is_at_hand(trial, made, dose.solution)
-    and trial.stocks[dose.solution.stock].dye == ingredient.dye
+    and trial.stocks[dose.solution.stock].name == ingredient.name
     and can_be_set(dose.transfers, trial.pipettes)
     and is_allowed(
       error_of(trial, made, bath, ingredient, dose).expected(),
@@ -176,7 +176,7 @@ spec fn has_the_dye(trial: Trial, bath: Bath, ingredient: Ingredient, dose: Dose
   stock = trial.stocks.get(dose.solution.stock) else return false
   given = F64(volume_of(dose.transfers)) * F64(stock.strength) / F64(dose.solution.factor) / 1e6
   wanted = F64(bath.fabric) * F64(ingredient.percent) / 100.0
-  stock.dye == ingredient.dye
+  stock.name == ingredient.name
     and (given / wanted - 1.0).abs() * 100.0 <= F64(trial.settings.allowed_error) + 1e-8
 }
 
@@ -255,14 +255,14 @@ fn is_sound_filling(trial: Trial, made: [Dilution], bath: Bath, filling: Filling
   if filling.doses.size != bath.recipe.size { return false }
   for at, dose in filling.doses {
     if not exists(trial, made, dose.solution) { return false }
-    if trial.stocks[dose.solution.stock].dye != bath.recipe[at].dye { return false }
+    if trial.stocks[dose.solution.stock].name != bath.recipe[at].name { return false }
     if not are_on_scale(dose.transfers, trial.pipettes) { return false }
     error = dose_error(trial, made, bath, bath.recipe[at], dose).expected()
     if not is_allowed(error, trial.settings.allowed_error) { return false }
   }
 
-  dyes = filling.doses.sum(dose => total(dose.transfers))
-  are_on_scale(filling.water, trial.pipettes) and dyes + total(filling.water) == bath.volume.units
+  dosed = filling.doses.sum(dose => total(dose.transfers))
+  are_on_scale(filling.water, trial.pipettes) and dosed + total(filling.water) == bath.volume.units
 }
 
 fn is_sound_dilution(trial: Trial, earlier: [Dilution], dilution: Dilution) -> Bool {

@@ -6,7 +6,7 @@ const tenth = Solution { stock: 0, factor: 10 }
 const hundredth = Solution { stock: 0, factor: 100 }
 
 fn one_bath() -> Trial {
-  recipe: List<Ingredient> = [Ingredient { dye: "Gelb", percent: 0.016 }]
+  recipe: List<Ingredient> = [Ingredient { name: "Gelb", percent: 0.016 }]
   Trial { ..example.trial(), baths: [Bath { name: "A", fabric: 5, volume: 100, recipe }] }
 }
 

@@ -108,27 +108,27 @@ fn lean_shelf(bench: Bench, all_demands: [Demand]) -> Shelf {
   search.shelf
 }
 
-// The dyes compete for room in the baths, so a change to one may allow a change to another. It ends
-// at a shelf that has nothing to drop or merge, and that exchanging leads back to.
+// The ingredients compete for room in the baths, so a change to one may allow a change to another.
+// It ends at a shelf that has nothing to drop or merge, and that exchanging leads back to.
 fn Search.economize(edit self) {
-  dyes = @bench.trial.dyes()
+  names = @bench.trial.dyes()
   var lean_shelves = List<Shelf>()
   while not lean_shelves.has(@shelf) {
     before = copy @shelf
-    for dye in dyes { @drop_unneeded(dye) }
-    for dye in dyes { @merge_two(dye) }
+    for name in names { @drop_unneeded(name) }
+    for name in names { @merge_two(name) }
     if @shelf != before { continue }
 
     lean_shelves.push(before)
-    for dye in dyes { @exchange_each(dye) }
+    for name in names { @exchange_each(name) }
   }
 }
 
-// Returns the dye's dilutions that are on the shelf, with the weakest first.
-fn Search.dilutions_of(self, dye: Str) -> List<Solution> {
+// Returns the ingredient's dilutions that are on the shelf, with the weakest first.
+fn Search.dilutions_of(self, name: Str) -> List<Solution> {
   var solutions = List<Solution>()
   for index, stock in @bench.trial.stocks {
-    if stock.dye != dye { continue }
+    if stock.name != name { continue }
     for source in @shelf[index][1..] {
       solutions.push(Solution { stock: index, factor: source.factor })
     }
@@ -139,13 +139,13 @@ fn Search.dilutions_of(self, dye: Str) -> List<Solution> {
   })
 }
 
-// Returns the shelf as it would be with these dilutions of the dye.
-fn Search.shelf_with(self, dye: Str, solutions: [Solution]) -> Shelf {
-  claim @is_variant(dye, result)
+// Returns the shelf as it would be with these dilutions of the ingredient.
+fn Search.shelf_with(self, name: Str, solutions: [Solution]) -> Shelf {
+  claim @is_variant(name, result)
 
   var shelf = copy @shelf
   for index, stock in @bench.trial.stocks {
-    if stock.dye != dye { continue }
+    if stock.name != name { continue }
     wanted = solutions.filter(solution => solution.stock == index).map(solution => solution.factor)
     shelf[index] = @bench.mixer.reach(wanted)
   }
@@ -153,10 +153,10 @@ fn Search.shelf_with(self, dye: Str, solutions: [Solution]) -> Shelf {
   shelf
 }
 
-// Whether the shelf differs from the search's own only in this dye.
-spec fn Search.is_variant(self, dye: Str, shelf: Shelf) -> Bool {
+// Whether the shelf differs from the search's own only in this ingredient.
+spec fn Search.is_variant(self, name: Str, shelf: Shelf) -> Bool {
   can_be_mixed(@bench.trial, @bench.mixer, shelf) and every index, stock in @bench.trial.stocks {
-    if stock.dye != dye { identical(shelf[index], @shelf[index]) }
+    if stock.name != name { identical(shelf[index], @shelf[index]) }
   }
 }
 
@@ -164,16 +164,16 @@ spec fn Search.is_variant(self, dye: Str, shelf: Shelf) -> Bool {
 // a laborious mix, and otherwise leaves the choice to the doses.
 const mixing_stroke_cost = 0.04
 
-// Returns the cost of the dye's baths and dilutions, or none if a bath can't be made.
-fn Search.cost(self, dye: Str, shelf: Shelf) -> F64? {
-  proved require @is_variant(dye, shelf)
+// Returns the cost of the ingredient's baths and dilutions, or none if a bath can't be made.
+fn Search.cost(self, name: Str, shelf: Shelf) -> F64? {
+  proved require @is_variant(name, shelf)
 
   claim (result is not none) == serves(@bench, @demands, shelf)
 
-  doses = try @doses_in_baths_with(dye, shelf)
+  doses = try @doses_in_baths_with(name, shelf)
   var work = 0
   for index, stock in @bench.trial.stocks {
-    if stock.dye != dye { continue }
+    if stock.name != name { continue }
     own = doses.filter(dose => dose.solution.stock == index)
     dilutions = diluting.dilute(@bench, index, shelf[index], own)
     work += dilutions.sum(made => mixing.work(made.mix, made.batches))
@@ -183,8 +183,8 @@ fn Search.cost(self, dye: Str, shelf: Shelf) -> F64? {
 }
 
 // Returns none if one of those baths can't be made. The other baths aren't affected.
-fn Search.doses_in_baths_with(self, dye: Str, shelf: Shelf) -> List<Choice>? {
-  proved require @is_variant(dye, shelf)
+fn Search.doses_in_baths_with(self, name: Str, shelf: Shelf) -> List<Choice>? {
+  proved require @is_variant(name, shelf)
 
   claim (result is not none) == serves(@bench, @demands, shelf)
   claim if result is some(doses) {
@@ -195,7 +195,7 @@ fn Search.doses_in_baths_with(self, dye: Str, shelf: Shelf) -> List<Choice>? {
 
   var doses = List<Choice>()
   for demand in @demands {
-    if demand.needs(dye) { doses.append(try demand.pick(shelf, @bench.rack)) }
+    if demand.needs(name) { doses.append(try demand.pick(shelf, @bench.rack)) }
   }
 
   doses
@@ -203,45 +203,45 @@ fn Search.doses_in_baths_with(self, dye: Str, shelf: Shelf) -> List<Choice>? {
 
 // Going from the weakest, a dilution stays only if some dose is too tiny for the stronger ones. So
 // what stays takes the least room in the baths, and can serve the most of them.
-fn Search.drop_unneeded(edit self, dye: Str) {
-  for unneeded in @dilutions_of(dye) {
-    others = @dilutions_of(dye).filter(solution => solution != unneeded)
-    shelf = @shelf_with(dye, others)
-    if @doses_in_baths_with(dye, shelf) is not none { @shelf = shelf }
+fn Search.drop_unneeded(edit self, name: Str) {
+  for unneeded in @dilutions_of(name) {
+    others = @dilutions_of(name).filter(solution => solution != unneeded)
+    shelf = @shelf_with(name, others)
+    if @doses_in_baths_with(name, shelf) is not none { @shelf = shelf }
   }
 }
 
 // Looks for one dilution that can do the work of two.
-fn Search.merge_two(edit self, dye: Str) {
-  kept = @dilutions_of(dye)
+fn Search.merge_two(edit self, name: Str) {
+  kept = @dilutions_of(name)
   for at, first in kept {
     for second in kept[at + 1..] {
       others = kept.filter(solution => solution != first and solution != second)
-      if @add_best(dye, others, F64.infinity()) { return }
+      if @add_best(name, others, F64.infinity()) { return }
     }
   }
 }
 
 // What's left after dropping is only just weak enough, so a neighbor is often more exact for free.
-fn Search.exchange_each(edit self, dye: Str) {
-  for outgoing in @dilutions_of(dye) {
-    others = @dilutions_of(dye).filter(solution => solution != outgoing)
-    cost = sure(@cost(dye, @shelf))
-    if others.size < @dilutions_of(dye).size { _ = @add_best(dye, others, cost - 1e-6) }
+fn Search.exchange_each(edit self, name: Str) {
+  for outgoing in @dilutions_of(name) {
+    others = @dilutions_of(name).filter(solution => solution != outgoing)
+    cost = sure(@cost(name, @shelf))
+    if others.size < @dilutions_of(name).size { _ = @add_best(name, others, cost - 1e-6) }
   }
 }
 
 // Puts `others` on the shelf together with the dilution that completes them at the least cost, if
 // there's one that costs less than `limit`.
-fn Search.add_best(edit self, dye: Str, others: List<Solution>, limit: F64) -> Bool {
+fn Search.add_best(edit self, name: Str, others: List<Solution>, limit: F64) -> Bool {
   var best: Shelf? = none, least_cost = limit
   for stock in 0..@bench.trial.stocks.size {
-    if @bench.trial.stocks[stock].dye != dye { continue }
+    if @bench.trial.stocks[stock].name != name { continue }
     for factor in mixing.factors {
       candidate = Solution { stock, factor }
       if others.has(candidate) { continue }
-      shelf = @shelf_with(dye, copy others + [candidate])
-      cost = @cost(dye, shelf) else continue
+      shelf = @shelf_with(name, copy others + [candidate])
+      cost = @cost(name, shelf) else continue
       if cost < least_cost { (best, least_cost) = (shelf, cost) }
     }
   }

@@ -17,7 +17,7 @@ const p200 = Pipette { name: "P200", smallest: 0.02, largest: 0.2, step: 0.001, 
 // Returns each dilution's dye, factor and parent's factor.
 fn dilutions(trial: Trial) -> List<Text> {
   make_plan(trial).draft.dilutions.map(made => {
-    "{trial.stocks[made.solution.stock].dye} {made.solution.factor} from {made.parent.factor}"
+    "{trial.stocks[made.solution.stock].name} {made.solution.factor} from {made.parent.factor}"
   })
 }
 
@@ -57,7 +57,7 @@ test "a bath that's nearly full gets a stronger dilution of its own" {
 
 test "a weaker stock saves a dilution" {
   var trial = shades([0.002, 2])
-  trial.stocks.push(Stock { dye: "Rot", strength: 0.1 })
+  trial.stocks.push(Stock { name: "Rot", strength: 0.1 })
   expect is_all_made(trial) and dilutions(trial).is_empty()
 }
 
@@ -168,7 +168,7 @@ fn trial_from(shades: [Shade]) -> Trial {
     var bath = bath_of([], volume: if shade.is_small { 25 } else { 100 })
     for (dye, wanted) in [("Gelb", shade.gelb), ("Rot", shade.rot), ("Blau", shade.blau)] {
       if wanted is some(amount) {
-        bath.recipe.push(Ingredient { dye, percent: amount.percent() })
+        bath.recipe.push(Ingredient { name: dye, percent: amount.percent() })
       }
     }
 
@@ -218,10 +218,10 @@ fn check_reason(trial: Trial, model: Model, bath: Bath, problem: Problem) {
   least = doses.sum(volumes => volumes.min() else 0)
   match problem {
     :no_pipettes => expect trial.pipettes.is_empty()
-    :no_stock(dye) => expect not trial.stocks.any(stock => stock.dye == dye)
+    :no_stock(dye) => expect not trial.stocks.any(stock => stock.name == dye)
     :volume_off_scale => expect not model.can_measure(bath.volume.units)
     :too_small(dye) | :too_coarse(dye, _) => expect bath.recipe.find_where(
-      listed => listed.dye == dye
+      listed => listed.name == dye
     ) is some(at) and doses[at].is_empty()
     :too_large(needed) => {
       undiluted = undiluted_microliters(trial, bath)
@@ -236,7 +236,7 @@ fn check_reason(trial: Trial, model: Model, bath: Bath, problem: Problem) {
 // Returns the room that the recipe would take, with each dye from its strongest stock.
 fn undiluted_microliters(trial: Trial, bath: Bath) -> F64 {
   bath.recipe.sum(ingredient => {
-    stocks = trial.stocks.filter(stock => stock.dye == ingredient.dye)
+    stocks = trial.stocks.filter(stock => stock.name == ingredient.name)
     strongest = stocks.map(stock => stock.strength).max() else panic("each dye has a stock")
     F64(bath.fabric) * F64(ingredient.percent) * 1e4 / F64(strongest)
   })
@@ -255,7 +255,8 @@ fn check_figure(trial: Trial, model: Model, dye: Name, error: F64) {
   words = wording.explanation(trial, bath, :too_coarse(dye, error))
   printed = words.words().filter_map(word => word.to_float())[0]
 
-  ingredient = bath.recipe.first_where(listed => listed.dye == dye) else panic("it's in the recipe")
+  ingredient =
+    bath.recipe.first_where(listed => listed.name == dye) else panic("it's in the recipe")
   just_under = tightest_limit(min(printed - 0.01, 50.0))
   expect model.doses(bath, ingredient, F64(just_under)).is_empty()
 
@@ -302,7 +303,7 @@ test "the same holds with odd pipettes and a second stock" (
   allowed: Digit,
 ) {
   var trial = trial_from(shades.first_items(3))
-  trial.stocks.push(Stock { dye: "Rot", strength: 0.7 })
+  trial.stocks.push(Stock { name: "Rot", strength: 0.7 })
   trial.settings.allowed_error = ErrorPercent(allowed)
   trial.pipettes = scales.first_items(3).map(((digit, first_mark, marks, is_coarse)) => {
     step = digit * if is_coarse { 500 } else { 10 }
@@ -377,7 +378,7 @@ test "the same holds for baths and batches of up to 5,000 mL" (seed: u64) {
 
   for _ in 0..3 {
     recipe = trial.dyes().first_items(1 + rng.below(3)).map(dye => Ingredient {
-      dye,
+      name: dye,
       percent: Percent.units((10 + rng.below(90)) * 10.pow(rng.below(6))),
     })
 

@@ -18,7 +18,8 @@ pub fn is_name(text: Str) -> Bool {
 }
 
 // A dye may have several stocks, of different strengths.
-pub data Stock { dye: Name, strength: GramsPerLiter }
+pub data Stock { name: Name, strength: GramsPerLiter }
+pub Stock is Json { name as "dye" }
 
 // The scale has a mark at each multiple of `step`. One transfer is right to within `tolerance`.
 pub data Pipette {
@@ -34,7 +35,8 @@ pub fn is_scale(smallest: Milliliters, largest: Milliliters, step: Milliliters) 
 }
 
 // `percent` is of the fabric's weight.
-pub data Ingredient { dye: Name, percent: Percent }
+pub data Ingredient { name: Name, percent: Percent }
+pub Ingredient is Json { name as "dye" }
 
 // A bath with no ingredients is a blank, for comparison.
 pub data Bath { name: Name, fabric: Grams, volume: Milliliters, recipe: List<Ingredient> }
@@ -63,9 +65,9 @@ pub fn Trial.is_empty(self) -> Bool {
 // Returns each dye that has a stock or is in a recipe, once.
 pub fn Trial.dyes(self) -> List<Name> {
   var dyes = Set<Name>()
-  for stock in @stocks { dyes.add(stock.dye) }
+  for stock in @stocks { dyes.add(stock.name) }
   for bath in @baths {
-    for ingredient in bath.recipe { dyes.add(ingredient.dye) }
+    for ingredient in bath.recipe { dyes.add(ingredient.name) }
   }
 
   dyes.keys()
@@ -86,8 +88,8 @@ pub fn Trial.conflict(self) -> Text? {
   }
 
   for bath in @baths {
-    if repeated(bath.recipe.map(ingredient => Text(ingredient.dye))) is some(dye) {
-      return "Bath {bath.name} can't have {dye} twice."
+    if repeated(bath.recipe.map(ingredient => Text(ingredient.name))) is some(name) {
+      return "Bath {bath.name} can't have {name} twice."
     }
   }
 
@@ -103,7 +105,7 @@ fn repeated(names: [Text]) -> Text? {
   none
 }
 
-pub fn Stock.label(self) -> Text { "{@dye} {@strength.text().without_trailing_zeros()} g/L" }
+pub fn Stock.label(self) -> Text { "{@name} {@strength.text().without_trailing_zeros()} g/L" }
 
 // Returns how many microliters of the stock itself would hold exactly this ingredient.
 pub fn Bath.ideal_microliters(self, ingredient: Ingredient, stock: Stock) -> F64 {

@@ -2,14 +2,14 @@ import ./example
 
 test "2 % on 5 g of fabric is 10 mL of a 10 g/L stock" {
   bath = Bath { name: "A", fabric: 5, volume: 100, recipe: [] }
-  stock = Stock { dye: "Rot", strength: 10 }
-  ideal = bath.ideal_microliters(Ingredient { dye: "Rot", percent: 2 }, stock)
+  stock = Stock { name: "Rot", strength: 10 }
+  ideal = bath.ideal_microliters(Ingredient { name: "Rot", percent: 2 }, stock)
   expect (ideal - 10_000.0).abs() < 0.000001
 }
 
 test "a dye is listed once, even if its stock is gone" {
   var trial = example.trial()
-  trial.stocks[0] = Stock { dye: "Rot", strength: 1 }
+  trial.stocks[0] = Stock { name: "Rot", strength: 1 }
   expect trial.dyes() == ["Rot", "Blau", "Gelb"]
   expect trial.conflict() is none
 }
@@ -22,9 +22,9 @@ test "names that differ only in case conflict" {
 
 test "a pipette, a stock or a recipe's dye can't be listed twice" {
   var trial = example.trial()
-  trial.baths[0].recipe.push(Ingredient { dye: "Rot", percent: 1 })
+  trial.baths[0].recipe.push(Ingredient { name: "Rot", percent: 1 })
   expect trial.conflict() == "Bath Elfenbein can't have Rot twice."
-  trial.stocks.push(Stock { dye: "Rot", strength: 10 })
+  trial.stocks.push(Stock { name: "Rot", strength: 10 })
   expect trial.conflict() == "The stock Rot 10 g/L can't be listed twice."
   trial.pipettes[0].name = "Glass 10"
   expect trial.conflict() == "Two pipettes can't both be called Glass 10."

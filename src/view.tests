@@ -112,7 +112,7 @@ test "undo goes back through each change, to the page where it was made" {
 test "with many dyes, the dialog scrolls to the field that's being typed" {
   var trial = example.trial()
   for number in 1..=40 {
-    trial.stocks.push(Stock { dye: "Dye {number}", strength: 10 })
+    trial.stocks.push(Stock { name: "Dye {number}", strength: 10 })
   }
 
   var screen = open(trial)
@@ -141,7 +141,7 @@ test "no keys or clicks break the form, and undo always leads back" (choices: Li
 
 test "a dye's long trade name is shown whole in the dialog" {
   dye = "Remazol Brilliantblau R spezial Gran. 160 %"
-  var screen = open(Trial { stocks: [Stock { dye, strength: 10 }] })
+  var screen = open(Trial { stocks: [Stock { name: dye, strength: 10 }] })
   expect screen.after("a").contains(dye)
 }
 
@@ -182,7 +182,7 @@ fn check_doses(app: App, rows: [List<Text>]) {
 
 // The bottle's label, without the dye's name.
 fn source_of(plan: Plan, solution: Solution) -> Text {
-  wording.label(plan, solution).replace("{plan.trial.stocks[solution.stock].dye} ", "")
+  wording.label(plan, solution).replace("{plan.trial.stocks[solution.stock].name} ", "")
 }
 
 const name_parts: List<Text> = [

@@ -32,7 +32,7 @@ fn dilution_number(plan: Plan, solution: Solution) -> Text? {
 pub fn label(plan: Plan, solution: Solution) -> Text {
   stock = plan.trial.stocks[solution.stock]
   bottle = dilution_number(plan, solution) else return stock.label()
-  "{bottle} {stock.dye} 1:{solution.factor}"
+  "{bottle} {stock.name} 1:{solution.factor}"
 }
 
 // The label for where the dye has been named already.
@@ -79,7 +79,7 @@ pub fn explanation(trial: Trial, bath: Bath, problem: Problem) -> Text {
   volume = milliliters(bath.volume.units)
   match problem {
     :no_pipettes => "No pipettes are listed."
-    :no_stock(dye) => "There's no stock of {dye}."
+    :no_stock(name) => "There's no stock of {name}."
     :volume_off_scale =>
       "No marks on the pipettes add up to exactly {volume}. Change the bath's volume."
     :too_large(needed) => {
@@ -87,14 +87,14 @@ pub fn explanation(trial: Trial, bath: Bath, problem: Problem) -> Text {
       "Its doses are too large to fit: they take {milliliters(whole)}, and the bath holds {volume}."
         + " Use a stronger stock or a larger bath."
     }
-    :too_small(dye) => {
-      "The dose of {dye} is too tiny to measure, even from the weakest dilution that can be mixed."
+    :too_small(name) => {
+      "The dose of {name} is too tiny to measure, even from the weakest dilution that can be mixed."
         + " Add a finer pipette, or allow a larger batch."
     }
-    :too_coarse(dye, error) => {
+    :too_coarse(name, error) => {
       allowed = number(trial.settings.allowed_error)
       least = percent(round_up(error * 100.0) / 100.0)
-      "{dye} can only be dosed to within about {least}, and {allowed} % is allowed."
+      "{name} can only be dosed to within about {least}, and {allowed} % is allowed."
         + " Add a finer pipette, or allow more error."
     }
     :water_off_scale => {
@@ -116,7 +116,7 @@ pub fn dose_rows(plan: Plan, bath: Bath, filling: Filling) -> List<List<Text>> {
     is_tiny = solution.factor > 1
       and plan.trial.pipettes.all(pipette => of_stock + 1e-9 < F64(pipette.smallest.units))
     rows.push([
-      ingredient.dye,
+      ingredient.name,
       "{number(ingredient.percent)} %",
       "{if is_tiny { "* " } else { "" }}{rough(of_stock / 1000.0)} mL",
       signed_percent(error.rounding),

@@ -28,10 +28,10 @@ spec fn has_its_draws(trial: Trial, bath: Bath, ingredient: Ingredient, offer: O
 spec fn are_the_offers(trial: Trial, bath: Bath, ingredient: Ingredient, offers: [Offer]) -> Bool {
   every offer in offers {
     has_its_draws(trial, bath, ingredient, offer)
-      and trial.stocks[offer.stock].dye == ingredient.dye
+      and trial.stocks[offer.stock].name == ingredient.name
   }
     and every index, stock in trial.stocks {
-      if stock.dye == ingredient.dye {
+      if stock.name == ingredient.name {
         any offer in offers { offer.stock == index }
       }
     }
