@@ -1,7 +1,7 @@
 // One item of a trial as it's being typed, and reading it back.
 import unicode
 import ./trial {
-  Bath, ErrorPercent, Grams, GramsPerLiter, Ingredient, Milliliters, Name, Percent, Pipette,
+  Bath, ErrorPercent, Grams, GramsPerLiter, Ingredient, Milliliters, Name, Percent, Pipette, Ratio,
   Settings, SpareMilliliters, Stock, Tolerance, Trial,
 }
 import ./wording { number }
@@ -23,7 +23,7 @@ pub fn Entry.blank(trial: Trial, subject: Subject) -> Entry {
   var entry = Entry { subject, replaces: none, fields: empty_fields(trial, subject) }
   if subject is :bath and trial.baths.last() is some(last) {
     entry.fields[1].text = number(last.fabric)
-    entry.fields[2].text = vessel_text(last.volume)
+    entry.fields[2].text = volume_text(last)
   }
 
   entry
@@ -41,7 +41,7 @@ fn empty_fields(trial: Trial, subject: Subject) -> List<Field> {
       size: List<Field> = [
         Field { label: "Name" },
         Field { label: "Fabric", unit: "g" },
-        Field { label: "Bath volume", unit: "mL" },
+        Field { label: "Bath volume", unit: "mL or 1:n" },
       ]
       size + trial.dyes().map(dye => Field { label: dye, unit: "% of fabric" })
     }
@@ -65,7 +65,7 @@ fn texts_of(trial: Trial, subject: Subject, index: Size) -> List<Text> {
   match subject {
     :bath => {
       bath = trial.baths[index]
-      size: List<Text> = [bath.name, number(bath.fabric), vessel_text(bath.volume)]
+      size: List<Text> = [bath.name, number(bath.fabric), volume_text(bath)]
       size + trial.dyes().map(dye => {
         if bath.recipe.first_where(ingredient => ingredient.name == dye) is some(found) {
           number(found.percent)
@@ -109,6 +109,14 @@ spec fn Entry.says<D: Decimal>(self, at: Size, units: Int) -> Bool {
   D.read(@digits(at)) is some(typed) and typed.units == units
 }
 
+// The field's text is 1, a colon and exactly this ratio.
+spec fn Entry.says_ratio(self, at: Size, ratio: Ratio) -> Bool {
+  (first, some(second)) = @digits(at).cut(':') else return false
+  unicode.trim(first) == "1"
+    and OnePlace.read(unicode.trim(second)) is some(typed)
+    and typed.units == ratio.units
+}
+
 // The dye is in the recipe as it was typed, unless its field is blank or a true zero.
 spec fn Entry.is_dye_kept(self, at: Size, recipe: [Ingredient]) -> Bool {
   @digits(at).is_empty() or @says<SixPlaces>(at, 0) or any ingredient in recipe {
@@ -119,13 +127,18 @@ spec fn Entry.is_dye_kept(self, at: Size, recipe: [Ingredient]) -> Bool {
 fn Entry.bath(self, baths: [Bath]) -> Bath {
   claim if succeeds {
     @says<FourPlaces>(1, result.fabric.units)
-      and @says<ThreePlaces>(2, result.volume.units)
+      and match result.ratio {
+        some(ratio) => @says_ratio(2, ratio)
+        none => @says<ThreePlaces>(2, result.volume.units)
+      }
       and every at in first_dye_field..@fields.size { @is_dye_kept(at, result.recipe) }
   }
 
   name = @name(baths.map(bath => bath.name))
   fabric = Grams.units(@amount<FourPlaces>(1, 0.0001, 5000))
-  var bath = Bath { name, fabric, volume: @vessel(2), recipe: [] }
+  ratio = @ratio(2)
+  volume = if ratio is some(typed) { volume_for(fabric, typed) } else { @vessel(2) }
+  var bath = Bath { name, fabric, volume, recipe: [], ratio }
   for at in first_dye_field..@fields.size {
     if @digits(at).is_empty() { continue }
     units = @amount<SixPlaces>(at, 0, 100)
@@ -134,6 +147,31 @@ fn Entry.bath(self, baths: [Bath]) -> Bath {
   }
 
   bath
+}
+
+// Returns none if the field has no colon, and so is meant as a plain volume.
+fn Entry.ratio(self, at: Size) -> Ratio? {
+  digits = @digits(at)
+  (first, some(second)) = digits.cut(':') else return none
+  if unicode.trim(first) == "1"
+      and OnePlace.read(unicode.trim(second)) is some(typed)
+      and 1 <= typed <= 200 {
+    return Ratio.units(typed.units)
+  }
+
+  message = "A liquor ratio needs to be from 1:1 to 1:200, with up to one decimal."
+  fail Mistake { field: at, message }
+}
+
+fn volume_for(fabric: Grams, ratio: Ratio) -> Milliliters {
+  trial.volume_at(fabric, ratio) else {
+    size = "{number(fabric)} g at {wording.ratio(ratio)}"
+    fail Mistake { field: 2, message: "{size} doesn't give a bath of 0.1 to 5000 mL." }
+  }
+}
+
+fn volume_text(bath: Bath) -> Text {
+  if bath.ratio is some(ratio) { wording.ratio(ratio) } else { vessel_text(bath.volume) }
 }
 
 // A dye that's already known keeps its spelling. If a dye's only stock gets a new name, the recipes
@@ -260,6 +298,7 @@ fn Entry.vessel(self, at: Size) -> Milliliters {
   @volume(at)
 }
 
+type OnePlace = Decimal(1)
 type TwoPlaces = Decimal(2)
 type ThreePlaces = Decimal(3)
 type FourPlaces = Decimal(4)

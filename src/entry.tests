@@ -209,3 +209,38 @@ test "older twins can each be opened and saved, and keep their own names" {
   expect Entry.of(trial, each(Subject.all), each(0, 1)).applied_to(trial) == trial
   expect typed(Entry.blank(trial, :stock), ["Gelb", "1"], trial).stocks.last()?.name == "Gelb"
 }
+
+fn volume_of(fabric: Str, ratio: Str) -> Milliliters {
+  added(:bath, ["A", fabric, ratio]).baths[6].volume
+}
+
+test "a liquor ratio gives the volume to the nearest 0.1 mL, and a half goes up" {
+  expect volume_of("5", each("1:20", " 1 : 20 ")) == 100
+  expect volume_of("5.025", "1:10") == 50.3 and volume_of("5.0249", "1:10") == 50.2
+  expect volume_of("4", "1:7,5") == 30
+  expect volume_of("0.05", "1:1") == 0.1 and volume_of("25.0002", "1:200") == 5000
+}
+
+test "a ratio that's out of range, too fine or not of 1 is refused" {
+  ratio = each("1:0", "1:0.9", "1:201", "1:7.55", "2:10", "1:", ":20", "1:2:3", "1:-5")
+  expect volume_of("5", ratio) fails Mistake {
+    field: 2,
+    message: "A liquor ratio needs to be from 1:1 to 1:200, with up to one decimal.",
+  }
+}
+
+test "a ratio that gives no bath, or one of over 5000 mL, is refused" {
+  (fabric, ratio) = each(("300", "1:20"), ("0.004", "1:10"), ("25.0003", "1:200"))
+  expect volume_of(fabric, ratio) fails Mistake { field: 2, .. }
+}
+
+test "any ratio is kept for editing and for the next bath" (fabric: Grams, ratio: Ratio) {
+  trial = added(:bath, ["A", number(fabric), "1:{ratio}"]) catch _ {
+    expect not (0.05 <= F64(fabric) * F64(ratio) <= 5000.0)
+    return
+  }
+
+  expect Entry.of(trial, :bath, 6).applied_to(trial) == trial
+  expect typed(Entry.blank(trial, :bath), ["B"], trial).baths[7]
+    == Bath { ..trial.baths[6], name: "B" }
+}

@@ -174,6 +174,7 @@ test "a file that isn't a valid trial is left alone" with scenarios {
       valid.replace("Marine", "Oliv"),
       valid.replace(`"step":0.100`, `"step":0.300`),
       valid.replace(`"spare"`, `"spar"`),
+      valid.replace(`"volume":100.000`, `"volume":100.000,"ratio":10`),
     )
     write_file(trial_file, damaged)
     result = run_command("t", input: "q", has_terminal: true)

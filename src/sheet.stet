@@ -130,7 +130,8 @@ fn Sheet.add_baths(edit self, plan: Plan) {
 
 // The water goes first, so that a small dose isn't left on the wall of an empty beaker.
 fn Sheet.add_bath(edit self, plan: Plan, bath: Bath, filling: Filling) {
-  size = "{number(bath.fabric)} g in {milliliters(bath.volume.units)}"
+  var size = "{number(bath.fabric)} g in {milliliters(bath.volume.units)}"
+  if bath.ratio is some(ratio) { size.add(", liquor ratio {wording.ratio(ratio)}") }
   error = wording.percent(accuracy.bath_error(plan, bath, filling))
   @add_gap()
   @add(:subheading, "{bath.name}: {size}, expected error {error}")

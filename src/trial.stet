@@ -10,6 +10,7 @@ pub type Grams = Decimal(4) where 0.0001 <= it <= 5000
 pub type GramsPerLiter = Decimal(4) where 0.0001 <= it <= 1000
 pub type Percent = Decimal(6) where 0.000001 <= it <= 100
 pub type ErrorPercent = Decimal(2) where 0.01 <= it <= 50
+pub type Ratio = Decimal(1) where 1 <= it <= 200  // in mL of bath for each gram of fabric
 
 pub type Name = Text where is_name(it), "can't be blank or have control characters"
 
@@ -39,7 +40,30 @@ pub data Ingredient { name: Name, percent: Percent }
 pub Ingredient is Json { name as "dye" }
 
 // A bath with no ingredients is a blank, for comparison.
-pub data Bath { name: Name, fabric: Grams, volume: Milliliters, recipe: List<Ingredient> }
+pub data Bath {
+  name: Name,
+  fabric: Grams,
+  volume: Milliliters,
+  recipe: List<Ingredient>,
+  ratio: Ratio? = none,  // the liquor ratio, if the volume was given as one
+} where keeps_ratio(fabric, volume, ratio), "the volume has to be the weight times the ratio"
+
+fn keeps_ratio(fabric: Grams, volume: Milliliters, ratio: Ratio?) -> Bool {
+  volume_at(fabric, ratio else return true) == volume
+}
+
+// Returns the weight times the ratio, to the nearest 0.1 mL, unless that's 0 or too much for a
+// bath.
+pub fn volume_at(fabric: Grams, ratio: Ratio) -> Milliliters? {
+  spec exact = fabric.units * ratio.units  // in hundredths of a microliter
+  claim (result is not none) == (5000 <= exact < 500_005_000)
+  claim if result is some(volume) {
+    volume.units % 100 == 0 and -5000 < 100 * volume.units - exact <= 5000
+  }
+
+  microliters = (fabric.units * ratio.units + 5000) / 10_000 * 100
+  if 0 < microliters <= 5_000_000 { Milliliters.units(microliters) } else { none }
+}
 
 pub data Settings {
   allowed_error: ErrorPercent = 2,

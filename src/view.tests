@@ -310,3 +310,10 @@ test "a percentage that's too small for a float is refused, and only a zero leav
   _ = screen.after("{clear}{each("0", "0,00")}\r")
   expect screen.app.trial().baths.last() == bath_of([("Gelb", 1)], name: "Neu")
 }
+
+test "the list, the sheet and a copy show a liquor ratio" {
+  var screen = open(trial_of([]))
+  expect screen.after("aA\t5\t1:20\t\t2\r").contains("5 g (1:20) 100 mL Rot 2")
+  expect screen.after("5").contains("A: 5 g in 100 mL, liquor ratio 1:20, expected error 0.50 %")
+  expect screen.after("1c").contains("Bath volume  1:20")
+}

@@ -2,13 +2,15 @@
 import unicode
 import ./accuracy
 import ./plan { Filling, Plan, Problem, Solution }
-import ./trial { Bath, Trial }
+import ./trial { Bath, Ratio, Trial }
 
 type Thousandths = Decimal(3)
 
 pub fn number<D: Decimal>(value: D) -> Text { value.text().without_trailing_zeros() }
 
 pub fn milliliters(microliters: Int) -> Text { "{number(Thousandths.units(microliters))} mL" }
+
+pub fn ratio(value: Ratio) -> Text { "1:{number(value)}" }
 
 // For an amount that's only for information, which may be very small or very large.
 fn rough(value: F64) -> Text {
