@@ -99,9 +99,12 @@ pub fn dose_errors(plan: Plan, bath: Bath, filling: Filling) -> List<DoseError> 
   })
 }
 
-// A bath is as far off as its worst dye.
+// A bath is as far off as its worst dye, whatever its auxiliaries' errors.
 pub fn bath_error(plan: Plan, bath: Bath, filling: Filling) -> F64 {
   var worst = 0.0
-  for error in dose_errors(plan, bath, filling) { worst = max(worst, error.expected()) }
+  for at, error in dose_errors(plan, bath, filling) {
+    if bath.recipe[at].kind() is :dye { worst = max(worst, error.expected()) }
+  }
+
   worst
 }

@@ -21,7 +21,7 @@ test "an error that's exactly at the limit is allowed" {
 // By hand: each step adds 0.9 × √(0.6² + 0.5556²) = 0.7359 %. The dose is 8 mL for 8.05, which is
 // 0.6211 % short, and scatters by √(0.6211² + 2 × (0.7359 × 8 / 8.05)²) = 1.2065 %.
 test "a dose carries the scatter of each dilution that it went through" {
-  recipe: List<Ingredient> = [Ingredient { name: "Gelb", percent: 0.0161 }]
+  recipe: List<Ingredient> = [Ingredient { name: "Gelb", amount: :percent(0.0161) }]
   bath = Bath { name: "A", fabric: 5, volume: 100, recipe }
   (tenth, hundredth) = (Solution { stock: 0, factor: 10 }, Solution { stock: 0, factor: 100 })
   mix = Mix { size: 10_000, aliquot: once(0, 1000), water: once(1, 9000) }

@@ -68,7 +68,7 @@ fn texts_of(trial: Trial, subject: Subject, index: Size) -> List<Text> {
       size: List<Text> = [bath.name, number(bath.fabric), volume_text(bath)]
       size + trial.dyes().map(dye => {
         if bath.recipe.first_where(ingredient => ingredient.name == dye) is some(found) {
-          number(found.percent)
+          wording.figure(found.amount)
         } else {
           ""
         }
@@ -120,7 +120,9 @@ spec fn Entry.says_ratio(self, at: Size, ratio: Ratio) -> Bool {
 // The dye is in the recipe as it was typed, unless its field is blank or a true zero.
 spec fn Entry.is_dye_kept(self, at: Size, recipe: [Ingredient]) -> Bool {
   @digits(at).is_empty() or @says<SixPlaces>(at, 0) or any ingredient in recipe {
-    ingredient.name == @fields[at].label and @says<SixPlaces>(at, ingredient.percent.units)
+    ingredient.name == @fields[at].label
+      and ingredient.amount is :percent(percent)
+      and @says<SixPlaces>(at, percent.units)
   }
 }
 
@@ -143,7 +145,7 @@ fn Entry.bath(self, baths: [Bath]) -> Bath {
     if @digits(at).is_empty() { continue }
     units = @amount<SixPlaces>(at, 0, 100)
     if units == 0 { continue }
-    bath.recipe.push(Ingredient { name: @fields[at].label, percent: Percent.units(units) })
+    bath.recipe.push(Ingredient { name: @fields[at].label, amount: :percent(Percent.units(units)) })
   }
 
   bath

@@ -25,6 +25,6 @@ pub fn trial() -> Trial {
 }
 
 fn swatch(name: Name, dyes: [(Name, Percent)]) -> Bath {
-  recipe = dyes.map(((dye, percent)) => Ingredient { name: dye, percent })
+  recipe = dyes.map(((dye, percent)) => Ingredient { name: dye, amount: :percent(percent) })
   Bath { name, fabric: 5, volume: 100, recipe }
 }

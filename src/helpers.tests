@@ -1,10 +1,10 @@
 // Small trials for the tests, with the example's stocks and pipettes.
 import ./example
-import ./trial { Bath, Ingredient, Milliliters, Name, Percent, Stock, Trial }
+import ./trial { Bath, GramsPerLiter, Ingredient, Milliliters, Name, Percent, Stock, Trial }
 
 // With 5 g of fabric, 1 % of Gelb or Rot is 5 mL of its stock.
 pub fn bath_of(dyes: [(Name, Percent)], volume: Milliliters = 100, name: Name = "A") -> Bath {
-  recipe = dyes.map(((dye, percent)) => Ingredient { name: dye, percent })
+  recipe = dyes.map(((dye, percent)) => Ingredient { name: dye, amount: :percent(percent) })
   Bath { name, fabric: 5, volume, recipe }
 }
 
@@ -20,4 +20,24 @@ pub const trade_dyes: List<(Name, Percent)> = [
 pub fn hellgrau(dyes: [(Name, Percent)]) -> Trial {
   bath = Bath { ..bath_of(dyes, name: "Hellgrau"), fabric: 5.03 }
   Trial { ..trial_of([bath]), stocks: dyes.map(((dye, _)) => Stock { name: dye, strength: 10 }) }
+}
+
+// Adds auxiliaries to the bath's recipe, in g/L.
+pub fn with_auxiliaries(take bath: Bath, auxiliaries: [(Name, GramsPerLiter)]) -> Bath {
+  for (name, per_liter) in auxiliaries {
+    bath.recipe.push(Ingredient { name, amount: :grams_per_liter(per_liter) })
+  }
+
+  bath
+}
+
+pub fn reactive(baths: [Bath]) -> Trial {
+  stocks: List<Stock> = [
+    Stock { name: "Rot", strength: 10 },
+    Stock { name: "Salz", strength: 200, kind: :auxiliary },
+    Stock { name: "Soda", strength: 100, kind: :auxiliary },
+    Stock { name: "Netzer", strength: 100, kind: :auxiliary },
+    Stock { name: "Säure", strength: 100, kind: :auxiliary },
+  ]
+  Trial { ..trial_of(baths), stocks }
 }

@@ -1,5 +1,5 @@
 // A slow model of which baths can be made from a set of dilutions. It tries every mix, parent and
-// mark, and works out the errors in grams of dye, as NOTES.md describes them. It judges the
+// mark, and works out the errors in grams, as NOTES.md describes them. It judges the
 // planner's errors, strokes and water too, so it takes only types from the planner's modules.
 import ./plan { Factor, Solution }
 import ./trial { Bath, Ingredient, Pipette, Stock, Trial }
@@ -109,9 +109,17 @@ pub fn Model.doses(self, bath: Bath, ingredient: Ingredient, allowed: F64) -> Li
 // One ingredient, to be dosed from one solution.
 data Target { bath: Bath, ingredient: Ingredient, stock: Stock, factor: Int, scatter: F64 }
 
+// Returns the grams that the recipe asks for.
+pub fn grams_of(bath: Bath, ingredient: Ingredient) -> F64 {
+  match ingredient.amount {
+    :percent(percent) => F64(bath.fabric) * F64(percent) / 100.0
+    :grams_per_liter(per_liter) => F64(per_liter) * (F64(bath.volume.units) / 1e6)
+  }
+}
+
 // In percent.
 fn Target.error(self, volume: Int, tolerance: Int) -> F64 {
-  wanted = F64(@bath.fabric) * F64(@ingredient.percent) / 100.0
+  wanted = grams_of(@bath, @ingredient)
   grams_per_microliter = F64(@stock.strength) / F64(@factor) / 1e6
   given = F64(volume) * grams_per_microliter
   spread = (microliters_off(tolerance) * grams_per_microliter).hypot(given * @scatter)
@@ -121,7 +129,11 @@ fn Target.error(self, volume: Int, tolerance: Int) -> F64 {
 // A dose goes to the next mark up or down, or to whichever of the pipette's marks is the most
 // exact. The ideal volume is kept as a fraction, to tell when it's right on a mark.
 fn Target.marks(self, pipette: Pipette, allowed: F64) -> List<Int> {
-  numerator = i128(@bath.fabric.units) * @ingredient.percent.units * @factor
+  numerator = match @ingredient.amount {
+    :percent(percent) => i128(@bath.fabric.units) * percent.units * @factor
+    :grams_per_liter(per_liter) => i128(@bath.volume.units) * per_liter.units * @factor * 100
+  }
+
   denominator = i128(@stock.strength.units) * 100
   ideal = F64(numerator) / F64(denominator)
   (room, leeway) = (@bath.volume.units, ideal * allowed / 100.0 + 1.0)

@@ -49,7 +49,7 @@ const bath_columns = [
   ui.TableColumn { title: "Error", width: :fixed(11), align: :right },
 ]
 
-// The list of baths keeps its header and the chosen row, however many dyes the panel has.
+// The list of baths keeps its header and the chosen row, however many doses the panel has.
 const least_list_height = 2
 
 fn baths(edit app: App) {
@@ -69,7 +69,7 @@ fn baths(edit app: App) {
 
 fn bath_cells(plan: Plan, row: Size) -> List<Cell> {
   bath = plan.trial.baths[row]
-  recipe = bath.recipe.map(ingredient => "{ingredient.name} {number(ingredient.percent)}")
+  recipe = bath.recipe.map(wording.listed)
   ratio = if bath.ratio is some(given) { "({wording.ratio(given)}) " } else { "" }
   [
     Cell { text: bath.name },
@@ -104,11 +104,12 @@ fn doses(plan: Plan, bath: Bath, filling: Filling, width: Int, height: Int) {
   needed = 1 + all.size + (if all.any(wording.has_star) { 1 } else { 0 })
   shown = if needed <= height { all[..] } else { all.first_items(max(height - 2, 0)) }
 
-  text = format_doses([wording.dose_columns + [Text("From")]] + shown, width)
+  text = format_doses([wording.dose_columns(bath.has_auxiliary()) + [Text("From")]] + shown, width)
   for at, line in text.lines() { ui.label(line, style: Style { bold: at == 0 }) }
   ui.row(gap: 2, () => {
     if shown.size < all.size {
-      more = (all.size - shown.size).with_noun("more dye is", "more dyes are")
+      noun = if bath.has_auxiliary() { "dose" } else { "dye" }
+      more = (all.size - shown.size).with_noun("more {noun} is", "more {noun}s are")
       ui.label("{more} on the sheet.")
     }
 

@@ -148,15 +148,15 @@ pub spec fn is_at_hand(trial: Trial, made: [Dilution], solution: Solution) -> Bo
     and (solution.factor == 1 or any dilution in made { dilution.solution == solution })
 }
 
-// No swatch gets the wrong shade. The grams of dye in each dose are the recipe's share of the
-// fabric's weight, give or take the allowed error. This is worked out without the formula for the
-// expected error, so a slip in that can't let a wrong amount through. The margin is for float
-// noise.
+// No swatch gets the wrong shade. The grams in each dose are the recipe's share of the fabric's
+// weight or of the full bath, give or take the allowed error. This is worked out without the
+// formula for the expected error, so a slip in that can't let a wrong amount through. The margin is
+// for float noise.
 pub proof fn gives_the_recipe(plan: Plan, row: Size, at: Size) {
   require row < plan.trial.baths.size, at < plan.trial.baths[row].recipe.size
 
   claim if plan.draft.outcomes[row] is :made(filling) {
-    has_the_dye(
+    has_the_grams(
       plan.trial,
       plan.trial.baths[row],
       plan.trial.baths[row].recipe[at],
@@ -172,10 +172,14 @@ pub proof fn gives_the_recipe(plan: Plan, row: Size, at: Size) {
   }
 }
 
-spec fn has_the_dye(trial: Trial, bath: Bath, ingredient: Ingredient, dose: Dose) -> Bool {
+spec fn has_the_grams(trial: Trial, bath: Bath, ingredient: Ingredient, dose: Dose) -> Bool {
   stock = trial.stocks.get(dose.solution.stock) else return false
   given = F64(volume_of(dose.transfers)) * F64(stock.strength) / F64(dose.solution.factor) / 1e6
-  wanted = F64(bath.fabric) * F64(ingredient.percent) / 100.0
+  wanted = match ingredient.amount {
+    :percent(percent) => F64(bath.fabric) * F64(percent) / 100.0
+    :grams_per_liter(strength) => F64(bath.volume) * F64(strength) / 1000.0
+  }
+
   stock.name == ingredient.name
     and (given / wanted - 1.0).abs() * 100.0 <= F64(trial.settings.allowed_error) + 1e-8
 }
@@ -190,7 +194,7 @@ proof fn exact_enough_is_close(
   require is_dose_of(trial, made, bath, ingredient, dose)
   require 0 <= volume_of(dose.transfers) <= bath.volume.units
 
-  claim has_the_dye(trial, bath, ingredient, dose)
+  claim has_the_grams(trial, bath, ingredient, dose)
 
   error = error_of(trial, made, bath, ingredient, dose)
   prove error.scatter >= 0.0

@@ -6,7 +6,7 @@ const tenth = Solution { stock: 0, factor: 10 }
 const hundredth = Solution { stock: 0, factor: 100 }
 
 fn one_bath() -> Trial {
-  recipe: List<Ingredient> = [Ingredient { name: "Gelb", percent: 0.016 }]
+  recipe: List<Ingredient> = [Ingredient { name: "Gelb", amount: :percent(0.016) }]
   Trial { ..example.trial(), baths: [Bath { name: "A", fabric: 5, volume: 100, recipe }] }
 }
 
@@ -132,7 +132,7 @@ test "a dose that's between marks is refused" {
 test "a plan that gives up a bath is refused, unless there's no way to make it" {
   // The first can be dosed from the stock, and the others take one and two dilutions.
   var trial = one_bath()
-  trial.baths[0].recipe[0].percent = each(1, 0.016, 0.00001)
+  trial.baths[0].recipe[0].amount = :percent(each(1, 0.016, 0.00001))
   problem =
     each(Problem.no_pipettes, :too_small("Gelb"), :too_coarse("Gelb", 6.0), :water_off_scale)
   draft = Draft { dilutions: [], outcomes: [:refused(problem)] }

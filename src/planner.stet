@@ -111,7 +111,7 @@ fn lean_shelf(bench: Bench, all_demands: [Demand]) -> Shelf {
 // The ingredients compete for room in the baths, so a change to one may allow a change to another.
 // It ends at a shelf that has nothing to drop or merge, and that exchanging leads back to.
 fn Search.economize(edit self) {
-  names = @bench.trial.dyes()
+  names = @bench.trial.ingredient_names()
   var lean_shelves = List<Shelf>()
   while not lean_shelves.has(@shelf) {
     before = copy @shelf

@@ -168,7 +168,7 @@ fn trial_from(shades: [Shade]) -> Trial {
     var bath = bath_of([], volume: if shade.is_small { 25 } else { 100 })
     for (dye, wanted) in [("Gelb", shade.gelb), ("Rot", shade.rot), ("Blau", shade.blau)] {
       if wanted is some(amount) {
-        bath.recipe.push(Ingredient { name: dye, percent: amount.percent() })
+        bath.recipe.push(Ingredient { name: dye, amount: :percent(amount.percent()) })
       }
     }
 
@@ -238,7 +238,7 @@ fn undiluted_microliters(trial: Trial, bath: Bath) -> F64 {
   bath.recipe.sum(ingredient => {
     stocks = trial.stocks.filter(stock => stock.name == ingredient.name)
     strongest = stocks.map(stock => stock.strength).max() else panic("each dye has a stock")
-    F64(bath.fabric) * F64(ingredient.percent) * 1e4 / F64(strongest)
+    model.grams_of(bath, ingredient) * 1e6 / F64(strongest)
   })
 }
 
@@ -379,7 +379,7 @@ test "the same holds for baths and batches of up to 5,000 mL" (seed: u64) {
   for _ in 0..3 {
     recipe = trial.dyes().first_items(1 + rng.below(3)).map(dye => Ingredient {
       name: dye,
-      percent: Percent.units((10 + rng.below(90)) * 10.pow(rng.below(6))),
+      amount: :percent(Percent.units((10 + rng.below(90)) * 10.pow(rng.below(6)))),
     })
 
     fabric = Grams(1 + rng.below(500))

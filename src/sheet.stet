@@ -156,7 +156,8 @@ fn steps(plan: Plan, liquid: Str, transfers: [Transfer]) -> List<List<Text>> {
 }
 
 fn Sheet.add_errors(edit self, plan: Plan) {
-  var rows: List<List<Text>> = [[Text("Bath")] + wording.dose_columns]
+  columns = wording.dose_columns(plan.trial.baths.any(bath => bath.has_auxiliary()))
+  var rows: List<List<Text>> = [[Text("Bath")] + columns]
   for at, bath in plan.trial.baths {
     :made(filling) = plan.draft.outcomes[at] else continue
     for index, row in wording.dose_rows(plan, bath, filling) {

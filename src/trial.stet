@@ -18,8 +18,10 @@ pub fn is_name(text: Str) -> Bool {
   not text.is_blank() and not text.chars.any(char => char.is_unsafe_to_print())
 }
 
-// A dye may have several stocks, of different strengths.
-pub data Stock { name: Name, strength: GramsPerLiter }
+pub type Kind = dye | auxiliary
+
+// A dye or an auxiliary may have several stocks, of different strengths.
+pub data Stock { name: Name, strength: GramsPerLiter, kind: Kind = :dye }
 pub Stock is Json { name as "dye" }
 
 // The scale has a mark at each multiple of `step`. One transfer is right to within `tolerance`.
@@ -35,11 +37,31 @@ pub fn is_scale(smallest: Milliliters, largest: Milliliters, step: Milliliters) 
   smallest <= largest and smallest.units % step.units == 0 and largest.units % step.units == 0
 }
 
-// `percent` is of the fabric's weight.
-pub data Ingredient { name: Name, percent: Percent }
-pub Ingredient is Json { name as "dye" }
+// A dye goes by the fabric's weight, and an auxiliary by the volume of the full bath.
+pub type Amount = percent(Percent) | grams_per_liter(GramsPerLiter)
 
-// A bath with no ingredients is a blank, for comparison.
+pub data Ingredient { name: Name, amount: Amount }
+
+pub Ingredient is Json {
+  version = 2
+  fn upgrade(take old: IngredientV1) -> Ingredient {
+    Ingredient { name: old.dye, amount: :percent(old.percent) }
+  }
+}
+
+// This is an ingredient as it was saved before there were auxiliaries.
+data IngredientV1 { dye: Name, percent: Percent }
+pub IngredientV1 is Json
+
+// A recipe knows this by itself, so it outlasts the ingredient's stocks.
+pub fn Ingredient.kind(self) -> Kind {
+  match @amount {
+    :percent(_) => :dye
+    :grams_per_liter(_) => :auxiliary
+  }
+}
+
+// A bath with no ingredients is a blank, for comparison. The form puts a recipe's dyes first.
 pub data Bath {
   name: Name,
   fabric: Grams,
@@ -86,16 +108,27 @@ pub fn Trial.is_empty(self) -> Bool {
   @baths.is_empty() and @stocks.is_empty() and @pipettes.is_empty()
 }
 
-// Returns each dye that has a stock or is in a recipe, once.
-pub fn Trial.dyes(self) -> List<Name> {
-  var dyes = Set<Name>()
-  for stock in @stocks { dyes.add(stock.name) }
-  for bath in @baths {
-    for ingredient in bath.recipe { dyes.add(ingredient.name) }
+// Returns each name of this kind that has a stock or is in a recipe, once.
+fn Trial.names_of(self, kind: Kind) -> List<Name> {
+  var names = Set<Name>()
+  for stock in @stocks {
+    if stock.kind == kind { names.add(stock.name) }
   }
 
-  dyes.keys()
+  for bath in @baths {
+    for ingredient in bath.recipe {
+      if ingredient.kind() == kind { names.add(ingredient.name) }
+    }
+  }
+
+  names.keys()
 }
+
+pub fn Trial.dyes(self) -> List<Name> { @names_of(:dye) }
+
+pub fn Trial.auxiliaries(self) -> List<Name> { @names_of(:auxiliary) }
+
+pub fn Trial.ingredient_names(self) -> List<Name> { @dyes() + @auxiliaries() }
 
 // The sheet goes by names, so it would be unclear if two things shared one. Says which do.
 pub fn Trial.conflict(self) -> Text? {
@@ -133,6 +166,14 @@ pub fn Stock.label(self) -> Text { "{@name} {@strength.text().without_trailing_z
 
 // Returns how many microliters of the stock itself would hold exactly this ingredient.
 pub fn Bath.ideal_microliters(self, ingredient: Ingredient, stock: Stock) -> F64 {
-  grams_of_dye = F64(@fabric) * F64(ingredient.percent) / 100.0
-  grams_of_dye / F64(stock.strength) * 1_000_000.0
+  grams = match ingredient.amount {
+    :percent(percent) => F64(@fabric) * F64(percent) / 100.0
+    :grams_per_liter(strength) => F64(@volume) * F64(strength) / 1000.0
+  }
+
+  grams / F64(stock.strength) * 1_000_000.0
+}
+
+pub fn Bath.has_auxiliary(self) -> Bool {
+  @recipe.any(ingredient => ingredient.kind() is :auxiliary)
 }

@@ -3,8 +3,15 @@ import ./example
 test "2 % on 5 g of fabric is 10 mL of a 10 g/L stock" {
   bath = Bath { name: "A", fabric: 5, volume: 100, recipe: [] }
   stock = Stock { name: "Rot", strength: 10 }
-  ideal = bath.ideal_microliters(Ingredient { name: "Rot", percent: 2 }, stock)
+  ideal = bath.ideal_microliters(Ingredient { name: "Rot", amount: :percent(2) }, stock)
   expect (ideal - 10_000.0).abs() < 0.000001
+}
+
+test "50 g/L in 100 mL is 25 mL of a 200 g/L stock, whatever the fabric" (fabric: Grams) {
+  bath = Bath { name: "A", fabric, volume: 100, recipe: [] }
+  stock = Stock { name: "Salz", strength: 200, kind: :auxiliary }
+  ideal = bath.ideal_microliters(Ingredient { name: "Salz", amount: :grams_per_liter(50) }, stock)
+  expect (ideal - 25_000.0).abs() < 0.000001
 }
 
 test "a dye is listed once, even if its stock is gone" {
@@ -22,7 +29,7 @@ test "names that differ only in case conflict" {
 
 test "a pipette, a stock or a recipe's dye can't be listed twice" {
   var trial = example.trial()
-  trial.baths[0].recipe.push(Ingredient { name: "Rot", percent: 1 })
+  trial.baths[0].recipe.push(Ingredient { name: "Rot", amount: :percent(1) })
   expect trial.conflict() == "Bath Elfenbein can't have Rot twice."
   trial.stocks.push(Stock { name: "Rot", strength: 10 })
   expect trial.conflict() == "The stock Rot 10 g/L can't be listed twice."

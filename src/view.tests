@@ -1,7 +1,7 @@
 // A Session runs the view with no terminal.
 import random
 import ./example
-import ./helpers { bath_of, hellgrau, trade_dyes, trial_of }
+import ./helpers { bath_of, hellgrau, reactive, trade_dyes, trial_of, with_auxiliaries }
 import ./plan { Plan, Solution }
 import ./trial { Bath, GramsPerLiter, Name, Percent, Pipette, Stock, Trial }
 
@@ -316,4 +316,34 @@ test "the list, the sheet and a copy show a liquor ratio" {
   expect screen.after("aA\t5\t1:20\t\t2\r").contains("5 g (1:20) 100 mL Rot 2")
   expect screen.after("5").contains("A: 5 g in 100 mL, liquor ratio 1:20, expected error 0.50 %")
   expect screen.after("1c").contains("Bath volume  1:20")
+}
+
+test "auxiliaries are shown in g/L, and don't count in a bath's error" {
+  bath = with_auxiliaries(bath_of([("Rot", 2)]), [("Salz", 50), ("Soda", 10)])
+  var screen = open(reactive([bath]))
+  expect screen.after("")
+    .words()
+    .list()
+    .join(" ")
+    .contains("Rot 2, Salz 50 g/L, Soda 10 g/L 0.50 %")
+  expect panel_rows(screen.after("")) == [
+    ["Rot", "2 %", "10 mL", "0.00 %", "±0.50 %", "10 g/L"],
+    ["Salz", "50 g/L", "25 mL", "0.00 %", "±1.20 %", "200 g/L"],
+    ["Soda", "10 g/L", "10 mL", "0.00 %", "±0.50 %", "100 g/L"],
+  ]
+}
+
+test "the panel keeps auxiliaries' figures whole, and counts those that it leaves out" {
+  var trial = hellgrau(trade_dyes)
+  for at in 0..20 {
+    name = Name("Schaumarmes Netzmittel konz. {at}")
+    trial.stocks.push(Stock { name, strength: 999.9999, kind: :auxiliary })
+    trial.baths[0] =
+      with_auxiliaries(trial.baths[0], [(name, if at == 0 { 0.0001 } else { 10.1234 })])
+  }
+
+  var screen = open(trial)
+  rows = panel_rows(screen.after(""))
+  expect rows.last() == ["10 more doses are on the sheet.", "* too tiny to measure from the stock"]
+  check_doses(screen.app, rows[..13])
 }

@@ -2,7 +2,7 @@
 import unicode
 import ./accuracy
 import ./plan { Filling, Plan, Problem, Solution }
-import ./trial { Bath, Ratio, Trial }
+import ./trial { Amount, Bath, Ingredient, Ratio, Trial }
 
 type Thousandths = Decimal(3)
 
@@ -11,6 +11,23 @@ pub fn number<D: Decimal>(value: D) -> Text { value.text().without_trailing_zero
 pub fn milliliters(microliters: Int) -> Text { "{number(Thousandths.units(microliters))} mL" }
 
 pub fn ratio(value: Ratio) -> Text { "1:{number(value)}" }
+
+// The amount's number, without its unit.
+pub table figure(amount: Amount) -> Text {
+  :percent(share)             => number(share)
+  :grams_per_liter(per_liter) => number(per_liter)
+}
+
+table unit(amount: Amount) -> Str {
+  :percent(_)         => "%"
+  :grams_per_liter(_) => "g/L"
+}
+
+// A dye's unit is left to the heading of the list.
+pub fn listed(ingredient: Ingredient) -> Text {
+  text = "{ingredient.name} {figure(ingredient.amount)}"
+  if ingredient.kind() is :dye { text } else { "{text} {unit(ingredient.amount)}" }
+}
 
 // For an amount that's only for information, which may be very small or very large.
 fn rough(value: F64) -> Text {
@@ -37,7 +54,7 @@ pub fn label(plan: Plan, solution: Solution) -> Text {
   "{bottle} {stock.name} 1:{solution.factor}"
 }
 
-// The label for where the dye has been named already.
+// The label for where the ingredient has been named already.
 pub fn short_label(plan: Plan, solution: Solution) -> Text {
   stock = plan.trial.stocks[solution.stock]
   bottle = dilution_number(plan, solution) else return "{number(stock.strength)} g/L"
@@ -106,7 +123,9 @@ pub fn explanation(trial: Trial, bath: Bath, problem: Problem) -> Text {
   }
 }
 
-pub const dose_columns: List<Text> = ["Dye", "Recipe", "As stock", "Rounding", "Pipettes"]
+pub fn dose_columns(has_auxiliary: Bool) -> List<Text> {
+  [if has_auxiliary { "Ingredient" } else { "Dye" }, "Recipe", "As stock", "Rounding", "Pipettes"]
+}
 
 // Returns a row for each dose, to go under `dose_columns`. A star marks a dose that no pipette
 // could have taken from the stock.
@@ -119,7 +138,7 @@ pub fn dose_rows(plan: Plan, bath: Bath, filling: Filling) -> List<List<Text>> {
       and plan.trial.pipettes.all(pipette => of_stock + 1e-9 < F64(pipette.smallest.units))
     rows.push([
       ingredient.name,
-      "{number(ingredient.percent)} %",
+      "{figure(ingredient.amount)} {unit(ingredient.amount)}",
       "{if is_tiny { "* " } else { "" }}{rough(of_stock / 1000.0)} mL",
       signed_percent(error.rounding),
       "±{percent(error.scatter)}",
