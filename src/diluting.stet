@@ -37,15 +37,13 @@ pub spec fn is_supplied(trial: Trial, dilutions: [Dilution], dose: Choice) -> Bo
 
 spec fn keeps_the_limit(trial: Trial, dilutions: [Dilution], dose: Choice) -> Bool {
   scatter = scatter_of(trial.pipettes, dilutions, dose.solution)
-  is_allowed(dose.draw.error(scatter), trial.settings.allowed_error)
+  is_allowed(dose.draw.error(scatter), dose.allowed)
 }
 
 // Returns the dilutions of every stock, in working order.
 pub fn of_all_stocks(bench: Bench, shelf: Shelf, doses: [Choice]) -> List<Dilution> {
   proved require can_be_mixed(bench.trial, bench.mixer, shelf)
-  proved require every dose in doses {
-    is_exact_from(shelf, dose, bench.trial.settings.allowed_error)
-  }
+  proved require every dose in doses { is_exact_from(shelf, dose) }
 
   claim are_prepared(bench.trial, result, doses)
   claim every dose in doses { is_supplied(bench.trial, result, dose) }
@@ -101,9 +99,7 @@ fn in_use(mixer: Mixer, sources: [Source], doses: [Choice]) -> List<Source> {
 // made from it, so that goes from the last to the first.
 pub fn dilute(bench: Bench, stock: Size, sources: [Source], doses: [Choice]) -> List<Dilution> {
   proved require stock < bench.trial.stocks.size and bench.mixer.is_series(sources)
-  proved require every dose in doses {
-    dose.solution.stock == stock and is_exact_in(bench.trial, sources, dose)
-  }
+  proved require every dose in doses { dose.solution.stock == stock and is_exact_in(sources, dose) }
 
   claim every made in result { made.solution.stock == stock }
   claim if are_used(sources, doses) { are_prepared(bench.trial, result, doses) }
@@ -154,7 +150,8 @@ fn ease(bench: Bench, edit dilutions: List<Dilution>, at: Size, drawn: Size, dos
   claim every dose in doses { keeps_the_limit(bench.trial, dilutions, dose) }
 
   ratio = dilutions[at].solution.factor / dilutions[at].parent.factor
-  mixes = bench.mixer.easiest_first(ratio, drawn)
+  kind = bench.trial.stocks[dilutions[at].solution.stock].kind
+  mixes = bench.mixer.easiest_first(ratio, drawn, kind)
   for tried, mix in mixes {
     invariant mixes[tried..].has((old dilutions)[at].mix)
 
@@ -180,5 +177,5 @@ fn is_within_limit(trial: Trial, dilutions: [Dilution], dose: Choice) -> Bool {
   claim result == keeps_the_limit(trial, dilutions, dose)
 
   scatter = accuracy.solution_scatter(trial.pipettes, dilutions, dose.solution)
-  is_allowed(dose.draw.error(scatter), trial.settings.allowed_error)
+  is_allowed(dose.draw.error(scatter), dose.allowed)
 }

@@ -25,8 +25,8 @@ pub fn Draw.error(self, source_scatter: F64) -> F64 {
   DoseError(@ideal, F64(@volume), @tolerance, source_scatter).expected()
 }
 
-// `cost` is a measure of the dose's error and work.
-pub data Choice { solution: Solution, draw: Draw, cost: F64 }
+// `allowed` is the limit for its ingredient, and `cost` a measure of the dose's error and work.
+pub data Choice { solution: Solution, draw: Draw, allowed: ErrorPercent, cost: F64 }
 
 // Whether there's a way to make the bath from this shelf, with the volumes that `is_draw` allows.
 // Which volumes the rack reaches is only tested.
@@ -62,13 +62,14 @@ pub spec fn is_choice(
   ideal = bath.ideal_microliters(ingredient, stock) * F64(choice.solution.factor)
   stock.name == ingredient.name
     and is_draw(trial.pipettes, ideal, bath.volume.units, choice.draw)
-    and is_exact_from(shelf, choice, trial.settings.allowed_error)
+    and choice.allowed == trial.settings.allowed_for(ingredient.kind())
+    and is_exact_from(shelf, choice)
 }
 
-pub spec fn is_exact_from(shelf: Shelf, choice: Choice, allowed: ErrorPercent) -> Bool {
+pub spec fn is_exact_from(shelf: Shelf, choice: Choice) -> Bool {
   choice.solution.stock < shelf.size and any source in shelf[choice.solution.stock] {
     source.factor == choice.solution.factor
-      and accuracy.is_allowed(choice.draw.error(source.scatter), allowed)
+      and accuracy.is_allowed(choice.draw.error(source.scatter), choice.allowed)
   }
 }
 
@@ -83,16 +84,14 @@ pub spec fn is_draw(pipettes: [Pipette], ideal: F64, room: Int, draw: Draw) -> B
 }
 
 // The draws for one ingredient, from each dilution of one stock.
-data Offer { stock: Size, draws: Map<Factor, List<Draw>> }
+data Offer { stock: Size, allowed: ErrorPercent, draws: Map<Factor, List<Draw>> }
 
 // All that could go into a bath, worked out once, since the search tries many shelves on it.
 pub type Demand {
   pub readonly trial: ProofOnly<Trial>,
   pub readonly bath: Bath,
-  allowed: ErrorPercent,
   offers: List<List<Offer>>,
 }
-  claim @allowed == @trial.settings.allowed_error
   claim @offers.size == @bath.recipe.size
     and every at in 0..@offers.size { are_the_offers(@trial, @bath, @bath.recipe[at], @offers[at]) }
 
@@ -100,7 +99,7 @@ pub fn Demand.new(trial: Trial, bath: Bath) -> Demand {
   claim result.trial == trial and result.bath == bath
 
   offers = bath.recipe.map(ingredient => offers_for(trial, bath, ingredient))
-  Demand { trial: proof_only(trial), bath, allowed: trial.settings.allowed_error, offers }
+  Demand { trial: proof_only(trial), bath, offers }
 }
 
 fn offers_for(trial: Trial, bath: Bath, ingredient: Ingredient) -> List<Offer> {
@@ -125,7 +124,7 @@ fn offer_from(trial: Trial, bath: Bath, ingredient: Ingredient, stock: Size) -> 
     draws[factor] = draws_near(trial.pipettes, of_stock * F64(factor), bath.volume.units)
   }
 
-  Offer { stock, draws }
+  Offer { stock, allowed: trial.settings.allowed_for(ingredient.kind()), draws }
 }
 
 fn draws_near(pipettes: [Pipette], ideal: F64, room: Int) -> List<Draw> {
@@ -183,7 +182,7 @@ fn Demand.choices(self, at: Size, shelf: Shelf) -> List<Choice> {
   for offer in @offers[at] {
     invariant every choice in choices { is_choice(@trial, @bath, @bath.recipe[at], shelf, choice) }
 
-    @add_choices(edit choices, offer, shelf)
+    add_choices(edit choices, offer, shelf)
   }
 
   prove every choice: Choice {
@@ -200,37 +199,35 @@ fn Demand.choices(self, at: Size, shelf: Shelf) -> List<Choice> {
   choices
 }
 
-fn Demand.add_choices(self, edit choices: List<Choice>, offer: Offer, shelf: Shelf) {
+fn add_choices(edit choices: List<Choice>, offer: Offer, shelf: Shelf) {
   proved require has_round_factors(shelf) and has_every_factor(offer)
 
-  claim keeps_volumes(old choices, choices) and @covers(choices, offer, shelf)
+  claim keeps_volumes(old choices, choices) and covers(choices, offer, shelf)
   claim every choice in choices {
-    is_among(choice, old choices) or @is_offered(choice, offer, shelf)
+    is_among(choice, old choices) or is_offered(choice, offer, shelf)
   }
 
   for done, source in shelf[offer.stock] {
     invariant keeps_volumes(old choices, choices)
     invariant every choice in choices {
-      is_among(choice, old choices) or @is_offered(choice, offer, shelf)
+      is_among(choice, old choices) or is_offered(choice, offer, shelf)
     }
 
-    invariant every earlier in shelf[offer.stock][..done] {
-      @covers_source(choices, offer, earlier)
-    }
+    invariant every earlier in shelf[offer.stock][..done] { covers_source(choices, offer, earlier) }
 
     solution = Solution { stock: offer.stock, factor: source.factor }
     draws = offer.draws_from(source)
     for tried, draw in draws {
       invariant every choice in choices {
-        is_among(choice, old choices) or @is_offered(choice, offer, shelf)
+        is_among(choice, old choices) or is_offered(choice, offer, shelf)
       }
 
-      invariant @covers_draws(choices, draws[..tried], source)
+      invariant covers_draws(choices, draws[..tried], source, offer.allowed)
 
       error = draw.error(source.scatter)
-      if accuracy.is_allowed(error, @allowed) {
-        cost = error / F64(@allowed) + stroke_cost * F64(draw.strokes)
-        choices.push(Choice { solution, draw, cost })
+      if accuracy.is_allowed(error, offer.allowed) {
+        cost = error / F64(offer.allowed) + stroke_cost * F64(draw.strokes)
+        choices.push(Choice { solution, draw, allowed: offer.allowed, cost })
       }
     }
   }

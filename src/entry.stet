@@ -57,6 +57,7 @@ fn empty_fields(trial: Trial, subject: Subject) -> List<Field> {
       Field { label: "Allowed error", unit: "%" },
       Field { label: "Largest batch", unit: "mL" },
       Field { label: "Spare", unit: "mL" },
+      Field { label: "Allowed error for auxiliaries", unit: "%" },
     ]
   }
 }
@@ -80,8 +81,8 @@ fn texts_of(trial: Trial, subject: Subject, index: Size) -> List<Text> {
       [name, number(smallest), number(largest), number(step), number(tolerance)]
     }
     :settings => {
-      Settings { allowed_error, largest_batch, spare } = trial.settings
-      [number(allowed_error), vessel_text(largest_batch), number(spare)]
+      Settings { allowed_error, largest_batch, spare, auxiliary_error } = trial.settings
+      [number(allowed_error), vessel_text(largest_batch), number(spare), number(auxiliary_error)]
     }
   }
 }
@@ -232,13 +233,19 @@ fn Entry.settings(self) -> Settings {
     @says<TwoPlaces>(0, result.allowed_error.units)
       and @says<ThreePlaces>(1, result.largest_batch.units)
       and @says<ThreePlaces>(2, result.spare.units)
+      and @says<TwoPlaces>(3, result.auxiliary_error.units)
   }
 
   Settings {
-    allowed_error: ErrorPercent.units(@amount<TwoPlaces>(0, 0.01, 50)),
+    allowed_error: @limit(0),
     largest_batch: @vessel(1),
     spare: SpareMilliliters.units(@amount<ThreePlaces>(2, 0, 5000)),
+    auxiliary_error: @limit(3),
   }
+}
+
+fn Entry.limit(self, at: Size) -> ErrorPercent {
+  ErrorPercent.units(@amount<TwoPlaces>(at, 0.01, 50))
 }
 
 // `names` are those in use, and `replaces` is a position among them. In an older trial they may

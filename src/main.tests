@@ -161,7 +161,9 @@ const older_sheet: [u8] = embed "older/pipetting-sheet.txt"
 test "an older trial opens, and gets the same sheet byte for byte" with scenarios {
   scenarios.run(main, autostart: false, () => {
     write_file(trial_file, older_trial)
-    quit(start())
+    form = start()
+    press(form, "4", "Allowed error for auxiliaries: 5 %")
+    quit(form)
     expect saved_trial() == example.trial() and read_file(sheet_file) == older_sheet.utf8()
   })
 }

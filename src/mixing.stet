@@ -3,7 +3,7 @@ import ./accuracy
 import ./measure { Microliters, Transfer, can_be_set, volume_of }
 import ./plan { Factor, Mix, max_factor }
 import ./rack { Rack }
-import ./trial { Pipette, Settings }
+import ./trial { Kind, Pipette, Settings }
 
 // The dilutions that are considered: 1:2, 1:4, 1:5, 1:10, 1:20, 1:25 and so on.
 pub const factors: List<Factor> = round_numbers(max_factor)[1..].map(number => Factor(number))
@@ -232,14 +232,14 @@ pub fn Mixer.batches(self, mix: Mix, drawn: Size) -> Size {
 // Returns the mixes for this ratio, beginning with the one that covers `drawn` microliters with the
 // least work. One more stroke, or a larger batch, is worth it for a mix that costs the doses
 // little. This only orders the mixes. Whether one is exact enough is up to the errors of the doses.
-pub fn Mixer.easiest_first(self, ratio: Int, drawn: Size) -> List<Mix> {
+pub fn Mixer.easiest_first(self, ratio: Int, drawn: Size, kind: Kind) -> List<Mix> {
   proved require @best_mix(ratio) is not none
 
   claim every mix in result { is_mix(mix, ratio, @pipettes, @settings.largest_batch.units) }
   claim any mix in result { @best_mix(ratio) == some(mix) }
 
   step = @step(ratio)
-  slight = max(1.1 * step.most_exact.scatter, F64(@settings.allowed_error) / 3.0)
+  slight = max(1.1 * step.most_exact.scatter, F64(@settings.allowed_for(kind)) / 3.0)
   ways = step.ways.sorted_by(way => {
     Way { mix, scatter } = way
     batches = @batches(mix, drawn)

@@ -10,7 +10,7 @@ fn mixer(settings: Settings = Settings {}) -> Mixer {
 
 // Returns the aliquot, the water and the number of batches.
 fn prepared(factor: Factor, drawn: Size, settings: Settings = Settings {}) -> (Int, Int, Int) {
-  mix = mixer(settings).easiest_first(factor, drawn)[0]
+  mix = mixer(settings).easiest_first(factor, drawn, :dye)[0]
   (measure.total(mix.aliquot), measure.total(mix.water), mixer(settings).batches(mix, drawn))
 }
 
@@ -22,6 +22,11 @@ test "a batch grows with what's drawn from it, and with the spare" {
   expect prepared(10, 5000) == (10_000, 90_000, 1)
   expect prepared(10, 5000, Settings { allowed_error: 3 }) == (1000, 9000, 1)
   expect prepared(10, 8001, Settings { allowed_error: 3 }) == (10_000, 90_000, 1)
+}
+
+test "how much scatter is slight goes by the limit for the stock's kind" {
+  expect mixer().easiest_first(10, 5000, :dye)[0].size == 100_000
+  expect mixer().easiest_first(10, 5000, :auxiliary)[0].size == 10_000
 }
 
 test "more than the largest batch is mixed several times" {
@@ -41,7 +46,7 @@ test "a dilution comes straight from the stock when that's more exact" {
 test "there's always a mix that scatters no more than the doses counted on" (drawn: u32) {
   (shared, pipettes) = (mixer(), example.trial().pipettes)
   for source in shared.reach(factors)[1..] {
-    mixes = shared.easiest_first(source.factor / source.parent, drawn)
+    mixes = shared.easiest_first(source.factor / source.parent, drawn, :dye)
     expect mixes.any(mix => accuracy.mix_scatter(mix, pipettes) <= source.scatter + 1e-9)
   }
 }

@@ -83,8 +83,18 @@ fn microliters_off(tolerance: Int) -> F64 { F64(tolerance) / 10.0 }
 pub fn Model.can_measure(self, volume: Int) -> Bool { @waters.value.of(volume) is not none }
 
 pub fn Model.can_make(self, bath: Bath) -> Bool {
-  allowed = F64(@trial.settings.allowed_error)
-  @can_fill(bath.volume.units, bath.recipe.map(ingredient => @doses(bath, ingredient, allowed)))
+  doses = bath.recipe.map(ingredient => @doses(bath, ingredient, @limit(ingredient)))
+  @can_fill(bath.volume.units, doses)
+}
+
+pub fn Model.limit(self, ingredient: Ingredient) -> F64 {
+  F64(
+    if ingredient.amount is :percent(_) {
+      @trial.settings.allowed_error
+    } else {
+      @trial.settings.auxiliary_error
+    }
+  )
 }
 
 fn Model.can_fill(self, room: Int, doses: [List<Int>]) -> Bool {

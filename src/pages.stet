@@ -173,7 +173,7 @@ fn settings(values: Settings) {
   ui.column(height: :fill, gap: 1, () => {
     setting(
       "Allowed error: {number(values.allowed_error)} %",
-      "No dose may be expected to miss its recipe by more. A tighter limit takes more dilutions.",
+      "No dye may be expected to miss its recipe by more. A tighter limit takes more dilutions.",
     )
     setting(
       "Largest batch: {milliliters(values.largest_batch.units)}",
@@ -182,6 +182,10 @@ fn settings(values: Settings) {
     setting(
       "Spare: {milliliters(values.spare.units)}",
       "What's left of each dilution at the end, so that the pipette can still reach it.",
+    )
+    setting(
+      "Allowed error for auxiliaries: {number(values.auxiliary_error)} %",
+      "Salt, soda and the like have this limit in place of the dyes'.",
     )
   })
 }

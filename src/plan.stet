@@ -88,7 +88,7 @@ pub spec fn fills_the_bath(trial: Trial, made: [Dilution], bath: Bath, filling: 
       == bath.volume.units
 }
 
-// It's from a solution of that ingredient, and its expected error is within the limit.
+// It's from a solution of that ingredient, and its expected error is within the limit for its kind.
 spec fn is_dose_of(
   trial: Trial,
   made: [Dilution],
@@ -101,7 +101,7 @@ spec fn is_dose_of(
     and can_be_set(dose.transfers, trial.pipettes)
     and is_allowed(
       error_of(trial, made, bath, ingredient, dose).expected(),
-      trial.settings.allowed_error,
+      trial.settings.allowed_for(ingredient.kind()),
     )
 }
 
@@ -149,9 +149,9 @@ pub spec fn is_at_hand(trial: Trial, made: [Dilution], solution: Solution) -> Bo
 }
 
 // No swatch gets the wrong shade. The grams in each dose are the recipe's share of the fabric's
-// weight or of the full bath, give or take the allowed error. This is worked out without the
-// formula for the expected error, so a slip in that can't let a wrong amount through. The margin is
-// for float noise.
+// weight or of the full bath, give or take the limit for its kind. This is worked out without the
+// formula for the expected error or the planner's choice of limit, so a slip in those can't let a
+// wrong amount through. The margin is for float noise.
 pub proof fn gives_the_recipe(plan: Plan, row: Size, at: Size) {
   require row < plan.trial.baths.size, at < plan.trial.baths[row].recipe.size
 
@@ -175,13 +175,13 @@ pub proof fn gives_the_recipe(plan: Plan, row: Size, at: Size) {
 spec fn has_the_grams(trial: Trial, bath: Bath, ingredient: Ingredient, dose: Dose) -> Bool {
   stock = trial.stocks.get(dose.solution.stock) else return false
   given = F64(volume_of(dose.transfers)) * F64(stock.strength) / F64(dose.solution.factor) / 1e6
-  wanted = match ingredient.amount {
-    :percent(percent) => F64(bath.fabric) * F64(percent) / 100.0
-    :grams_per_liter(strength) => F64(bath.volume) * F64(strength) / 1000.0
+  (wanted, allowed) = match ingredient.amount {
+    :percent(percent) => (F64(bath.fabric) * F64(percent) / 100.0, trial.settings.allowed_error)
+    :grams_per_liter(strength) =>
+      (F64(bath.volume) * F64(strength) / 1000.0, trial.settings.auxiliary_error)
   }
 
-  stock.name == ingredient.name
-    and (given / wanted - 1.0).abs() * 100.0 <= F64(trial.settings.allowed_error) + 1e-8
+  stock.name == ingredient.name and (given / wanted - 1.0).abs() * 100.0 <= F64(allowed) + 1e-8
 }
 
 proof fn exact_enough_is_close(
@@ -198,7 +198,7 @@ proof fn exact_enough_is_close(
 
   error = error_of(trial, made, bath, ingredient, dose)
   prove error.scatter >= 0.0
-  prove is_allowed(error.rounding.abs(), trial.settings.allowed_error)
+  prove is_allowed(error.rounding.abs(), trial.settings.allowed_for(ingredient.kind()))
 }
 
 // Returns how many microliters of the solution go into baths and further dilutions.
@@ -262,7 +262,7 @@ fn is_sound_filling(trial: Trial, made: [Dilution], bath: Bath, filling: Filling
     if trial.stocks[dose.solution.stock].name != bath.recipe[at].name { return false }
     if not are_on_scale(dose.transfers, trial.pipettes) { return false }
     error = dose_error(trial, made, bath, bath.recipe[at], dose).expected()
-    if not is_allowed(error, trial.settings.allowed_error) { return false }
+    if not is_allowed(error, trial.settings.allowed_for(bath.recipe[at].kind())) { return false }
   }
 
   dosed = filling.doses.sum(dose => total(dose.transfers))

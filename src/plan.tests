@@ -124,6 +124,18 @@ test "a dose is refused as soon as its expected error is over the limit" {
   expect not is_accepted(by_hand(), trial)
 }
 
+test "the check holds a dye to the dyes' limit alone, and an auxiliary to its own" {
+  var trial = one_bath()
+  (trial.settings.allowed_error, trial.settings.auxiliary_error) = (1.21, 1.22)
+  expect not is_accepted(by_hand(), trial)
+
+  // This takes the same dose.
+  (trial.stocks[0].kind, trial.baths[0].recipe[0].amount) = (:auxiliary, :grams_per_liter(0.008))
+  expect is_accepted(by_hand(), trial)
+  (trial.settings.allowed_error, trial.settings.auxiliary_error) = (1.22, 1.21)
+  expect not is_accepted(by_hand(), trial)
+}
+
 test "a dose that's between marks is refused" {
   doses: List<Dose> = [Dose { solution: hundredth, transfers: once(1, 3950) + once(1, 4050) }]
   expect not is_accepted(by_hand(Filling { ..filling(), doses }))

@@ -188,9 +188,7 @@ fn Search.doses_in_baths_with(self, name: Str, shelf: Shelf) -> List<Choice>? {
 
   claim (result is not none) == serves(@bench, @demands, shelf)
   claim if result is some(doses) {
-    every dose in doses {
-      is_exact_from(shelf, dose, @bench.trial.settings.allowed_error)
-    }
+    every dose in doses { is_exact_from(shelf, dose) }
   }
 
   var doses = List<Choice>()

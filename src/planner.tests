@@ -1,7 +1,7 @@
 import random
 import ./accuracy
 import ./example
-import ./helpers { bath_of, trial_of }
+import ./helpers { bath_of, reactive, trial_of, with_auxiliaries }
 import ./measure
 import ./model { Model }
 import ./plan { Factor, Problem }
@@ -27,6 +27,10 @@ fn shades(percents: [Percent]) -> Trial {
 
 fn allowing(allowed_error: ErrorPercent, trial: Trial) -> Trial {
   Trial { ..trial, settings: Settings { ..trial.settings, allowed_error } }
+}
+
+fn allowing_auxiliaries(auxiliary_error: ErrorPercent, trial: Trial) -> Trial {
+  Trial { ..trial, settings: Settings { ..trial.settings, auxiliary_error } }
 }
 
 fn is_all_made(trial: Trial) -> Bool {
@@ -153,6 +157,29 @@ test "a dilution that needs a laborious mix is passed over for one that doesn't"
   expect mixing_strokes(trial) == 2
 }
 
+test "an auxiliary is dosed, diluted and refused by its own limit" {
+  bath = with_auxiliaries(bath_of([("Rot", 2)], name: "C"), [("Netzer", 0.2)])
+  trial = allowing(1, reactive([bath]))
+  plan = make_plan(trial)
+  :made(filling) = plan.draft.outcomes[0] else panic("it was refused")
+  expect plan.draft.dilutions.is_empty()
+  expect filling.doses[1].transfers == [measure.Transfer { pipette: 0, volume: 200, times: 1 }]
+  expect wording.dose_rows(plan, bath, filling)[1][4] == "±3.00 %"
+  expect wording.percent(accuracy.bath_error(plan, bath, filling)) == "0.50 %"
+
+  expect dilutions(allowing_auxiliaries(2, trial)) is [only] and only.starts_with("Netzer")
+
+  strict = allowing_auxiliaries(0.25, trial)
+  expect make_plan(strict).draft.outcomes is [:refused(problem)]
+    and wording.explanation(strict, bath, problem)
+      .starts_with("Netzer can only be dosed to within about 0.76 %, and 0.25 % is allowed.")
+}
+
+test "the auxiliaries' limit changes nothing for dyes" (limit: ErrorPercent) {
+  expect make_plan(allowing_auxiliaries(limit, example.trial())).draft
+    == make_plan(example.trial()).draft
+}
+
 type Digit = Int where 1 <= it <= 9
 type Exponent = Int where 0 <= it <= 5
 
@@ -213,8 +240,7 @@ fn check_plan(trial: Trial) {
 
 // What the sheet says of a refused bath has to be true.
 fn check_reason(trial: Trial, model: Model, bath: Bath, problem: Problem) {
-  allowed = F64(trial.settings.allowed_error)
-  doses = bath.recipe.map(ingredient => model.doses(bath, ingredient, allowed))
+  doses = bath.recipe.map(ingredient => model.doses(bath, ingredient, model.limit(ingredient)))
   least = doses.sum(volumes => volumes.min() else 0)
   match problem {
     :no_pipettes => expect trial.pipettes.is_empty()
@@ -257,11 +283,17 @@ fn check_figure(trial: Trial, model: Model, dye: Name, error: F64) {
 
   ingredient =
     bath.recipe.first_where(listed => listed.name == dye) else panic("it's in the recipe")
+  expect words.words().filter_map(word => word.to_float())[1] == model.limit(ingredient)
   just_under = tightest_limit(min(printed - 0.01, 50.0))
   expect model.doses(bath, ingredient, F64(just_under)).is_empty()
 
   if printed > 50.0 { return }  // The form doesn't take such a limit.
-  retried = make_plan(allowing(tightest_limit(printed), trial)).draft.outcomes[0]
+  looser = match ingredient.kind() {
+    :dye => allowing(tightest_limit(printed), trial)
+    :auxiliary => allowing_auxiliaries(tightest_limit(printed), trial)
+  }
+
+  retried = make_plan(looser).draft.outcomes[0]
   expect not (retried is :refused(:too_coarse(named, _) | :too_small(named)) and named == dye)
 }
 
@@ -331,6 +363,32 @@ test "the same holds for any weight, strength, percentage, tolerance and limit" 
   (trial.baths[0].fabric, trial.stocks[1].strength) = (fabric, strength)
   (trial.settings.allowed_error, trial.settings.spare) = (allowed, spare)
   trial.pipettes[1].tolerance = tolerance
+  check_plan(trial)
+}
+
+// The amounts range from ones that need two dilutions to ones that don't fit in the bath.
+fn drawn_reactive_bath(edit rng: random.Rng) -> Bath {
+  var bath = bath_of([], volume: Milliliters.units(100 * (50 + rng.below(1500))))
+  if rng.below(4) > 0 {
+    percent = Percent.units((10 + rng.below(90)) * 10.pow(rng.below(6)))
+    bath = bath_of([("Rot", percent)], bath.volume)
+  }
+
+  for name in reactive([]).auxiliaries() {
+    per_liter = GramsPerLiter.units((1 + rng.below(99)) * 10.pow(rng.below(5)))
+    if rng.below(2) == 0 { bath = with_auxiliaries(bath, [(name, per_liter)]) }
+  }
+
+  bath
+}
+
+test "the same holds with auxiliaries" (seed: u64) {
+  set_time_limit(120s)
+  var rng = random.new(seed)
+  var trial = reactive(List.filled_by(3, _ => drawn_reactive_bath(edit rng)))
+  trial.stocks.push(Stock { name: "Soda", strength: 7, kind: :auxiliary })
+  trial.settings.allowed_error = ErrorPercent.units(50 + rng.below(200))
+  trial.settings.auxiliary_error = ErrorPercent.units(20 + rng.below(30) * rng.below(30))
   check_plan(trial)
 }
 

@@ -18,8 +18,7 @@ pub type Sheet { pub readonly lines: List<Line>, sections: Int }
 pub fn Sheet.new(plan: Plan) -> Sheet {
   var sheet = Sheet { lines: [], sections: 0 }
   sheet.add(:heading, "DYE TRIAL PIPETTING SHEET")
-  allowed = number(plan.trial.settings.allowed_error)
-  sheet.add(:plain, "{wording.summary(plan)}. The allowed error is {allowed} %.")
+  sheet.add(:plain, "{wording.summary(plan)}. {wording.limits(plan.trial)}")
   sheet.add_refusals(plan)
   if plan.draft.outcomes.any(outcome => outcome is :made(_)) {
     sheet.add_stocks(plan)
@@ -156,7 +155,7 @@ fn steps(plan: Plan, liquid: Str, transfers: [Transfer]) -> List<List<Text>> {
 }
 
 fn Sheet.add_errors(edit self, plan: Plan) {
-  columns = wording.dose_columns(plan.trial.baths.any(bath => bath.has_auxiliary()))
+  columns = wording.dose_columns(plan.trial.uses_auxiliary())
   var rows: List<List<Text>> = [[Text("Bath")] + columns]
   for at, bath in plan.trial.baths {
     :made(filling) = plan.draft.outcomes[at] else continue

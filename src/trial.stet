@@ -88,11 +88,19 @@ pub fn volume_at(fabric: Grams, ratio: Ratio) -> Milliliters? {
 }
 
 pub data Settings {
-  allowed_error: ErrorPercent = 2,
+  allowed_error: ErrorPercent = 2,  // for dyes
   // A dilution that needs more than this is mixed several times, and pooled.
   largest_batch: Milliliters = 250,
   // This much of each dilution is left over, since a pipette can't reach the last drop.
   spare: SpareMilliliters = 2,
+  auxiliary_error: ErrorPercent = 5,
+}
+
+pub fn Settings.allowed_for(self, kind: Kind) -> ErrorPercent {
+  match kind {
+    :dye => @allowed_error
+    :auxiliary => @auxiliary_error
+  }
 }
 
 pub data Trial {
@@ -127,6 +135,8 @@ fn Trial.names_of(self, kind: Kind) -> List<Name> {
 pub fn Trial.dyes(self) -> List<Name> { @names_of(:dye) }
 
 pub fn Trial.auxiliaries(self) -> List<Name> { @names_of(:auxiliary) }
+
+pub fn Trial.uses_auxiliary(self) -> Bool { @baths.any(bath => bath.has_auxiliary()) }
 
 pub fn Trial.ingredient_names(self) -> List<Name> { @dyes() + @auxiliaries() }
 

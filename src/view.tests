@@ -347,3 +347,13 @@ test "the panel keeps auxiliaries' figures whole, and counts those that it leave
   expect rows.last() == ["10 more doses are on the sheet.", "* too tiny to measure from the stock"]
   check_doses(screen.app, rows[..13])
 }
+
+test "auxiliaries have a limit of their own, which the sheet states once a recipe has one" {
+  var screen = open(reactive([with_auxiliaries(bath_of([]), [("Salz", 50)])]))
+  expect screen.after("4").contains("Allowed error for auxiliaries: 5 %")
+  expect screen.after("e\t\t\t1\r").contains("needs a number from 0.01 to 50")
+  _ = screen.after("{clear}7,5\r")
+  expect screen.after("5").contains("The allowed error is 2 % for dyes")
+  expect screen.after("").contains("and 7.5 % for auxiliaries.")
+  expect screen.after("1d5").contains("The allowed error is 2 %.")
+}

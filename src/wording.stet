@@ -80,6 +80,13 @@ pub fn summary(plan: Plan) -> Text {
   "{made.with_commas()} of {baths} planned, with {dilutions}"
 }
 
+pub fn limits(trial: Trial) -> Text {
+  (dyes, auxiliaries) =
+    (number(trial.settings.allowed_error), number(trial.settings.auxiliary_error))
+  if not trial.uses_auxiliary() { return "The allowed error is {dyes} %." }
+  "The allowed error is {dyes} % for dyes and {auxiliaries} % for auxiliaries."
+}
+
 pub table headline(problem: Problem) -> Str {
   :no_pipettes      => "no pipettes"
   :no_stock(_)      => "no stock"
@@ -111,7 +118,9 @@ pub fn explanation(trial: Trial, bath: Bath, problem: Problem) -> Text {
         + " Add a finer pipette, or allow a larger batch."
     }
     :too_coarse(name, error) => {
-      allowed = number(trial.settings.allowed_error)
+      ingredient =
+        bath.recipe.first_where(wanted => wanted.name == name) else panic("it's in the recipe")
+      allowed = number(trial.settings.allowed_for(ingredient.kind()))
       least = percent(round_up(error * 100.0) / 100.0)
       "{name} can only be dosed to within about {least}, and {allowed} % is allowed."
         + " Add a finer pipette, or allow more error."

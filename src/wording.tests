@@ -1,7 +1,9 @@
 import ./example
 import ./helpers { bath_of }
 
-fn explained(problem: Problem) -> Text { explanation(example.trial(), bath_of([]), problem) }
+fn explained(problem: Problem) -> Text {
+  explanation(example.trial(), bath_of([("Rot", 1)]), problem)
+}
 
 test "an amount that's just over its limit doesn't read as the limit" {
   expect explained(:too_coarse("Rot", 2.001)).contains("about 2.01 %, and 2 % is allowed")

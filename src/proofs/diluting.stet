@@ -25,10 +25,10 @@ spec fn are_used(sources: [Source], doses: [Choice]) -> Bool {
   every source in sources { is_used(source, sources, doses) }
 }
 
-spec fn is_exact_in(trial: Trial, sources: [Source], dose: Choice) -> Bool {
+spec fn is_exact_in(sources: [Source], dose: Choice) -> Bool {
   any source in sources {
     source.factor == dose.solution.factor
-      and is_allowed(dose.draw.error(source.scatter), trial.settings.allowed_error)
+      and is_allowed(dose.draw.error(source.scatter), dose.allowed)
   }
 }
 

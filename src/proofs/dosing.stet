@@ -15,14 +15,16 @@ spec fn has_every_factor(offer: Offer) -> Bool {
 
 spec fn has_its_draws(trial: Trial, bath: Bath, ingredient: Ingredient, offer: Offer) -> Bool {
   stock = trial.stocks.get(offer.stock) else return false
-  has_every_factor(offer) and every factor, draws in offer.draws {
-    are_the_draws(
-      trial.pipettes,
-      bath.ideal_microliters(ingredient, stock) * F64(factor),
-      bath.volume.units,
-      draws,
-    )
-  }
+  offer.allowed == trial.settings.allowed_for(ingredient.kind())
+    and has_every_factor(offer)
+    and every factor, draws in offer.draws {
+      are_the_draws(
+        trial.pipettes,
+        bath.ideal_microliters(ingredient, stock) * F64(factor),
+        bath.volume.units,
+        draws,
+      )
+    }
 }
 
 spec fn are_the_offers(trial: Trial, bath: Bath, ingredient: Ingredient, offers: [Offer]) -> Bool {
@@ -113,27 +115,32 @@ spec fn is_among(choice: Choice, choices: [Choice]) -> Bool {
   any other in choices { identical(other, choice) }
 }
 
-spec fn Demand.is_offered(self, choice: Choice, offer: Offer, shelf: Shelf) -> Bool {
+spec fn is_offered(choice: Choice, offer: Offer, shelf: Shelf) -> Bool {
   choice.solution.stock == offer.stock
-    and is_exact_from(shelf, choice, @allowed)
+    and choice.allowed == offer.allowed
+    and is_exact_from(shelf, choice)
     and offer.draws.get(choice.solution.factor) is some(draws)
     and any draw in draws { identical(draw, choice.draw) }
 }
 
-spec fn Demand.covers(self, choices: [Choice], offer: Offer, shelf: Shelf) -> Bool {
+spec fn covers(choices: [Choice], offer: Offer, shelf: Shelf) -> Bool {
   offer.stock < shelf.size
-    and every source in shelf[offer.stock] { @covers_source(choices, offer, source) }
+    and every source in shelf[offer.stock] { covers_source(choices, offer, source) }
 }
 
-spec fn Demand.covers_source(self, choices: [Choice], offer: Offer, source: Source) -> Bool {
-  offer.draws.get(source.factor) is some(draws) and @covers_draws(choices, draws, source)
+spec fn covers_source(choices: [Choice], offer: Offer, source: Source) -> Bool {
+  offer.draws.get(source.factor) is some(draws)
+    and covers_draws(choices, draws, source, offer.allowed)
 }
 
-spec fn Demand.covers_draws(self, choices: [Choice], draws: [Draw], source: Source) -> Bool {
+spec fn covers_draws(
+  choices: [Choice],
+  draws: [Draw],
+  source: Source,
+  allowed: ErrorPercent,
+) -> Bool {
   every draw in draws {
-    if accuracy.is_allowed(draw.error(source.scatter), @allowed) {
-      has_volume(choices, draw.volume)
-    }
+    if accuracy.is_allowed(draw.error(source.scatter), allowed) { has_volume(choices, draw.volume) }
   }
 }
 
@@ -152,14 +159,14 @@ proof fn picks_fit(choices: [List<Choice>], rack: Rack, picks: [Choice], at: Int
 
 proof fn is_covered(demand: Demand, at: Size, shelf: Shelf, choices: [Choice], choice: Choice) {
   require at < demand.offers.size
-  require every offer in demand.offers[at] { demand.covers(choices, offer, shelf) }
+  require every offer in demand.offers[at] { covers(choices, offer, shelf) }
   require is_choice(demand.trial, demand.bath, demand.bath.recipe[at], shelf, choice)
 
   claim has_volume(choices, choice.draw.volume)
 
   if demand.offers[at].first_where(offer => offer.stock == choice.solution.stock) is some(offer) {
-    prove demand.covers(choices, offer, shelf)
+    prove covers(choices, offer, shelf)
     prove has_its_draws(demand.trial, demand.bath, demand.bath.recipe[at], offer)
-    prove demand.is_offered(choice, offer, shelf)
+    prove is_offered(choice, offer, shelf)
   }
 }
