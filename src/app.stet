@@ -118,7 +118,7 @@ pub fn App.submit(edit self) -> Size? {
   none
 }
 
-// Recipes keep a dye whose stock is deleted, and their baths then say that it's missing.
+// Recipes keep an ingredient whose stock is deleted, and their baths then say that it's missing.
 pub fn App.delete_selected(edit self) {
   require @selected < @row_count()
 

@@ -1,22 +1,26 @@
 // One item of a trial as it's being typed, and reading it back.
 import unicode
 import ./trial {
-  Bath, ErrorPercent, Grams, GramsPerLiter, Ingredient, Milliliters, Name, Percent, Pipette, Ratio,
-  Settings, SpareMilliliters, Stock, Tolerance, Trial,
+  Amount, Bath, ErrorPercent, Grams, GramsPerLiter, Ingredient, Kind, Milliliters, Name, Percent,
+  Pipette, Ratio, Settings, SpareMilliliters, Stock, Tolerance, Trial,
 }
 import ./wording { number }
 
 pub type Subject = bath | stock | pipette | settings
 
-pub data Field { label: Text, unit: Text = "", text: Text = "" }
+// A field with `is_ticked` is a tick box, and has no text.
+pub data Field { label: Text, unit: Text = "", text: Text = "", is_ticked: Bool? = none }
 
 // `replaces` is the position of the item that's being changed, or none for a new one.
 pub data Entry { subject: Subject, replaces: Size?, fields: List<Field> }
 
 pub data Mistake { field: Size, message: Text }
 
-// A bath's fields end with one for each dye, whose label is the dye's name.
-const first_dye_field = 3
+// A bath's fields end with one for each dye and then each auxiliary, whose label is its name.
+const first_ingredient_field = 3
+
+// A stock's tick box, which makes it an auxiliary.
+const kind_field = 2
 
 // A series of baths is usually all of one size, so a new bath starts with that of the last.
 pub fn Entry.blank(trial: Trial, subject: Subject) -> Entry {
@@ -32,6 +36,10 @@ pub fn Entry.blank(trial: Trial, subject: Subject) -> Entry {
 pub fn Entry.of(trial: Trial, subject: Subject, index: Size) -> Entry {
   var fields = empty_fields(trial, subject)
   for at, text in texts_of(trial, subject, index) { fields[at].text = text }
+  if subject is :stock {
+    fields[kind_field].is_ticked = trial.stocks[index].kind is :auxiliary
+  }
+
   Entry { subject, replaces: index, fields }
 }
 
@@ -43,9 +51,14 @@ fn empty_fields(trial: Trial, subject: Subject) -> List<Field> {
         Field { label: "Fabric", unit: "g" },
         Field { label: "Bath volume", unit: "mL or 1:n" },
       ]
-      size + trial.dyes().map(dye => Field { label: dye, unit: "% of fabric" })
+      dyes = trial.dyes().map(name => Field { label: name, unit: "% of fabric" })
+      size + dyes + trial.auxiliaries().map(name => Field { label: name, unit: "g/L of bath" })
     }
-    :stock => [Field { label: "Dye" }, Field { label: "Strength", unit: "g/L" }]
+    :stock => [
+      Field { label: "Name" },
+      Field { label: "Strength", unit: "g/L" },
+      Field { label: "Auxiliary", is_ticked: false },
+    ]
     :pipette => [
       Field { label: "Name" },
       Field { label: "Smallest volume", unit: "mL" },
@@ -67,8 +80,8 @@ fn texts_of(trial: Trial, subject: Subject, index: Size) -> List<Text> {
     :bath => {
       bath = trial.baths[index]
       size: List<Text> = [bath.name, number(bath.fabric), volume_text(bath)]
-      size + trial.dyes().map(dye => {
-        if bath.recipe.first_where(ingredient => ingredient.name == dye) is some(found) {
+      size + trial.ingredient_names().map(name => {
+        if bath.recipe.first_where(ingredient => ingredient.name == name) is some(found) {
           wording.figure(found.amount)
         } else {
           ""
@@ -91,7 +104,7 @@ fn texts_of(trial: Trial, subject: Subject, index: Size) -> List<Text> {
 pub fn Entry.applied_to(self, trial: Trial) -> Trial fails Mistake {
   var changed = trial
   match @subject {
-    :bath => put(edit changed.baths, @replaces, @bath(trial.baths))
+    :bath => put(edit changed.baths, @replaces, @bath(trial.baths, trial.auxiliaries()))
     :stock => @put_stock(edit changed)
     :pipette => put(edit changed.pipettes, @replaces, @pipette(trial.pipettes))
     :settings => changed.settings = @settings()
@@ -118,23 +131,28 @@ spec fn Entry.says_ratio(self, at: Size, ratio: Ratio) -> Bool {
     and typed.units == ratio.units
 }
 
-// The dye is in the recipe as it was typed, unless its field is blank or a true zero.
-spec fn Entry.is_dye_kept(self, at: Size, recipe: [Ingredient]) -> Bool {
-  @digits(at).is_empty() or @says<SixPlaces>(at, 0) or any ingredient in recipe {
-    ingredient.name == @fields[at].label
-      and ingredient.amount is :percent(percent)
-      and @says<SixPlaces>(at, percent.units)
+// The ingredient is in the recipe as it was typed, and in the unit for its kind, unless its field
+// is blank or a true zero.
+spec fn Entry.is_kept(self, at: Size, is_auxiliary: Bool, recipe: [Ingredient]) -> Bool {
+  is_zero = if is_auxiliary { @says<FourPlaces>(at, 0) } else { @says<SixPlaces>(at, 0) }
+  @digits(at).is_empty() or is_zero or any ingredient in recipe {
+    ingredient.name == @fields[at].label and match ingredient.amount {
+      :percent(percent) => not is_auxiliary and @says<SixPlaces>(at, percent.units)
+      :grams_per_liter(per_liter) => is_auxiliary and @says<FourPlaces>(at, per_liter.units)
+    }
   }
 }
 
-fn Entry.bath(self, baths: [Bath]) -> Bath {
+fn Entry.bath(self, baths: [Bath], auxiliaries: [Name]) -> Bath {
   claim if succeeds {
     @says<FourPlaces>(1, result.fabric.units)
       and match result.ratio {
         some(ratio) => @says_ratio(2, ratio)
         none => @says<ThreePlaces>(2, result.volume.units)
       }
-      and every at in first_dye_field..@fields.size { @is_dye_kept(at, result.recipe) }
+      and every at in first_ingredient_field..@fields.size {
+        @is_kept(at, auxiliaries.has(@fields[at].label), result.recipe)
+      }
   }
 
   name = @name(baths.map(bath => bath.name))
@@ -142,14 +160,24 @@ fn Entry.bath(self, baths: [Bath]) -> Bath {
   ratio = @ratio(2)
   volume = if ratio is some(typed) { volume_for(fabric, typed) } else { @vessel(2) }
   var bath = Bath { name, fabric, volume, recipe: [], ratio }
-  for at in first_dye_field..@fields.size {
-    if @digits(at).is_empty() { continue }
-    units = @amount<SixPlaces>(at, 0, 100)
-    if units == 0 { continue }
-    bath.recipe.push(Ingredient { name: @fields[at].label, amount: :percent(Percent.units(units)) })
+  for at in first_ingredient_field..@fields.size {
+    amount = @ingredient_amount(at, auxiliaries.has(@fields[at].label)) else continue
+    bath.recipe.push(Ingredient { name: @fields[at].label, amount })
   }
 
   bath
+}
+
+// Returns none for an ingredient that's left out.
+fn Entry.ingredient_amount(self, at: Size, is_auxiliary: Bool) -> Amount? {
+  if @digits(at).is_empty() { return none }
+  if is_auxiliary {
+    units = @amount<FourPlaces>(at, 0, 1000)
+    if units == 0 { none } else { :grams_per_liter(GramsPerLiter.units(units)) }
+  } else {
+    units = @amount<SixPlaces>(at, 0, 100)
+    if units == 0 { none } else { :percent(Percent.units(units)) }
+  }
 }
 
 // Returns none if the field has no colon, and so is meant as a plain volume.
@@ -177,16 +205,17 @@ fn volume_text(bath: Bath) -> Text {
   if bath.ratio is some(ratio) { wording.ratio(ratio) } else { vessel_text(bath.volume) }
 }
 
-// A dye that's already known keeps its spelling. If a dye's only stock gets a new name, the recipes
-// follow it.
+// A name that's already known keeps its spelling. If an ingredient's only stock gets a new name,
+// the recipes follow it.
 fn Entry.put_stock(self, edit trial: Trial) {
   claim if succeeds {
     @says<FourPlaces>(1, trial.stocks[@replaces else (old trial).stocks.size].strength.units)
   }
 
   stocked = trial.stocks.map(stock => stock.name)
-  typed = @name(stocked + trial.dyes().filter(dye => not stocked.has(dye)))
+  typed = @name(stocked + trial.ingredient_names().filter(name => not stocked.has(name)))
   strength = GramsPerLiter.units(@amount<FourPlaces>(1, 0.0001, 1000))
+  kind: Kind = if @fields[kind_field].is_ticked == true { :auxiliary } else { :dye }
 
   var renamed: Name? = none
   if @replaces is some(index) {
@@ -194,9 +223,9 @@ fn Entry.put_stock(self, edit trial: Trial) {
     if trial.stocks.count(stock => stock.name == before) == 1 { renamed = before }
   }
 
-  others = trial.dyes().filter(dye => some(dye) != renamed)
-  known = others.first_where(dye => is_same_name(dye, typed))
-  put(edit trial.stocks, @replaces, Stock { name: known else typed, strength })
+  others = trial.ingredient_names().filter(name => some(name) != renamed)
+  known = others.first_where(name => is_same_name(name, typed))
+  put(edit trial.stocks, @replaces, Stock { name: known else typed, strength, kind })
   if known is not none { return }
 
   for edit bath in trial.baths {

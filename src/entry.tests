@@ -1,5 +1,5 @@
 import ./example
-import ./helpers { bath_of }
+import ./helpers { bath_a, bath_of, reactive, with_auxiliaries }
 
 fn typed(take entry: Entry, texts: [Str], trial: Trial = example.trial()) -> Trial {
   for at, text in texts { entry.fields[at].text = text }
@@ -243,4 +243,58 @@ test "any ratio is kept for editing and for the next bath" (fabric: Grams, ratio
   expect Entry.of(trial, :bath, 6).applied_to(trial) == trial
   expect typed(Entry.blank(trial, :bath), ["B"], trial).baths[7]
     == Bath { ..trial.baths[6], name: "B" }
+}
+
+fn of_kind(kind: Kind, take entry: Entry) -> Entry {
+  entry.fields[kind_field].is_ticked = kind is :auxiliary
+  entry
+}
+
+test "auxiliaries come after the dyes, in g/L, and a blank or a true zero leaves one out" {
+  var trial = reactive([])
+  trial.stocks.swap(0, 1)
+  entry = Entry.blank(trial, :bath)
+  expect entry.fields[3..5].map(field => "{field.label} in {field.unit}")
+    == ["Rot in % of fabric", "Salz in g/L of bath"]
+  expect typed(entry, ["A", "5", "1:20", "2", "50", "20,0", "", "0,000"], trial).baths == [bath_a()]
+}
+
+test "an auxiliary is from 0.0001 to 1000 g/L, with up to four decimals" {
+  (trial, entry) = (reactive([]), Entry.blank(reactive([]), :bath))
+  expect typed(entry, ["A", "5", "100", "", "0.0001", "1000"], trial).baths
+    == [with_auxiliaries(bath_of([]), [("Salz", 0.0001), ("Soda", 1000)])]
+  expect typed(
+    entry,
+    ["A", "5", "100", "", each("0.00001", "1001", "1e-400", "-1")],
+    trial,
+  ) fails Mistake {
+    field: 4,
+    message: "Salz needs a number from 0 to 1000, with up to 4 decimals.",
+  }
+}
+
+test "a name can't be both kinds, or change its kind while a recipe has it" {
+  trial = reactive([bath_a()])
+  expect typed(Entry.blank(trial, :stock), ["salz", each("1", "200")], trial) fails Mistake {
+    field: 0,
+    message: "Salz can't be both a dye and an auxiliary.",
+  }
+
+  expect of_kind(:dye, Entry.of(trial, :stock, 1)).applied_to(trial) fails Mistake {
+    field: 0,
+    message: "Salz can't be a dye, since bath A has it as an auxiliary.",
+  }
+
+  expect typed(Entry.of(trial, :stock, 0), ["Soda"], trial) fails Mistake { field: 0, .. }
+  expect of_kind(:dye, Entry.of(trial, :stock, 3)).applied_to(trial).dyes() == ["Rot", "Netzer"]
+}
+
+test "recipes follow a renamed auxiliary, but a new name doesn't let their kind change" {
+  trial = reactive([bath_a()])
+  expect typed(Entry.of(trial, :stock, 1), ["NaCl"], trial).baths[0].recipe[1].name == "NaCl"
+  (kind, row) = each((Kind.auxiliary, 0), (Kind.dye, 1))
+  expect typed(of_kind(kind, Entry.of(trial, :stock, row)), ["Neu"], trial) fails Mistake {
+    field: 0,
+    ..,
+  }
 }

@@ -41,3 +41,8 @@ pub fn reactive(baths: [Bath]) -> Trial {
   ]
   Trial { ..trial_of(baths), stocks }
 }
+
+// 2 % Rot at 1:20, with salt and soda.
+pub fn bath_a() -> Bath {
+  with_auxiliaries(Bath { ..bath_of([("Rot", 2)]), ratio: 20 }, [("Salz", 50), ("Soda", 20)])
+}

@@ -127,9 +127,10 @@ fn format_doses(take table: List<List<Text>>, width: Int) -> Text {
 }
 
 const stock_columns = [
-  ui.TableColumn { title: "Dye", width: :at_most(30) },
-  ui.TableColumn { title: "Strength", width: :fixed(13), align: :right },
-  ui.TableColumn { title: "Needed", width: :fixed(13), align: :right },
+  ui.TableColumn { title: "Name", width: :at_most(30) },
+  ui.TableColumn { title: "Kind", width: :fit },
+  ui.TableColumn { title: "Strength", width: :fit, align: :right },
+  ui.TableColumn { title: "Needed", width: :fit, align: :right },
   ui.TableColumn { title: "Dilutions" },
 ]
 
@@ -140,6 +141,7 @@ fn stocks(edit app: App) {
     dilutions = plan.draft.dilutions.filter(made => made.solution.stock == row)
     [
       Cell { text: stock.name },
+      Cell { text: stock.kind.name },
       Cell { text: "{number(stock.strength)} g/L" },
       Cell { text: milliliters(plan.draft.drawn_from(Solution { stock: row })) },
       Cell { text: dilutions.map(made => "1:{made.solution.factor}").join(", ") },

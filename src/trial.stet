@@ -20,6 +20,11 @@ pub fn is_name(text: Str) -> Bool {
 
 pub type Kind = dye | auxiliary
 
+table with_article(kind: Kind) -> Str {
+  :dye       => "a dye"
+  :auxiliary => "an auxiliary"
+}
+
 // A dye or an auxiliary may have several stocks, of different strengths.
 pub data Stock { name: Name, strength: GramsPerLiter, kind: Kind = :dye }
 pub Stock is Json { name as "dye" }
@@ -150,6 +155,7 @@ pub fn Trial.conflict(self) -> Text? {
     return "Two pipettes can't both be called {name}."
   }
 
+  if @mixed_kinds() is some(message) { return message }
   if repeated(@stocks.map(stock => stock.label())) is some(label) {
     return "The stock {label} can't be listed twice."
   }
@@ -157,6 +163,28 @@ pub fn Trial.conflict(self) -> Text? {
   for bath in @baths {
     if repeated(bath.recipe.map(ingredient => Text(ingredient.name))) is some(name) {
       return "Bath {bath.name} can't have {name} twice."
+    }
+  }
+
+  none
+}
+
+// Recipes count too, so a name keeps its kind for as long as one of them has it.
+fn Trial.mixed_kinds(self) -> Text? {
+  var kinds = Map<Text, Kind>()
+  for stock in @stocks {
+    if kinds.get_or_insert(unicode.name_key(stock.name), stock.kind) != stock.kind {
+      return "{stock.name} can't be both a dye and an auxiliary."
+    }
+  }
+
+  for bath in @baths {
+    for ingredient in bath.recipe {
+      other = kinds.get_or_insert(unicode.name_key(ingredient.name), ingredient.kind())
+      if other != ingredient.kind() {
+        reason = "bath {bath.name} has it as {with_article(ingredient.kind())}"
+        return "{ingredient.name} can't be {with_article(other)}, since {reason}."
+      }
     }
   }
 

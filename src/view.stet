@@ -67,8 +67,8 @@ fn status_line(app: App, sheet_path: Str, save_error: Text?) {
 }
 
 table advice(subject: Subject) -> Str {
-  :bath     => "Leave a dye blank to leave it out. Add dyes under Stocks."
-  :stock    => "A 1 % solution is 10 g/L."
+  :bath     => "Leave an ingredient blank to leave it out. Add them under Stocks."
+  :stock    => "A 1 % solution is 10 g/L. Space ticks the box. Leave it empty for a dye."
   :pipette  => "For a pipette with one mark, give its volume three times."
   :settings => ""
 }
@@ -115,7 +115,13 @@ fn fields(edit entry: Entry) -> Bool {
         style: if has_focus { ui.theme().focus } else { Style {} },
         width: :fixed(Size(min(widest, max_label_width) + 1)),
       )
-      if ui.text_input(field_name(at), edit field.text, placeholder: "·") { is_submitted = true }
+      if edit field.is_ticked is some(is_ticked) {
+        ui.checkbox(field_name(at), "", edit is_ticked)
+        if has_focus and ui.is_pressed(:enter) { is_submitted = true }
+      } else if ui.text_input(field_name(at), edit field.text, placeholder: "·") {
+        is_submitted = true
+      }
+
       ui.label(field.unit, style: pages.muted_style, width: :fixed(12))
     })
   }

@@ -1,7 +1,7 @@
 // A Session runs the view with no terminal.
 import random
 import ./example
-import ./helpers { bath_of, hellgrau, reactive, trade_dyes, trial_of, with_auxiliaries }
+import ./helpers { bath_a, bath_of, hellgrau, reactive, trade_dyes, trial_of, with_auxiliaries }
 import ./plan { Plan, Solution }
 import ./trial { Bath, GramsPerLiter, Name, Percent, Pipette, Stock, Trial }
 
@@ -356,4 +356,25 @@ test "auxiliaries have a limit of their own, which the sheet states once a recip
   expect screen.after("5").contains("The allowed error is 2 % for dyes")
   expect screen.after("").contains("and 7.5 % for auxiliaries.")
   expect screen.after("1d5").contains("The allowed error is 2 %.")
+}
+
+test "an auxiliary is typed in with the tick box, where Enter saves too" {
+  var screen = open(Trial {})
+  expect screen.after("2aSalz\t200\t \raRot\t10\r").contains("Salz auxiliary")
+  expect screen.app.trial().stocks == [reactive([]).stocks[1], reactive([]).stocks[0]]
+}
+
+test "a recipe keeps an auxiliary whose stock is deleted, and its name stays an auxiliary's" {
+  var screen = open(reactive([bath_a()]))
+  expect screen.after("2{down}d1").contains("There's no stock of Salz.")
+  expect screen.after("e")
+    .lines()
+    .any(line => line.words().list() is [.., "Salz", "50", "g/L", "of", "bath", _])
+
+  before = copy screen.app.trial()
+  _ = screen.after(escape)
+  expect screen.after("2aSalz\t200\r").contains("Salz can't be a dye")
+  expect screen.app.trial() == before
+  _ = screen.after("\t\t \r")
+  expect screen.after("1").contains("1 of 1 bath planned")
 }
