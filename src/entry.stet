@@ -1,8 +1,8 @@
 // One item of a trial as it's being typed, and reading it back.
 import unicode
 import ./trial {
-  Amount, Bath, ErrorPercent, Grams, GramsPerLiter, Ingredient, Kind, Milliliters, Name, Percent,
-  Pipette, Ratio, Settings, SpareMilliliters, Stock, Tolerance, Trial,
+  Amount, Bath, ErrorPercent, Grams, GramsPerLiter, Ingredient, Kind, Milliliters, Minutes, Name,
+  Percent, Pipette, Ratio, Settings, SpareMilliliters, Stock, Tolerance, Trial,
 }
 import ./wording { number }
 
@@ -21,6 +21,7 @@ const first_ingredient_field = 3
 
 // A stock's tick box, which makes it an auxiliary.
 const kind_field = 2
+const time_field = 3
 
 // A series of baths is usually all of one size, so a new bath starts with that of the last.
 pub fn Entry.blank(trial: Trial, subject: Subject) -> Entry {
@@ -58,6 +59,7 @@ fn empty_fields(trial: Trial, subject: Subject) -> List<Field> {
       Field { label: "Name" },
       Field { label: "Strength", unit: "g/L" },
       Field { label: "Auxiliary", is_ticked: false },
+      Field { label: "Time", unit: "minutes" },
     ]
     :pipette => [
       Field { label: "Name" },
@@ -88,7 +90,10 @@ fn texts_of(trial: Trial, subject: Subject, index: Size) -> List<Text> {
         }
       })
     }
-    :stock => [trial.stocks[index].name, number(trial.stocks[index].strength)]
+    :stock => {
+      Stock { name, strength, minutes, .. } = trial.stocks[index]
+      [name, number(strength), "", if minutes == 0 { "" } else { "{minutes}" }]
+    }
     :pipette => {
       Pipette { name, smallest, largest, step, tolerance } = trial.pipettes[index]
       [name, number(smallest), number(largest), number(step), number(tolerance)]
@@ -208,8 +213,10 @@ fn volume_text(bath: Bath) -> Text {
 // A name that's already known keeps its spelling. If an ingredient's only stock gets a new name,
 // the recipes follow it.
 fn Entry.put_stock(self, edit trial: Trial) {
+  spec row = @replaces else (old trial).stocks.size
   claim if succeeds {
-    @says<FourPlaces>(1, trial.stocks[@replaces else (old trial).stocks.size].strength.units)
+    @says<FourPlaces>(1, trial.stocks[row].strength.units)
+      and (@digits(time_field).is_empty() or @says<NoPlaces>(time_field, trial.stocks[row].minutes))
   }
 
   stocked = trial.stocks.map(stock => stock.name)
@@ -225,7 +232,13 @@ fn Entry.put_stock(self, edit trial: Trial) {
 
   others = trial.ingredient_names().filter(name => some(name) != renamed)
   known = others.first_where(name => is_same_name(name, typed))
-  put(edit trial.stocks, @replaces, Stock { name: known else typed, strength, kind })
+  var entered = Stock { name: known else typed, strength, kind }
+  entered.minutes = @minutes(entered, trial.stocks)
+  for edit stock in trial.stocks {
+    if is_same_ingredient(stock, entered) { stock.minutes = entered.minutes }
+  }
+
+  put(edit trial.stocks, @replaces, entered)
   if known is not none { return }
 
   for edit bath in trial.baths {
@@ -233,6 +246,25 @@ fn Entry.put_stock(self, edit trial: Trial) {
       if some(ingredient.name) == renamed { ingredient.name = typed }
     }
   }
+}
+
+// A blank means the start, except that a stock that's new to an auxiliary takes that one's time.
+fn Entry.minutes(self, entered: Stock, stocks: [Stock]) -> Minutes {
+  if @digits(time_field).is_empty() {
+    if @replaces is some(index) and is_same_ingredient(stocks[index], entered) { return 0 }
+    return stocks.first_where(stock => is_same_ingredient(stock, entered))?.minutes else 0
+  }
+
+  minutes = @amount<NoPlaces>(time_field, 0, 600)
+  if minutes > 0 and entered.kind is :dye {
+    fail Mistake { field: time_field, message: "A dye goes in at the start, so clear its time." }
+  }
+
+  minutes
+}
+
+fn is_same_ingredient(first: Stock, second: Stock) -> Bool {
+  first.name == second.name and first.kind == second.kind
 }
 
 fn Entry.pipette(self, pipettes: [Pipette]) -> Pipette {
@@ -336,6 +368,7 @@ fn Entry.vessel(self, at: Size) -> Milliliters {
   @volume(at)
 }
 
+type NoPlaces = Decimal(0)
 type OnePlace = Decimal(1)
 type TwoPlaces = Decimal(2)
 type ThreePlaces = Decimal(3)
@@ -349,6 +382,7 @@ fn Entry.amount<D: Decimal>(self, at: Size, low: D, high: D) -> Int {
   }
 
   range = "{number(low)} to {number(high)}"
-  message = "{@fields[at].label} needs a number from {range}, with up to {D.places} decimals."
+  decimals = if D.places == 0 { "no" } else { "up to {D.places}" }
+  message = "{@fields[at].label} needs a number from {range}, with {decimals} decimals."
   fail Mistake { field: at, message }
 }

@@ -1,3 +1,4 @@
+import random
 import ./example
 import ./helpers { bath_a, bath_of, reactive, with_auxiliaries }
 
@@ -296,5 +297,92 @@ test "recipes follow a renamed auxiliary, but a new name doesn't let their kind 
   expect typed(of_kind(kind, Entry.of(trial, :stock, row)), ["Neu"], trial) fails Mistake {
     field: 0,
     ..,
+  }
+}
+
+fn soda_times(entry: Entry, name: Str, time: Str) -> List<Minutes> {
+  var trial = reactive([])
+  trial.stocks.push(Stock { ..trial.stocks[2], strength: 50 })
+  changed = typed(of_kind(:auxiliary, entry), [name, "200", "", time], trial)
+  changed.stocks.filter(stock => stock.name == "Soda").map(stock => stock.minutes)
+}
+
+test "saving a stock's time sets it for the others, but a new one that's left blank takes theirs" {
+  (new, soda) = (Entry.blank(reactive([]), :stock), Entry.of(reactive([]), :stock, 2))
+  expect soda_times(new, "soda", "") == [30, 30, 30]
+  expect soda_times(new, "Soda", "0") == [0, 0, 0]
+  expect soda_times(new, "Soda", "600") == [600, 600, 600]
+  expect soda_times(soda, "Soda", "20") == [20, 20]
+  expect soda_times(soda, "Soda", each("", "0")) == [0, 0]
+  expect soda_times(soda, "Lauge", "5") == [30]
+
+  netzer = Entry.of(reactive([]), :stock, 3)
+  expect soda_times(netzer, "Soda", netzer.fields[time_field].text) == [30, 30, 30]
+}
+
+test "a time is up to 600 whole minutes, and only for an auxiliary" {
+  trial = reactive([])
+  expect soda_times(
+    Entry.of(trial, :stock, 2),
+    "Soda",
+    each("601", "2.5", "-1", "1e-400"),
+  ) fails Mistake {
+    field: time_field,
+    message: "Time needs a number from 0 to 600, with no decimals.",
+  }
+
+  made_a_dye = of_kind(:dye, Entry.of(trial, :stock, 4))
+  expect made_a_dye.applied_to(trial) fails Mistake { field: time_field, .. }
+  expect typed(made_a_dye, ["Säure", "100", "", each("", "0")], trial).dyes() == ["Rot", "Säure"]
+}
+
+const drawn_names: List<Text> = ["Rot", "Salz", "SALZ", "Soda", "So\u{ad}da", "Neu"]
+
+// Adds, changes or deletes a stock, unless that's refused.
+fn with_drawn_change(edit rng: random.Rng, take trial: Trial) -> Trial {
+  row = rng.below(trial.stocks.size + 2)
+  if row < trial.stocks.size and rng.below(4) == 0 {
+    trial.stocks.remove(row)
+    return trial
+  }
+
+  entry = if row < trial.stocks.size {
+    Entry.of(trial, :stock, row)
+  } else {
+    Entry.blank(trial, :stock)
+  }
+
+  name = drawn_names[rng.below(drawn_names.size)]
+  time = ["", "", "0", "20"][rng.below(4)]
+  typed(
+    of_kind(Kind.all[rng.below(2)], entry),
+    [name, "{1 + rng.below(9)}", "", time],
+    trial,
+  ) catch _ {
+    trial
+  }
+}
+
+test "whatever is done to the stocks, a name has one kind and time, and amounts stay" (seed: u64) {
+  var rng = random.new(seed), trial = reactive([bath_a()])
+  for _ in 0..30 {
+    trial = with_drawn_change(edit rng, trial)
+    recipe = trial.baths[0].recipe
+    expect recipe.map(ingredient => ingredient.amount)
+      == bath_a().recipe.map(ingredient => ingredient.amount)
+    expect Entry.of(trial, :bath, 0)
+      .applied_to(trial).baths[0].recipe
+      .all(ingredient => recipe.has(ingredient))
+
+    for row, stock in trial.stocks {
+      expect Entry.of(trial, :stock, row).applied_to(trial) == trial
+      expect recipe.all(
+        ingredient => not is_same_name(ingredient.name, stock.name)
+          or ingredient.kind() == stock.kind
+      )
+      for other in trial.stocks.filter(other => is_same_name(other.name, stock.name)) {
+        expect other.kind == stock.kind and other.minutes == stock.minutes
+      }
+    }
   }
 }

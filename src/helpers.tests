@@ -35,9 +35,9 @@ pub fn reactive(baths: [Bath]) -> Trial {
   stocks: List<Stock> = [
     Stock { name: "Rot", strength: 10 },
     Stock { name: "Salz", strength: 200, kind: :auxiliary },
-    Stock { name: "Soda", strength: 100, kind: :auxiliary },
+    Stock { name: "Soda", strength: 100, kind: :auxiliary, minutes: 30 },
     Stock { name: "Netzer", strength: 100, kind: :auxiliary },
-    Stock { name: "Säure", strength: 100, kind: :auxiliary },
+    Stock { name: "Säure", strength: 100, kind: :auxiliary, minutes: 45 },
   ]
   Trial { ..trial_of(baths), stocks }
 }

@@ -129,6 +129,7 @@ fn format_doses(take table: List<List<Text>>, width: Int) -> Text {
 const stock_columns = [
   ui.TableColumn { title: "Name", width: :at_most(30) },
   ui.TableColumn { title: "Kind", width: :fit },
+  ui.TableColumn { title: "Time", width: :fit, align: :right },
   ui.TableColumn { title: "Strength", width: :fit, align: :right },
   ui.TableColumn { title: "Needed", width: :fit, align: :right },
   ui.TableColumn { title: "Dilutions" },
@@ -142,6 +143,7 @@ fn stocks(edit app: App) {
     [
       Cell { text: stock.name },
       Cell { text: stock.kind.name },
+      Cell { text: if stock.minutes == 0 { "start" } else { "{stock.minutes} min" } },
       Cell { text: "{number(stock.strength)} g/L" },
       Cell { text: milliliters(plan.draft.drawn_from(Solution { stock: row })) },
       Cell { text: dilutions.map(made => "1:{made.solution.factor}").join(", ") },

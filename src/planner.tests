@@ -386,7 +386,7 @@ test "the same holds with auxiliaries" (seed: u64) {
   set_time_limit(120s)
   var rng = random.new(seed)
   var trial = reactive(List.filled_by(3, _ => drawn_reactive_bath(edit rng)))
-  trial.stocks.push(Stock { name: "Soda", strength: 7, kind: :auxiliary })
+  trial.stocks.push(Stock { name: "Soda", strength: 7, kind: :auxiliary, minutes: 30 })
   trial.settings.allowed_error = ErrorPercent.units(50 + rng.below(200))
   trial.settings.auxiliary_error = ErrorPercent.units(20 + rng.below(30) * rng.below(30))
   check_plan(trial)

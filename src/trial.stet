@@ -11,6 +11,7 @@ pub type GramsPerLiter = Decimal(4) where 0.0001 <= it <= 1000
 pub type Percent = Decimal(6) where 0.000001 <= it <= 100
 pub type ErrorPercent = Decimal(2) where 0.01 <= it <= 50
 pub type Ratio = Decimal(1) where 1 <= it <= 200  // in mL of bath for each gram of fabric
+pub type Minutes = Int where 0 <= it <= 600
 
 pub type Name = Text where is_name(it), "can't be blank or have control characters"
 
@@ -26,7 +27,13 @@ table with_article(kind: Kind) -> Str {
 }
 
 // A dye or an auxiliary may have several stocks, of different strengths.
-pub data Stock { name: Name, strength: GramsPerLiter, kind: Kind = :dye }
+pub data Stock {
+  name: Name,
+  strength: GramsPerLiter,
+  kind: Kind = :dye,
+  minutes: Minutes = 0,  // how long after the start it's added
+} where kind is :auxiliary or minutes == 0, "only an auxiliary can be added later"
+
 pub Stock is Json { name as "dye" }
 
 // The scale has a mark at each multiple of `step`. One transfer is right to within `tolerance`.
@@ -145,7 +152,8 @@ pub fn Trial.uses_auxiliary(self) -> Bool { @baths.any(bath => bath.has_auxiliar
 
 pub fn Trial.ingredient_names(self) -> List<Name> { @dyes() + @auxiliaries() }
 
-// The sheet goes by names, so it would be unclear if two things shared one. Says which do.
+// The sheet goes by names, so it would be unclear if two things shared one, or if one had two kinds
+// or two times. Says which do.
 pub fn Trial.conflict(self) -> Text? {
   if repeated(@baths.map(bath => Text(bath.name))) is some(name) {
     return "Two baths can't both be called {name}."
@@ -158,6 +166,13 @@ pub fn Trial.conflict(self) -> Text? {
   if @mixed_kinds() is some(message) { return message }
   if repeated(@stocks.map(stock => stock.label())) is some(label) {
     return "The stock {label} can't be listed twice."
+  }
+
+  var times = Map<Text, Minutes>()
+  for stock in @stocks {
+    if times.get_or_insert(stock.name, stock.minutes) != stock.minutes {
+      return "The stocks of {stock.name} can't have different times."
+    }
   }
 
   for bath in @baths {

@@ -37,6 +37,15 @@ test "a pipette, a stock or a recipe's dye can't be listed twice" {
   expect trial.conflict() == "Two pipettes can't both be called Glass 10."
 }
 
+test "a name has one kind and one time" {
+  var trial = example.trial()
+  trial.stocks.push(Stock { name: "Soda", strength: 100, kind: :auxiliary, minutes: 30 })
+  trial.stocks.push(Stock { name: "Soda", strength: 200, kind: :auxiliary })
+  expect trial.conflict() == "The stocks of Soda can't have different times."
+  trial.baths[0].recipe.push(Ingredient { name: "SODA", amount: :percent(1) })
+  expect trial.conflict() == "SODA can't be an auxiliary, since bath Elfenbein has it as a dye."
+}
+
 test "a scale begins and ends on a step" {
   expect is_scale(0.1, 1, 0.01) and is_scale(10, 10, 10)
   expect not is_scale(0.15, 1, 0.1) and not is_scale(0.1, 1.05, 0.1) and not is_scale(2, 1, 1)

@@ -66,9 +66,12 @@ fn status_line(app: App, sheet_path: Str, save_error: Text?) {
   ui.label(wording.summary(plan), style: if is_complete { Style {} } else { pages.warning_style })
 }
 
+const stock_advice = "A 1 % solution is 10 g/L. Space ticks the box, which stays empty for a dye."
+  + " An auxiliary goes in at the start unless it has a time, which all its stocks share."
+
 table advice(subject: Subject) -> Str {
   :bath     => "Leave an ingredient blank to leave it out. Add them under Stocks."
-  :stock    => "A 1 % solution is 10 g/L. Space ticks the box. Leave it empty for a dye."
+  :stock    => stock_advice
   :pipette  => "For a pipette with one mark, give its volume three times."
   :settings => ""
 }

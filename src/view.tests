@@ -378,3 +378,18 @@ test "a recipe keeps an auxiliary whose stock is deleted, and its name stays an 
   _ = screen.after("\t\t \r")
   expect screen.after("1").contains("1 of 1 bath planned")
 }
+
+test "the Stocks page shows each kind and time, and a second stock shares its time" {
+  var screen = open(reactive([]))
+  shown = screen.after("2aSoda\t200\t \r").lines().map(line => line.words().list().join(" "))
+  expect shown[2..9] == [
+    "Name Kind Time Strength Needed Dilutions",
+    "Rot dye start 10 g/L 0 mL",
+    "Salz auxiliary start 200 g/L 0 mL",
+    "Soda auxiliary 30 min 100 g/L 0 mL",
+    "Netzer auxiliary start 100 g/L 0 mL",
+    "Säure auxiliary 45 min 100 g/L 0 mL",
+    "Soda auxiliary 30 min 200 g/L 0 mL",
+  ]
+  expect screen.after("e\t\t\t{clear}20\r").count("20 min") == 2
+}
