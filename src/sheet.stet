@@ -3,8 +3,9 @@ import unicode
 import unicode/wrapping
 import ./accuracy
 import ./measure { Transfer }
-import ./plan { Dilution, Filling, Plan, Solution }
-import ./trial { Bath }
+import ./plan { Dilution, Dose, Filling, Plan, Solution }
+import ./schedule
+import ./trial { Bath, Minutes }
 import ./wording { label, milliliters, number }
 
 // Paragraphs are wrapped to fit both a page and the screen.
@@ -24,6 +25,7 @@ pub fn Sheet.new(plan: Plan) -> Sheet {
     sheet.add_stocks(plan)
     sheet.add_dilutions(plan)
     sheet.add_baths(plan)
+    sheet.add_later_additions(plan)
     sheet.add_errors(plan)
   }
 
@@ -135,21 +137,55 @@ fn Sheet.add_bath(edit self, plan: Plan, bath: Bath, filling: Filling) {
   @add_gap()
   @add(:subheading, "{bath.name}: {size}, expected error {error}")
 
-  doses = filling.doses.flat_map(dose => steps(plan, label(plan, dose.solution), dose.transfers))
+  doses = schedule.doses_at(plan.trial.stocks, filling, 0).flat_map(dose => dose_steps(plan, dose))
   @add_steps(steps(plan, "Water", filling.water) + doses)
+
+  at_start = schedule.starting_volume(plan.trial.stocks, filling)
+  if at_start < bath.volume.units {
+    @add(:plain, "It holds {milliliters(at_start)} at the start, and gets the rest later.")
+  }
 }
 
-fn Sheet.add_steps(edit self, rows: [List<Text>]) { @add_table(rows, [:left, :right]) }
+fn Sheet.add_later_additions(edit self, plan: Plan) {
+  times = schedule.later_times(plan)
+  if times.is_empty() { return }
+  @add_section("MAKE THE LATER ADDITIONS")
+  for minutes in times { @add_additions_at(plan, minutes) }
+}
+
+fn Sheet.add_additions_at(edit self, plan: Plan, minutes: Minutes) {
+  var rows = List<List<Text>>()
+  for at, bath in plan.trial.baths {
+    :made(filling) = plan.draft.outcomes[at] else continue
+    for dose in schedule.doses_at(plan.trial.stocks, filling, minutes) {
+      rows.append(dose_steps(plan, dose).map(step => [Text(bath.name)] + step))
+    }
+  }
+
+  @add_gap()
+  @add(:subheading, "After {minutes.with_noun("minute", "minutes")}")
+  @add_steps(rows, [:left, :left, :right])
+}
+
+// Each row gets a tick box.
+fn Sheet.add_steps(
+  edit self,
+  take rows: List<List<Text>>,
+  alignments: [unicode.Align] = [:left, :right],
+) {
+  for edit row in rows { row[0] = "[ ] {row[0]}" }
+  @add_table(rows, alignments)
+}
+
+fn dose_steps(plan: Plan, dose: Dose) -> List<List<Text>> {
+  steps(plan, label(plan, dose.solution), dose.transfers)
+}
 
 fn steps(plan: Plan, liquid: Str, transfers: [Transfer]) -> List<List<Text>> {
   transfers.map(transfer => {
     times = if transfer.times > 1 { "{transfer.times} × " } else { "" }
     pipette = plan.trial.pipettes[transfer.pipette]
-    row: List<Text> = [
-      "[ ] {liquid}",
-      "{times}{milliliters(transfer.volume)}",
-      "with {pipette.name}",
-    ]
+    row: List<Text> = [liquid, "{times}{milliliters(transfer.volume)}", "with {pipette.name}"]
     row
   })
 }

@@ -1,6 +1,6 @@
-import ./helpers { bath_of, hellgrau, trade_dyes, trial_of }
+import ./helpers { bath_a, bath_of, hellgrau, reactive, trade_dyes, trial_of, with_auxiliaries }
 import ./planner
-import ./trial { Name, Trial }
+import ./trial { Name, Stock, Trial }
 
 fn sheet_for(trial: Trial) -> Text { Sheet.new(planner.make_plan(trial)).text() }
 
@@ -93,4 +93,123 @@ test "no line breaks between a number and its unit, however long the names" {
     expect first_word is not "mL" | "g" | "g/L" | "%"
     expect not line.chars.any(char => char.is_unsafe_to_print())
   }
+}
+
+test "a reactive bath gets water, salt and dye, and then its soda later" {
+  expected = """
+    DYE TRIAL PIPETTING SHEET
+    1 of 1 bath planned, with 0 dilutions. The allowed error is 2 % for dyes
+    and 5 % for auxiliaries.
+
+    1. SET OUT THE STOCKS
+
+      [ ] Rot 10 g/L    10 mL  will be drawn
+      [ ] Salz 200 g/L  25 mL  will be drawn
+      [ ] Soda 100 g/L  20 mL  will be drawn
+
+    2. FILL THE BATHS
+
+    A: 5 g in 100 mL, liquor ratio 1:20, expected error 0.50 %
+      [ ] Water         45 mL  with Dispenser
+      [ ] Salz 200 g/L  25 mL  with Dispenser
+      [ ] Rot 10 g/L    10 mL  with Glass 10
+    It holds 80 mL at the start, and gets the rest later.
+
+    3. MAKE THE LATER ADDITIONS
+
+    After 30 minutes
+      [ ] A  Soda 100 g/L  20 mL  with Dispenser
+
+    4. WHERE THE ERRORS COME FROM
+
+      Bath  Ingredient  Recipe  As stock  Rounding  Pipettes
+      A     Rot            2 %     10 mL    0.00 %   ±0.50 %
+            Salz        50 g/L     25 mL    0.00 %   ±1.20 %
+            Soda        20 g/L     20 mL    0.00 %   ±1.50 %
+
+    A bath's expected error is the rounding plus the pipettes' share, for its
+    worst dye.
+
+    """
+  expect sheet_for(reactive([bath_a()])) == expected
+}
+
+// Returns the steps under the heading that begins like this, with single spaces and no pipettes.
+fn steps_under(sheet: Str, heading: Str) -> List<Text> {
+  paragraph = sheet.split_text("\n\n").first_where(text => text.starts_with(heading))
+    else panic("no {heading} in {sheet}")
+  paragraph.lines().filter_map(line => {
+    step = try line.strip_prefix("  [ ] ")
+    some(step.cut_text(" with ").0.words().list().join(" "))
+  })
+}
+
+test "a bath that isn't made gets no additions, until a stronger stock makes room" {
+  bath = Bath { ..bath_of([("Rot", 4)], volume: 50, name: "B"), ratio: 10 }
+  var trial = reactive([with_auxiliaries(bath, [("Salz", 80), ("Soda", 30)])])
+  if each(false, true) { trial.baths.push(bath_of([("Rot", 1)])) }
+  refused = sheet_for(trial).replace("\n", " ")
+  expect refused.contains("they take 55 mL, and the bath holds 50 mL.")
+  expect not refused.contains("LATER") and not refused.contains("Soda")
+
+  trial.stocks.push(Stock { name: "Soda", strength: 200, kind: :auxiliary, minutes: 30 })
+  expect steps_under(sheet_for(trial), "B: ")
+    == ["Water 2.5 mL", "Salz 200 g/L 20 mL", "Rot 10 g/L 2 × 10 mL"]
+  expect steps_under(sheet_for(trial), "After 30 minutes") == ["B Soda 200 g/L 7.5 mL"]
+}
+
+test "later additions go by time and then by bath, and share a dilution that's made first" {
+  var trial = reactive([
+    with_auxiliaries(bath_of([("Rot", 2)], name: "E"), [("Soda", 20), ("Säure", 0.02)]),
+    with_auxiliaries(bath_of([], name: "F"), [("Soda", 10), ("Säure", 0.05)]),
+  ])
+  if each(false, true) { trial.stocks.reverse() }
+  sheet = sheet_for(trial)
+  expected = """
+    4. MAKE THE LATER ADDITIONS
+
+    After 30 minutes
+      [ ] E  Soda 100 g/L  20 mL  with Dispenser
+      [ ] F  Soda 100 g/L  10 mL  with Glass 10
+
+    After 45 minutes
+      [ ] E  D1 Säure 1:20  0.4 mL  with P1000
+      [ ] F  D1 Säure 1:20    1 mL  with P1000
+
+    5. WHERE
+    """
+  expect sheet.contains(expected)
+  expect sheet.contains("2. MAKE THE DILUTIONS") and sheet.contains("with 1 dilution.")
+  expect sheet.contains("D1 Säure 1:20 (5 g/L): make 8 mL, use 1.4 mL")
+  expect sheet.contains("F: 5 g in 100 mL, expected error 0.00 %")
+}
+
+test "auxiliaries go by their first stocks, whatever the recipe's order or the stock that's used" {
+  minutes: Minutes = each(0, 1)
+  var trial = reactive([with_auxiliaries(bath_of([]), [("Salz", 50), ("Netzer", 10)])])
+  trial.stocks.insert(0, Stock { name: "Netzer", strength: 1, kind: :auxiliary })
+  for edit stock in trial.stocks {
+    if stock.kind is :auxiliary { stock.minutes = minutes }
+  }
+
+  sheet = sheet_for(trial)
+  if minutes == 0 {
+    expect steps_under(sheet, "A: ")
+      == ["Water 65 mL", "Netzer 100 g/L 10 mL", "Salz 200 g/L 25 mL"]
+    expect not sheet.contains("at the start") and not sheet.contains("LATER")
+  } else {
+    expect steps_under(sheet, "After 1 minute\n")
+      == ["A Netzer 100 g/L 10 mL", "A Salz 200 g/L 25 mL"]
+  }
+}
+
+test "a bath that's all added later starts empty" {
+  sheet = sheet_for(reactive([with_auxiliaries(bath_of([]), [("Soda", 100)])]))
+  expect sheet.contains("expected error 0.00 %\nIt holds 0 mL at the start")
+  expect steps_under(sheet, "After 30") == ["A Soda 100 g/L 100 mL"]
+}
+
+test "an auxiliary that no recipe has leaves the sheet as it was" {
+  trial = reactive([bath_of([("Rot", 0.002)])])
+  expect sheet_for(trial) == sheet_for(Trial { ..trial, stocks: trial.stocks[..1] })
 }

@@ -11,7 +11,10 @@ pub type GramsPerLiter = Decimal(4) where 0.0001 <= it <= 1000
 pub type Percent = Decimal(6) where 0.000001 <= it <= 100
 pub type ErrorPercent = Decimal(2) where 0.01 <= it <= 50
 pub type Ratio = Decimal(1) where 1 <= it <= 200  // in mL of bath for each gram of fabric
-pub type Minutes = Int where 0 <= it <= 600
+
+pub const max_minutes = 600
+
+pub type Minutes = Int where 0 <= it <= max_minutes
 
 pub type Name = Text where is_name(it), "can't be blank or have control characters"
 

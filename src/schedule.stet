@@ -1,0 +1,73 @@
+// When each dose goes into its bath, and in which order.
+import ./measure { total, volume_of }
+import ./plan { Dose, Filling, Plan }
+import ./trial { Minutes, Stock, max_minutes }
+
+spec fn is_due(stocks: [Stock], dose: Dose, minutes: Int) -> Bool {
+  stocks.get(dose.solution.stock) is some(stock) and stock.minutes == minutes
+}
+
+// Returns the doses that go into the bath at this time, in working order.
+pub fn doses_at(stocks: [Stock], filling: Filling, minutes: Minutes) -> List<Dose> {
+  // No dose is left out, given twice or given at another time.
+  claim every dose: Dose {
+    result.count(listed => listed == dose)
+      == if is_due(stocks, dose, minutes) {
+        filling.doses.count(planned => planned == dose)
+      } else {
+        0
+      }
+  }
+
+  filling.doses
+    .filter(dose => stocks[dose.solution.stock].minutes == minutes)
+    .sorted_by(dose => rank(stocks, stocks[dose.solution.stock]))
+}
+
+// Auxiliaries go in the order of their first stocks. Dyes tie for last, and so keep the recipe's.
+fn rank(stocks: [Stock], stock: Stock) -> Size {
+  if stock.kind is :dye { return stocks.size }
+  stocks.find_where(first => first.name == stock.name) else panic("it's one of the stocks")
+}
+
+// Returns how many microliters the bath holds before its later additions.
+pub fn starting_volume(stocks: [Stock], filling: Filling) -> Int {
+  claim result
+    == volume_of(filling.water) + filling.doses.sum(dose => if is_due(stocks, dose, 0) {
+      volume_of(dose.transfers)
+    } else {
+      0
+    })
+
+  total(filling.water) + filling.doses.sum(dose => {
+    if stocks[dose.solution.stock].minutes == 0 { total(dose.transfers) } else { 0 }
+  })
+}
+
+// Returns each time after the start at which a planned bath gets something, earliest first.
+pub fn later_times(plan: Plan) -> List<Minutes> {
+  claim every later in 0..result.size {
+    every earlier in 0..later { result[earlier] < result[later] }
+  }
+
+  claim every minutes: Minutes {
+    result.has(minutes)
+      == (minutes > 0 and any outcome in plan.draft.outcomes {
+        outcome is :made(filling)
+          and any dose in filling.doses { is_due(plan.trial.stocks, dose, minutes) }
+      })
+  }
+
+  var used = Set<Minutes>()
+  for outcome in plan.draft.outcomes {
+    :made(filling) = outcome else continue
+    for dose in filling.doses { used.add(plan.trial.stocks[dose.solution.stock].minutes) }
+  }
+
+  var times = List<Minutes>()
+  for minutes in 1..max_minutes + 1 {
+    if used.has(minutes) { times.push(minutes) }
+  }
+
+  times
+}
