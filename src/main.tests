@@ -6,7 +6,8 @@ import server/scenarios {
 }
 import ./app { Document }
 import ./example
-import ./helpers { bath_of, trial_of }
+import ./helpers { bath_a, bath_of, reactive, trial_of }
+import ./trial { Bath }
 
 const trial_file = "t/trial.json"
 const sheet_file = "t/pipetting-sheet.txt"
@@ -48,6 +49,31 @@ test "a trial is saved with its sheet, and is there the next time" with scenario
     again = start()
     press(again, "5", "To print: t/pipetting-sheet.txt")
     quit(again)
+  })
+}
+
+fn shows_all(form: HostProcess, texts: [Str]) -> Bool {
+  texts.all(text => screen(form).contains(text))
+}
+
+test "a liquor ratio follows the weight, is saved, and comes back with undo" with scenarios {
+  scenarios.run(main, autostart: false, () => {
+    write_file(trial_file, json.encode(reactive([])))
+    form = start()
+    press(form, "aA\t5\t1:20\t2\t50\t20\r", "(1:20) 100 mL")
+    expect shows_all(form, ["0.50 %", "10 mL", "25 mL", "20 mL"])
+    press(form, "e\t.03\r", "(1:20) 100.6 mL")
+    expect shows_all(form, ["10.06 mL", "25.15 mL", "20.12 mL"])
+    quit(form)
+
+    again = start()
+    press(again, "e", "Bath volume  1:20")
+    press(again, "\t\t\x15100\r", "5.03 g")
+    expect becomes_true(2s, () => shows_all(again, ["10.06 mL", " 25 mL", " 20 mL"]))
+    expect not screen(again).contains("1:20")
+    press(again, "u", "(1:20) 100.6 mL")
+    quit(again)
+    expect saved_trial() == reactive([Bath { ..bath_a(), fabric: 5.03, volume: 100.6 }])
   })
 }
 
