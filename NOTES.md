@@ -45,6 +45,7 @@
   in grams per liter of bath as an auxiliary, from 0.0001 to 1,000 g/L with up to four decimals.
 - Auxiliaries follow the dyes' rules for stocks, dilutions, refusals, room and renaming. Their own limit,
   from 0.01 to 50 % and 5 % at first, stands wherever the dyes' does, and a refusal quotes the one missed.
+- A bath whose auxiliaries would fill it by themselves isn't advised to be larger, since they grow with it.
 - Auxiliaries are shown after the dyes. The sheet states both limits if any recipe has an auxiliary. A
   trial with no auxiliary in a recipe and no ratio has the sheet that it had before there were any.
 - An auxiliary's time is 0 to 600 whole minutes, and blank or 0 is the start. Saving a stock's time sets

@@ -1,5 +1,6 @@
 import ./example
-import ./helpers { bath_of }
+import ./helpers { bath_of, reactive, with_auxiliaries }
+import ./trial { GramsPerLiter }
 
 fn explained(problem: Problem) -> Text {
   explanation(example.trial(), bath_of([("Rot", 1)]), problem)
@@ -12,4 +13,14 @@ test "an amount that's just over its limit doesn't read as the limit" {
 
 test "float noise isn't rounded up" {
   expect explained(:too_large(150_000.00000000003)).contains("take 150 mL")
+}
+
+fn too_large_with(salt: GramsPerLiter) -> Text {
+  bath = with_auxiliaries(bath_of([("Rot", 2)]), [("Salz", salt), ("Soda", 50)])
+  explanation(reactive([bath]), bath, :too_large(110_000.0))
+}
+
+test "a larger bath isn't advised where the auxiliaries would fill any" {
+  expect too_large_with(99).ends_with("Use a stronger stock or a larger bath.")
+  expect too_large_with(each(100, 300)).ends_with("Use a stronger stock.")
 }
