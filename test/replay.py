@@ -4,6 +4,7 @@
 This shares nothing with the program. It reads only the sheet's text, and pours exact fractions.
 """
 import fcntl
+import itertools
 import json
 import math
 import os
@@ -20,7 +21,10 @@ STEP = re.compile(r"  \[ \] (.+?)  +(?:(\d+) × )?([\d.]+) mL  with (.+)")
 STOCK = re.compile(r"  \[ \] ((.+) ([\d.]+) g/L)  +([\d.]+) mL  will be drawn")
 DILUTION = re.compile(r"(D\d+ (.+) 1:(\d+)) \(([\d.]+) g/L\): make ([\d.]+) mL, use ([\d.]+) mL")
 BATCHES = re.compile(r"Mix this (\d+) times")
-BATH = re.compile(r"(.+): ([\d.]+) g in ([\d.]+) mL, expected error ([\d.]+) %")
+BATH = re.compile(r"(.+): ([\d.]+) g in ([\d.]+) mL(?:, liquor ratio 1:([\d.]+))?, expected error ([\d.]+) %")
+SHORT = re.compile(r"It holds ([\d.]+) mL at the start, and gets the rest later.")
+LATER = re.compile(r"After (\d+) minutes?")
+ADDITION = re.compile(r"  \[ \] (.+?)  +(.+)")
 
 
 def exact(number):
@@ -61,14 +65,30 @@ class Bottle:
         self.volume, self.to_leave = volume, to_leave
 
 
+class Beaker:
+    """A bath that's being filled. `wanted` has the grams that it still lacks of each ingredient."""
+
+    def __init__(self, bath):
+        self.volume, self.held, self.wanted = exact(bath["volume"]), 0, {}
+        for item in bath["recipe"]:
+            name, amount = (item["name"], item["amount"]) if "amount" in item else (item["dye"], item)
+            if "percent" in amount:
+                self.wanted[name] = exact(bath["fabric"]) * exact(amount["percent"]) / 100
+            else:
+                self.wanted[name] = self.volume / 1000 * exact(amount["grams_per_liter"])
+
+
 class Bench:
     def __init__(self, trial):
         self.settings = trial["settings"]
         self.pipettes = {pipette["name"]: pipette for pipette in trial["pipettes"]}
         self.baths_to_do = {bath["name"]: bath for bath in trial["baths"]}
         self.stocks = {(stock["dye"], exact(stock["strength"])) for stock in trial["stocks"]}
+        self.times = {stock["dye"]: stock["minutes"] for stock in trial["stocks"] if "minutes" in stock}
+        self.bath_order = list(self.baths_to_do)
         self.bottles = {}
-        self.filled = 0
+        self.beakers = {}
+        self.minutes = 0
 
     def follow(self, sheet):
         for paragraph in sheet.split("\n\n"):
@@ -84,8 +104,14 @@ class Bench:
                 self.dilute(*heading.groups(), rest)
             elif heading := BATH.fullmatch(first):
                 self.fill(*heading.groups(), rest)
+            elif heading := LATER.fullmatch(first):
+                self.add_later(int(heading[1]), rest)
 
         assert not self.baths_to_do, "a bath went missing"
+        assert ("LATER ADDITIONS" in sheet) == (self.minutes > 0)
+        for beaker in self.beakers.values():
+            assert not beaker.wanted, f"{beaker.wanted} was never added"
+            assert beaker.held == beaker.volume
         assert all(bottle.volume == bottle.to_leave for bottle in self.bottles.values())
 
     def pour(self, lines, batches=1):
@@ -120,25 +146,48 @@ class Bench:
             dye, true_strength, exact(made), exact(made) - exact(used),
             int(factor), math.hypot(scatter, parent.scatter))
 
-    def fill(self, name, fabric, volume, printed_error, lines):
+    def fill(self, name, fabric, volume, ratio, printed_error, lines):
         bath = self.baths_to_do.pop(name)
-        poured = self.pour(lines)
-        assert exact(fabric) == exact(bath["fabric"])
-        assert sum(amount for amount, _ in poured.values()) == exact(volume) == exact(bath["volume"])
+        assert self.minutes == 0 and exact(fabric) == exact(bath["fabric"])
+        assert exact(volume) == exact(bath["volume"]) and exact(ratio or 0) == exact(bath.get("ratio", 0))
 
-        poured.pop("Water", None)
-        percents = {item["dye"]: exact(item["percent"]) for item in bath["recipe"]}
-        worst = 0
+        beaker = self.beakers[name] = Beaker(bath)
+        short = SHORT.fullmatch(lines[-1])
+        worst = self.add(beaker, lines[:-1] if short else lines)
+        assert abs(worst - float(printed_error)) < 0.00501, (name, worst)
+        assert exact(short[1]) == beaker.held < beaker.volume if short else beaker.held == beaker.volume
+
+    def add_later(self, minutes, lines):
+        assert minutes > self.minutes and lines
+        self.minutes = minutes
+        steps = [ADDITION.fullmatch(line).groups() for line in lines]
+        assert steps == sorted(steps, key=lambda step: self.bath_order.index(step[0]))
+        for name, own in itertools.groupby(steps, key=lambda step: step[0]):
+            self.add(self.beakers[name], [f"  [ ] {step}" for _, step in own])
+
+    def add(self, beaker, lines):
+        """Pours what's due now into the beaker, and returns the error of the worst dye."""
+        poured = self.pour(lines)
+        beaker.held += sum(amount for amount, _ in poured.values())
+        if "Water" in poured:
+            assert self.minutes == 0 and next(iter(poured)) == "Water"
+            del poured["Water"]
+
+        worst, ranks, auxiliaries = 0, [], list(self.times)
         for source, (amount, tolerance) in poured.items():
             bottle = self.bottles[source]
-            wanted = exact(fabric) * percents.pop(bottle.dye) / 100
-            share = amount / 1000 * bottle.strength / wanted
-            scatter = share * math.hypot(tolerance / amount, bottle.scatter)
-            worst = max(worst, 100 * (abs(share - 1) + scatter))
-        assert not percents, f"{name} lacks a dye"
-        assert abs(worst - float(printed_error)) < 0.00501, (name, worst)
-        assert worst < self.settings["allowed_error"] + 1e-6
-        self.filled += 1
+            share = amount / 1000 * bottle.strength / beaker.wanted.pop(bottle.dye)
+            error = 100 * (abs(share - 1) + share * math.hypot(tolerance / amount, bottle.scatter))
+            assert self.minutes == self.times.get(bottle.dye, 0), f"{source} isn't due now"
+            if bottle.dye in auxiliaries:
+                assert error < self.settings["auxiliary_error"] + 1e-6
+                ranks.append(auxiliaries.index(bottle.dye))
+            else:
+                assert error < self.settings["allowed_error"] + 1e-6
+                ranks.append(len(auxiliaries))
+                worst = max(worst, error)
+        assert ranks == sorted(ranks), lines
+        return worst
 
 
 PIPETTES = [
@@ -171,11 +220,32 @@ def trial_of(rng, baths, dyes, pipettes, volumes, settings):
         ])
 
 
+def with_auxiliaries(rng, trial, count):
+    """Adds auxiliaries to the stocks and the recipes, in any order, and gives some baths a ratio."""
+    names = [f"Säure {number}" for number in range(count)]
+    for name in names:
+        minutes = rng.choice([0, 0, 1, 30, 30, 600, rng.randint(1, 600)])
+        for strength in rng.sample([2.5, 100, 200], rng.randint(1, 2)):
+            stock = dict(dye=name, strength=strength, kind="auxiliary", minutes=minutes)
+            trial["stocks"].insert(rng.randint(0, len(trial["stocks"])), stock)
+    trial["settings"]["auxiliary_error"] = rng.choice([1.5, 5, 20])
+
+    for bath in trial["baths"]:
+        for name in rng.sample(names, rng.randint(0, 4)):
+            amount = dict(grams_per_liter=round(10 ** rng.uniform(-4, 1.3), 4))
+            bath["recipe"].append(dict(stet_version=2, name=name, amount=amount))
+        if rng.random() < 0.5:
+            bath["ratio"] = rng.choice([7.5, 10, 20, 200])
+            tenths = 10 * exact(bath["fabric"]) * exact(bath["ratio"])
+            bath["volume"] = math.floor(tenths + Fraction(1, 2)) / 10
+    return trial
+
+
 def replay(trial):
     """Returns how many baths were filled."""
     bench = Bench(trial)
     bench.follow(sheet_for(trial))
-    return bench.filled
+    return len(bench.beakers)
 
 
 def main():
@@ -196,6 +266,21 @@ def main():
     started = time.monotonic()
     assert replay(trial_of(rng, 500, 30, PIPETTES, [100, 250, 5000], settings)) == 500
     print(f"500 baths took {time.monotonic() - started:.1f} s")
+
+    filled = 0
+    for _ in range(100):
+        settings = dict(allowed_error=rng.choice([1, 2, 5]), largest_batch=250, spare=2)
+        trial = trial_of(rng, 8, 3, rng.sample(PIPETTES, rng.randint(3, 6)), [30, 100, 120.5], settings)
+        filled += replay(with_auxiliaries(rng, trial, 5))
+    print(f"{filled} of 800 baths filled with auxiliaries")
+    assert filled > 400
+
+    settings = dict(allowed_error=2, largest_batch=5000, spare=2)
+    trial = with_auxiliaries(rng, trial_of(rng, 500, 30, PIPETTES, [100, 250, 5000], settings), 10)
+    started = time.monotonic()
+    filled = replay(trial)
+    print(f"{filled} of 500 baths with auxiliaries took {time.monotonic() - started:.1f} s")
+    assert filled > 400
 
 
 if __name__ == "__main__":
