@@ -166,8 +166,9 @@ fn Entry.bath(self, baths: [Bath], auxiliaries: [Name]) -> Bath {
   volume = if ratio is some(typed) { volume_for(fabric, typed) } else { @vessel(2) }
   var bath = Bath { name, fabric, volume, recipe: [], ratio }
   for at in first_ingredient_field..@fields.size {
-    amount = @ingredient_amount(at, auxiliaries.has(@fields[at].label)) else continue
-    bath.recipe.push(Ingredient { name: @fields[at].label, amount })
+    label = Name(@fields[at].label)
+    amount = @ingredient_amount(at, auxiliaries.has(label)) else continue
+    bath.recipe.push(Ingredient { name: label, amount })
   }
 
   bath

@@ -194,7 +194,7 @@ proof fn exact_enough_is_close(
   require is_dose_of(trial, made, bath, ingredient, dose)
   require 0 <= volume_of(dose.transfers) <= bath.volume.units
 
-  claim has_the_grams(trial, bath, ingredient, dose)
+  claim has_the_grams(trial, bath, ingredient, dose) by { cases ingredient.amount }
 
   error = error_of(trial, made, bath, ingredient, dose)
   prove error.scatter >= 0.0

@@ -1,6 +1,6 @@
 // When each dose goes into its bath, and in which order.
 import ./measure { total, volume_of }
-import ./plan { Dose, Filling, Plan }
+import ./plan { Dose, Filling, Outcome }
 import ./trial { Minutes, Stock, max_minutes }
 
 spec fn is_due(stocks: [Stock], dose: Dose, minutes: Int) -> Bool {
@@ -44,29 +44,45 @@ pub fn starting_volume(stocks: [Stock], filling: Filling) -> Int {
   })
 }
 
+spec fn gets_something(stocks: [Stock], outcomes: [Outcome], minutes: Int) -> Bool {
+  any outcome in outcomes {
+    outcome is :made(filling) and any dose in filling.doses { is_due(stocks, dose, minutes) }
+  }
+}
+
 // Returns each time after the start at which a planned bath gets something, earliest first.
-pub fn later_times(plan: Plan) -> List<Minutes> {
+pub fn later_times(stocks: [Stock], outcomes: [Outcome]) -> List<Minutes> {
   claim every later in 0..result.size {
     every earlier in 0..later { result[earlier] < result[later] }
   }
 
   claim every minutes: Minutes {
-    result.has(minutes)
-      == (minutes > 0 and any outcome in plan.draft.outcomes {
-        outcome is :made(filling)
-          and any dose in filling.doses { is_due(plan.trial.stocks, dose, minutes) }
-      })
+    result.has(minutes) == (minutes > 0 and gets_something(stocks, outcomes, minutes))
   }
 
-  var used = Set<Minutes>()
-  for outcome in plan.draft.outcomes {
+  var is_used = List.filled(max_minutes + 1, false)
+  for row, outcome in outcomes {
+    invariant every minutes: Minutes {
+      is_used[minutes] == gets_something(stocks, outcomes[..row], minutes)
+    }
+
     :made(filling) = outcome else continue
-    for dose in filling.doses { used.add(plan.trial.stocks[dose.solution.stock].minutes) }
+    for at, dose in filling.doses {
+      invariant every minutes: Minutes {
+        is_used[minutes]
+          == (gets_something(stocks, outcomes[..row], minutes)
+            or any done in filling.doses[..at] { is_due(stocks, done, minutes) })
+      }
+
+      is_used[stocks[dose.solution.stock].minutes] = true
+    }
   }
 
   var times = List<Minutes>()
   for minutes in 1..max_minutes + 1 {
-    if used.has(minutes) { times.push(minutes) }
+    invariant every time: Minutes { times.has(time) == (0 < time < minutes and is_used[time]) }
+
+    if is_used[minutes] { times.push(minutes) }
   }
 
   times

@@ -147,7 +147,7 @@ fn Sheet.add_bath(edit self, plan: Plan, bath: Bath, filling: Filling) {
 }
 
 fn Sheet.add_later_additions(edit self, plan: Plan) {
-  times = schedule.later_times(plan)
+  times = schedule.later_times(plan.trial.stocks, plan.draft.outcomes)
   if times.is_empty() { return }
   @add_section("MAKE THE LATER ADDITIONS")
   for minutes in times { @add_additions_at(plan, minutes) }
