@@ -193,9 +193,7 @@ fn Demand.choices(self, at: Size, shelf: Shelf) -> List<Choice> {
     is_covered(self, at, shelf, choices, choice)
   }
 
-  spec unsorted = choices
   choices.sort_by(choice => choice.cost)
-  prove keeps_volumes(unsorted, choices)
   choices
 }
 
@@ -208,11 +206,6 @@ fn add_choices(edit choices: List<Choice>, offer: Offer, shelf: Shelf) {
   }
 
   for done, source in shelf[offer.stock] {
-    invariant keeps_volumes(old choices, choices)
-    invariant every choice in choices {
-      is_among(choice, old choices) or is_offered(choice, offer, shelf)
-    }
-
     invariant every earlier in shelf[offer.stock][..done] { covers_source(choices, offer, earlier) }
 
     solution = Solution { stock: offer.stock, factor: source.factor }

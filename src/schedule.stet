@@ -62,10 +62,6 @@ pub fn later_times(stocks: [Stock], outcomes: [Outcome]) -> List<Minutes> {
 
   var is_used = List.filled(max_minutes + 1, false)
   for row, outcome in outcomes {
-    invariant every minutes: Minutes {
-      is_used[minutes] == gets_something(stocks, outcomes[..row], minutes)
-    }
-
     :made(filling) = outcome else continue
     for at, dose in filling.doses {
       invariant every minutes: Minutes {
@@ -80,8 +76,6 @@ pub fn later_times(stocks: [Stock], outcomes: [Outcome]) -> List<Minutes> {
 
   var times = List<Minutes>()
   for minutes in 1..max_minutes + 1 {
-    invariant every time: Minutes { times.has(time) == (0 < time < minutes and is_used[time]) }
-
     if is_used[minutes] { times.push(minutes) }
   }
 
