@@ -1,8 +1,8 @@
 # Dye trial pipetting sheet
 A full-screen terminal form for a dye laboratory. You enter recipes (each dye as a percentage of the
-fabric's weight), bath sizes, stock solutions and pipettes. It finds the doses that are too tiny to
-measure or too large to fit, plans a few dilutions that the baths share, and writes a preparation
-sheet in working order, with each bath's expected dosing error.
+fabric's weight, and each auxiliary in g/L), bath sizes, stock solutions and pipettes. It finds the
+doses that are too tiny to measure or too large to fit, plans a few dilutions that the baths share,
+and writes a preparation sheet in working order, with each bath's expected dosing error.
 
 ## Running it
     stet build
@@ -18,7 +18,7 @@ stocks and pipettes for another trial, copy the folder.
 | ↑ ↓, Page Up, Page Down | Choose a row, or scroll the sheet |
 | `a`, `e` or Enter, `c`, `d` | Add, edit, copy or delete |
 | `u`, `q` | Undo, quit |
-| Tab or ↑ ↓, Enter, Esc | In a dialog: move, save, cancel |
+| Tab or ↑ ↓, Space, Enter, Esc | In a dialog: move, tick a box, save, cancel |
 
 Numbers take a decimal comma or a point. No number takes a thousands separator, so write a thousand as
 `1000`. Water is measured too, so list your dispenser or measuring cylinder as a pipette. Here's one
@@ -29,12 +29,33 @@ bath from the example's sheet:
       [ ] D1 Gelb 1:100   1 mL  with P1000
       [ ] D2 Rot 1:200   35 mL  with Dispenser
 
+## A reactive recipe
+Take "2 % Rot, liquor ratio 1:20, 50 g/L salt, 20 g/L soda after 30 minutes". Under Stocks, add Salz of
+200 g/L and Soda of 100 g/L, tick Auxiliary for both, and give Soda a time of 30. Then add a bath of 5 g
+with `1:20` as its volume, and type 2 for Rot, 50 for Salz and 20 for Soda. The sheet says:
+
+    A: 5 g in 100 mL, liquor ratio 1:20, expected error 0.50 %
+      [ ] Water         45 mL  with Dispenser
+      [ ] Salz 200 g/L  25 mL  with Dispenser
+      [ ] Rot 10 g/L    10 mL  with Glass 10
+    It holds 80 mL at the start, and gets the rest later.
+
+    3. MAKE THE LATER ADDITIONS
+
+    After 30 minutes
+      [ ] A  Soda 100 g/L  20 mL  with Dispenser
+
+The ratio is kept, so a new weight changes the volume and every dose. Auxiliaries have their own allowed
+error under Settings, 5 % at first, and don't count in a bath's expected error.
+
 ## How sure it is
 **Proved of every plan,** for any trial (src/plan.stet has the claims):
 - Every transfer is within a listed pipette's range and on its scale.
-- Each bath's doses and water add up exactly to its volume, with one dose of each dye in its recipe.
-- Each dose's expected error is within the limit. Apart from that formula, the grams of dye in its
-  volume are the recipe's, give or take the limit. Both allow 0.00000001 % for float noise.
+- Each bath's doses, including the later ones, and its water add up exactly to its volume, with one dose
+  of each dye and auxiliary in its recipe.
+- Each dose's expected error is within the limit. Apart from that formula, the grams in its volume are
+  the recipe's, give or take the dyes' limit for a dye and the auxiliaries' for an auxiliary. Both
+  allow 0.00000001 % for float noise.
 - Each dilution is made before it's used, is as strong as its label says, and is mixed in batches no
   larger than the largest. Something draws from it, and there's enough for all its uses, including
   further dilutions, and the spare.
@@ -47,14 +68,20 @@ bath from the example's sheet:
 No sheet can be made from a plan that hasn't passed a check, which is proved to accept exactly the
 plans that meet those rules. The planner's plan is proved to pass it.
 
+**Proved of the times** (src/schedule.stet): the list of a bath's doses for a time has each dose whose
+stock has that time, once, and no other. The later times are exactly those at which a planned bath gets
+something, earliest first. The volume at the start is the water and the doses that aren't later. The
+order within a time, and that the sheet prints these lists, are only tested.
+
 **Proved of the form:** its sheet is the one for its plan. Every change keeps the trial as it was
 before, and undo brings back just that. A save first removes a file, then writes the trial, and only
 then writes its sheet. That the file it removes is the old sheet is only tested.
 
 **Proved of typed numbers:** if a bath, a stock, a pipette or the settings are accepted, each of their
-numbers is exactly what its field says, and only a blank or a true zero leaves a dye out. Trimming a
-field and reading its comma as a point, which entries are accepted, and that they then reach the saved
-trial are only tested.
+numbers is exactly what its field says, and only a blank or a true zero leaves a dye or an auxiliary
+out. A liquor ratio gives the weight times the ratio, to the nearest 0.1 mL with a half going up.
+Trimming a field and reading its comma as a point, which fields are auxiliaries', what a blank time
+means, which entries are accepted, and that they then reach the saved trial are only tested.
 
 **Where the proofs stop.** They're about calls that finish, and don't show that planning does. Some
 indexes and sums are checked as the program runs, and so is the table that water is measured from
@@ -63,10 +90,12 @@ that key. If it failed as a trial is opened, the program would end, and leave th
 
 **Only tested:** that the formula for the expected error counts the tolerances rightly; that no
 dilution could be left out; the reason and the figure that a refusal gives; the sheet's text; what the
-screen shows and the keys do; reading names; and that saving survives faults.
+screen shows and the keys do; reading names; that a name has one kind and one time; that an older trial
+keeps its sheet; and that saving survives faults.
 - The panel under the baths is read back on generated screens from 80 by 24 up. Every figure and source
-  is whole, and each dye is shown or counted.
-- test/replay.py follows the printed sheets of the built program with exact fractions.
+  is whole, and each dose is shown or counted.
+- test/replay.py follows the printed sheets of the built program with exact fractions, up to the last
+  addition.
 - A slow model, src/model.tests, tries every mix on generated trials, with baths and batches of up to
   5,000 mL. It tests that no bath is refused that could be made within the limit, that a refusal's
   reason is true and its figure the least that would do, and that none of a plan's dilutions can be
@@ -85,6 +114,8 @@ screen shows and the keys do; reading names; and that saving survives faults.
 | mixing, bench | The ways to mix a dilution, and which ones a trial's pipettes can make |
 | dosing, diluting, planner | Dosing one bath, making the dilutions for the doses, and sharing them |
 | sure, proofs/ | Unwrapping what's proved to be there, and the lemmas of those three modules |
+| schedule | When each dose goes into its bath |
 | wording, sheet | The sheet |
 | entry, app, pages, view | The form |
 | storage, main | The folder and the terminal |
+| older/ | A folder that an earlier version saved, for the tests |
