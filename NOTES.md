@@ -1,17 +1,14 @@
 # Notes
 
 ## Open questions about the spec
-- Should an auxiliary's time outlive its last stock? For now it doesn't, so a new stock of it that's
-  left blank goes in at the start.
-- Is a stock that's renamed to another auxiliary a "new stock" of it? For now it is, so a blank time
-  takes that auxiliary's, and doesn't move it to the start.
-- What becomes of a time that's typed for a dye? For now the entry is refused until it's blank or 0.
+None.
 
 ## Rules that must always hold
 1. I can set every transfer on the pipette that's named: it's within its range and on its scale.
-2. Each bath's water, dyes and auxiliaries, including the later ones, add up exactly to its volume.
+2. Each beaker's water, dyes and auxiliaries, including the later ones, add up exactly to its bath's
+   volume.
 3. I never run out of a dilution. It's made before I need it, and there's enough for all its uses,
-   including further dilutions. No batch of it is over my largest batch.
+   including every beaker and further dilutions. No batch of it is over my largest batch.
 4. A dilution is as strong as its label says.
 5. Each bath gets every dye and auxiliary of its recipe, within the error that I allow for its kind, or
    the sheet tells me why it can't be made. No bath goes missing, and no dye gets the auxiliaries' limit.
@@ -31,6 +28,8 @@
 13. A name is a dye or an auxiliary, never both, and keeps its kind while a recipe has it, even with no
     stock. All the stocks of an auxiliary have one time.
 14. A bath with a liquor ratio has the volume that its weight and that ratio give.
+15. Every beaker of a planned bath gets the same steps, with exactly one tick box for each of them.
+16. The number of beakers that I enter is saved, and undo brings back the one before.
 
 ## Other rules
 - Water is a transfer, so it's also measured on the listed pipettes' scales, and nothing is "filled up
@@ -49,13 +48,24 @@
 - Auxiliaries are shown after the dyes. The sheet states both limits if any recipe has an auxiliary. A
   trial with no auxiliary in a recipe and no ratio has the sheet that it had before there were any.
 - An auxiliary's time is 0 to 600 whole minutes, and blank or 0 is the start. Saving a stock's time sets
-  it for the auxiliary's other stocks, but a new stock that's left blank takes theirs.
+  it for the auxiliary's other stocks, but a new stock that's left blank takes theirs. A stock
+  that's renamed to another auxiliary counts as a new stock of it.
+- An auxiliary's time is forgotten with its last stock, so a new one that's left blank goes in at the
+  start. A dye with a time is refused until that's blank or 0.
 - A bath is filled with water, the starting auxiliaries and then the dyes, and says what it holds if
   more comes later. Later additions have the next section, by time and then by bath. Within a bath and
   a time, auxiliaries go in the order that their first stocks now have on the Stocks page.
 - A liquor ratio is 1:1 to 1:200, with up to one decimal. The volume is weight times ratio, to the
   nearest 0.1 mL with a half going up, and is refused if that's 0 or over 5,000 mL. Editing, copying and
   the next new bath keep the ratio, and typing a plain volume drops it.
+- A bath has 1 to 6 beakers, and blank means 1. `2.0` is 2. Editing and copying show the number, a new
+  bath starts with the last one's, and an older trial has one for each bath.
+- The fabric, the volume, the recipe, the steps, the errors and a refusal's figures are those of one
+  beaker, and the bath is listed, counted and refused once. The list has `3 × 5 g`, the heading
+  "3 beakers, each 5 g in 100 mL", and the volume at the start "Each holds". With one beaker they don't.
+- Several beakers are planned as that many copies of the bath would be. So what's drawn from a stock and
+  made of a dilution is for them all, and a new number may change the mixes or the dilutions chosen.
+- Among the additions for one time, the boxes begin at the left, and the other columns line up.
 - Volumes are whole microliters, up to 5,000 mL. Fabric is up to 5,000 g, and a stock up to 1,000 g/L.
   A number with too many decimals is refused, and never rounded.
 - A bath or a batch of `1.000` or `2,500` mL is refused, since that may be a thousands separator. A
