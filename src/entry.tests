@@ -320,6 +320,13 @@ test "saving a stock's time sets it for the others, but a new one that's left bl
   expect soda_times(netzer, "Soda", netzer.fields[time_field].text) == [30, 30, 30]
 }
 
+test "an auxiliary's time is forgotten with its last stock" {
+  var trial = reactive([bath_a()])
+  trial.stocks.remove(2)
+  restocked = typed(of_kind(:auxiliary, Entry.blank(trial, :stock)), ["Soda", "100"], trial)
+  expect restocked.stocks.last() == Stock { name: "Soda", strength: 100, kind: :auxiliary }
+}
+
 test "a time is up to 600 whole minutes, and only for an auxiliary" {
   trial = reactive([])
   expect soda_times(

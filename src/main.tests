@@ -194,6 +194,22 @@ test "an older trial opens, and gets the same sheet byte for byte" with scenario
   })
 }
 
+// The example and bath A, as the program wrote them before it had beakers. The example's sheet was
+// still the one above.
+const example_before_beakers: [u8] = embed "older/example-before-beakers.json"
+const older_reactive: [u8] = embed "older/reactive.json"
+const older_reactive_sheet: [u8] = embed "older/reactive-sheet.txt"
+
+test "a trial from before there were beakers gets the same sheet byte for byte" with scenarios {
+  scenarios.run(main, autostart: false, () => {
+    (saved, sheet) =
+      each((example_before_beakers, older_sheet), (older_reactive, older_reactive_sheet))
+    write_file(trial_file, saved)
+    quit(start())
+    expect read_file(sheet_file) == sheet.utf8()
+  })
+}
+
 test "a file that isn't a valid trial is left alone" with scenarios {
   scenarios.run(main, autostart: false, () => {
     valid = json.encode(example.trial())
