@@ -28,6 +28,7 @@ test "a dose carries the scatter of each dilution that it went through" {
   filling = Filling {
     doses: [Dose { solution: hundredth, transfers: once(1, 8000) }],
     water: once(2, 92_000),
+    beakers: 1,
   }
 
   draft = Draft {

@@ -317,7 +317,7 @@ pub fn Demand.fill(self, picks: [Choice], rack: Rack) -> Filling {
 
   claim result.doses.size == picks.size
     and every at in 0..picks.size { carries_out(@trial, result.doses[at], picks[at]) }
-  claim can_be_set(result.water, @trial.pipettes)
+  claim result.beakers == @bath.beakers and can_be_set(result.water, @trial.pipettes)
   claim result.doses.sum(dose => volume_of(dose.transfers)) + volume_of(result.water)
     == @bath.volume.units
 
@@ -327,7 +327,7 @@ pub fn Demand.fill(self, picks: [Choice], rack: Rack) -> Filling {
   })
 
   room = @bath.volume.units - picks.sum(choice => Int(choice.draw.volume))
-  Filling { doses, water: sure(rack.measure(room)) }
+  Filling { doses, water: sure(rack.measure(room)), beakers: @bath.beakers }
 }
 
 // The transfers deliver the volume that was chosen, with the tolerance that was counted on.

@@ -4,7 +4,7 @@ import ./accuracy { dose_error, error_of, is_allowed }
 import ./bench { Bench }
 import ./dosing { Demand, is_possible }
 import ./measure { Microliters, Transfer, can_be_set, total, volume_of }
-import ./trial { Bath, Ingredient, Name, Pipette, Trial }
+import ./trial { Bath, Beakers, Ingredient, Name, Pipette, Trial }
 
 pub const max_factor = 1_000_000
 
@@ -19,8 +19,8 @@ pub data Dilution { solution: Solution, parent: Solution, mix: Mix, batches: Siz
 
 pub data Dose { solution: Solution, transfers: List<Transfer> }
 
-// The doses are in the order of the bath's recipe.
-pub data Filling { doses: List<Dose>, water: List<Transfer> }
+// Each of the beakers gets these doses and this water. The doses are in the order of the recipe.
+pub data Filling { doses: List<Dose>, water: List<Transfer>, beakers: Beakers }
 
 // Why a bath can't be made.
 pub type Problem =
@@ -77,9 +77,10 @@ pub spec fn follows_the_rules(trial: Trial, draft: Draft) -> Bool {
     }
 }
 
-// Each ingredient of the recipe has its dose, and the bath is exactly full.
+// Each ingredient of the recipe has its dose, and every beaker is exactly full.
 pub spec fn fills_the_bath(trial: Trial, made: [Dilution], bath: Bath, filling: Filling) -> Bool {
-  filling.doses.size == bath.recipe.size
+  filling.beakers == bath.beakers
+    and filling.doses.size == bath.recipe.size
     and every at in 0..filling.doses.size {
       is_dose_of(trial, made, bath, bath.recipe[at], filling.doses[at])
     }
@@ -140,7 +141,9 @@ pub spec fn uses_in_dilutions(dilutions: [Dilution], solution: Solution) -> Int 
 
 pub spec fn uses_in_bath(outcome: Outcome, solution: Solution) -> Int {
   :made(filling) = outcome else return 0
-  filling.doses.sum(dose => if dose.solution == solution { volume_of(dose.transfers) } else { 0 })
+  in_one_beaker =
+    filling.doses.sum(dose => if dose.solution == solution { volume_of(dose.transfers) } else { 0 })
+  filling.beakers * in_one_beaker
 }
 
 pub spec fn is_at_hand(trial: Trial, made: [Dilution], solution: Solution) -> Bool {
@@ -201,7 +204,7 @@ proof fn exact_enough_is_close(
   prove is_allowed(error.rounding.abs(), trial.settings.allowed_for(ingredient.kind()))
 }
 
-// Returns how many microliters of the solution go into baths and further dilutions.
+// Returns how many microliters of the solution go into beakers and further dilutions.
 pub fn Draft.drawn_from(self, solution: Solution) -> Int {
   claim result == all_uses(self, solution)
 
@@ -220,7 +223,8 @@ fn Outcome.drawn_from(self, solution: Solution) -> Int {
   claim result == uses_in_bath(self, solution)
 
   :made(filling) = self else return 0
-  filling.doses.sum(dose => if dose.solution == solution { total(dose.transfers) } else { 0 })
+  filling.beakers
+    * filling.doses.sum(dose => if dose.solution == solution { total(dose.transfers) } else { 0 })
 }
 
 fn are_refusals_needed(bench: Bench, outcomes: [Outcome]) -> Bool {
@@ -256,7 +260,7 @@ fn is_sound(trial: Trial, draft: Draft) -> Bool {
 fn is_sound_filling(trial: Trial, made: [Dilution], bath: Bath, filling: Filling) -> Bool {
   claim result == fills_the_bath(trial, made, bath, filling)
 
-  if filling.doses.size != bath.recipe.size { return false }
+  if filling.beakers != bath.beakers or filling.doses.size != bath.recipe.size { return false }
   for at, dose in filling.doses {
     if not exists(trial, made, dose.solution) { return false }
     if trial.stocks[dose.solution.stock].name != bath.recipe[at].name { return false }

@@ -18,6 +18,7 @@ fn filling() -> Filling {
   Filling {
     doses: [Dose { solution: hundredth, transfers: once(1, 8000) }],
     water: once(2, 92_000),
+    beakers: 1,
   }
 }
 
@@ -53,7 +54,7 @@ test "a bath that's short or overfull is refused" {
 
 test "a missing bath, a missing dye or the wrong dye is refused" {
   expect not is_accepted(Draft { ..by_hand(), outcomes: [] })
-  expect not is_accepted(by_hand(Filling { doses: [], water: once(2, 100_000) }))
+  expect not is_accepted(by_hand(Filling { doses: [], water: once(2, 100_000), beakers: 1 }))
 
   var wrong = filling()
   wrong.doses[0].solution = Solution { stock: 1 }
@@ -70,6 +71,19 @@ test "a dilution that would run out is refused" {
   expect not is_accepted(draft)
   draft.dilutions[1].batches = 8
   expect is_accepted(draft)
+}
+
+test "a plan has to fill every beaker, and to have enough of a dilution for them all" {
+  var trial = one_bath(), draft = by_hand(Filling { ..filling(), beakers: 3 })
+  trial.baths[0].beakers = 3
+  expect not is_accepted(by_hand(), trial)
+
+  // The beakers take 24 mL, and each batch is 10 mL.
+  draft.dilutions[1].batches = 2
+  expect not is_accepted(draft, trial)
+  draft.dilutions[1].batches = 3
+  expect is_accepted(draft, trial) and not is_accepted(draft, one_bath())
+  expect [stock, tenth, hundredth].map(each => draft.drawn_from(each)) == [1000, 3000, 24_000]
 }
 
 test "a dilution that's made too late, twice or not at all is refused" {
@@ -104,7 +118,7 @@ test "a dose that's doubled, halved or empty is refused, even if the water makes
   (transfers, water) =
     each((once(2, 16_000), 84_000), (once(1, 4000), 96_000), (List<Transfer>(), 100_000))
   doses: List<Dose> = [Dose { solution: hundredth, transfers }]
-  var draft = by_hand(Filling { doses, water: once(2, water) }), trial = one_bath()
+  var draft = by_hand(Filling { doses, water: once(2, water), beakers: 1 }), trial = one_bath()
 
   // A second bath draws from the dilution, so that only the dose is at fault.
   trial.baths.push(trial.baths[0])

@@ -61,14 +61,15 @@ fn propose(bench: Bench) -> Draft {
     }
 
     filling = demand.fill(picks, rack)
+    in_all_beakers = picks.repeat(demand.bath.beakers)
     prove every solution: Solution {
-      uses_in_bath(:made(filling), solution) == uses_in_doses(picks, solution)
+      uses_in_bath(:made(filling), solution) == uses_in_doses(in_all_beakers, solution)
     } by {
       draws_as_picked(trial, filling.doses, picks, solution)
     }
 
     outcomes.push(:made(filling))
-    doses.extend(picks)
+    doses.append(in_all_beakers)
   }
 
   dilutions = diluting.of_all_stocks(bench, shelf, doses)
@@ -182,7 +183,8 @@ fn Search.cost(self, name: Str, shelf: Shelf) -> F64? {
   doses.sum(dose => dose.cost) + mixing_stroke_cost * F64(work)
 }
 
-// Returns none if one of those baths can't be made. The other baths aren't affected.
+// Returns the doses of every beaker, or none if one of those baths can't be made. The other baths
+// aren't affected.
 fn Search.doses_in_baths_with(self, name: Str, shelf: Shelf) -> List<Choice>? {
   proved require @is_variant(name, shelf)
 
@@ -193,7 +195,9 @@ fn Search.doses_in_baths_with(self, name: Str, shelf: Shelf) -> List<Choice>? {
 
   var doses = List<Choice>()
   for demand in @demands {
-    if demand.needs(name) { doses.append(try demand.pick(shelf, @bench.rack)) }
+    if not demand.needs(name) { continue }
+    picks = try demand.pick(shelf, @bench.rack)
+    doses.append(picks.repeat(demand.bath.beakers))
   }
 
   doses

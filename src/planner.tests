@@ -392,6 +392,50 @@ test "the same holds with auxiliaries" (seed: u64) {
   check_plan(trial)
 }
 
+// The example uses 44.6 mL of Rot 1:200, and 35 mL of that is for Rosé.
+test "a dilution is made for all the beakers, in several batches if need be" {
+  var trial = example.trial()
+  trial.baths[1].beakers = 6
+  draft = make_plan(trial).draft
+  rot = draft.dilutions[1]
+  expect draft.drawn_from(rot.solution) == 44_600 + 5 * 35_000
+  expect rot.batches == 2 and rot.mix.size == 200_000
+  check_plan(trial)
+}
+
+// Returns the trial as it had to be entered before there were beakers.
+fn as_copies(trial: Trial) -> Trial {
+  baths = trial.baths.flat_map(bath => List.filled(bath.beakers, Bath { ..bath, beakers: 1 }))
+  Trial { ..trial, baths }
+}
+
+test "beakers get the doses, dilutions and stocks that as many copies of the bath do" (seed: u64) {
+  set_time_limit(120s)
+  var rng = random.new(seed)
+  var trial = reactive(List.filled_by(3, _ => drawn_reactive_bath(edit rng)))
+  for edit bath in trial.baths { bath.beakers = 1 + rng.below(6) }
+  trial.settings.largest_batch = Milliliters(10 + rng.below(241))
+
+  (draft, of_copies) = (make_plan(trial).draft, make_plan(as_copies(trial)).draft)
+  expect draft.dilutions == of_copies.dilutions
+  for stock in 0..trial.stocks.size {
+    expect draft.drawn_from(Solution { stock }) == of_copies.drawn_from(Solution { stock })
+  }
+
+  var by_beaker = List<Outcome>()
+  for at, outcome in draft.outcomes {
+    of_one: Outcome = if outcome is :made(filling) {
+      :made(Filling { ..filling, beakers: 1 })
+    } else {
+      outcome
+    }
+
+    by_beaker.grow_by(trial.baths[at].beakers, of_one)
+  }
+
+  expect by_beaker == of_copies.outcomes
+}
+
 // Plans one dose of this many microliters of stock, with batches too small for any dilution.
 fn verdict_on(dose: Int, room: Int, allowed: ErrorPercent, fabric: Int, strength: Int) -> Text {
   var trial = allowing(allowed, shades([Percent.units(100 * dose * strength / fabric)]))

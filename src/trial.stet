@@ -11,6 +11,7 @@ pub type GramsPerLiter = Decimal(4) where 0.0001 <= it <= 1000
 pub type Percent = Decimal(6) where 0.000001 <= it <= 100
 pub type ErrorPercent = Decimal(2) where 0.01 <= it <= 50
 pub type Ratio = Decimal(1) where 1 <= it <= 200  // in mL of bath for each gram of fabric
+pub type Beakers = Int where 1 <= it <= 6
 
 pub const max_minutes = 600
 
@@ -76,13 +77,15 @@ pub fn Ingredient.kind(self) -> Kind {
   }
 }
 
-// A bath with no ingredients is a blank, for comparison. The form puts a recipe's dyes first.
+// A bath with no ingredients is a blank, for comparison. The form puts a recipe's dyes first. The
+// fabric, the volume and the recipe are those of one beaker.
 pub data Bath {
   name: Name,
   fabric: Grams,
   volume: Milliliters,
   recipe: List<Ingredient>,
   ratio: Ratio? = none,  // the liquor ratio, if the volume was given as one
+  beakers: Beakers = 1,
 } where keeps_ratio(fabric, volume, ratio), "the volume has to be the weight times the ratio"
 
 fn keeps_ratio(fabric: Grams, volume: Milliliters, ratio: Ratio?) -> Bool {

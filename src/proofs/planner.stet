@@ -9,7 +9,8 @@ spec fn is_filled_from(
   choices: [Choice],
   filling: Filling,
 ) -> Bool {
-  filling.doses.size == bath.recipe.size
+  filling.beakers == bath.beakers
+    and filling.doses.size == bath.recipe.size
     and every at, dose in filling.doses {
       any choice in choices {
         is_choice(trial, bath, bath.recipe[at], shelf, choice) and carries_out(trial, dose, choice)
