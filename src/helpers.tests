@@ -1,6 +1,8 @@
 // Small trials for the tests, with the example's stocks and pipettes.
 import ./example
-import ./trial { Bath, GramsPerLiter, Ingredient, Milliliters, Name, Percent, Stock, Trial }
+import ./trial {
+  Bath, Beakers, GramsPerLiter, Ingredient, Milliliters, Name, Percent, Stock, Trial,
+}
 
 // With 5 g of fabric, 1 % of Gelb or Rot is 5 mL of its stock.
 pub fn bath_of(dyes: [(Name, Percent)], volume: Milliliters = 100, name: Name = "A") -> Bath {
@@ -46,3 +48,10 @@ pub fn reactive(baths: [Bath]) -> Trial {
 pub fn bath_a() -> Bath {
   with_auxiliaries(Bath { ..bath_of([("Rot", 2)]), ratio: 20 }, [("Salz", 50), ("Soda", 20)])
 }
+
+// 4 % Rot in 100 mL, with soda.
+pub fn bath_b() -> Bath {
+  with_auxiliaries(bath_of([("Rot", 4)], name: "B"), [("Soda", 10)])
+}
+
+pub fn in_beakers(beakers: Beakers, bath: Bath) -> Bath { Bath { ..bath, beakers } }

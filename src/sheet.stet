@@ -5,7 +5,7 @@ import ./accuracy
 import ./measure { Transfer }
 import ./plan { Dilution, Dose, Filling, Plan, Solution }
 import ./schedule
-import ./trial { Bath, Minutes }
+import ./trial { Bath, Beakers, Minutes }
 import ./wording { label, milliliters, number }
 
 // Paragraphs are wrapped to fit both a page and the screen.
@@ -13,6 +13,9 @@ const width = 74.0
 
 pub type Kind = heading | subheading | warning | plain
 pub data Line { kind: Kind, text: Text }
+
+// A row that's ticked off once for each beaker that gets it.
+data Step { beakers: Beakers, cells: List<Text> }
 
 pub type Sheet { pub readonly lines: List<Line>, sections: Int }
 
@@ -132,17 +135,20 @@ fn Sheet.add_baths(edit self, plan: Plan) {
 // The water goes first, so that a small dose isn't left on the wall of an empty beaker.
 fn Sheet.add_bath(edit self, plan: Plan, bath: Bath, filling: Filling) {
   var size = "{number(bath.fabric)} g in {milliliters(bath.volume.units)}"
+  if bath.beakers > 1 { size = "{bath.beakers} beakers, each {size}" }
   if bath.ratio is some(ratio) { size.add(", liquor ratio {wording.ratio(ratio)}") }
   error = wording.percent(accuracy.bath_error(plan, bath, filling))
   @add_gap()
   @add(:subheading, "{bath.name}: {size}, expected error {error}")
 
-  doses = schedule.doses_at(plan.trial.stocks, filling, 0).flat_map(dose => dose_steps(plan, dose))
-  @add_steps(steps(plan, "Water", filling.water) + doses)
+  water = steps(plan, "Water", filling.water, bath.beakers)
+  doses = schedule.doses_at(plan.trial.stocks, filling, 0)
+  @add_steps(water + doses.flat_map(dose => dose_steps(plan, dose, bath.beakers)))
 
   at_start = schedule.starting_volume(plan.trial.stocks, filling)
   if at_start < bath.volume.units {
-    @add(:plain, "It holds {milliliters(at_start)} at the start, and gets the rest later.")
+    subject = if bath.beakers > 1 { "Each" } else { "It" }
+    @add(:plain, "{subject} holds {milliliters(at_start)} at the start, and gets the rest later.")
   }
 }
 
@@ -154,11 +160,13 @@ fn Sheet.add_later_additions(edit self, plan: Plan) {
 }
 
 fn Sheet.add_additions_at(edit self, plan: Plan, minutes: Minutes) {
-  var rows = List<List<Text>>()
+  var rows = List<Step>()
   for at, bath in plan.trial.baths {
     :made(filling) = plan.draft.outcomes[at] else continue
     for dose in schedule.doses_at(plan.trial.stocks, filling, minutes) {
-      rows.append(dose_steps(plan, dose).map(step => [Text(bath.name)] + step))
+      for step in dose_steps(plan, dose, bath.beakers) {
+        rows.push(Step { ..step, cells: [Text(bath.name)] + step.cells })
+      }
     }
   }
 
@@ -167,26 +175,29 @@ fn Sheet.add_additions_at(edit self, plan: Plan, minutes: Minutes) {
   @add_steps(rows, [:left, :left, :right])
 }
 
-// Each row gets a tick box.
-fn Sheet.add_steps(
-  edit self,
-  take rows: List<List<Text>>,
-  alignments: [unicode.Align] = [:left, :right],
-) {
-  for edit row in rows { row[0] = "[ ] {row[0]}" }
-  @add_table(rows, alignments)
+// A step with fewer tick boxes than another is padded, so that their cells line up.
+fn Sheet.add_steps(edit self, rows: [Step], alignments: [unicode.Align] = [:left, :right]) {
+  most = rows.map(step => step.beakers).max() else return
+  boxed = rows.map(step => [tick_boxes(step.beakers, most) + step.cells[0]] + step.cells[1..])
+  @add_table(boxed, alignments)
 }
 
-fn dose_steps(plan: Plan, dose: Dose) -> List<List<Text>> {
-  steps(plan, label(plan, dose.solution), dose.transfers)
+fn tick_boxes(count: Beakers, most: Beakers) -> Text {
+  require count <= most
+
+  "[ ] ".repeat(count) + "    ".repeat(most - count)
 }
 
-fn steps(plan: Plan, liquid: Str, transfers: [Transfer]) -> List<List<Text>> {
+fn dose_steps(plan: Plan, dose: Dose, beakers: Beakers) -> List<Step> {
+  steps(plan, label(plan, dose.solution), dose.transfers, beakers)
+}
+
+fn steps(plan: Plan, liquid: Str, transfers: [Transfer], beakers: Beakers = 1) -> List<Step> {
   transfers.map(transfer => {
     times = if transfer.times > 1 { "{transfer.times} × " } else { "" }
     pipette = plan.trial.pipettes[transfer.pipette]
-    row: List<Text> = [liquid, "{times}{milliliters(transfer.volume)}", "with {pipette.name}"]
-    row
+    volume = "{times}{milliliters(transfer.volume)}"
+    Step { beakers, cells: [liquid, volume, "with {pipette.name}"] }
   })
 }
 

@@ -1,4 +1,6 @@
-import ./helpers { bath_a, bath_of, hellgrau, reactive, trade_dyes, trial_of, with_auxiliaries }
+import ./helpers {
+  bath_a, bath_b, bath_of, hellgrau, in_beakers, reactive, trade_dyes, trial_of, with_auxiliaries,
+}
 import ./planner
 import ./trial { Name, Stock, Trial }
 
@@ -87,6 +89,7 @@ test "no line breaks between a number and its unit, however long the names" {
   trial.baths.push(bath_of([(dye, 30)], name: "{padding} too large"))
   trial.baths.push(bath_of([], volume: 100.001, name: "{padding} odd volume"))
   trial.settings.allowed_error = each(2, 0.1)
+  trial.baths[0].beakers = each(1, 3)
 
   for line in sheet_for(trial).lines() {
     first_word = line.trim().cut(' ').0.trim_chars(ascii_set(".,:)"))
@@ -212,4 +215,97 @@ test "a bath that's all added later starts empty" {
 test "an auxiliary that no recipe has leaves the sheet as it was" {
   trial = reactive([bath_of([("Rot", 0.002)])])
   expect sheet_for(trial) == sheet_for(Trial { ..trial, stocks: trial.stocks[..1] })
+}
+
+test "a bath in three beakers has one beaker's steps with three boxes, and stocks for all" {
+  expected = """
+    DYE TRIAL PIPETTING SHEET
+    1 of 1 bath planned, with 0 dilutions. The allowed error is 2 % for dyes
+    and 5 % for auxiliaries.
+
+    1. SET OUT THE STOCKS
+
+      [ ] Rot 10 g/L    30 mL  will be drawn
+      [ ] Salz 200 g/L  75 mL  will be drawn
+      [ ] Soda 100 g/L  60 mL  will be drawn
+
+    2. FILL THE BATHS
+
+    A: 3 beakers, each 5 g in 100 mL, liquor ratio 1:20, expected error 0.50 %
+      [ ] [ ] [ ] Water         45 mL  with Dispenser
+      [ ] [ ] [ ] Salz 200 g/L  25 mL  with Dispenser
+      [ ] [ ] [ ] Rot 10 g/L    10 mL  with Glass 10
+    Each holds 80 mL at the start, and gets the rest later.
+
+    3. MAKE THE LATER ADDITIONS
+
+    After 30 minutes
+      [ ] [ ] [ ] A  Soda 100 g/L  20 mL  with Dispenser
+
+    4. WHERE THE ERRORS COME FROM
+
+      Bath  Ingredient  Recipe  As stock  Rounding  Pipettes
+      A     Rot            2 %     10 mL    0.00 %   ±0.50 %
+            Salz        50 g/L     25 mL    0.00 %   ±1.20 %
+            Soda        20 g/L     20 mL    0.00 %   ±1.50 %
+
+    A bath's expected error is the rounding plus the pipettes' share, for its
+    worst dye.
+
+    """
+  expect sheet_for(reactive([in_beakers(3, bath_a())])) == expected
+}
+
+test "later additions line up where baths have different numbers of boxes" {
+  expected = """
+    B: 5 g in 100 mL, expected error 0.50 %
+      [ ] Water           70 mL  with Dispenser
+      [ ] Rot 10 g/L  2 × 10 mL  with Glass 10
+    It holds 90 mL at the start, and gets the rest later.
+
+    3. MAKE THE LATER ADDITIONS
+
+    After 30 minutes
+      [ ] [ ] [ ] A  Soda 100 g/L  20 mL  with Dispenser
+      [ ]         B  Soda 100 g/L  10 mL  with Glass 10
+
+    """
+  expect sheet_for(reactive([in_beakers(3, bath_a()), bath_b()])).contains(expected)
+}
+
+test "a step of two strokes still has one box for each beaker" {
+  expected = """
+    B: 2 beakers, each 5 g in 100 mL, expected error 0.50 %
+      [ ] [ ] Water           70 mL  with Dispenser
+      [ ] [ ] Rot 10 g/L  2 × 10 mL  with Glass 10
+    Each holds 90 mL at the start, and gets the rest later.
+    """
+  expect sheet_for(reactive([in_beakers(3, bath_a()), in_beakers(2, bath_b())])).contains(expected)
+}
+
+test "a bath that isn't made is named once, with one beaker's figures, and draws nothing" {
+  sized = Bath { ..bath_of([("Rot", 4)], volume: 50, name: "C"), ratio: 10 }
+  bath = with_auxiliaries(sized, [("Salz", 80), ("Soda", 30)])
+  sheet = sheet_for(reactive([bath_a(), in_beakers(4, bath)]))
+  expect sheet.count("NOT MADE: C.") == 1 and sheet.contains("1 of 2 baths planned")
+  expect sheet.replace("\n", " ").contains("they take 55 mL, and the bath holds 50 mL.")
+  expect sheet.cut_text("1. SET OUT").1 == sheet_for(reactive([bath_a()])).cut_text("1. SET OUT").1
+}
+
+test "a blank in six beakers has one step, with six boxes" {
+  expected = """
+    A: 6 beakers, each 5 g in 100 mL, expected error 0.00 %
+      [ ] [ ] [ ] [ ] [ ] [ ] Water  100 mL  with Dispenser
+
+    """
+  expect sheet_for(reactive([in_beakers(6, bath_of([]))])).ends_with(expected)
+}
+
+test "a dilution is made for all the beakers, and its own steps have one box" {
+  expected = """
+    D1 Rot 1:100 (0.1 g/L): make 100 mL, use 4 mL
+      [ ] Water       99 mL  with Dispenser
+      [ ] Rot 10 g/L   1 mL  with P1000
+    """
+  expect sheet_for(trial_of([in_beakers(4, bath_of([("Rot", 0.002)]))])).contains(expected)
 }
