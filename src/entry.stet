@@ -1,8 +1,8 @@
 // One item of a trial as it's being typed, and reading it back.
 import unicode
 import ./trial {
-  Amount, Bath, ErrorPercent, Grams, GramsPerLiter, Ingredient, Kind, Milliliters, Minutes, Name,
-  Percent, Pipette, Ratio, Settings, SpareMilliliters, Stock, Tolerance, Trial,
+  Amount, Bath, Beakers, ErrorPercent, Grams, GramsPerLiter, Ingredient, Kind, Milliliters, Minutes,
+  Name, Percent, Pipette, Ratio, Settings, SpareMilliliters, Stock, Tolerance, Trial,
 }
 import ./wording { number }
 
@@ -16,8 +16,10 @@ pub data Entry { subject: Subject, replaces: Size?, fields: List<Field> }
 
 pub data Mistake { field: Size, message: Text }
 
+const beakers_field = 3
+
 // A bath's fields end with one for each dye and then each auxiliary, whose label is its name.
-const first_ingredient_field = 3
+const first_ingredient_field = 4
 
 // A stock's tick box, which makes it an auxiliary.
 const kind_field = 2
@@ -29,6 +31,7 @@ pub fn Entry.blank(trial: Trial, subject: Subject) -> Entry {
   if subject is :bath and trial.baths.last() is some(last) {
     entry.fields[1].text = number(last.fabric)
     entry.fields[2].text = volume_text(last)
+    entry.fields[beakers_field].text = "{last.beakers}"
   }
 
   entry
@@ -51,6 +54,7 @@ fn empty_fields(trial: Trial, subject: Subject) -> List<Field> {
         Field { label: "Name" },
         Field { label: "Fabric", unit: "g" },
         Field { label: "Bath volume", unit: "mL or 1:n" },
+        Field { label: "Beakers", unit: "1 to 6" },
       ]
       dyes = trial.dyes().map(name => Field { label: name, unit: "% of fabric" })
       size + dyes + trial.auxiliaries().map(name => Field { label: name, unit: "g/L of bath" })
@@ -81,7 +85,7 @@ fn texts_of(trial: Trial, subject: Subject, index: Size) -> List<Text> {
   match subject {
     :bath => {
       bath = trial.baths[index]
-      size: List<Text> = [bath.name, number(bath.fabric), volume_text(bath)]
+      size: List<Text> = [bath.name, number(bath.fabric), volume_text(bath), "{bath.beakers}"]
       size + trial.ingredient_names().map(name => {
         if bath.recipe.first_where(ingredient => ingredient.name == name) is some(found) {
           wording.figure(found.amount)
@@ -155,6 +159,11 @@ fn Entry.bath(self, baths: [Bath], auxiliaries: [Name]) -> Bath {
         some(ratio) => @says_ratio(2, ratio)
         none => @says<ThreePlaces>(2, result.volume.units)
       }
+      and if @digits(beakers_field).is_empty() {
+        result.beakers == 1
+      } else {
+        @says<NoPlaces>(beakers_field, result.beakers)
+      }
       and every at in first_ingredient_field..@fields.size {
         @is_kept(at, auxiliaries.has(@fields[at].label), result.recipe)
       }
@@ -164,7 +173,7 @@ fn Entry.bath(self, baths: [Bath], auxiliaries: [Name]) -> Bath {
   fabric = Grams.units(@amount<FourPlaces>(1, 0.0001, 5000))
   ratio = @ratio(2)
   volume = if ratio is some(typed) { volume_for(fabric, typed) } else { @vessel(2) }
-  var bath = Bath { name, fabric, volume, recipe: [], ratio }
+  var bath = Bath { name, fabric, volume, recipe: [], ratio, beakers: @beakers() }
   for at in first_ingredient_field..@fields.size {
     label = Name(@fields[at].label)
     amount = @ingredient_amount(at, auxiliaries.has(label)) else continue
@@ -172,6 +181,10 @@ fn Entry.bath(self, baths: [Bath], auxiliaries: [Name]) -> Bath {
   }
 
   bath
+}
+
+fn Entry.beakers(self) -> Beakers {
+  if @digits(beakers_field).is_empty() { 1 } else { @amount<NoPlaces>(beakers_field, 1, 6) }
 }
 
 // Returns none for an ingredient that's left out.

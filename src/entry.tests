@@ -12,13 +12,13 @@ fn added(subject: Subject, texts: [Str]) -> Trial {
 }
 
 test "a bath is read with commas or points, and leaves out blank and zero dyes" {
-  trial = added(:bath, [" Türkis ", "5,0", "100", "0,250", "", "0"])
+  trial = added(:bath, [" Türkis ", "5,0", "100", "", "0,250", "", "0"])
   expect trial.baths.last() == bath_of([("Gelb", 0.25)], name: "Türkis")
 }
 
 test "a new bath starts with the size of the last" {
   expect Entry.blank(example.trial(), :bath).fields.map(field => field.text)
-    == ["", "5", "100", "", "", ""]
+    == ["", "5", "100", "1", "", "", ""]
 }
 
 test "an item that's opened and saved is unchanged" {
@@ -34,8 +34,8 @@ test "a mistake names its field" {
     ..,
   }
 
-  expect added(:bath, ["A", "5", "100", "1", "0.0000001"]) fails Mistake {
-    field: 4,
+  expect added(:bath, ["A", "5", "100", "", "1", "0.0000001"]) fails Mistake {
+    field: 5,
     message: "Rot needs a number from 0 to 100, with up to 6 decimals.",
   }
 }
@@ -246,6 +246,24 @@ test "any ratio is kept for editing and for the next bath" (fabric: Grams, ratio
     == Bath { ..trial.baths[6], name: "B" }
 }
 
+fn beakers_of(text: Str) -> Beakers { added(:bath, ["A", "5", "100", text]).baths[6].beakers }
+
+test "beakers are a whole number from 1 to 6, and a blank means 1" {
+  expect ["", " ", "1", " 3 ", "2,0", "6"].map(beakers_of) == [1, 1, 1, 3, 2, 6]
+  expect beakers_of(each("0", "7", "-1", "2.5", "two", "1e-400", "2 3")) fails Mistake {
+    field: beakers_field,
+    message: "Beakers needs a number from 1 to 6, with no decimals.",
+  }
+}
+
+test "any number of beakers is kept for editing and for the next bath" {
+  beakers = each(1..=6)
+  trial = added(:bath, ["A", "5", "100", "{beakers}"])
+  expect Entry.of(trial, :bath, 6).fields[beakers_field].text == "{beakers}"
+  expect Entry.of(trial, :bath, 6).applied_to(trial) == trial
+  expect typed(Entry.blank(trial, :bath), ["B"], trial).baths[7].beakers == beakers
+}
+
 fn of_kind(kind: Kind, take entry: Entry) -> Entry {
   entry.fields[kind_field].is_ticked = kind is :auxiliary
   entry
@@ -255,21 +273,22 @@ test "auxiliaries come after the dyes, in g/L, and a blank or a true zero leaves
   var trial = reactive([])
   trial.stocks.swap(0, 1)
   entry = Entry.blank(trial, :bath)
-  expect entry.fields[3..5].map(field => "{field.label} in {field.unit}")
+  expect entry.fields[4..6].map(field => "{field.label} in {field.unit}")
     == ["Rot in % of fabric", "Salz in g/L of bath"]
-  expect typed(entry, ["A", "5", "1:20", "2", "50", "20,0", "", "0,000"], trial).baths == [bath_a()]
+  expect typed(entry, ["A", "5", "1:20", "", "2", "50", "20,0", "", "0,000"], trial).baths
+    == [bath_a()]
 }
 
 test "an auxiliary is from 0.0001 to 1000 g/L, with up to four decimals" {
   (trial, entry) = (reactive([]), Entry.blank(reactive([]), :bath))
-  expect typed(entry, ["A", "5", "100", "", "0.0001", "1000"], trial).baths
+  expect typed(entry, ["A", "5", "100", "", "", "0.0001", "1000"], trial).baths
     == [with_auxiliaries(bath_of([]), [("Salz", 0.0001), ("Soda", 1000)])]
   expect typed(
     entry,
-    ["A", "5", "100", "", each("0.00001", "1001", "1e-400", "-1")],
+    ["A", "5", "100", "", "", each("0.00001", "1001", "1e-400", "-1")],
     trial,
   ) fails Mistake {
-    field: 4,
+    field: 5,
     message: "Salz needs a number from 0 to 1000, with up to 4 decimals.",
   }
 }

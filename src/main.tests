@@ -6,7 +6,7 @@ import server/scenarios {
 }
 import ./app { Document }
 import ./example
-import ./helpers { bath_a, bath_of, reactive, trial_of }
+import ./helpers { bath_a, bath_of, in_beakers, reactive, trial_of }
 import ./trial { Bath }
 
 const trial_file = "t/trial.json"
@@ -60,7 +60,7 @@ test "a liquor ratio follows the weight, is saved, and comes back with undo" wit
   scenarios.run(main, autostart: false, () => {
     write_file(trial_file, json.encode(reactive([])))
     form = start()
-    press(form, "aA\t5\t1:20\t2\t50\t20\r", "(1:20) 100 mL")
+    press(form, "aA\t5\t1:20\t\t2\t50\t20\r", "(1:20) 100 mL")
     expect shows_all(form, ["0.50 %", "10 mL", "25 mL", "20 mL"])
     press(form, "e\t.03\r", "(1:20) 100.6 mL")
     expect shows_all(form, ["10.06 mL", "25.15 mL", "20.12 mL"])
@@ -74,6 +74,24 @@ test "a liquor ratio follows the weight, is saved, and comes back with undo" wit
     press(again, "u", "(1:20) 100.6 mL")
     quit(again)
     expect saved_trial() == reactive([Bath { ..bath_a(), fabric: 5.03, volume: 100.6 }])
+  })
+}
+
+test "the number of beakers is saved, and so is the one that undo brings back" with scenarios {
+  scenarios.run(main, autostart: false, () => {
+    write_file(trial_file, json.encode(reactive([])))
+    form = start()
+    press(form, "aA\t5\t1:20\t3\t2\t50\t20\r", "3 × 5 g")
+    press(form, "e\t\t\t\x156\r", "6 × 5 g")
+    wait(1s)
+    expect saved_trial() == reactive([in_beakers(6, bath_a())])
+    press(form, "u", "3 × 5 g")
+    quit(form)
+
+    again = start()
+    press(again, "e", "Beakers      3")
+    expect saved_trial() == reactive([in_beakers(3, bath_a())])
+    expect read_file(sheet_file) is some(sheet) and sheet.contains("A: 3 beakers, each 5 g")
   })
 }
 
@@ -217,6 +235,8 @@ test "a file that isn't a valid trial is left alone" with scenarios {
       Text("shopping list"),
       valid.replace("Marine", "Oliv"),
       valid.replace(`"step":0.100`, `"step":0.300`),
+      valid.replace(`"beakers":1`, `"beakers":0`),
+      valid.replace(`"beakers":1`, `"beakers":7`),
       valid.replace(`"spare"`, `"spar"`),
       valid.replace(`"volume":100.000`, `"volume":100.000,"ratio":10`),
     )

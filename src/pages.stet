@@ -70,10 +70,11 @@ fn baths(edit app: App) {
 fn bath_cells(plan: Plan, row: Size) -> List<Cell> {
   bath = plan.trial.baths[row]
   recipe = bath.recipe.map(wording.listed)
+  beakers = if bath.beakers > 1 { "{bath.beakers} × " } else { "" }
   ratio = if bath.ratio is some(given) { "({wording.ratio(given)}) " } else { "" }
   [
     Cell { text: bath.name },
-    Cell { text: "{number(bath.fabric)} g" },
+    Cell { text: "{beakers}{number(bath.fabric)} g" },
     Cell { text: ratio + milliliters(bath.volume.units) },
     Cell { text: if recipe.is_empty() { "no dye" } else { recipe.join(", ") } },
     match plan.draft.outcomes[row] {

@@ -1,7 +1,9 @@
 // A Session runs the view with no terminal.
 import random
 import ./example
-import ./helpers { bath_a, bath_of, hellgrau, reactive, trade_dyes, trial_of, with_auxiliaries }
+import ./helpers {
+  bath_a, bath_b, bath_of, hellgrau, in_beakers, reactive, trade_dyes, trial_of, with_auxiliaries,
+}
 import ./plan { Plan, Solution }
 import ./trial { Bath, GramsPerLiter, Name, Percent, Pipette, Stock, Trial }
 
@@ -66,7 +68,7 @@ test "each page can be drawn at any size" (columns: u8, rows: u8) {
 test "a trial is typed in from nothing" {
   var screen = open(Trial {})
   _ = screen.after("2aRot\t10\r")
-  expect screen.after("1aRosé\t5\t100\t0,002\r").contains("no pipettes")
+  expect screen.after("1aRosé\t5\t100\t\t0,002\r").contains("no pipettes")
   _ = screen.after("3aFine\t0,1\t1\t0,01\t0,006\raWater{down}10{down}100{down}1{down}0.3\r")
   expect screen.after("5").contains("1 of 1 bath planned, with 1 dilution")
   expect screen.app.trial().baths == [bath_of([("Rot", 0.002)], name: "Rosé")]
@@ -74,7 +76,7 @@ test "a trial is typed in from nothing" {
 
 test "a mistake keeps the dialog open, at the field to correct" {
   var screen = open()
-  expect screen.after("aNeu\tx\t\t1\r").contains("Fabric needs a number")
+  expect screen.after("aNeu\tx\t\t\t1\r").contains("Fabric needs a number")
   expect screen.after("\x7f\r").contains("7 of 7 baths") and screen.app.selected == 6
 }
 
@@ -117,7 +119,7 @@ test "with many dyes, the dialog scrolls to the field that's being typed" {
 
   var screen = open(trial)
   _ = screen.after("aNeu")
-  expect screen.after("\t".repeat(45) + "7,77").contains("7,77")
+  expect screen.after("\t".repeat(46) + "7,77").contains("7,77")
   expect screen.after("x\r").contains("Dye 40 needs a number")
 }
 
@@ -304,8 +306,8 @@ test "from 80 by 24 up, each dye is shown or counted, under its bath's row" (see
 
 test "a percentage that's too small for a float is refused, and only a zero leaves a dye out" {
   var screen = open()
-  expect screen.after("aNeu\t\t\t1\t1e-400\t\r").contains("Rot needs a number")
-  expect screen.session.focused_name() == field_name(4) and screen.app.trial() == example.trial()
+  expect screen.after("aNeu\t\t\t\t1\t1e-400\t\r").contains("Rot needs a number")
+  expect screen.session.focused_name() == field_name(5) and screen.app.trial() == example.trial()
 
   _ = screen.after("{clear}{each("0", "0,00")}\r")
   expect screen.app.trial().baths.last() == bath_of([("Gelb", 1)], name: "Neu")
@@ -313,7 +315,7 @@ test "a percentage that's too small for a float is refused, and only a zero leav
 
 test "the list, the sheet and a copy show a liquor ratio" {
   var screen = open(trial_of([]))
-  expect screen.after("aA\t5\t1:20\t\t2\r").contains("5 g (1:20) 100 mL Rot 2")
+  expect screen.after("aA\t5\t1:20\t\t\t2\r").contains("5 g (1:20) 100 mL Rot 2")
   expect screen.after("5").contains("A: 5 g in 100 mL, liquor ratio 1:20, expected error 0.50 %")
   expect screen.after("1c").contains("Bath volume  1:20")
 }
@@ -399,10 +401,59 @@ test "a wrong ratio, amount or time leaves the dialog open, and changes nothing"
   (keys, field) = each(
     ("aA\t5\t1:\r", 2),
     ("aA\t300\t1:20\r", 2),
-    ("aA\t5\t100\t\t1001\r", 4),
+    ("aA\t5\t100\t\t\t1001\r", 5),
     ("2\x1b[Be\t\t\t601\r", 3),
   )
   _ = screen.after(keys)
   expect screen.app.mistake?.field == field and screen.session.focused_name() == field_name(field)
   expect screen.app.entry is not none and screen.app.trial() == reactive([])
+}
+
+test "the list shows the beakers before the fabric, and the panel one beaker's doses" {
+  var screen = open(reactive([])), of_one = open(reactive([bath_a()]))
+  shown = screen.after("aA\t5\t1:20\t3\t2\t50\t20\r")
+  expect shown.contains("3 × 5 g (1:20) 100 mL") and shown.contains("1 of 1 bath planned")
+  expect panel_rows(shown) == panel_rows(of_one.after(""))
+  expect not of_one.after("").contains("×")
+}
+
+test "the Stocks page says what all the beakers need" {
+  var screen = open(reactive([in_beakers(3, bath_a())]))
+  expect screen.after("2").words().list().join(" ").contains("Salz auxiliary start 200 g/L 75 mL")
+}
+
+test "the widest fabric keeps its beakers at 80 columns, however far down the list" {
+  var trial = trial_of(List.filled_by(300, at => bath_of([], name: "Bath with a long name {at}")))
+  trial.baths[299] = Bath {
+    ..trial.baths[299],
+    beakers: 6,
+    fabric: 4999.9999,
+    volume: 5000,
+    ratio: 1,
+  }
+
+  var screen = open(trial)
+  expect screen.after(end).contains("6 × 4999.9999 g (1:1) 5000 mL")
+}
+
+test "a wrong number of beakers leaves the dialog open, and changes nothing" {
+  trial = reactive([in_beakers(3, bath_a())])
+  var screen = open(trial)
+  shown = screen.after("e\t\t\t{clear}{each("0", "7", "-1", "2.5", "two")}\r")
+  expect shown.contains("Beakers needs a number from 1 to 6")
+  expect screen.session.focused_name() == field_name(3)
+  expect screen.app.entry is not none and screen.app.trial() == trial
+}
+
+test "a new bath and a copy start with a number of beakers, and undo brings back the one before" {
+  var screen = open(reactive([in_beakers(3, bath_a())]))
+  expect screen.after("a").contains("Beakers      3")
+  _ = screen.after("B\t\t{clear}100\t{clear}\t4\t\t10\r")
+  expect screen.app.trial().baths[1] == bath_b()
+
+  expect screen.after("e\t\t\t{clear}2\r").contains("2 × 5 g")
+  expect screen.after("c").contains("Beakers      2")
+  _ = screen.after(escape)
+  _ = screen.after("u")
+  expect screen.app.trial().baths == [in_beakers(3, bath_a()), bath_b()]
 }
