@@ -17,18 +17,28 @@ import termios
 import time
 from fractions import Fraction
 
-STEP = re.compile(r"  \[ \] (.+?)  +(?:(\d+) × )?([\d.]+) mL  with (.+)")
+BOXES = re.compile(r"  ((?:\[ \] )+) *(.+)")
+STEP = re.compile(r"(.+?)  +(?:(\d+) × )?([\d.]+) mL  with (.+)")
 STOCK = re.compile(r"  \[ \] ((.+) ([\d.]+) g/L)  +([\d.]+) mL  will be drawn")
 DILUTION = re.compile(r"(D\d+ (.+) 1:(\d+)) \(([\d.]+) g/L\): make ([\d.]+) mL, use ([\d.]+) mL")
 BATCHES = re.compile(r"Mix this (\d+) times")
-BATH = re.compile(r"(.+): ([\d.]+) g in ([\d.]+) mL(?:, liquor ratio 1:([\d.]+))?, expected error ([\d.]+) %")
-SHORT = re.compile(r"It holds ([\d.]+) mL at the start, and gets the rest later.")
+BATH = re.compile(
+    r"(.+): (?:([2-6]) beakers, each )?([\d.]+) g in ([\d.]+) mL"
+    r"(?:, liquor ratio 1:([\d.]+))?, expected error ([\d.]+) %")
+SHORT = re.compile(r"(It|Each) holds ([\d.]+) mL at the start, and gets the rest later.")
 LATER = re.compile(r"After (\d+) minutes?")
-ADDITION = re.compile(r"  \[ \] (.+?)  +(.+)")
+ADDITION = re.compile(r"(.+?)  +(.+)")
 
 
 def exact(number):
     return Fraction(str(number))
+
+
+def ticked(lines, beakers):
+    """Returns the steps without their boxes, of which each has to have one for each beaker."""
+    matches = [BOXES.fullmatch(line) for line in lines]
+    assert all(match[1] == "[ ] " * beakers for match in matches), lines
+    return [match[2] for match in matches]
 
 
 def sheet_for(trial):
@@ -66,7 +76,7 @@ class Bottle:
 
 
 class Beaker:
-    """A bath that's being filled. `wanted` has the grams that it still lacks of each ingredient."""
+    """One beaker of a bath. `wanted` has the grams that it still lacks of each ingredient."""
 
     def __init__(self, bath):
         self.volume, self.held, self.wanted = exact(bath["volume"]), 0, {}
@@ -104,12 +114,14 @@ class Bench:
                 self.dilute(*heading.groups(), rest)
             elif heading := BATH.fullmatch(first):
                 self.fill(*heading.groups(), rest)
+            elif heading := BATH.fullmatch(" ".join(lines[:2])):  # A long heading wraps.
+                self.fill(*heading.groups(), lines[2:])
             elif heading := LATER.fullmatch(first):
                 self.add_later(int(heading[1]), rest)
 
         assert not self.baths_to_do, "a bath went missing"
         assert ("LATER ADDITIONS" in sheet) == (self.minutes > 0)
-        for beaker in self.beakers.values():
+        for beaker in itertools.chain(*self.beakers.values()):
             assert not beaker.wanted, f"{beaker.wanted} was never added"
             assert beaker.held == beaker.volume
         assert all(bottle.volume == bottle.to_leave for bottle in self.bottles.values())
@@ -131,7 +143,7 @@ class Bench:
 
     def dilute(self, label, dye, factor, strength, made, used, lines):
         batches = int(BATCHES.match(lines.pop(0))[1]) if BATCHES.match(lines[0]) else 1
-        poured = self.pour(lines, batches)
+        poured = self.pour(ticked(lines, 1), batches)
         water, water_tolerance = poured.pop("Water")
         [(source, (aliquot, tolerance))] = poured.items()
         parent, size = self.bottles[source], aliquot + water
@@ -146,24 +158,31 @@ class Bench:
             dye, true_strength, exact(made), exact(made) - exact(used),
             int(factor), math.hypot(scatter, parent.scatter))
 
-    def fill(self, name, fabric, volume, ratio, printed_error, lines):
+    def fill(self, name, count, fabric, volume, ratio, printed_error, lines):
         bath = self.baths_to_do.pop(name)
         assert self.minutes == 0 and exact(fabric) == exact(bath["fabric"])
         assert exact(volume) == exact(bath["volume"]) and exact(ratio or 0) == exact(bath.get("ratio", 0))
+        assert int(count or 1) == bath.get("beakers", 1)
 
-        beaker = self.beakers[name] = Beaker(bath)
+        beakers = self.beakers[name] = [Beaker(bath) for _ in range(int(count or 1))]
         short = SHORT.fullmatch(lines[-1])
-        worst = self.add(beaker, lines[:-1] if short else lines)
-        assert abs(worst - float(printed_error)) < 0.00501, (name, worst)
-        assert exact(short[1]) == beaker.held < beaker.volume if short else beaker.held == beaker.volume
+        assert not short or short[1] == ("Each" if count else "It")
+        for beaker in beakers:
+            worst = self.add(beaker, ticked(lines[:-1] if short else lines, len(beakers)))
+            assert abs(worst - float(printed_error)) < 0.00501, (name, worst)
+            assert exact(short[2]) == beaker.held < beaker.volume if short else beaker.held == beaker.volume
 
     def add_later(self, minutes, lines):
         assert minutes > self.minutes and lines
         self.minutes = minutes
-        steps = [ADDITION.fullmatch(line).groups() for line in lines]
-        assert steps == sorted(steps, key=lambda step: self.bath_order.index(step[0]))
-        for name, own in itertools.groupby(steps, key=lambda step: step[0]):
-            self.add(self.beakers[name], [f"  [ ] {step}" for _, step in own])
+        rows = {line: ADDITION.fullmatch(line, BOXES.fullmatch(line).start(2)) for line in lines}
+        columns = {(row.start(1), row.start(2), line.index(" mL  with")) for line, row in rows.items()}
+        assert len(columns) == 1, lines
+        assert lines == sorted(lines, key=lambda line: self.bath_order.index(rows[line][1]))
+        for name, own in itertools.groupby(lines, key=lambda line: rows[line][1]):
+            steps = [ADDITION.fullmatch(step)[2] for step in ticked(own, len(self.beakers[name]))]
+            for beaker in self.beakers[name]:
+                self.add(beaker, steps)
 
     def add(self, beaker, lines):
         """Pours what's due now into the beaker, and returns the error of the worst dye."""
@@ -241,6 +260,12 @@ def with_auxiliaries(rng, trial, count):
     return trial
 
 
+def in_beakers(rng, trial, counts):
+    for bath in trial["baths"]:
+        bath["beakers"] = rng.choice(counts)
+    return trial
+
+
 def replay(trial):
     """Returns how many baths were filled."""
     bench = Bench(trial)
@@ -280,6 +305,18 @@ def main():
     started = time.monotonic()
     filled = replay(trial)
     print(f"{filled} of 500 baths with auxiliaries took {time.monotonic() - started:.1f} s")
+    assert filled > 400
+
+    started = time.monotonic()
+    assert replay(in_beakers(rng, trial, [6])) == filled
+    print(f"the same in six beakers each took {time.monotonic() - started:.1f} s")
+
+    filled = 0
+    for _ in range(100):
+        settings = dict(allowed_error=rng.choice([1, 2, 5]), largest_batch=rng.choice([50, 250]), spare=2)
+        trial = trial_of(rng, 8, 3, rng.sample(PIPETTES, rng.randint(3, 6)), [30, 100, 120.5], settings)
+        filled += replay(in_beakers(rng, with_auxiliaries(rng, trial, 5), range(1, 7)))
+    print(f"{filled} of 800 baths filled in one to six beakers")
     assert filled > 400
 
 
