@@ -66,6 +66,7 @@ fn propose(bench: Bench) -> Draft {
       uses_in_bath(:made(filling), solution) == uses_in_doses(in_all_beakers, solution)
     } by {
       draws_as_picked(trial, filling.doses, picks, solution)
+      draws_for_each_beaker(picks, filling.beakers, solution)
     }
 
     outcomes.push(:made(filling))

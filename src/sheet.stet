@@ -185,6 +185,8 @@ fn Sheet.add_steps(edit self, rows: [Step], alignments: [unicode.Align] = [:left
 fn tick_boxes(count: Beakers, most: Beakers) -> Text {
   require count <= most
 
+  claim result.bytes.count(byte => byte == '[') == count and result.size == 4 * most
+
   "[ ] ".repeat(count) + "    ".repeat(most - count)
 }
 
