@@ -32,8 +32,5 @@ proof fn draws_as_picked(trial: Trial, doses: [Dose], picks: [Choice], solution:
 proof fn draws_for_each_beaker(picks: [Choice], beakers: Size, solution: Solution) {
   claim uses_in_doses(picks.repeat(beakers), solution) == beakers * uses_in_doses(picks, solution)
 
-  if beakers > 0 {
-    draws_for_each_beaker(picks, beakers - 1, solution)
-    prove identical(picks.repeat(beakers), picks.repeat(beakers - 1) + picks)
-  }
+  if beakers > 0 { draws_for_each_beaker(picks, beakers - 1, solution) }
 }
