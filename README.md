@@ -48,17 +48,29 @@ with `1:20` as its volume, and type 2 for Rot, 50 for Salz and 20 for Soda. The 
 The ratio is kept, so a new weight changes the volume and every dose. Auxiliaries have their own allowed
 error under Settings, 5 % at first, and don't count in a bath's expected error.
 
+## Several beakers
+To dye a shade several times, enter its bath once, and give it from 1 to 6 Beakers. A blank means 1. The
+fabric, the volume and the recipe are those of one beaker, and each step has a tick box for each:
+
+    A: 3 beakers, each 5 g in 100 mL, liquor ratio 1:20, expected error 0.50 %
+      [ ] [ ] [ ] Water         45 mL  with Dispenser
+      [ ] [ ] [ ] Salz 200 g/L  25 mL  with Dispenser
+      [ ] [ ] [ ] Rot 10 g/L    10 mL  with Glass 10
+    Each holds 80 mL at the start, and gets the rest later.
+
+The stocks to set out and the dilutions to make are for all the beakers, so here 30 mL of Rot is drawn.
+
 ## How sure it is
 **Proved of every plan,** for any trial (src/plan.stet has the claims):
 - Every transfer is within a listed pipette's range and on its scale.
 - Each bath's doses, including the later ones, and its water add up exactly to its volume, with one dose
-  of each dye and auxiliary in its recipe.
+  of each dye and auxiliary in its recipe. That one filling is planned for each of its beakers.
 - Each dose's expected error is within the limit. Apart from that formula, the grams in its volume are
   the recipe's, give or take the dyes' limit for a dye and the auxiliaries' for an auxiliary. Both
   allow 0.00000001 % for float noise.
 - Each dilution is made before it's used, is as strong as its label says, and is mixed in batches no
   larger than the largest. Something draws from it, and there's enough for all its uses, including
-  further dilutions, and the spare.
+  every beaker and further dilutions, and the spare.
 - Each bath is either planned or marked as not made. It's only refused if its volume can't be
   measured, or no choice of doses is within the limit and leaves room that water can fill. That covers
   the stocks and every dilution that was found to be mixable, with one pipette for each dose, at its
@@ -73,13 +85,17 @@ stock has that time, once, and no other. The later times are exactly those at wh
 something, earliest first. The volume at the start is the water and the doses that aren't later. The
 order within a time, and that the sheet prints these lists, are only tested.
 
+**Proved of the tick boxes** (src/sheet.stet): asked for a number of boxes, it draws exactly that many.
+That each step asks for its bath's number of beakers, and that the columns line up, are only tested.
+
 **Proved of the form:** its sheet is the one for its plan. Every change keeps the trial as it was
 before, and undo brings back just that. A save first removes a file, then writes the trial, and only
 then writes its sheet. That the file it removes is the old sheet is only tested.
 
 **Proved of typed numbers:** if a bath, a stock, a pipette or the settings are accepted, each of their
 numbers is exactly what its field says, and only a blank or a true zero leaves a dye or an auxiliary
-out. A liquor ratio gives the weight times the ratio, to the nearest 0.1 mL with a half going up.
+out. A liquor ratio gives the weight times the ratio, to the nearest 0.1 mL with a half going up. A
+blank for Beakers is 1.
 Trimming a field and reading its comma as a point, which fields are auxiliaries', what a blank time
 means, which entries are accepted, and that they then reach the saved trial are only tested.
 
@@ -95,7 +111,8 @@ keeps its sheet; and that saving survives faults.
 - The panel under the baths is read back on generated screens from 80 by 24 up. Every figure and source
   is whole, and each dose is shown or counted.
 - test/replay.py follows the printed sheets of the built program with exact fractions, up to the last
-  addition.
+  addition. It fills a beaker for each tick box, and no stock or dilution may run out.
+- On generated trials, a bath in several beakers gets the same plan as that many copies of it.
 - A slow model, src/model.tests, tries every mix on generated trials, with baths and batches of up to
   5,000 mL. It tests that no bath is refused that could be made within the limit, that a refusal's
   reason is true and its figure the least that would do, and that none of a plan's dilutions can be
@@ -118,4 +135,4 @@ keeps its sheet; and that saving survives faults.
 | wording, sheet | The sheet |
 | entry, app, pages, view | The form |
 | storage, main | The folder and the terminal |
-| older/ | A folder that an earlier version saved, for the tests |
+| older/ | Trials and sheets that earlier versions saved, for the tests |
