@@ -61,43 +61,48 @@ fabric, the volume and the recipe are those of one beaker, and each step has a t
 The stocks to set out and the dilutions to make are for all the beakers, so here 30 mL of Rot is drawn.
 
 ## How sure it is
+The proofs are about the plan that's behind the sheet. That the sheet and the screen show it rightly,
+with each step, label and figure, is only tested.
+
 **Proved of every plan,** for any trial (src/plan.stet has the claims):
 - Every transfer is within a listed pipette's range and on its scale.
-- Each bath's doses, including the later ones, and its water add up exactly to its volume, with one dose
-  of each dye and auxiliary in its recipe. That one filling is planned for each of its beakers.
-- Each dose's expected error is within the limit. Apart from that formula, the grams in its volume are
-  the recipe's, give or take the dyes' limit for a dye and the auxiliaries' for an auxiliary. Both
-  allow 0.00000001 % for float noise.
-- Each dilution is made before it's used, is as strong as its label says, and is mixed in batches no
-  larger than the largest. Something draws from it, and there's enough for all its uses, including
-  every beaker and further dilutions, and the spare.
+- A planned bath has one dose of each dye and auxiliary in its recipe. Its doses, including the later
+  ones, and its water add up exactly to its volume. Each of its beakers gets the same.
+- Each dose's expected error is within the limit: the dyes' for a dye, and the auxiliaries' for an
+  auxiliary. Even if the formula for that error were wrong, a dose that's pipetted exactly would hold
+  the recipe's grams to within that limit. Both allow 0.00000001 % for the computer's rounding.
+- Each dilution is made before it's used, is diluted exactly as its 1:n says, and is mixed in batches no
+  larger than your largest batch. Something draws from it, and there's enough for every beaker, for
+  further dilutions and for the spare.
 - Each bath is either planned or marked as not made. It's only refused if its volume can't be
-  measured, or no choice of doses is within the limit and leaves room that water can fill. That covers
-  the stocks and every dilution that was found to be mixable, with one pipette for each dose, at its
-  nearest marks. So saving a dilution never costs a bath. Finding the mixable dilutions, their most
-  exact mixes, and the volumes that can be measured is only tested.
+  measured, or if no doses are within the limit and leave room that can be measured as water. The doses
+  that count are those from any stock or any dilution that the form can mix, with one pipette, at its
+  nearest marks. So saving a dilution never costs a bath. Finding which dilutions can be mixed, their
+  most exact mixes, and which volumes can be measured is only tested.
 
 No sheet can be made from a plan that hasn't passed a check, which is proved to accept exactly the
 plans that meet those rules. The planner's plan is proved to pass it.
 
-**Proved of the times** (src/schedule.stet): the list of a bath's doses for a time has each dose whose
-stock has that time, once, and no other. The later times are exactly those at which a planned bath gets
-something, earliest first. The volume at the start is the water and the doses that aren't later. The
-order within a time, and that the sheet prints these lists, are only tested.
+**Proved of the times** (src/schedule.stet): each of a bath's doses is listed once, at its stock's time.
+The later times are exactly those at which a planned bath gets something, earliest first. The volume at
+the start is the water and the doses that aren't later. The order within a time is only tested.
 
-**Proved of the tick boxes** (src/sheet.stet): asked for a number of boxes, it draws exactly that many.
-That each step asks for its bath's number of beakers, and that the columns line up, are only tested.
+**Proved of the tick boxes** (src/sheet.stet): a step gets as many boxes as it asks for. That it asks for
+its bath's number of beakers is only tested.
 
-**Proved of the form:** its sheet is the one for its plan. Every change keeps the trial as it was
-before, and undo brings back just that. A save first removes a file, then writes the trial, and only
-then writes its sheet. That the file it removes is the old sheet is only tested.
+**Proved of the form:** the sheet that it holds is always made from the trial as it now stands. Before
+each change it keeps a copy of the trial, and undo brings back just that. A save removes a file, then
+writes the trial, and only then writes the sheet. That each change gets saved, that the right files are
+written, and that the removed one is the old sheet are only tested.
 
-**Proved of typed numbers:** if a bath, a stock, a pipette or the settings are accepted, each of their
-numbers is exactly what its field says, and only a blank or a true zero leaves a dye or an auxiliary
-out. A liquor ratio gives the weight times the ratio, to the nearest 0.1 mL with a half going up. A
-blank for Beakers is 1.
-Trimming a field and reading its comma as a point, which fields are auxiliaries', what a blank time
-means, which entries are accepted, and that they then reach the saved trial are only tested.
+**Proved of typed numbers:** when a bath, a stock, a pipette or the settings are accepted, each number
+that you typed is read exactly. A dye or an auxiliary is never left out unless its field is blank or
+zero. A liquor ratio gives the weight times the ratio, to the nearest 0.1 mL with a half going up. A
+blank for Beakers is 1. The rest of a dialog is only tested:
+- what it's filled in with, which entries it accepts, and that they then reach the trial
+- trimming a field, and reading its comma as a point
+- which fields are auxiliaries', and what a blank time means
+- that a recipe gets nothing that you left blank or zero
 
 **Where the proofs stop.** They're about calls that finish, and don't show that planning does. Some
 indexes and sums are checked as the program runs, and so is the table that water is measured from
@@ -105,9 +110,9 @@ indexes and sums are checked as the program runs, and so is the table that water
 that key. If it failed as a trial is opened, the program would end, and leave the files alone.
 
 **Only tested:** that the formula for the expected error counts the tolerances rightly; that no
-dilution could be left out; the reason and the figure that a refusal gives; the sheet's text; what the
-screen shows and the keys do; reading names; that a name has one kind and one time; that an older trial
-keeps its sheet; and that saving survives faults.
+dilution could be left out; the reason and the figure that a refusal gives; that a bath's expected error
+is its worst dye's; what the keys do; reading names; that a name has one kind and one time; that an
+older trial keeps its sheet; and that saving survives faults.
 - The panel under the baths is read back on generated screens from 80 by 24 up. Every figure and source
   is whole, and each dose is shown or counted.
 - test/replay.py follows the printed sheets of the built program with exact fractions, up to the last
