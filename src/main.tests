@@ -1,13 +1,13 @@
 // These tests run the real main on a simulated machine, so waiting takes no time.
 import extra/tui
 import server/scenarios {
-  HostProcess, becomes_true, power_loss, read_file, remove_file, run_command, set_disk_fault,
-  start_command, wait, write_file,
+  HostProcess, becomes_true, main_host, power_loss, read_file, remove_file, run_command,
+  set_disk_fault, start_command, wait, write_file,
 }
 import ./app { Document }
 import ./example
 import ./helpers { bath_a, bath_of, in_beakers, reactive, trial_of }
-import ./trial { Bath }
+import ./trial { Bath, Name }
 
 const trial_file = "t/trial.json"
 const sheet_file = "t/pipetting-sheet.txt"
@@ -37,7 +37,9 @@ fn quit(form: HostProcess) {
 
 fn saved_trial() -> Trial? { json.try_decode<Trial>(try read_file(trial_file)) }
 
-fn example_sheet() -> Text { Document.new(example.trial()).sheet.text() }
+fn sheet_of(trial: Trial) -> Text { Document.new(trial).sheet.text() }
+
+fn example_sheet() -> Text { sheet_of(example.trial()) }
 
 test "a trial is saved with its sheet, and is there the next time" with scenarios {
   scenarios.run(main, autostart: false, () => {
@@ -133,6 +135,95 @@ test "a second form on the same folder is turned away" with scenarios {
     second = run_command("t", has_terminal: true)
     expect second.exit_code == 1 and (second.stdout + second.stderr).contains("already open")
     quit(first)
+  })
+}
+
+// Returns the text of the trial and of the sheet.
+fn both_files() -> (Text?, Text?) { (read_file(trial_file), read_file(sheet_file)) }
+
+fn put_in_folder(trial: Trial) {
+  write_file(trial_file, json.encode(trial))
+  write_file(sheet_file, sheet_of(trial))
+}
+
+fn folder_has(trial: Trial) -> Bool {
+  saved_trial() == trial and read_file(sheet_file) == sheet_of(trial)
+}
+
+// Bath A, and then a blank for each name.
+fn with_blanks(names: [Name]) -> Trial {
+  reactive([bath_a()] + names.map(name => Bath { ..bath_a(), name, recipe: [] }))
+}
+
+fn only_z() -> Trial { reactive([bath_of([("Rot", 1)], name: "Z")]) }
+
+const changed_outside = "Not saved: the trial was changed outside this window"
+const open_again = "open it again before you print"
+
+test "a folder that's moved away and copied back keeps what a second form saves" with scenarios {
+  scenarios.run(main, autostart: false, () => {
+    put_in_folder(with_blanks([]))
+    first = start()
+    main_host().run_function(() => io.rename("t", "old"))
+    put_in_folder(with_blanks([]))
+    second = start()
+    second.type_text("aB\r")
+    expect becomes_true(2s, () => folder_has(with_blanks(["B"])))
+
+    press(first, "aC\r", changed_outside)
+    quit(second)
+    first.type_text("q")
+    expect first.wait_for_exit(5s) == 1
+    expect first.terminal_output().contains(json.encode(with_blanks(["C"])))
+    expect folder_has(with_blanks(["B"]))
+    expect read_file("old/trial.json") == json.encode(with_blanks([]))
+  })
+}
+
+test "what's copied over an open trial is left alone, and so is the sheet" with scenarios {
+  scenarios.run(main, autostart: false, () => {
+    put_in_folder(with_blanks([]))
+    form = start()
+    write_file(trial_file, each(json.encode(only_z()), Text("shopping list"), Text("")))
+    copied = both_files()
+    press(form, "aC\r", changed_outside)
+    form.type_text("q")
+    expect form.wait_for_exit(5s) == 1 and both_files() == copied
+  })
+}
+
+test "with nothing unsaved, quitting says to open a replaced trial again" with scenarios {
+  scenarios.run(main, autostart: false, () => {
+    put_in_folder(with_blanks([]))
+    form = start()
+    write_file(trial_file, json.encode(only_z()))
+    copied = both_files()
+    quit(form)
+    expect form.terminal_output().contains(open_again) and both_files() == copied
+
+    quit(start())
+    expect folder_has(only_z())
+  })
+}
+
+test "a save that fails on the sheet is got over, with no false alarm" with scenarios {
+  scenarios.run(main, autostart: false, () => {
+    put_in_folder(with_blanks([]))
+    form = start()
+
+    // The sheet's removal takes one sync, and each file two. So the trial may be in its place even
+    // though writing it has failed.
+    set_disk_fault(:error_after(each(0..5)))
+    press(form, "aB\r", "Not saved")
+    wait(1s)
+    expect not screen(form).contains(changed_outside)
+
+    last = each(with_blanks(["B"]), with_blanks([]))
+    if last.baths.size == 1 { form.type_text("u") }
+    wait(1s)
+    set_disk_fault(:ok)
+    expect becomes_true(2s, () => folder_has(last) and not screen(form).contains("Not saved"))
+    quit(form)
   })
 }
 
