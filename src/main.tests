@@ -227,6 +227,65 @@ test "a save that fails on the sheet is got over, with no false alarm" with scen
   })
 }
 
+// The first two are done in the form, and the rest behind its back.
+type Act =
+  | add_bath
+  | undo
+  | copy_other
+  | copy_unreadable
+  | restore_first
+  | restore_latest
+  | remove_trial
+
+type Acts = List<Act> where it.size <= 8
+
+test "whatever happens to the folder, a change is saved or it says why not" (acts: Acts)
+    with scenarios {
+  set_time_limit(120s)
+  scenarios.run(main, autostart: false, () => {
+    put_in_folder(with_blanks([]))
+    form = start()
+    first = read_file(trial_file) else panic("it was just written")
+
+    // `latest` is the file that the form last read or wrote, and `saved` has the blanks in it.
+    var latest = copy first, saved = List<Name>(), entered = List<Name>()
+    for at, act in acts {
+      match act {
+        :add_bath => {
+          entered.push(Name("B{at}"))
+          form.type_text("aB{at}\r")
+        }
+        :undo => if entered.pop() is not none { form.type_text("u") }
+        :copy_other => put_in_folder(only_z())
+        :copy_unreadable => write_file(trial_file, "shopping list")
+        :restore_first => write_file(trial_file, first)
+        :restore_latest => write_file(trial_file, latest)
+        :remove_trial => remove_file(trial_file)
+      }
+
+      before = both_files()
+      wait(1s)
+      if before.0 is some(found) and found != latest {
+        expect both_files() == before
+        expect entered == saved or screen(form).contains(changed_outside)
+      } else {
+        expect entered == saved or folder_has(with_blanks(entered))
+        expect not screen(form).contains("Not saved")
+        (latest, saved) = (read_file(trial_file) else latest, entered)
+      }
+    }
+
+    before = both_files()
+    is_replaced = before.0 is some(found) and found != latest
+    form.type_text("q")
+    expect form.wait_for_exit(5s) == if entered == saved { 0 } else { 1 }
+    expect both_files() == before
+    printed = form.terminal_output()
+    expect printed.contains(json.encode(with_blanks(entered))) == (entered != saved)
+    expect printed.contains(open_again) == (is_replaced and entered == saved)
+  })
+}
+
 test "a full disk is shown, leaves no old sheet to print, and is got over" with scenarios {
   scenarios.run(main, autostart: false, () => {
     form = start()
