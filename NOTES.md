@@ -30,6 +30,8 @@ None.
 14. A bath with a liquor ratio has the volume that its weight and that ratio give.
 15. Every beaker of a planned bath gets the same steps, with exactly one tick box for each of them.
 16. The number of beakers that I enter is saved, and undo brings back the one before.
+17. A change that I've entered is saved, or I'm told that it isn't. Saving never destroys a trial that
+    this form hasn't seen.
 
 ## Other rules
 - Water is a transfer, so it's also measured on the listed pipettes' scales, and nothing is "filled up
@@ -110,7 +112,12 @@ None.
   how many more are on the sheet. It has the star's note only when it shows a star.
 - No line of the printed sheet breaks between a number and its mL, g, g/L or %, even inside a name.
 - Undo goes back as far as the start of the session.
-- One folder can be open in only one form at a time. A trial.json that can't be read is left alone,
-  and the program exits with 1.
+- A second form is turned away from a folder that's open, but not from a copy that has taken its place.
+  A trial.json that can't be read at opening is left alone, and the program exits with 1.
 - While a save fails, the form says so and keeps trying, and the folder may have no sheet. If it still
-  fails at the end, the trial is printed as JSON.
+  fails at the end, the trial is printed as JSON, and the exit is 1.
+- A trial counts as changed outside the window if its file differs by a byte from the one that the form
+  last read or wrote, even if it's an earlier one of its own. Saving goes on once that file is back, or
+  there's none. A missing trial is written at the next change, but a missing folder isn't made again.
+- A change that was undone doesn't count as unsaved. Quitting also says to open the trial again if
+  nothing is unsaved and its file can't be read.

@@ -60,6 +60,17 @@ fabric, the volume and the recipe are those of one beaker, and each step has a t
 
 The stocks to set out and the dilutions to make are for all the beakers, so here 30 mL of Rot is drawn.
 
+## Saving
+If the folder's trial is replaced while the form is open, as by copying another over it, the form leaves
+that trial and its sheet alone. At your next change it says "Not saved: the trial was changed outside
+this window". If you then quit, it prints your trial as JSON and exits with 1. With nothing unsaved it
+exits with 0, and tells you to open the trial again before you print.
+
+The form only looks when it saves and when it ends, and can't keep other programs out. A trial that's
+copied in during the instant of a save may be overwritten, or be left with no sheet or this form's. If two
+forms save in the same instant, one of them is refused, and the sheet may be missing until the trial is
+opened again.
+
 ## How sure it is
 The proofs are about the plan that's behind the sheet. That the sheet and the screen show it rightly,
 with each step, label and figure, is only tested.
@@ -91,9 +102,10 @@ the start is the water and the doses that aren't later. The order within a time 
 its bath's number of beakers is only tested.
 
 **Proved of the form:** the sheet that it holds is always made from the trial as it now stands. Before
-each change it keeps a copy of the trial, and undo brings back just that. A save removes a file, then
-writes the trial, and only then writes the sheet. That each change gets saved, that the right files are
-written, and that the removed one is the old sheet are only tested.
+each change it keeps a copy of the trial, and undo brings back just that. Only a save changes files. It
+first reads one, and touches nothing unless that's missing or has bytes that the form has kept. It then
+removes a file, writes the trial, and only then writes the sheet. That each change gets saved, that those
+are the right files, and that the kept bytes are the ones last read or written are only tested.
 
 **Proved of typed numbers:** when a bath, a stock, a pipette or the settings are accepted, each number
 that you typed is read exactly. A dye or an auxiliary is never left out unless its field is blank or

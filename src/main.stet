@@ -24,16 +24,19 @@ Options is cli.Cli { folder as "FOLDER" }
 const time_to_stop = 5s
 const save_delay = 200ms
 
+// Only a save changes the folder's files, so nothing gets around its check.
+claim never uses files except [files.read, reserve, storage.save]
+
 type Failure { message: LogLine }
 
 // `saved` is the trial that both files stand for, if they agree. `save_error` is why the last save
 // failed, if it did.
-type State { app: App, saved: Frozen<Trial>?, save_error: Text? = none }
+type State { app: App, seen: storage.Seen, saved: Frozen<Trial>?, save_error: Text? = none }
 
 fn State.is_saved(self) -> Bool { @saved is some(trial) and trial.value == @app.trial() }
 
 fn open(folder: Path) -> State {
-  loaded = storage.load(folder) catch e {
+  seen = storage.load(folder) catch e {
     reason: LogLine = match e {
       io.Error(problem) => "{problem}"
       json.Error(problem) => "{problem}"
@@ -43,13 +46,13 @@ fn open(folder: Path) -> State {
     fail Failure { message: "can't read the saved trial: {reason}" }
   }
 
-  app = App.new(loaded else Trial {})
+  app = App.new(seen.trial.value)
   has_sheet = storage.has_sheet(folder, app.document.value) catch e {
     fail Failure { message: "can't read the saved sheet: {e}" }
   }
 
-  is_current = loaded is none or has_sheet
-  State { saved: if is_current { Frozen.of(copy app.trial()) } else { none }, app }
+  is_current = seen.bytes is none or has_sheet
+  State { saved: if is_current { seen.trial } else { none }, seen, app }
 }
 
 fn save_changes(folder: Path, edit state: State) {
@@ -57,8 +60,8 @@ fn save_changes(folder: Path, edit state: State) {
 
   // A save that fails halfway leaves files that match neither this trial nor the one before.
   state.saved = none
-  storage.save(folder, state.app.document.value)
-  (state.saved, state.save_error) = (Frozen.of(copy state.app.trial()), none)
+  storage.save(folder, state.app.document.value, edit state.seen)
+  (state.saved, state.save_error) = (state.seen.trial, none)
 }
 
 // After a failure the form stays usable, and the save is tried again.
@@ -102,15 +105,28 @@ fn reserve(folder: Path) -> io.Lock {
   }
 }
 
+// With nothing to lose, a folder that has changed is no failure, but its sheet may be the wrong
+// one.
+fn finish(folder: Path, edit state: State) {
+  {
+    save_changes(folder, edit state)
+    _ = storage.check_unchanged(folder, state.seen)
+  } catch e {
+    if state.is_saved()
+        or (e is storage.Replaced(_) and state.seen.trial.value == state.app.trial()) {
+      return Log.line("dyetrial: open the trial again before you print: {e}")
+    }
+
+    Console.print(json.encode(state.app.trial()))
+    fail Failure { message: "can't save the trial, so it's printed above: {e}" }
+  }
+}
+
 fn run(folder: Path) -> ui.Ending {
   _lock = reserve(folder)
   var state = open(folder)
   ending = run_on_screen(folder, edit state)
-  save_changes(folder, edit state) catch e {
-    Console.print(json.encode(state.app.trial()))
-    fail Failure { message: "can't save the trial, so it's printed above: {e}" }
-  }
-
+  finish(folder, edit state)
   ending
 }
 

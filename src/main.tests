@@ -158,15 +158,20 @@ fn with_blanks(names: [Name]) -> Trial {
 fn only_z() -> Trial { reactive([bath_of([("Rot", 1)], name: "Z")]) }
 
 const changed_outside = "Not saved: the trial was changed outside this window"
-const open_again = "open it again before you print"
+const open_again = "open the trial again before you print"
+
+// The first form's lock goes with the folder that's moved, so the second gets in.
+fn two_forms() -> (HostProcess, HostProcess) {
+  put_in_folder(with_blanks([]))
+  first = start()
+  main_host().run_function(() => io.rename("t", "old"))
+  put_in_folder(with_blanks([]))
+  (first, start())
+}
 
 test "a folder that's moved away and copied back keeps what a second form saves" with scenarios {
   scenarios.run(main, autostart: false, () => {
-    put_in_folder(with_blanks([]))
-    first = start()
-    main_host().run_function(() => io.rename("t", "old"))
-    put_in_folder(with_blanks([]))
-    second = start()
+    (first, second) = two_forms()
     second.type_text("aB\r")
     expect becomes_true(2s, () => folder_has(with_blanks(["B"])))
 
@@ -177,6 +182,22 @@ test "a folder that's moved away and copied back keeps what a second form saves"
     expect first.terminal_output().contains(json.encode(with_blanks(["C"])))
     expect folder_has(with_blanks(["B"]))
     expect read_file("old/trial.json") == json.encode(with_blanks([]))
+  })
+}
+
+test "of two forms that save at the same time, one is told that it hasn't" with scenarios {
+  scenarios.run(main, autostart: false, () => {
+    (first, second) = two_forms()
+    set_disk_fault(:slow(100ms))
+    first.type_text("aB\rq")
+    wait(50ms * each(0..12))
+    second.type_text("aC\rq")
+
+    codes = (first.wait_for_exit(10s), second.wait_for_exit(10s))
+    expect codes is (some(0), some(1)) | (some(1), some(0))
+    kept = with_blanks([if codes.0 == 0 { "B" } else { "C" }])
+    expect saved_trial() == kept
+    if read_file(sheet_file) is some(sheet) { expect sheet == sheet_of(kept) }
   })
 }
 
@@ -224,6 +245,18 @@ test "a save that fails on the sheet is got over, with no false alarm" with scen
     set_disk_fault(:ok)
     expect becomes_true(2s, () => folder_has(last) and not screen(form).contains("Not saved"))
     quit(form)
+  })
+}
+
+test "a folder that's away for a while gets the change once it's back" with scenarios {
+  scenarios.run(main, autostart: false, () => {
+    put_in_folder(with_blanks([]))
+    form = start()
+    main_host().run_function(() => io.rename("t", "old"))
+    press(form, "aB\r", "Not saved")
+    main_host().run_function(() => io.rename("old", "t"))
+    quit(form)
+    expect folder_has(with_blanks(["B"]))
   })
 }
 
