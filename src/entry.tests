@@ -293,6 +293,30 @@ test "an auxiliary is from 0.0001 to 1000 g/L, with up to four decimals" {
   }
 }
 
+fn saved_strength(kind: Kind, text: Str) -> GramsPerLiter {
+  trial = reactive([])
+  typed(of_kind(kind, Entry.blank(trial, :stock)), ["Essig", text], trial).stocks[5].strength
+}
+
+test "a strength that might be a thousand is refused, and it says how to write either" {
+  expect saved_strength(each(Kind.all), each("1.000", "1,000", "+1.000", "01.000")) fails Mistake {
+    field: 1,
+    message: "Strength is unclear. Write a thousand as 1000, and one g/L as 1 or 1.0000.",
+  }
+}
+
+test "other strengths are read as they stand, and so is 1.000 in a recipe" {
+  texts = ["1000", "1", "1.00", "1.0000", "2.500", "0.500"]
+  expect texts.map(text => saved_strength(:auxiliary, text)) == [1000, 1, 1, 1, 2.5, 0.5]
+
+  weak = added(:stock, ["Rot", "1"])
+  expect Entry.of(weak, :stock, 3).applied_to(weak) == weak
+
+  trial = reactive([])
+  expect typed(Entry.blank(trial, :bath), ["A", "5", "100", "", "", "1.000"], trial).baths
+    == [with_auxiliaries(bath_of([]), [("Salz", 1)])]
+}
+
 test "a name can't be both kinds, or change its kind while a recipe has it" {
   trial = reactive([bath_a()])
   expect typed(Entry.blank(trial, :stock), ["salz", each("1", "200")], trial) fails Mistake {

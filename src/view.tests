@@ -396,12 +396,13 @@ test "the Stocks page shows each kind and time, and a second stock shares its ti
   expect screen.after("e\t\t\t{clear}20\r").count("20 min") == 2
 }
 
-test "a wrong ratio, amount or time leaves the dialog open, and changes nothing" {
+test "a wrong ratio, amount, strength or time leaves the dialog open, and changes nothing" {
   var screen = open(reactive([]))
   (keys, field) = each(
     ("aA\t5\t1:\r", 2),
     ("aA\t300\t1:20\r", 2),
     ("aA\t5\t100\t\t\t1001\r", 5),
+    ("2aEssig\t1.000\r", 1),
     ("2\x1b[Be\t\t\t601\r", 3),
   )
   _ = screen.after(keys)
