@@ -317,6 +317,39 @@ test "other strengths are read as they stand, and so is 1.000 in a recipe" {
     == [with_auxiliaries(bath_of([]), [("Salz", 1)])]
 }
 
+test "however a strength is spelled, it's unclear if it has two meanings, and else exact" {
+  (whole, decimals) = (each(0, 1, 2, 10, 1000), each("", "0", "00", "000", "001", "500", "0000"))
+  text = "{each("", "+", " +")}{"0".repeat(each(0..3))}{whole}{each(".", ",")}{decimals}"
+  ten_thousandths = "{whole}{decimals.pad_end(4, '0')}".to_int() else panic("these are digits")
+  could_be_grouped = decimals.size == 3 and whole > 0 and ten_thousandths / 10 <= 1000
+  if could_be_grouped or not (0 < ten_thousandths <= 10_000_000) {
+    expect saved_strength(:dye, text) fails Mistake { field: 1, .. }
+  } else {
+    expect saved_strength(:dye, text).units == ten_thousandths
+  }
+}
+
+// In these, 1.000 is 1, as a balance or a scale shows it.
+const read_as_shown: List<Text> = [
+  "Fabric", "Salz", "Soda", "Netzer", "Säure", "Largest volume", "Tolerance", "Spare",
+]
+
+test "no other field that takes both one and a thousand takes 1.000" {
+  trial = reactive([bath_of([])])
+  entry = Entry.of(trial, each(Subject.all), 0)
+  for at, field in entry.fields {
+    if field.unit.is_empty() { continue }  // a name or a tick box
+    taken = ["1", "1000", "1.000"].filter(text => {
+      var tried = copy entry
+      tried.fields[at].text = text
+      _ = tried.applied_to(trial) catch _ { return false }
+      true
+    })
+
+    expect (taken.size == 3) == read_as_shown.has(field.label)
+  }
+}
+
 test "a name can't be both kinds, or change its kind while a recipe has it" {
   trial = reactive([bath_a()])
   expect typed(Entry.blank(trial, :stock), ["salz", each("1", "200")], trial) fails Mistake {
