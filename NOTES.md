@@ -73,7 +73,9 @@ None.
 - A bath or a batch of `1.000` or `2,500` mL is refused, since that may be a thousands separator. A
   plus or leading zeros make no difference. `6.000` is 6 mL, since no bath holds 6 liters. A dialog
   fills in 1.125 mL as `1.1250`.
-- `1.000` is 1 for fabric, a pipette and the spare, as a balance shows it.
+- A stock of `1.000` or `1,000` g/L is refused in the same way. `1.001` and `2.500` are taken as they
+  stand, since no stock is over 1,000 g/L.
+- `1.000` is 1 for fabric, a recipe, a pipette and the spare, as a balance shows it.
 - A pipette's scale has a mark at each multiple of its step, and its range begins and ends on a mark.
 - A dose or an aliquot is measured with one pipette, filled several times if need be. Water may take
   several pipettes.

@@ -235,7 +235,7 @@ fn Entry.put_stock(self, edit trial: Trial) {
 
   stocked = trial.stocks.map(stock => stock.name)
   typed = @name(stocked + trial.ingredient_names().filter(name => not stocked.has(name)))
-  strength = GramsPerLiter.units(@amount<FourPlaces>(1, 0.0001, 1000))
+  strength = @strength(1)
   kind: Kind = if @fields[kind_field].is_ticked == true { :auxiliary } else { :dye }
 
   var renamed: Name? = none
@@ -361,11 +361,13 @@ fn Entry.volume(self, at: Size) -> Milliliters {
   Milliliters.units(@amount<ThreePlaces>(at, 0.001, 5000))
 }
 
-// A German reads 1.000 mL as a liter, and either reading is possible for a bath or a batch.
-fn is_unclear(digits: Str) -> Bool {
-  (_, significant) = unicode.split_prefix_where(digits, char => char is '+' | '0')
-  significant.bytes is ['1'..='5', '.', _, _, _]
+// Drops a plus and leading zeros.
+fn significant(digits: Str) -> Str {
+  unicode.split_prefix_where(digits, char => char is '+' | '0').1
 }
+
+// A German reads 1.000 mL as a liter, and either reading is possible for a bath or a batch.
+fn is_unclear(digits: Str) -> Bool { significant(digits).bytes is ['1'..='5', '.', _, _, _] }
 
 // A fourth decimal keeps a saved volume from being refused as unclear.
 fn vessel_text(volume: Milliliters) -> Text {
@@ -380,6 +382,16 @@ fn Entry.vessel(self, at: Size) -> Milliliters {
   }
 
   @volume(at)
+}
+
+// No stock is over 1000 g/L, so only 1.000 can be read in two ways.
+fn Entry.strength(self, at: Size) -> GramsPerLiter {
+  if significant(@digits(at)) == "1.000" {
+    message = "Strength is unclear. Write a thousand as 1000, and one g/L as 1 or 1.0000."
+    fail Mistake { field: at, message }
+  }
+
+  GramsPerLiter.units(@amount<FourPlaces>(at, 0.0001, 1000))
 }
 
 type NoPlaces = Decimal(0)
