@@ -386,14 +386,22 @@ fn soda_times(entry: Entry, name: Str, time: Str) -> List<Minutes> {
 test "saving a stock's time sets it for the others, but a new one that's left blank takes theirs" {
   (new, soda) = (Entry.blank(reactive([]), :stock), Entry.of(reactive([]), :stock, 2))
   expect soda_times(new, "soda", "") == [30, 30, 30]
-  expect soda_times(new, "Soda", "0") == [0, 0, 0]
-  expect soda_times(new, "Soda", "600") == [600, 600, 600]
-  expect soda_times(soda, "Soda", "20") == [20, 20]
+  expect soda_times(new, "Soda", "30") == [30, 30, 30]
+  expect soda_times(soda, each("Soda", "SODA"), "20") == [20, 20]
+  expect soda_times(soda, "Soda", "600") == [600, 600]
   expect soda_times(soda, "Soda", each("", "0")) == [0, 0]
   expect soda_times(soda, "Lauge", "5") == [30]
 
   netzer = Entry.of(reactive([]), :stock, 3)
   expect soda_times(netzer, "Soda", netzer.fields[time_field].text) == [30, 30, 30]
+}
+
+test "a stock that joins an auxiliary can't have another time" {
+  entry = each(Entry.blank(reactive([]), :stock), Entry.of(reactive([]), :stock, 4))
+  expect soda_times(entry, each("Soda", "soda"), each("45", "0", "600")) fails Mistake {
+    field: time_field,
+    message: "Soda goes in after 30 minutes. Clear the time to give this stock the same.",
+  }
 }
 
 test "an auxiliary's time is forgotten with its last stock" {

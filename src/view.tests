@@ -396,6 +396,28 @@ test "the Stocks page shows each kind and time, and a second stock shares its ti
   expect screen.after("e\t\t\t{clear}20\r").count("20 min") == 2
 }
 
+test "Soda that's copied or edited into Salz doesn't take the salt along to 30 minutes" {
+  trial = reactive([bath_a()])
+  var screen = open(trial)
+  shown = screen.after("2{down}{down}{each("c", "e")}{clear}Salz\t{clear}300\r")
+  expect shown.contains("Salz goes in at the start.")
+  expect screen.app.entry is not none and screen.app.trial() == trial
+
+  _ = screen.after("{clear}\r")
+  expect screen.app.trial().stocks.filter(stock => stock.name == "Salz")
+    == [trial.stocks[1], Stock { ..trial.stocks[1], strength: 300 }]
+}
+
+test "a copy of Soda leaves the sheet's times alone, and keeps its own under a new name" {
+  var screen = open(reactive([bath_a()]))
+  _ = screen.after("2{down}{down}c{clear}Lauge\r")
+  expect screen.app.trial().stocks.last() == Stock { ..reactive([]).stocks[2], name: "Lauge" }
+
+  _ = screen.after("c{clear}Salz\t{clear}300\t\t{clear}\r")
+  expect screen.app.entry is none
+  expect screen.app.document.sheet.text().contains("holds 80 mL at the start")
+}
+
 test "a wrong ratio, amount, strength or time leaves the dialog open, and changes nothing" {
   var screen = open(reactive([]))
   (keys, field) = each(
