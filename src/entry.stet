@@ -233,6 +233,17 @@ fn Entry.put_stock(self, edit trial: Trial) {
       and (@digits(time_field).is_empty() or @says<NoPlaces>(time_field, trial.stocks[row].minutes))
   }
 
+  // Another stock's time only moves if this one had that stock's name, and still has it.
+  claim if succeeds {
+    every at, other in (old trial).stocks {
+      if at != row and trial.stocks[at].minutes != other.minutes {
+        @replaces is not none
+          and (old trial).stocks[row].name == other.name
+          and trial.stocks[row].name == other.name
+      }
+    }
+  }
+
   stocked = trial.stocks.map(stock => stock.name)
   typed = @name(stocked + trial.ingredient_names().filter(name => not stocked.has(name)))
   strength = @strength(1)

@@ -477,3 +477,19 @@ test "whatever is done to the stocks, a name has one kind and time, and amounts 
     }
   }
 }
+
+test "while an auxiliary has a stock, only editing one of its own moves its time" (seed: u64) {
+  var rng = random.new(seed), trial = reactive([bath_a()])
+  for _ in 0..30 {
+    before = copy trial.stocks
+    trial = with_drawn_change(edit rng, trial)
+    is_edit_in_place = before.map(stock => unicode.name_key(stock.name))
+      == trial.stocks.map(stock => unicode.name_key(stock.name))
+    if is_edit_in_place { continue }
+    for earlier in before {
+      expect trial.stocks.all(
+        stock => stock.name != earlier.name or stock.minutes == earlier.minutes
+      )
+    }
+  }
+}
