@@ -32,6 +32,7 @@ None.
 16. The number of beakers that I enter is saved, and undo brings back the one before.
 17. A change that I've entered is saved, or I'm told that it isn't. Saving never destroys a trial that
     this form hasn't seen.
+18. While an auxiliary has a stock, adding, copying or renaming another never changes its time.
 
 ## Other rules
 - Water is a transfer, so it's also measured on the listed pipettes' scales, and nothing is "filled up
@@ -49,9 +50,10 @@ None.
 - A bath whose auxiliaries would fill it by themselves isn't advised to be larger, since they grow with it.
 - Auxiliaries are shown after the dyes. The sheet states both limits if any recipe has an auxiliary. A
   trial with no auxiliary in a recipe and no ratio has the sheet that it had before there were any.
-- An auxiliary's time is 0 to 600 whole minutes, and blank or 0 is the start. Saving a stock's time sets
-  it for the auxiliary's other stocks, but a new stock that's left blank takes theirs. A stock
-  that's renamed to another auxiliary counts as a new stock of it.
+- An auxiliary's time is 0 to 600 whole minutes, and blank or 0 is the start. Editing the time of a stock
+  that stays with its auxiliary sets it for the others. A stock that's added, copied or renamed into an
+  auxiliary takes that one's time if it's left blank. With another time it's refused, and the message
+  gives the auxiliary's.
 - An auxiliary's time is forgotten with its last stock, so a new one that's left blank goes in at the
   start. A dye with a time is refused until that's blank or 0.
 - A bath is filled with water, the starting auxiliaries and then the dyes, and says what it holds if

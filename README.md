@@ -97,6 +97,8 @@ plans that meet those rules. The planner's plan is proved to pass it.
 **Proved of the times** (src/schedule.stet): each of a bath's doses is listed once, at its stock's time.
 The later times are exactly those at which a planned bath gets something, earliest first. The volume at
 the start is the water and the doses that aren't later. The order within a time is only tested.
+Entering a stock never moves another stock's time, unless the two had the same name before and still do
+(src/entry.stet). That a stock with another time is refused, and what it's told, are only tested.
 
 **Proved of the tick boxes** (src/sheet.stet): a step gets as many boxes as it asks for. That it asks for
 its bath's number of beakers is only tested.

@@ -258,9 +258,13 @@ fn Entry.put_stock(self, edit trial: Trial) {
   others = trial.ingredient_names().filter(name => some(name) != renamed)
   known = others.first_where(name => is_same_name(name, typed))
   var entered = Stock { name: known else typed, strength, kind }
-  entered.minutes = @minutes(entered, trial.stocks)
-  for edit stock in trial.stocks {
-    if is_same_ingredient(stock, entered) { stock.minutes = entered.minutes }
+  if @replaces is some(index) and is_same_ingredient(trial.stocks[index], entered) {
+    entered.minutes = @minutes(kind) else 0
+    for edit stock in trial.stocks {
+      if is_same_ingredient(stock, entered) { stock.minutes = entered.minutes }
+    }
+  } else {
+    entered.minutes = @joining_minutes(entered, trial.stocks)
   }
 
   put(edit trial.stocks, @replaces, entered)
@@ -273,19 +277,33 @@ fn Entry.put_stock(self, edit trial: Trial) {
   }
 }
 
-// A blank means the start, except that a stock that's new to an auxiliary takes that one's time.
-fn Entry.minutes(self, entered: Stock, stocks: [Stock]) -> Minutes {
-  if @digits(time_field).is_empty() {
-    if @replaces is some(index) and is_same_ingredient(stocks[index], entered) { return 0 }
-    return stocks.first_where(stock => is_same_ingredient(stock, entered))?.minutes else 0
-  }
-
+// Returns none for a blank.
+fn Entry.minutes(self, kind: Kind) -> Minutes? {
+  if @digits(time_field).is_empty() { return none }
   minutes = @amount<NoPlaces>(time_field, 0, 600)
-  if minutes > 0 and entered.kind is :dye {
+  if minutes > 0 and kind is :dye {
     fail Mistake { field: time_field, message: "A dye goes in at the start, so clear its time." }
   }
 
   minutes
+}
+
+// A stock that's new to an auxiliary has to have that one's time, which a blank stands for.
+fn Entry.joining_minutes(self, entered: Stock, stocks: [Stock]) -> Minutes {
+  typed = @minutes(entered.kind)
+  joined = stocks.first_where(stock => is_same_ingredient(stock, entered)) else return typed else 0
+  if typed is some(minutes) and minutes != joined.minutes {
+    time = if joined.minutes == 0 {
+      "at the start"
+    } else {
+      "after {joined.minutes.with_noun("minute", "minutes")}"
+    }
+
+    message = "{joined.name} goes in {time}. Clear the time to give this stock the same."
+    fail Mistake { field: time_field, message }
+  }
+
+  joined.minutes
 }
 
 fn is_same_ingredient(first: Stock, second: Stock) -> Bool {
