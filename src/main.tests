@@ -1,4 +1,6 @@
 // These tests run the real main on a simulated machine, so waiting takes no time.
+import sim
+import unix
 import extra/tui
 import server/scenarios {
   HostProcess, becomes_true, main_host, power_loss, read_file, remove_file, run_command,
@@ -126,6 +128,47 @@ test "a change is kept after SIGTERM, and a second later even after a power cut"
     wait(1s)
     power_loss()
     expect saved_trial() is some(trial) and trial.baths.size == 5
+  })
+}
+
+fn any_stop() -> unix.SignalKind { each(:hup, :term, :int, :quit) }
+
+test "a change is kept however long the form still needs after a signal" with scenarios {
+  scenarios.run(main, autostart: false, () => {
+    put_in_folder(with_blanks([]))
+    form = start()
+
+    // Planning takes no time here, so a slow disk stands for it.
+    set_disk_fault(:slow(each(1s, 10s, 10m)))
+    form.type_text("aB\r")
+    wait(each(100ms, 500ms))
+    form.signal(any_stop())
+    expect form.wait_for_exit(2h) is not none and folder_has(with_blanks(["B"]))
+  })
+}
+
+test "a change is kept wherever in its save a signal arrives, even after q" with scenarios {
+  set_time_limit(120s)
+  scenarios.run(main, autostart: false, () => {
+    put_in_folder(with_blanks([]))
+    form = start()
+    (keys, stop, operation) = (each("aB\r", "aB\rq"), any_stop(), each(1..=60))
+    (_, signaled) = sim.pause_at_file_operation(
+      operation,
+      1h,
+      () => {
+        form.type_text(keys)
+        wait(1s)
+      },
+      _ => {
+        form.signal(stop)
+        wait(10s)
+      },
+    )
+
+    if operation == 60 { expect signaled is none }  // So no operation was left out.
+    if signaled is not none { expect form.wait_for_exit(5s) is some(code) and code > 128 }
+    expect folder_has(with_blanks(["B"]))
   })
 }
 
