@@ -123,5 +123,7 @@ None.
 - A trial counts as changed outside the window if its file differs by a byte from the one that the form
   last read or wrote, even if it's an earlier one of its own. Saving goes on once that file is back, or
   there's none. A missing trial is written at the next change, but a missing folder isn't made again.
+- After a closed window, SIGTERM, SIGINT or SIGQUIT, the program takes as long as it needs to plan and
+  save, and then ends by that signal.
 - A change that was undone doesn't count as unsaved. Quitting also says to open the trial again if
   nothing is unsaved and its file can't be read.

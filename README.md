@@ -8,9 +8,9 @@ and writes a preparation sheet in working order, with each bath's expected dosin
     stet build
     tmp/main my-trial
 
-Press `x` to try an example, and `5` to see its sheet. Each change is saved at once in the folder that
-you name (`dye-trial` if you name none). Print `pipetting-sheet.txt` from there. To use the same
-stocks and pipettes for another trial, copy the folder.
+Press `x` to try an example, and `5` to see its sheet. Each change is saved as soon as it's planned, in
+the folder that you name (`dye-trial` if you name none). Print `pipetting-sheet.txt` from there. To use
+the same stocks and pipettes for another trial, copy the folder.
 
 | Key | What it does |
 |-|-|
@@ -71,6 +71,15 @@ copied in during the instant of a save may be overwritten, or be left with no sh
 forms save in the same instant, one of them is refused, and the sheet may be missing until the trial is
 opened again.
 
+A large trial can take seconds or minutes to plan, and the form is frozen meanwhile. If you close the
+window or send SIGTERM, the program finishes planning, saves your change and its sheet, and then ends.
+Until then the trial counts as open in another window. That has these limits:
+- Keys that you type while the form is frozen haven't been read yet, and are dropped.
+- SIGKILL, a second SIGINT, a power cut or a shutdown that doesn't wait loses a change that's still being
+  planned or saved. The folder then has the trial from before, with its own sheet or none.
+- If the save fails and the window is gone, there's nowhere to tell you or to print the trial.
+- If the terminal has stopped taking output, the program waits until it goes on or is closed.
+
 ## How sure it is
 The proofs are about the plan that's behind the sheet. That the sheet and the screen show it rightly,
 with each step, label and figure, is only tested.
@@ -126,7 +135,7 @@ that key. If it failed as a trial is opened, the program would end, and leave th
 **Only tested:** that the formula for the expected error counts the tolerances rightly; that no
 dilution could be left out; the reason and the figure that a refusal gives; that a bath's expected error
 is its worst dye's; what the keys do; reading names; that a name has one kind and one time; that an
-older trial keeps its sheet; and that saving survives faults.
+older trial keeps its sheet; and that saving survives faults and signals.
 - The panel under the baths is read back on generated screens from 80 by 24 up. Every figure and source
   is whole, and each dose is shown or counted.
 - test/replay.py follows the printed sheets of the built program with exact fractions, up to the last

@@ -5,7 +5,9 @@ import cli
 import io
 import json
 import screen_io { ScreenIo }
+import sockets
 import system
+import tasks
 import terminal
 import extra/term_ui as ui
 import ./app { App }
@@ -20,8 +22,9 @@ data Options {
 
 Options is cli.Cli { folder as "FOLDER" }
 
-// How long the program has to finish after a signal such as SIGTERM.
-const time_to_stop = 5s
+// How long the program has to finish after a signal such as SIGTERM. A change is only saved once
+// it's planned, which can take minutes, so any limit could lose one.
+const time_to_stop = forever
 const save_delay = 200ms
 
 // Only a save changes the folder's files, so nothing gets around its check.
@@ -78,7 +81,7 @@ fn show_and_save(folder: Path, edit state: State) {
 
 // Takes over the terminal, runs the view until it ends, and then puts the terminal back.
 fn run_on_screen(folder: Path, edit state: State) -> ui.Ending {
-  (ending, received) = terminal.full_screen(time_to_stop, screen => with ScreenIo = screen.io() {
+  (ending, _) = terminal.full_screen(time_to_stop, screen => with ScreenIo = screen.io() {
     ui.run(edit state, (edit draft, edit provider) => with ui.View = edit provider {
       show_and_save(folder, edit draft)
     })
@@ -86,8 +89,6 @@ fn run_on_screen(folder: Path, edit state: State) -> ui.Ending {
     fail Failure { message: "can't use the terminal: {e}" }
   }
 
-  // If a signal stopped the program, it exits by that signal once main has returned.
-  if received is some(signal) { Signals.exit_with_signal(signal) }
   ending
 }
 
@@ -125,8 +126,16 @@ fn finish(folder: Path, edit state: State) {
 fn run(folder: Path) -> ui.Ending {
   _lock = reserve(folder)
   var state = open(folder)
-  ending = run_on_screen(folder, edit state)
-  finish(folder, edit state)
+
+  // Signals are caught until the last save is done, and not just while the form is shown.
+  (ending, received) = sockets.until_signal([:hup, :term, :int, :quit], time_to_stop, () => {
+    shown = run_on_screen(folder, edit state)
+    tasks.uncanceled(time_to_stop, () => finish(folder, edit state))
+    shown
+  })
+
+  // If a signal stopped the program, it exits by that signal once main has returned.
+  if received is some(signal) { Signals.exit_with_signal(signal) }
   ending
 }
 
