@@ -10,6 +10,7 @@ import ./app { Document }
 import ./example
 import ./helpers { bath_a, bath_of, in_beakers, reactive, trial_of }
 import ./trial { Bath, Name }
+import ./wording { number }
 
 const trial_file = "t/trial.json"
 const sheet_file = "t/pipetting-sheet.txt"
@@ -421,6 +422,24 @@ test "a trial that was saved with invisible characters in its names opens" with 
     press(form, "5", "2 of 2 baths planned")
     quit(form)
     expect saved_trial() == trial
+  })
+}
+
+// As the program wrote them while a name could have any spaces.
+const older_twins: [u8] = embed "older/twins.json"
+const older_twins_sheet: [u8] = embed "older/twins-sheet.txt"
+
+test "baths that were saved with other spaces keep their sheet and their names" with scenarios {
+  scenarios.run(main, autostart: false, () => {
+    write_file(trial_file, older_twins)
+    form = start()
+    expect becomes_true(2s, () => read_file(sheet_file) == older_twins_sheet.utf8())
+
+    form.type_text("e\t.1\r\x1b[Be\t.2\r\x1b[Be\t.3\r")
+    quit(form)
+    trial = saved_trial() else panic("the trial was lost")
+    expect trial.baths.map(bath => "{bath.name}: {number(bath.fabric)} g")
+      == ["Probe 1: 5.1 g", "Probe  1: 5.2 g", "Probe\u{a0}1: 5.3 g"]
   })
 }
 

@@ -96,6 +96,32 @@ test "a copy needs a name of its own, and leaves the original" {
     == example.trial().baths + [Bath { ..example.trial().baths[0], name: "Elfenbein 2" }]
 }
 
+fn pasted(text: Str) -> Text { "\x1b[200~{text}\x1b[201~" }
+
+test "a bath or a pipette can't take a name in use by having other spaces in it" {
+  trial = trial_of([bath_of([], name: "Probe 1")])
+  var screen = open(trial)
+  space = each("  ", "\u{a0}", "\u{202f}", "\u{3000}")
+  expect screen.after("a{pasted("Probe{space}1")}\r").contains("can't both be called Probe 1.")
+  _ = screen.after(escape)
+  expect screen.after("3c{clear}Glass{space}10\r").contains("can't both be called Glass 10.")
+  expect screen.app.trial() == trial
+}
+
+test "a run of spaces in a name is saved as one" {
+  var screen = open(trial_of([]))
+  _ = screen.after("aProbe   2\t5\t100\r")
+  expect screen.app.trial().baths == [bath_of([], name: "Probe 2")]
+}
+
+test "a stock that's pasted with a no-break space joins its auxiliary" {
+  soda = Stock { name: "Soda calc.", strength: 100, kind: :auxiliary, minutes: 30 }
+  var screen = open(Trial { stocks: [soda] })
+  _ = screen.after("2a{pasted("Soda\u{a0}calc.")}\t50\t \r")
+  expect screen.app.trial().stocks == [soda, Stock { ..soda, strength: 50 }]
+  expect screen.after("1a").count("g/L of bath") == 1
+}
+
 test "a tighter limit replans at once" {
   var screen = open()
   expect screen.after("4e{clear}0,1\r1").contains("too inexact")
