@@ -1,6 +1,6 @@
 import random
 import ./example
-import ./helpers { bath_a, bath_of, reactive, with_auxiliaries }
+import ./helpers { bath_a, bath_of, reactive, trial_of, with_auxiliaries }
 
 fn typed(take entry: Entry, texts: [Str], trial: Trial = example.trial()) -> Trial {
   for at, text in texts { entry.fields[at].text = text }
@@ -209,6 +209,56 @@ test "older twins can each be opened and saved, and keep their own names" {
   trial.pipettes.insert(1, example.trial().pipettes[0])
   expect Entry.of(trial, each(Subject.all), each(0, 1)).applied_to(trial) == trial
   expect typed(Entry.blank(trial, :stock), ["Gelb", "1"], trial).stocks.last()?.name == "Gelb"
+}
+
+// Every character that Unicode calls white space.
+const spaces: List<Char> = (
+  "\t\n\u{b}\u{c}\r \u{85}\u{a0}\u{1680}\u{2000}\u{2001}\u{2002}\u{2003}"
+    + "\u{2004}\u{2005}\u{2006}\u{2007}\u{2008}\u{2009}\u{200a}\u{2028}\u{2029}\u{202f}\u{205f}\u{3000}"
+).char_list()
+
+// One to three spaces, which may have invisible characters between them.
+fn drawn_gap(edit rng: random.Rng, kinds: [Char]) -> Text {
+  List
+    .filled_by(
+      1 + rng.below(3),
+      _ => "{kinds[rng.below(kinds.size)]}{"\u{200b}".repeat(rng.below(2))}",
+    )
+    .join("")
+}
+
+// The second bath, stock and pipette have this name.
+fn trial_with_name(name: Name) -> Trial {
+  var trial = trial_of([bath_of([(name, 1)]), bath_of([], name: name)])
+  (trial.stocks[1].name, trial.pipettes[1].name) = (name, name)
+  trial
+}
+
+test "any run of spaces in a name is treated as one ordinary space" (seed: u64) {
+  var rng = random.new(seed)
+  trial = trial_with_name("Alt 1 a")
+  for subject in [Subject.bath, :stock, :pipette] {
+    entry = Entry { ..Entry.of(trial, subject, 0), replaces: [none, some(0)][rng.below(2)] }
+    for name in ["Alt 1 a", "ALT 1 A", " Neu 2 b ", " "] {
+      spaced = name.char_list()
+        .map(char => if char == ' ' { drawn_gap(edit rng, spaces) } else { "{char}" })
+      expect named(entry, spaced.join(""), trial) == named(entry, name, trial)
+    }
+  }
+}
+
+test "a saved name keeps its spaces, and no new name can differ from it just in those" (seed: u64) {
+  var rng = random.new(seed)
+  saved = Name("Alt{drawn_gap(edit rng, spaces.filter(char => not char.is_unsafe_to_print()))}1")
+  trial = trial_with_name(saved)
+  twin = "alt{drawn_gap(edit rng, spaces)}1"
+  for subject in [Subject.bath, :stock, :pipette] {
+    expect Entry.of(trial, subject, 1).applied_to(trial) == trial
+    other = Entry { ..Entry.of(trial, subject, 0), replaces: [none, some(0)][rng.below(2)] }
+    expect typed(other, [twin], trial) fails Mistake { field: 0, .. }
+  }
+
+  expect typed(Entry.blank(trial, :stock), [twin, "1"], trial).stocks.last()?.name == saved
 }
 
 fn volume_of(fabric: Str, ratio: Str) -> Milliliters {
