@@ -33,6 +33,7 @@ None.
 17. A change that I've entered is saved, or I'm told that it isn't. Saving never destroys a trial that
     this form hasn't seen.
 18. While an auxiliary has a stock, adding, copying or renaming another never changes its time.
+19. I can't give two baths, pipettes or ingredients names that differ only in their spaces.
 
 ## Other rules
 - Water is a transfer, so it's also measured on the listed pipettes' scales, and nothing is "filled up
@@ -108,8 +109,10 @@ None.
   the recipes, unless another dye has the new name. That, or deleting the stock, leaves them alone, and
   their baths then say that there's no stock.
 - U+00AD, U+200B, U+200C, U+200D, U+2060 and U+FEFF are dropped from a name that's typed or pasted,
-  before it's checked. A saved name that has them keeps them until it's changed, and a typed name is
-  compared with it as if it had none. Letters that merely look alike make different names.
+  and each run of spaces then becomes one ordinary space, before it's checked. A space is any of
+  Unicode's white space, including a pasted tab. A saved name stays as it is until it's changed, and is
+  compared with a typed name as if it had been typed too. Letters that merely look alike make different
+  names, and so do `Probe 1` and `Probe1`.
 - The panel gives a dose's source without the dye's name, as `D1 1:100` or `10 g/L`. A name that doesn't
   fit beside the figures is shortened in the middle, and keeps more of its end than of its start.
 - The panel grows with a bath's doses, until only the chosen bath's row is left above it. Then it says
