@@ -75,8 +75,8 @@ A large trial can take seconds or minutes to plan, and the form is frozen meanwh
 window or send SIGTERM, the program finishes planning, saves your change and its sheet, and then ends.
 Until then the trial counts as open in another window. That has these limits:
 - Keys that you type while the form is frozen haven't been read yet, and are dropped.
-- SIGKILL, a second SIGINT, a power cut or a shutdown that doesn't wait loses a change that's still being
-  planned or saved. The folder then has the trial from before, with its own sheet or none.
+- SIGKILL, a second SIGINT, a power cut or a shutdown that doesn't wait can lose a change that's still
+  being planned or saved. The folder then has the old trial or the new, with its own sheet or none.
 - If the save fails and the window is gone, there's nowhere to tell you or to print the trial.
 - If the terminal has stopped taking output, the program waits until it goes on or is closed.
 
@@ -113,10 +113,11 @@ Entering a stock never moves another stock's time, unless the two had the same n
 its bath's number of beakers is only tested.
 
 **Proved of the form:** the sheet that it holds is always made from the trial as it now stands. Before
-each change it keeps a copy of the trial, and undo brings back just that. Only a save changes files. It
-first reads one, and touches nothing unless that's missing or has bytes that the form has kept. It then
-removes a file, writes the trial, and only then writes the sheet. That each change gets saved, that those
-are the right files, and that the kept bytes are the ones last read or written are only tested.
+each change it keeps a copy of the trial, and undo brings back just that. Apart from making and locking
+the folder, only a save changes files. It first reads one, and touches nothing unless that's missing or
+is recognized. It then removes a file, writes the trial, and only then writes the sheet. That each change
+gets saved, that those are the right files, and that just the trial last read or written is recognized
+are only tested.
 
 **Proved of typed numbers:** when a bath, a stock, a pipette or the settings are accepted, each number
 that you typed is read exactly. A dye or an auxiliary is never left out unless its field is blank or

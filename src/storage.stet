@@ -59,6 +59,8 @@ pub fn has_sheet(folder: Path, document: Document) -> Bool {
 
 // The old sheet goes first, so that a failure can't leave it beside the new trial to be printed.
 pub fn save(folder: Path, document: Document, edit seen: Seen) {
+  claim never uses files except [files.read, io.remove, Snapshot.replace_if_unchanged, io.save]
+
   // Nothing is touched until the trial's file has been found missing, or as this form knows it.
   claim before io.remove(_, _) {
     last file_changes.snapshot returned found
