@@ -15,10 +15,17 @@ import ./wording { number }
 const trial_file = "t/trial.json"
 const sheet_file = "t/pipetting-sheet.txt"
 
+const changed_outside = "Not saved: the trial was changed outside this window"
+const open_again = "open the trial again before you print"
+
 fn screen(form: HostProcess) -> Text {
   var pane = tui.Pane.new(80, 24, 0)
   _ = pane.push(form.terminal_output().bytes)
   pane.frame(0).text()
+}
+
+fn shows_all(form: HostProcess, texts: [Str]) -> Bool {
+  texts.all(text => screen(form).contains(text))
 }
 
 // Types the keys, and waits for the screen to show the text.
@@ -40,9 +47,75 @@ fn quit(form: HostProcess) {
 
 fn saved_trial() -> Trial? { json.try_decode<Trial>(try read_file(trial_file)) }
 
+// Returns the text of the trial and of the sheet.
+fn both_files() -> (Text?, Text?) { (read_file(trial_file), read_file(sheet_file)) }
+
 fn sheet_of(trial: Trial) -> Text { Document.new(trial).sheet.text() }
 
 fn example_sheet() -> Text { sheet_of(example.trial()) }
+
+fn put_in_folder(trial: Trial) {
+  write_file(trial_file, json.encode(trial))
+  write_file(sheet_file, sheet_of(trial))
+}
+
+fn folder_has(trial: Trial) -> Bool {
+  saved_trial() == trial and read_file(sheet_file) == sheet_of(trial)
+}
+
+// Bath A, and then a blank for each name.
+fn with_blanks(names: [Name]) -> Trial {
+  reactive([bath_a()] + names.map(name => Bath { ..bath_a(), name, recipe: [] }))
+}
+
+// ---- Opening ----
+
+test "with no folder named, it uses dye-trial" with scenarios {
+  scenarios.run(main, autostart: false, () => {
+    form = start("")
+    form.type_text("x")
+    quit(form)
+    expect read_file("dye-trial/pipetting-sheet.txt") == example_sheet()
+  })
+}
+
+test "a sheet that's missing or out of date is written again" with scenarios {
+  scenarios.run(main, autostart: false, () => {
+    write_file(trial_file, json.encode(example.trial()))
+    write_file(sheet_file, "old")
+    if each(false, true) { remove_file(sheet_file) }
+    quit(start())
+    expect read_file(sheet_file) == example_sheet()
+  })
+}
+
+test "a file that isn't a valid trial is left alone" with scenarios {
+  scenarios.run(main, autostart: false, () => {
+    valid = json.encode(example.trial())
+    damaged = each(
+      Text("shopping list"),
+      valid.replace("Marine", "Oliv"),
+      valid.replace(`"step":0.100`, `"step":0.300`),
+      valid.replace(`"beakers":1`, `"beakers":0`),
+      valid.replace(`"beakers":1`, `"beakers":7`),
+      valid.replace(`"spare"`, `"spar"`),
+      valid.replace(`"volume":100.000`, `"volume":100.000,"ratio":10`),
+    )
+    write_file(trial_file, damaged)
+    result = run_command("t", input: "q", has_terminal: true)
+    expect result.exit_code == 1 and read_file(trial_file) == damaged
+    expect (result.stdout + result.stderr).contains("can't read the saved trial")
+  })
+}
+
+test "it says so if there's no terminal" with scenarios {
+  scenarios.run(main, autostart: false, () => {
+    result = run_command("t")
+    expect result.exit_code == 1 and result.stderr.contains("can't use the terminal")
+  })
+}
+
+// ---- Saving each change ----
 
 test "a trial is saved with its sheet, and is there the next time" with scenarios {
   scenarios.run(main, autostart: false, () => {
@@ -55,10 +128,6 @@ test "a trial is saved with its sheet, and is there the next time" with scenario
     press(again, "5", "To print: t/pipetting-sheet.txt")
     quit(again)
   })
-}
-
-fn shows_all(form: HostProcess, texts: [Str]) -> Bool {
-  texts.all(text => screen(form).contains(text))
 }
 
 test "a liquor ratio follows the weight, is saved, and comes back with undo" with scenarios {
@@ -100,14 +169,9 @@ test "the number of beakers is saved, and so is the one that undo brings back" w
   })
 }
 
-test "with no folder named, it uses dye-trial" with scenarios {
-  scenarios.run(main, autostart: false, () => {
-    form = start("")
-    form.type_text("x")
-    quit(form)
-    expect read_file("dye-trial/pipetting-sheet.txt") == example_sheet()
-  })
-}
+// ---- Signals ----
+
+fn any_stop() -> unix.SignalKind { each(:hup, :term, :int, :quit) }
 
 test "a change is kept after Ctrl-C, which isn't a success" with scenarios {
   scenarios.run(main, autostart: false, () => {
@@ -131,8 +195,6 @@ test "a change is kept after SIGTERM, and a second later even after a power cut"
     expect saved_trial() is some(trial) and trial.baths.size == 5
   })
 }
-
-fn any_stop() -> unix.SignalKind { each(:hup, :term, :int, :quit) }
 
 test "a change is kept however long the form still needs after a signal" with scenarios {
   scenarios.run(main, autostart: false, () => {
@@ -173,36 +235,71 @@ test "a change is kept wherever in its save a signal arrives, even after q" with
   })
 }
 
-test "a second form on the same folder is turned away" with scenarios {
+// ---- A disk that fails ----
+
+test "a full disk is shown, leaves no old sheet to print, and is got over" with scenarios {
   scenarios.run(main, autostart: false, () => {
-    first = start()
-    second = run_command("t", has_terminal: true)
-    expect second.exit_code == 1 and (second.stdout + second.stderr).contains("already open")
-    quit(first)
+    form = start()
+    press(form, "x", "Elfenbein")
+    wait(1s)
+    set_disk_fault(:full)
+    press(form, "d", "Not saved")
+    expect saved_trial() == example.trial() and read_file(sheet_file) is none
+
+    set_disk_fault(:ok)
+    press(form, "u", "6 of 6 baths")
+    quit(form)
+    expect read_file(sheet_file) == example_sheet()
   })
 }
 
-// Returns the text of the trial and of the sheet.
-fn both_files() -> (Text?, Text?) { (read_file(trial_file), read_file(sheet_file)) }
+test "a save that fails on the sheet is got over, with no false alarm" with scenarios {
+  scenarios.run(main, autostart: false, () => {
+    put_in_folder(with_blanks([]))
+    form = start()
 
-fn put_in_folder(trial: Trial) {
-  write_file(trial_file, json.encode(trial))
-  write_file(sheet_file, sheet_of(trial))
+    // The sheet's removal takes one sync, and each file two. So the trial may be in its place even
+    // though writing it has failed.
+    set_disk_fault(:error_after(each(0..5)))
+    press(form, "aB\r", "Not saved")
+    wait(1s)
+    expect not screen(form).contains(changed_outside)
+
+    last = each(with_blanks(["B"]), with_blanks([]))
+    if last.baths.size == 1 { form.type_text("u") }
+    wait(1s)
+    set_disk_fault(:ok)
+    expect becomes_true(2s, () => folder_has(last) and not screen(form).contains("Not saved"))
+    quit(form)
+  })
 }
 
-fn folder_has(trial: Trial) -> Bool {
-  saved_trial() == trial and read_file(sheet_file) == sheet_of(trial)
+test "a trial that still can't be saved at the end is printed" with scenarios {
+  scenarios.run(main, autostart: false, () => {
+    form = start()
+    set_disk_fault(:full)
+    form.type_text("xq")
+    expect form.wait_for_exit(5s) == 1
+    expect form.terminal_output().contains(json.encode(example.trial()))
+  })
 }
 
-// Bath A, and then a blank for each name.
-fn with_blanks(names: [Name]) -> Trial {
-  reactive([bath_a()] + names.map(name => Bath { ..bath_a(), name, recipe: [] }))
+test "whatever fails, the trial stays readable and a sheet matches it" with scenarios {
+  scenarios.run(main, autostart: false, () => {
+    write_file(trial_file, json.encode(example.trial()))
+    write_file(sheet_file, example_sheet())
+    simulate(() => _ = run_command("t", input: "dq", has_terminal: true))
+
+    trial = saved_trial() else panic("the trial was lost")
+    expect trial.baths == example.trial().baths or trial.baths == example.trial().baths[1..]
+    if read_file(sheet_file) is some(sheet) { expect sheet == Document.new(trial).sheet.text() }
+
+    expect run_command("t", input: "dq", has_terminal: true).exit_code == 0
+    expect saved_trial() is some(later) and later.baths == trial.baths[1..]
+  })
 }
 
-fn only_z() -> Trial { reactive([bath_of([("Rot", 1)], name: "Z")]) }
-
-const changed_outside = "Not saved: the trial was changed outside this window"
-const open_again = "open the trial again before you print"
+// ---- Two forms ----
 
 // The first form's lock goes with the folder that's moved, so the second gets in.
 fn two_forms() -> (HostProcess, HostProcess) {
@@ -211,6 +308,15 @@ fn two_forms() -> (HostProcess, HostProcess) {
   main_host().run_function(() => io.rename("t", "old"))
   put_in_folder(with_blanks([]))
   (first, start())
+}
+
+test "a second form on the same folder is turned away" with scenarios {
+  scenarios.run(main, autostart: false, () => {
+    first = start()
+    second = run_command("t", has_terminal: true)
+    expect second.exit_code == 1 and (second.stdout + second.stderr).contains("already open")
+    quit(first)
+  })
 }
 
 test "a folder that's moved away and copied back keeps what a second form saves" with scenarios {
@@ -245,6 +351,22 @@ test "of two forms that save at the same time, one is told that it hasn't" with 
   })
 }
 
+// ---- A folder that's changed from outside ----
+
+fn only_z() -> Trial { reactive([bath_of([("Rot", 1)], name: "Z")]) }
+
+// The first two are done in the form, and the rest behind its back.
+type Act =
+  | add_bath
+  | undo
+  | copy_other
+  | copy_unreadable
+  | restore_first
+  | restore_latest
+  | remove_trial
+
+type Acts = List<Act> where it.size <= 8
+
 test "what's copied over an open trial is left alone, and so is the sheet" with scenarios {
   scenarios.run(main, autostart: false, () => {
     put_in_folder(with_blanks([]))
@@ -271,27 +393,6 @@ test "with nothing unsaved, quitting says to open a replaced trial again" with s
   })
 }
 
-test "a save that fails on the sheet is got over, with no false alarm" with scenarios {
-  scenarios.run(main, autostart: false, () => {
-    put_in_folder(with_blanks([]))
-    form = start()
-
-    // The sheet's removal takes one sync, and each file two. So the trial may be in its place even
-    // though writing it has failed.
-    set_disk_fault(:error_after(each(0..5)))
-    press(form, "aB\r", "Not saved")
-    wait(1s)
-    expect not screen(form).contains(changed_outside)
-
-    last = each(with_blanks(["B"]), with_blanks([]))
-    if last.baths.size == 1 { form.type_text("u") }
-    wait(1s)
-    set_disk_fault(:ok)
-    expect becomes_true(2s, () => folder_has(last) and not screen(form).contains("Not saved"))
-    quit(form)
-  })
-}
-
 test "a folder that's away for a while gets the change once it's back" with scenarios {
   scenarios.run(main, autostart: false, () => {
     put_in_folder(with_blanks([]))
@@ -303,18 +404,6 @@ test "a folder that's away for a while gets the change once it's back" with scen
     expect folder_has(with_blanks(["B"]))
   })
 }
-
-// The first two are done in the form, and the rest behind its back.
-type Act =
-  | add_bath
-  | undo
-  | copy_other
-  | copy_unreadable
-  | restore_first
-  | restore_latest
-  | remove_trial
-
-type Acts = List<Act> where it.size <= 8
 
 test "whatever happens to the folder, a change is saved or it says why not" (acts: Acts)
     with scenarios {
@@ -363,71 +452,41 @@ test "whatever happens to the folder, a change is saved or it says why not" (act
   })
 }
 
-test "a full disk is shown, leaves no old sheet to print, and is got over" with scenarios {
-  scenarios.run(main, autostart: false, () => {
-    form = start()
-    press(form, "x", "Elfenbein")
-    wait(1s)
-    set_disk_fault(:full)
-    press(form, "d", "Not saved")
-    expect saved_trial() == example.trial() and read_file(sheet_file) is none
+// ---- Trials that earlier versions saved ----
 
-    set_disk_fault(:ok)
-    press(form, "u", "6 of 6 baths")
-    quit(form)
-    expect read_file(sheet_file) == example_sheet()
-  })
-}
+// The example's folder, as the program wrote it before it had auxiliaries and liquor ratios.
+const older_trial: [u8] = embed "older/trial.json"
+const older_sheet: [u8] = embed "older/pipetting-sheet.txt"
 
-test "a trial that still can't be saved at the end is printed" with scenarios {
-  scenarios.run(main, autostart: false, () => {
-    form = start()
-    set_disk_fault(:full)
-    form.type_text("xq")
-    expect form.wait_for_exit(5s) == 1
-    expect form.terminal_output().contains(json.encode(example.trial()))
-  })
-}
-
-test "whatever fails, the trial stays readable and a sheet matches it" with scenarios {
-  scenarios.run(main, autostart: false, () => {
-    write_file(trial_file, json.encode(example.trial()))
-    write_file(sheet_file, example_sheet())
-    simulate(() => _ = run_command("t", input: "dq", has_terminal: true))
-
-    trial = saved_trial() else panic("the trial was lost")
-    expect trial.baths == example.trial().baths or trial.baths == example.trial().baths[1..]
-    if read_file(sheet_file) is some(sheet) { expect sheet == Document.new(trial).sheet.text() }
-
-    expect run_command("t", input: "dq", has_terminal: true).exit_code == 0
-    expect saved_trial() is some(later) and later.baths == trial.baths[1..]
-  })
-}
-
-test "a sheet that's missing or out of date is written again" with scenarios {
-  scenarios.run(main, autostart: false, () => {
-    write_file(trial_file, json.encode(example.trial()))
-    write_file(sheet_file, "old")
-    if each(false, true) { remove_file(sheet_file) }
-    quit(start())
-    expect read_file(sheet_file) == example_sheet()
-  })
-}
-
-test "a trial that was saved with invisible characters in its names opens" with scenarios {
-  scenarios.run(main, autostart: false, () => {
-    trial = trial_of([bath_of([("Rot", 1)]), bath_of([("Rot", 2)], name: "A\u{200b}")])
-    write_file(trial_file, json.encode(trial))
-    form = start()
-    press(form, "5", "2 of 2 baths planned")
-    quit(form)
-    expect saved_trial() == trial
-  })
-}
+// The example and bath A, as the program wrote them before it had beakers. The example's sheet was
+// still the one above.
+const example_before_beakers: [u8] = embed "older/example-before-beakers.json"
+const older_reactive: [u8] = embed "older/reactive.json"
+const older_reactive_sheet: [u8] = embed "older/reactive-sheet.txt"
 
 // As the program wrote them while a name could have any spaces.
 const older_twins: [u8] = embed "older/twins.json"
 const older_twins_sheet: [u8] = embed "older/twins-sheet.txt"
+
+test "an older trial opens, and gets the same sheet byte for byte" with scenarios {
+  scenarios.run(main, autostart: false, () => {
+    write_file(trial_file, older_trial)
+    form = start()
+    press(form, "4", "Allowed error for auxiliaries: 5 %")
+    quit(form)
+    expect saved_trial() == example.trial() and read_file(sheet_file) == older_sheet.utf8()
+  })
+}
+
+test "a trial from before there were beakers gets the same sheet byte for byte" with scenarios {
+  scenarios.run(main, autostart: false, () => {
+    (saved, sheet) =
+      each((example_before_beakers, older_sheet), (older_reactive, older_reactive_sheet))
+    write_file(trial_file, saved)
+    quit(start())
+    expect read_file(sheet_file) == sheet.utf8()
+  })
+}
 
 test "baths that were saved with other spaces keep their sheet and their names" with scenarios {
   scenarios.run(main, autostart: false, () => {
@@ -443,58 +502,13 @@ test "baths that were saved with other spaces keep their sheet and their names" 
   })
 }
 
-// The example's folder, as the program wrote it before it had auxiliaries and liquor ratios.
-const older_trial: [u8] = embed "older/trial.json"
-const older_sheet: [u8] = embed "older/pipetting-sheet.txt"
-
-test "an older trial opens, and gets the same sheet byte for byte" with scenarios {
+test "a trial that was saved with invisible characters in its names opens" with scenarios {
   scenarios.run(main, autostart: false, () => {
-    write_file(trial_file, older_trial)
+    trial = trial_of([bath_of([("Rot", 1)]), bath_of([("Rot", 2)], name: "A\u{200b}")])
+    write_file(trial_file, json.encode(trial))
     form = start()
-    press(form, "4", "Allowed error for auxiliaries: 5 %")
+    press(form, "5", "2 of 2 baths planned")
     quit(form)
-    expect saved_trial() == example.trial() and read_file(sheet_file) == older_sheet.utf8()
-  })
-}
-
-// The example and bath A, as the program wrote them before it had beakers. The example's sheet was
-// still the one above.
-const example_before_beakers: [u8] = embed "older/example-before-beakers.json"
-const older_reactive: [u8] = embed "older/reactive.json"
-const older_reactive_sheet: [u8] = embed "older/reactive-sheet.txt"
-
-test "a trial from before there were beakers gets the same sheet byte for byte" with scenarios {
-  scenarios.run(main, autostart: false, () => {
-    (saved, sheet) =
-      each((example_before_beakers, older_sheet), (older_reactive, older_reactive_sheet))
-    write_file(trial_file, saved)
-    quit(start())
-    expect read_file(sheet_file) == sheet.utf8()
-  })
-}
-
-test "a file that isn't a valid trial is left alone" with scenarios {
-  scenarios.run(main, autostart: false, () => {
-    valid = json.encode(example.trial())
-    damaged = each(
-      Text("shopping list"),
-      valid.replace("Marine", "Oliv"),
-      valid.replace(`"step":0.100`, `"step":0.300`),
-      valid.replace(`"beakers":1`, `"beakers":0`),
-      valid.replace(`"beakers":1`, `"beakers":7`),
-      valid.replace(`"spare"`, `"spar"`),
-      valid.replace(`"volume":100.000`, `"volume":100.000,"ratio":10`),
-    )
-    write_file(trial_file, damaged)
-    result = run_command("t", input: "q", has_terminal: true)
-    expect result.exit_code == 1 and read_file(trial_file) == damaged
-    expect (result.stdout + result.stderr).contains("can't read the saved trial")
-  })
-}
-
-test "it says so if there's no terminal" with scenarios {
-  scenarios.run(main, autostart: false, () => {
-    result = run_command("t")
-    expect result.exit_code == 1 and result.stderr.contains("can't use the terminal")
+    expect saved_trial() == trial
   })
 }
