@@ -446,7 +446,7 @@ fn any_invisible() -> Str {
 }
 
 // An older trial, in which Elfenbein, Gelb and P1000 end in an invisible character.
-fn older_trial() -> Trial {
+fn trial_with_invisible_endings() -> Trial {
   invisible = any_invisible()
   var trial = example.trial()
   trial.baths = [bath_of([("Gelb{invisible}", 1)], name: "Elfenbein{invisible}")]
@@ -508,7 +508,7 @@ test "a name is treated the same with an invisible character anywhere in it" {
 }
 
 test "a new name can't become the twin of an older one" {
-  trial = older_trial()
+  trial = trial_with_invisible_endings()
   copy_of_first = Entry { ..Entry.of(trial, each(:bath, :stock, :pipette), 0), replaces: none }
   name = match copy_of_first.subject {
     :bath => "elfenbein"
@@ -521,13 +521,13 @@ test "a new name can't become the twin of an older one" {
 }
 
 test "an older dye can be given a stock, whether or not it has one" {
-  var trial = older_trial()
+  var trial = trial_with_invisible_endings()
   if each(false, true) { trial.stocks.remove(0) }
   expect typed(Entry.blank(trial, :stock), ["Gelb", "1"], trial).dyes() == trial.dyes()
 }
 
 test "older twins can each be opened and saved, and keep their own names" {
-  var trial = older_trial()
+  var trial = trial_with_invisible_endings()
   trial.baths.push(example.trial().baths[0])
   trial.stocks.insert(1, example.trial().stocks[0])
   trial.pipettes.insert(1, example.trial().pipettes[0])

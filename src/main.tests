@@ -455,33 +455,36 @@ test "whatever happens to the folder, a change is saved or it says why not" (act
 // ---- Trials that earlier versions saved ----
 
 // The example's folder, as the program wrote it before it had auxiliaries and liquor ratios.
-const older_trial: [u8] = embed "older/trial.json"
-const older_sheet: [u8] = embed "older/pipetting-sheet.txt"
+const example_before_auxiliaries: [u8] = embed "older/example-before-auxiliaries.json"
+const sheet_before_auxiliaries: [u8] = embed "older/example-before-auxiliaries-sheet.txt"
 
 // The example and bath A, as the program wrote them before it had beakers. The example's sheet was
 // still the one above.
 const example_before_beakers: [u8] = embed "older/example-before-beakers.json"
-const older_reactive: [u8] = embed "older/reactive.json"
-const older_reactive_sheet: [u8] = embed "older/reactive-sheet.txt"
+const reactive_before_beakers: [u8] = embed "older/reactive-before-beakers.json"
+const reactive_sheet_before_beakers: [u8] = embed "older/reactive-before-beakers-sheet.txt"
 
 // As the program wrote them while a name could have any spaces.
-const older_twins: [u8] = embed "older/twins.json"
-const older_twins_sheet: [u8] = embed "older/twins-sheet.txt"
+const twins_before_single_spaces: [u8] = embed "older/twins-before-single-spaces.json"
+const sheet_before_single_spaces: [u8] = embed "older/twins-before-single-spaces-sheet.txt"
 
-test "an older trial opens, and gets the same sheet byte for byte" with scenarios {
+test "a trial from before there were auxiliaries gets the same sheet byte for byte" with scenarios {
   scenarios.run(main, autostart: false, () => {
-    write_file(trial_file, older_trial)
+    write_file(trial_file, example_before_auxiliaries)
     form = start()
     press(form, "4", "Allowed error for auxiliaries: 5 %")
     quit(form)
-    expect saved_trial() == example.trial() and read_file(sheet_file) == older_sheet.utf8()
+    expect saved_trial() == example.trial()
+      and read_file(sheet_file) == sheet_before_auxiliaries.utf8()
   })
 }
 
 test "a trial from before there were beakers gets the same sheet byte for byte" with scenarios {
   scenarios.run(main, autostart: false, () => {
-    (saved, sheet) =
-      each((example_before_beakers, older_sheet), (older_reactive, older_reactive_sheet))
+    (saved, sheet) = each(
+      (example_before_beakers, sheet_before_auxiliaries),
+      (reactive_before_beakers, reactive_sheet_before_beakers),
+    )
     write_file(trial_file, saved)
     quit(start())
     expect read_file(sheet_file) == sheet.utf8()
@@ -490,9 +493,9 @@ test "a trial from before there were beakers gets the same sheet byte for byte" 
 
 test "baths that were saved with other spaces keep their sheet and their names" with scenarios {
   scenarios.run(main, autostart: false, () => {
-    write_file(trial_file, older_twins)
+    write_file(trial_file, twins_before_single_spaces)
     form = start()
-    expect becomes_true(2s, () => read_file(sheet_file) == older_twins_sheet.utf8())
+    expect becomes_true(2s, () => read_file(sheet_file) == sheet_before_single_spaces.utf8())
 
     form.type_text("e\t.1\r\x1b[Be\t.2\r\x1b[Be\t.3\r")
     quit(form)

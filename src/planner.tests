@@ -310,13 +310,13 @@ test "every bath is within the allowed error, and every dilution is needed" (sha
 }
 
 // The example's pipettes reach errors in this range, so here many doses are close to the limit.
-test "the same holds for limits from 0.5 to 1.5 %" (seed: u64) {
+test "plans agree with the slow model at limits from 0.5 to 1.5 %" (seed: u64) {
   var rng = random.new(seed)
   percents = List.filled_by(4, _ => Percent.units((10 + rng.below(90)) * 10.pow(rng.below(5))))
   check_plan(allowing(ErrorPercent.units(50 + rng.below(101)), shades(percents)))
 }
 
-test "the same holds for doses just over a number of full strokes" (
+test "plans agree with the slow model for doses just over a number of full strokes" (
   strokes: Digit,
   excess: Digit,
   allowed: Digit,
@@ -329,7 +329,7 @@ test "the same holds for doses just over a number of full strokes" (
   check_plan(trial)
 }
 
-test "the same holds with odd pipettes and a second stock" (
+test "plans agree with the slow model on odd pipettes and a second stock" (
   shades: [Shade],
   scales: [(Digit, Digit, Digit, Bool)],
   allowed: Digit,
@@ -351,7 +351,7 @@ test "the same holds with odd pipettes and a second stock" (
   check_plan(trial)
 }
 
-test "the same holds for any weight, strength, percentage, tolerance and limit" (
+test "plans agree with the slow model for any weight, strength, percentage, tolerance and limit" (
   fabric: Grams,
   strength: GramsPerLiter,
   percent: Percent,
@@ -382,7 +382,7 @@ fn drawn_reactive_bath(edit rng: random.Rng) -> Bath {
   bath
 }
 
-test "the same holds with auxiliaries" (seed: u64) {
+test "plans agree with the slow model on recipes with auxiliaries" (seed: u64) {
   set_time_limit(120s)
   var rng = random.new(seed)
   var trial = reactive(List.filled_by(3, _ => drawn_reactive_bath(edit rng)))
@@ -468,7 +468,7 @@ const coarse_pipettes: List<Pipette> = [
 ]
 
 // The scales are coarse so that the rack's table stays small.
-test "the same holds for baths and batches of up to 5,000 mL" (seed: u64) {
+test "plans agree with the slow model for baths and batches of up to 5,000 mL" (seed: u64) {
   set_time_limit(120s)
   var rng = random.new(seed), trial = trial_of([])
   trial.pipettes = coarse_pipettes.filter(_ => rng.below(3) > 0)
@@ -495,7 +495,7 @@ fn large_volume(edit rng: random.Rng) -> Milliliters {
   if rng.below(4) == 0 { 5000 } else { Milliliters(250 + 5 * rng.below(950)) }
 }
 
-test "the same holds for the largest bath and batch on the finest scale" {
+test "the plan agrees with the slow model for the largest bath and batch on the finest scale" {
   set_time_limit(120s)
   var trial = allowing(1, trial_of([bath_of([("Rot", 0.000003), ("Gelb", 40)], volume: 4999.999)]))
   trial.pipettes.push(p200)
