@@ -54,4 +54,10 @@ pub fn bath_b() -> Bath {
   with_auxiliaries(bath_of([("Rot", 4)], name: "B"), [("Soda", 10)])
 }
 
+// Bath A with a plain volume of 100 mL, and only the stocks that it needs.
+pub fn only_a() -> Trial {
+  trial = reactive([Bath { ..bath_a(), ratio: none }])
+  Trial { ..trial, stocks: trial.stocks[..3] }
+}
+
 pub fn in_beakers(beakers: Beakers, bath: Bath) -> Bath { Bath { ..bath, beakers } }

@@ -8,7 +8,7 @@ import server/scenarios {
 }
 import ./app { Document }
 import ./example
-import ./helpers { bath_a, bath_of, in_beakers, reactive, trial_of }
+import ./helpers { bath_a, bath_of, in_beakers, only_a, reactive, trial_of }
 import ./trial { Bath, Name }
 import ./wording { number }
 
@@ -76,6 +76,22 @@ test "with no folder named, it uses dye-trial" with scenarios {
     form.type_text("x")
     quit(form)
     expect read_file("dye-trial/pipetting-sheet.txt") == example_sheet()
+  })
+}
+
+test "a new folder stays empty until a change, and the example keeps the settings" with scenarios {
+  scenarios.run(main, autostart: false, () => {
+    form = start()
+    press(form, "2354", "Allowed error: 2 %")
+    wait(1s)
+    quit(form)
+    main_host().run_function(() => { expect io.list_names("t").is_empty() })
+
+    again = start()
+    press(again, "4e\x153\rx", "6 of 6 baths")
+    quit(again)
+    expect read_file(sheet_file) is some(sheet)
+      and sheet.contains("6 of 6 baths planned, with 3 dilutions. The allowed error is 3 %.")
   })
 }
 
@@ -393,6 +409,18 @@ test "with nothing unsaved, quitting says to open a replaced trial again" with s
   })
 }
 
+test "with nothing unsaved, quitting says to open a trial again that can't be read" with scenarios {
+  scenarios.run(main, autostart: false, () => {
+    put_in_folder(only_a())
+    form = start()
+    remove_file(trial_file)
+    main_host().run_function(() => io.make_folders("t/trial.json"))
+    quit(form)
+    expect form.terminal_output().contains(open_again)
+    expect read_file(sheet_file) == sheet_of(only_a())
+  })
+}
+
 test "a folder that's away for a while gets the change once it's back" with scenarios {
   scenarios.run(main, autostart: false, () => {
     put_in_folder(with_blanks([]))
@@ -402,6 +430,21 @@ test "a folder that's away for a while gets the change once it's back" with scen
     main_host().run_function(() => io.rename("old", "t"))
     quit(form)
     expect folder_has(with_blanks(["B"]))
+  })
+}
+
+test "a folder that's deleted isn't made again, and its trial is printed" with scenarios {
+  scenarios.run(main, autostart: false, () => {
+    put_in_folder(only_a())
+    form = start()
+    main_host().run_function(() => io.remove_tree("t"))
+    press(form, "aB\r", "Not saved")
+    form.type_text("q")
+    expect form.wait_for_exit(5s) == 1
+
+    with_b = Trial { ..only_a(), baths: only_a().baths + [bath_of([], name: "B")] }
+    expect form.terminal_output().contains(json.encode(with_b))
+    main_host().run_function(() => { expect not io.exists("t") })
   })
 }
 

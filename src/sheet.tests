@@ -1,5 +1,6 @@
 import ./helpers {
-  bath_a, bath_b, bath_of, hellgrau, in_beakers, reactive, trade_dyes, trial_of, with_auxiliaries,
+  bath_a, bath_b, bath_of, hellgrau, in_beakers, only_a, reactive, trade_dyes, trial_of,
+  with_auxiliaries,
 }
 import ./planner
 import ./trial { Name, Stock, Trial }
@@ -159,6 +160,26 @@ test "a bath that isn't made gets no additions, until a stronger stock makes roo
   expect steps_under(sheet_for(trial), "B: ")
     == ["Water 2.5 mL", "Salz 200 g/L 20 mL", "Rot 10 g/L 2 × 10 mL"]
   expect steps_under(sheet_for(trial), "After 30 minutes") == ["B Soda 200 g/L 7.5 mL"]
+}
+
+test "a larger bath is only advised once the auxiliaries' strongest stocks leave room" {
+  var trial = Trial {
+    ..only_a(),
+    baths: [with_auxiliaries(bath_of([("Rot", 12)]), [("Soda", 100)])],
+  }
+
+  expect sheet_for(trial)
+    .replace("\n", " ")
+    .trim()
+    .ends_with("they take 160 mL, and the bath holds 100 mL. Use a stronger stock.")
+
+  trial.stocks.push(Stock { ..trial.stocks[2], strength: 200 })
+  expect sheet_for(trial)
+    .replace("\n", " ")
+    .trim()
+    .ends_with(
+      "they take 110 mL, and the bath holds 100 mL. Use a stronger stock or a larger bath."
+    )
 }
 
 test "later additions go by time and then by bath, and share a dilution that's made first" {

@@ -2,7 +2,8 @@
 import random
 import ./example
 import ./helpers {
-  bath_a, bath_b, bath_of, hellgrau, in_beakers, reactive, trade_dyes, trial_of, with_auxiliaries,
+  bath_a, bath_b, bath_of, hellgrau, in_beakers, only_a, reactive, trade_dyes, trial_of,
+  with_auxiliaries,
 }
 import ./plan { Plan, Solution }
 import ./trial { Bath, GramsPerLiter, Name, Percent, Pipette, Stock, Trial }
@@ -127,6 +128,14 @@ test "a mistake keeps the dialog open, at the field to correct" {
   expect screen.after("\x7f\r").contains("7 of 7 baths") and screen.app.selected == 6
 }
 
+test "a bath's mistakes are named from the top down, and a name that's in use comes last" {
+  var screen = open(only_a())
+  expect screen.after("aa\t{clear}x\t{clear}1:0\t{clear}7\r").contains("Fabric needs a number")
+  expect screen.after("{clear}5\r").contains("A liquor ratio needs to be")
+  expect screen.after("{clear}1:20\r").contains("Beakers needs a number")
+  expect screen.after("{clear}2\r").contains("Two baths can't both be called a.")
+}
+
 test "a percentage that's too small for a float is refused, and only a zero leaves a dye out" {
   var screen = open()
   expect screen.after("aNeu\t\t\t\t1\t1e-400\t\r").contains("Rot needs a number")
@@ -233,6 +242,8 @@ test "a new bath and a copy start with a number of beakers, and undo brings back
 
 // ---- Stocks ----
 
+const soda_into_lauge = "2{down}{down}e{clear}Lauge\t{clear}200\t\t{clear}1\r"
+
 test "an auxiliary is typed in with the tick box, where Enter saves too" {
   var screen = open(Trial {})
   expect screen.after("2aSalz\t200\t \raRot\t10\r").contains("Salz auxiliary")
@@ -294,6 +305,27 @@ test "a copy of Soda leaves the sheet's times alone, and keeps its own under a n
   _ = screen.after("c{clear}Salz\t{clear}300\t\t{clear}\r")
   expect screen.app.entry is none
   expect screen.app.document.sheet.text().contains("holds 80 mL at the start")
+}
+
+test "one edit changes a stock's name, strength and time, and one undo brings them all back" {
+  var screen = open(only_a())
+  first = screen.app.document.sheet.text()
+  _ = screen.after(soda_into_lauge)
+  sheet = screen.app.document.sheet.text()
+  expect sheet.contains("holds 90 mL at the start") and not sheet.contains("Soda")
+  expect sheet.contains("After 1 minute\n  [ ] A  Lauge 200 g/L  10 mL  with Glass 10\n")
+
+  _ = screen.after("u")
+  expect screen.app.document.sheet.text() == first
+}
+
+test "a copy in capitals joins a renamed auxiliary, and so can't have another time" {
+  var screen = open(only_a())
+  _ = screen.after(soda_into_lauge)
+  _ = screen.after("c{clear}LAUGE\t{clear}50\t\t{clear}2\r")
+  expect screen.app.mistake is some(mistake)
+    and mistake.message.starts_with("Lauge goes in after 1 minute.")
+  expect screen.app.trial().stocks.size == 3
 }
 
 // ---- Settings ----
@@ -398,6 +430,21 @@ test "the selected bath shows its tiny doses, and where they come from" {
   var screen = open()
   expect panel_rows(screen.after(""))[1] is ["Rot", _, "* 0.003 mL", _, _, "D2 1:200"]
   expect screen.after(down.repeat(5)).contains("11.25 mL")
+}
+
+test "a dose of just the smallest volume has no star, even from a dilution" {
+  var screen = open(Trial { ..only_a(), baths: [bath_of([("Rot", 0.02)])] })
+  expect panel_rows(screen.after("")) is [["Rot", _, "0.1 mL", _, _, "D1 1:10"]]
+  sheet = screen.app.document.sheet.text()
+  expect sheet.count("*") == 1 and sheet.ends_with("* too tiny to measure from the stock\n")
+}
+
+test "a dose just under the smallest volume has a star and its note, here and on the sheet" {
+  var screen = open(Trial { ..only_a(), baths: [bath_of([("Rot", 0.0198)])] })
+  expect panel_rows(screen.after(""))
+    is [["Rot", _, "* 0.099 mL", ..], ["* too tiny to measure from the stock"]]
+  sheet = screen.app.document.sheet.text()
+  expect sheet.contains("* 0.099 mL") and sheet.ends_with("* too tiny to measure from the stock\n")
 }
 
 test "a bath that can't be made says why" {
