@@ -1,4 +1,6 @@
 // One item of a trial as it's being typed, and reading it back.
+part entry/names, entry/numbers
+
 import unicode
 import ./trial {
   Amount, Bath, Beakers, ErrorPercent, Grams, GramsPerLiter, Ingredient, Kind, Milliliters, Minutes,
@@ -127,11 +129,6 @@ fn put<T>(edit items: List<T>, replaces: Size?, take item: T) {
   if replaces is some(index) { items[index] = item } else { items.push(item) }
 }
 
-// The field's text is exactly this many of D's smallest unit.
-spec fn Entry.says<D: Decimal>(self, at: Size, units: Int) -> Bool {
-  D.read(@digits(at)) is some(typed) and typed.units == units
-}
-
 // The field's text is 1, a colon and exactly this ratio.
 spec fn Entry.says_ratio(self, at: Size, ratio: Ratio) -> Bool {
   (first, some(second)) = @digits(at).cut(':') else return false
@@ -170,7 +167,7 @@ fn Entry.bath(self, baths: [Bath], auxiliaries: [Name]) -> Bath {
   }
 
   name = @name(baths.map(bath => bath.name))
-  fabric = Grams.units(@amount<FourPlaces>(1, 0.0001, 5000))
+  fabric = Grams.units(@units<FourPlaces>(1, 0.0001, 5000))
   ratio = @ratio(2)
   volume = if ratio is some(typed) { volume_for(fabric, typed) } else { @vessel(2) }
   var bath = Bath { name, fabric, volume, recipe: [], ratio, beakers: @beakers() }
@@ -184,17 +181,17 @@ fn Entry.bath(self, baths: [Bath], auxiliaries: [Name]) -> Bath {
 }
 
 fn Entry.beakers(self) -> Beakers {
-  if @digits(beakers_field).is_empty() { 1 } else { @amount<NoPlaces>(beakers_field, 1, 6) }
+  if @digits(beakers_field).is_empty() { 1 } else { @units<NoPlaces>(beakers_field, 1, 6) }
 }
 
 // Returns none for an ingredient that's left out.
 fn Entry.ingredient_amount(self, at: Size, is_auxiliary: Bool) -> Amount? {
   if @digits(at).is_empty() { return none }
   if is_auxiliary {
-    units = @amount<FourPlaces>(at, 0, 1000)
+    units = @units<FourPlaces>(at, 0, 1000)
     if units == 0 { none } else { :grams_per_liter(GramsPerLiter.units(units)) }
   } else {
-    units = @amount<SixPlaces>(at, 0, 100)
+    units = @units<SixPlaces>(at, 0, 100)
     if units == 0 { none } else { :percent(Percent.units(units)) }
   }
 }
@@ -280,7 +277,7 @@ fn Entry.put_stock(self, edit trial: Trial) {
 // Returns none for a blank.
 fn Entry.minutes(self, kind: Kind) -> Minutes? {
   if @digits(time_field).is_empty() { return none }
-  minutes = @amount<NoPlaces>(time_field, 0, 600)
+  minutes = @units<NoPlaces>(time_field, 0, 600)
   if minutes > 0 and kind is :dye {
     fail Mistake { field: time_field, message: "A dye goes in at the start, so clear its time." }
   }
@@ -320,7 +317,7 @@ fn Entry.pipette(self, pipettes: [Pipette]) -> Pipette {
 
   name = @name(pipettes.map(pipette => pipette.name))
   (smallest, largest, step) = (@volume(1), @volume(2), @volume(3))
-  tolerance = Tolerance.units(@amount<FourPlaces>(4, 0, 5000))
+  tolerance = Tolerance.units(@units<FourPlaces>(4, 0, 5000))
   if smallest > largest {
     fail Mistake { field: 2, message: "The largest volume can't be less than the smallest." }
   }
@@ -343,105 +340,11 @@ fn Entry.settings(self) -> Settings {
   Settings {
     allowed_error: @limit(0),
     largest_batch: @vessel(1),
-    spare: SpareMilliliters.units(@amount<ThreePlaces>(2, 0, 5000)),
+    spare: SpareMilliliters.units(@units<ThreePlaces>(2, 0, 5000)),
     auxiliary_error: @limit(3),
   }
 }
 
 fn Entry.limit(self, at: Size) -> ErrorPercent {
-  ErrorPercent.units(@amount<TwoPlaces>(at, 0.01, 50))
-}
-
-// `names` are those in use, and `replaces` is a position among them. In an older trial they may
-// have invisible characters or other spaces. Such a name is kept until it's changed, and one that's
-// typed like it takes its spelling, so that the two count as the same.
-fn Entry.name(self, take names: List<Name>) -> Name {
-  if @replaces is some(index) {
-    own = names.remove(index)
-    if @fields[0].text == own { return own }
-  }
-
-  typed = Name.of(tidied(@fields[0].text))
-    else fail Mistake { field: 0, message: "Type a name, with no control characters." }
-  if names.any(name => is_same_name(name, typed)) { return typed }
-  names.first_where(name => is_same_name(tidied(name), typed)) else typed
-}
-
-fn is_same_name(first: Str, second: Str) -> Bool {
-  unicode.name_key(first) == unicode.name_key(second)
-}
-
-// Leaves one ordinary space between words. An invisible character mustn't split a run of spaces, so
-// those go first.
-fn tidied(name: Str) -> Text { unicode.words(visible(name)).join(" ") }
-
-// Drops the soft hyphen, the zero-width space, the joiners and the byte-order mark.
-fn visible(text: Str) -> Text {
-  var kept = ""
-  for char in text.chars {
-    if char is not '\u{ad}' | '\u{200b}'..='\u{200d}' | '\u{2060}' | '\u{feff}' {
-      kept.push_char(char)
-    }
-  }
-
-  kept
-}
-
-// A decimal comma is as good as a point.
-fn Entry.digits(self, at: Size) -> Text { unicode.trim(@fields[at].text).replace(",", ".") }
-
-fn Entry.volume(self, at: Size) -> Milliliters {
-  Milliliters.units(@amount<ThreePlaces>(at, 0.001, 5000))
-}
-
-// Drops a plus and leading zeros.
-fn significant(digits: Str) -> Str {
-  unicode.split_prefix_where(digits, char => char is '+' | '0').1
-}
-
-// A German reads 1.000 mL as a liter, and either reading is possible for a bath or a batch.
-fn is_unclear(digits: Str) -> Bool { significant(digits).bytes is ['1'..='5', '.', _, _, _] }
-
-// A fourth decimal keeps a saved volume from being refused as unclear.
-fn vessel_text(volume: Milliliters) -> Text {
-  text = number(volume)
-  if is_unclear(text) { text + "0" } else { text }
-}
-
-fn Entry.vessel(self, at: Size) -> Milliliters {
-  if is_unclear(@digits(at)) {
-    message = "{@fields[at].label} is unclear. Write a liter as 1000, and one mL as 1 or 1.0000."
-    fail Mistake { field: at, message }
-  }
-
-  @volume(at)
-}
-
-// No stock is over 1000 g/L, so only 1.000 can be read in two ways.
-fn Entry.strength(self, at: Size) -> GramsPerLiter {
-  if significant(@digits(at)) == "1.000" {
-    message = "Strength is unclear. Write a thousand as 1000, and one g/L as 1 or 1.0000."
-    fail Mistake { field: at, message }
-  }
-
-  GramsPerLiter.units(@amount<FourPlaces>(at, 0.0001, 1000))
-}
-
-type NoPlaces = Decimal(0)
-type OnePlace = Decimal(1)
-type TwoPlaces = Decimal(2)
-type ThreePlaces = Decimal(3)
-type FourPlaces = Decimal(4)
-type SixPlaces = Decimal(6)
-
-// Returns the field's number as a count of D's smallest unit. It's never rounded.
-fn Entry.amount<D: Decimal>(self, at: Size, low: D, high: D) -> Int {
-  if D.read(@digits(at)) is some(value) and low.units <= value.units <= high.units {
-    return value.units
-  }
-
-  range = "{number(low)} to {number(high)}"
-  decimals = if D.places == 0 { "no" } else { "up to {D.places}" }
-  message = "{@fields[at].label} needs a number from {range}, with {decimals} decimals."
-  fail Mistake { field: at, message }
+  ErrorPercent.units(@units<TwoPlaces>(at, 0.01, 50))
 }
