@@ -12,7 +12,7 @@ fn added(subject: Subject, texts: [Str]) -> Trial {
 }
 
 fn of_kind(kind: Kind, take entry: Entry) -> Entry {
-  entry.fields[kind_field].is_ticked = kind is :auxiliary
+  entry.fields[Int(StockField.auxiliary)].is_ticked = kind is :auxiliary
   entry
 }
 
@@ -106,7 +106,7 @@ test "any ratio is kept for editing and for the next bath" (fabric: Grams, ratio
 test "beakers are a whole number from 1 to 6, and a blank means 1" {
   expect ["", " ", "1", " 3 ", "2,0", "6"].map(beakers_of) == [1, 1, 1, 3, 2, 6]
   expect beakers_of(each("0", "7", "-1", "2.5", "two", "1e-400", "2 3")) fails Mistake {
-    field: beakers_field,
+    field: Int(BathField.beakers),
     message: "Beakers needs a number from 1 to 6, with no decimals.",
   }
 }
@@ -114,7 +114,7 @@ test "beakers are a whole number from 1 to 6, and a blank means 1" {
 test "any number of beakers is kept for editing and for the next bath" {
   beakers = each(1..=6)
   trial = added(:bath, ["A", "5", "100", "{beakers}"])
-  expect Entry.of(trial, :bath, 6).fields[beakers_field].text == "{beakers}"
+  expect Entry.of(trial, :bath, 6).fields[Int(BathField.beakers)].text == "{beakers}"
   expect Entry.of(trial, :bath, 6).applied_to(trial) == trial
   expect typed(Entry.blank(trial, :bath), ["B"], trial).baths[7].beakers == beakers
 }
@@ -210,12 +210,12 @@ test "a time is up to 600 whole minutes, and only for an auxiliary" {
     "Soda",
     each("601", "2.5", "-1", "1e-400"),
   ) fails Mistake {
-    field: time_field,
+    field: Int(StockField.time),
     message: "Time needs a number from 0 to 600, with no decimals.",
   }
 
   made_a_dye = of_kind(:dye, Entry.of(trial, :stock, 4))
-  expect made_a_dye.applied_to(trial) fails Mistake { field: time_field, .. }
+  expect made_a_dye.applied_to(trial) fails Mistake { field: Int(StockField.time), .. }
   expect typed(made_a_dye, ["Säure", "100", "", each("", "0")], trial).dyes() == ["Rot", "Säure"]
 }
 
@@ -229,13 +229,13 @@ test "saving a stock's time sets it for the others, but a new one that's left bl
   expect soda_times(soda, "Lauge", "5") == [30]
 
   netzer = Entry.of(reactive([]), :stock, 3)
-  expect soda_times(netzer, "Soda", netzer.fields[time_field].text) == [30, 30, 30]
+  expect soda_times(netzer, "Soda", netzer.fields[Int(StockField.time)].text) == [30, 30, 30]
 }
 
 test "a stock that joins an auxiliary can't have another time" {
   entry = each(Entry.blank(reactive([]), :stock), Entry.of(reactive([]), :stock, 4))
   expect soda_times(entry, each("Soda", "soda"), each("45", "0", "600")) fails Mistake {
-    field: time_field,
+    field: Int(StockField.time),
     message: "Soda goes in after 30 minutes. Clear the time to give this stock the same.",
   }
 }
