@@ -7,11 +7,11 @@ part of entry
 fn Entry.name(self, take names: List<Name>) -> Name {
   if @replaces is some(index) {
     own = names.remove(index)
-    if @fields[0].text == own { return own }
+    if @fields[name_field].text == own { return own }
   }
 
-  typed = Name.of(tidied(@fields[0].text))
-    else fail Mistake { field: 0, message: "Type a name, with no control characters." }
+  typed = Name.of(tidied(@fields[name_field].text))
+    else fail Mistake { field: name_field, message: "Type a name, with no control characters." }
   if names.any(name => is_same_name(name, typed)) { return typed }
   names.first_where(name => is_same_name(tidied(name), typed)) else typed
 }

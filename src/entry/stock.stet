@@ -17,58 +17,30 @@ fn stock_fields(stock: Stock) -> List<Field> {
   })
 }
 
-// A name that's already known keeps its spelling. If an ingredient's only stock gets a new name,
-// the recipes follow it.
-fn Entry.put_stock(self, edit trial: Trial) {
-  spec row = @replaces else (old trial).stocks.size
-  claim if succeeds {
-    @says<FourPlaces>(Int(StockField.strength), trial.stocks[row].strength.units)
-      and (@digits(Int(StockField.time)).is_empty()
-        or @says<NoPlaces>(Int(StockField.time), trial.stocks[row].minutes))
-  }
-
-  // Another stock's time only moves if this one had that stock's name, and still has it.
-  claim if succeeds {
-    every at, other in (old trial).stocks {
-      if at != row and trial.stocks[at].minutes != other.minutes {
-        @replaces is not none
-          and (old trial).stocks[row].name == other.name
-          and trial.stocks[row].name == other.name
-      }
-    }
-  }
-
-  stocked = trial.stocks.map(stock => stock.name)
-  typed = @name(stocked + trial.ingredient_names().filter(name => not stocked.has(name)))
+fn Entry.stock(self, trial: Trial) -> Stock {
+  name = @ingredient_name(trial)
   strength = @strength(Int(StockField.strength))
-  kind: Kind = if @fields[Int(StockField.auxiliary)].is_ticked == true { :auxiliary } else { :dye }
-
-  var renamed: Name? = none
-  if @replaces is some(index) {
-    before = trial.stocks[index].name
-    if trial.stocks.count(stock => stock.name == before) == 1 { renamed = before }
-  }
-
-  others = trial.ingredient_names().filter(name => some(name) != renamed)
-  known = others.first_where(name => is_same_name(name, typed))
-  var entered = Stock { name: known else typed, strength, kind }
+  is_auxiliary = @fields[Int(StockField.auxiliary)].is_ticked == true
+  var entered = Stock { name, strength, kind: if is_auxiliary { :auxiliary } else { :dye } }
   if @replaces is some(index) and is_same_ingredient(trial.stocks[index], entered) {
-    entered.minutes = @minutes(kind) else 0
-    for edit stock in trial.stocks {
-      if is_same_ingredient(stock, entered) { stock.minutes = entered.minutes }
-    }
+    entered.minutes = @minutes(entered.kind) else 0
   } else {
     entered.minutes = @joining_minutes(entered, trial.stocks)
   }
 
-  put(edit trial.stocks, @replaces, entered)
-  if known is not none { return }
+  entered
+}
 
-  for edit bath in trial.baths {
-    for edit ingredient in bath.recipe {
-      if some(ingredient.name) == renamed { ingredient.name = typed }
-    }
+// A name that's already known keeps its spelling, unless this is its only stock.
+fn Entry.ingredient_name(self, trial: Trial) -> Name {
+  stocked = trial.stocks.map(stock => stock.name)
+  var known = trial.ingredient_names()
+  typed = @name(stocked + known.filter(name => not stocked.has(name)))
+  if @replaces is some(index) and is_only_stock(trial.stocks, index) {
+    known.retain(name => name != stocked[index])
   }
+
+  known.first_where(name => is_same_name(name, typed)) else typed
 }
 
 // Returns none for a blank.
@@ -105,4 +77,60 @@ fn Entry.joining_minutes(self, entered: Stock, stocks: [Stock]) -> Minutes {
 
 fn is_same_ingredient(first: Stock, second: Stock) -> Bool {
   first.name == second.name and first.kind == second.kind
+}
+
+fn is_only_stock(stocks: [Stock], index: Size) -> Bool {
+  stocks.count(stock => stock.name == stocks[index].name) == 1
+}
+
+// Unlike a bath or a pipette, an edited stock can change other stocks and the recipes.
+fn Entry.put_stock(self, edit trial: Trial) {
+  spec row = @replaces else (old trial).stocks.size
+  claim if succeeds {
+    @says<FourPlaces>(Int(StockField.strength), trial.stocks[row].strength.units)
+      and (@digits(Int(StockField.time)).is_empty()
+        or @says<NoPlaces>(Int(StockField.time), trial.stocks[row].minutes))
+  }
+
+  // Another stock's time only moves if this one had that stock's name, and still has it.
+  claim if succeeds {
+    every at, other in (old trial).stocks {
+      if at != row and trial.stocks[at].minutes != other.minutes {
+        @replaces is not none
+          and (old trial).stocks[row].name == other.name
+          and trial.stocks[row].name == other.name
+      }
+    }
+  }
+
+  entered = @stock(trial)
+  if @replaces is some(index) {
+    before = trial.stocks[index]
+    if is_same_ingredient(before, entered) {
+      share_time(edit trial.stocks, entered)
+    } else if is_renaming(trial, index, entered.name) {
+      rename_in_recipes(edit trial.baths, before.name, entered.name)
+    }
+  }
+
+  put(edit trial.stocks, @replaces, entered)
+}
+
+fn share_time(edit stocks: List<Stock>, entered: Stock) {
+  for edit stock in stocks {
+    if is_same_ingredient(stock, entered) { stock.minutes = entered.minutes }
+  }
+}
+
+// An ingredient is renamed when its only stock gets a name that no ingredient has yet.
+fn is_renaming(trial: Trial, index: Size, name: Name) -> Bool {
+  is_only_stock(trial.stocks, index) and not trial.ingredient_names().has(name)
+}
+
+fn rename_in_recipes(edit baths: List<Bath>, from: Name, to: Name) {
+  for edit bath in baths {
+    for edit ingredient in bath.recipe {
+      if ingredient.name == from { ingredient.name = to }
+    }
+  }
 }
