@@ -58,7 +58,7 @@ pub fn Entry.applied_to(self, trial: Trial) -> Trial fails Mistake {
     :settings => changed.settings = @settings()
   }
 
-  if changed.conflict() is some(message) { fail Mistake { field: name_field, message } }
+  if changed.name_clash() is some(message) { fail Mistake { field: name_field, message } }
   changed
 }
 

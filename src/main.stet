@@ -32,39 +32,34 @@ claim never uses files except [files.read, reserve, storage.save]
 
 type Failure { message: LogLine }
 
-// `saved` is the trial that both files stand for, if they agree. `save_error` is why the last save
-// failed, if it did.
-type State { app: App, seen: storage.Seen, saved: Frozen<Trial>?, save_error: Text? = none }
+// `save_error` is why the last save failed, if it did.
+type State { app: App, saved: storage.Saved, save_error: Text? = none }
 
-fn State.is_saved(self) -> Bool { @saved is some(trial) and trial.value == @app.trial() }
+fn State.is_saved(self) -> Bool { @saved.is_current(@app.trial()) }
 
 fn open(folder: Path) -> State {
-  seen = storage.load(folder) catch e {
+  var saved = storage.load(folder) catch e {
     reason: LogLine = match e {
       io.Error(problem) => "{problem}"
       json.Error(problem) => "{problem}"
-      storage.Conflict(conflict) => "{system.unquoted_line(conflict.message)}"
+      storage.NameClash(clash) => "{system.unquoted_line(clash.message)}"
     }
 
     fail Failure { message: "can't read the saved trial: {reason}" }
   }
 
-  app = App.new(seen.trial.value)
-  has_sheet = storage.has_sheet(folder, app.document.value) catch e {
+  app = App.new(saved.trial.value)
+  storage.check_sheet(folder, app.document.value, edit saved) catch e {
     fail Failure { message: "can't read the saved sheet: {e}" }
   }
 
-  is_current = seen.bytes is none or has_sheet
-  State { saved: if is_current { seen.trial } else { none }, seen, app }
+  State { app, saved }
 }
 
 fn save_changes(folder: Path, edit state: State) {
   if state.is_saved() { return }
-
-  // A save that fails halfway leaves files that match neither this trial nor the one before.
-  state.saved = none
-  storage.save(folder, state.app.document.value, edit state.seen)
-  (state.saved, state.save_error) = (state.seen.trial, none)
+  storage.save(folder, state.app.document.value, edit state.saved)
+  state.save_error = none
 }
 
 // After a failure the form stays usable, and the save is tried again.
@@ -111,10 +106,9 @@ fn reserve(folder: Path) -> io.Lock {
 fn finish(folder: Path, edit state: State) {
   {
     save_changes(folder, edit state)
-    _ = storage.check_unchanged(folder, state.seen)
+    _ = storage.check_unchanged(folder, edit state.saved)
   } catch e {
-    if state.is_saved()
-        or (e is storage.Replaced(_) and state.seen.trial.value == state.app.trial()) {
+    if state.saved.has_nothing_to_lose(state.app.trial()) {
       return Log.line("dyetrial: open the trial again before you print: {e}")
     }
 

@@ -8,7 +8,8 @@ import ./trial { Trial }
 pub const sheet_name = "pipetting-sheet.txt"
 const trial_name = "trial.json"
 
-pub data Conflict { message: Text }
+// The saved trial uses one name in two ways.
+pub data NameClash { message: Text }
 
 // The folder has a trial that this form hasn't seen.
 pub data Replaced {}
@@ -17,11 +18,28 @@ pub Replaced is Shown {
   fn text(self) -> LogLine { "the trial was changed outside this window" }
 }
 
-// What this form last read from the trial's file, or wrote to it. The lock on the folder isn't
-// enough, since it doesn't stop a copy, and goes with a folder that's moved.
-pub type Seen {
-  pub readonly trial: Frozen<Trial>,
-  pub readonly bytes: Frozen<List<u8>>?,
+// What this form knows of its folder. `trial` is the last one that it read or finished writing.
+pub type Saved { pub readonly trial: Frozen<Trial>, status: Status, seen: Seen }
+
+type Status =
+  | complete    // Both files stand for the trial, or there has been nothing to save.
+  | incomplete  // A save is due, since either file may be missing or stand for another trial.
+  | replaced    // The folder has someone else's trial, so its files aren't this form's to mend.
+
+// Whether the folder needs no save to stand for this trial.
+pub fn Saved.is_current(self, trial: Trial) -> Bool {
+  @status is :complete and @trial.value == trial
+}
+
+// Whether the form could end now without losing a change or leaving a save half done.
+pub fn Saved.has_nothing_to_lose(self, trial: Trial) -> Bool {
+  @status is not :incomplete and @trial.value == trial
+}
+
+// The contents by which this form recognizes the trial's file. The lock on the folder isn't enough,
+// since it doesn't stop a copy, and goes with a folder that's moved.
+type Seen {
+  bytes: Frozen<List<u8>>?,           // what it last found in the file, or wrote to it
   attempt: Frozen<List<u8>>? = none,  // A write that failed may still have replaced the file.
 }
 
@@ -30,41 +48,51 @@ fn Seen.has(self, found: [u8]) -> Bool {
     or (@attempt is some(tried) and tried.value == found)
 }
 
-// If nothing has been saved yet, the trial is empty and has no bytes.
-pub fn load(folder: Path) -> Seen {
+// What's in the file may be from an earlier attempt. It stays there if this one fails, so it has to
+// be remembered before this one takes its place.
+fn Seen.begin_attempt(edit self, found: Snapshot, attempt: Frozen<List<u8>>) {
+  if found.bytes is some(current) { @bytes = Frozen.of(copy current) }
+  @attempt = attempt
+}
+
+// If nothing has been saved yet, the trial is empty. Any other is incomplete until `check_sheet`
+// has found its sheet.
+pub fn load(folder: Path) -> Saved {
   bytes = io.read("{folder}/{trial_name}") catch io.Error { reason: :missing, .. } {
-    return Seen { trial: Frozen.of(Trial {}), bytes: none }
+    return Saved { trial: Frozen.of(Trial {}), status: :complete, seen: Seen { bytes: none } }
   }
 
   trial = json.decode_saved<Trial>(bytes)
-  if trial.conflict() is some(message) { fail Conflict { message } }
-  Seen { trial: Frozen.of(trial), bytes: Frozen.of(bytes) }
-}
-
-// Reads the trial's file, and fails unless it's missing or is the one that this form knows.
-pub fn check_unchanged(folder: Path, seen: Seen) -> Snapshot {
-  found = file_changes.snapshot("{folder}/{trial_name}")
-  if found.bytes is some(bytes) and not seen.has(bytes) { fail Replaced {} }
-  found
+  if trial.name_clash() is some(message) { fail NameClash { message } }
+  Saved { trial: Frozen.of(trial), status: :incomplete, seen: Seen { bytes: Frozen.of(bytes) } }
 }
 
 // The sheet may be missing after a crash, or out of date if the trial was edited by hand.
-pub fn has_sheet(folder: Path, document: Document) -> Bool {
-  written = io.read("{folder}/{sheet_name}") catch io.Error { reason: :missing, .. } {
-    return false
+// `document` is that of the trial that was just loaded.
+pub fn check_sheet(folder: Path, document: Document, edit saved: Saved) {
+  written = io.read("{folder}/{sheet_name}") catch io.Error { reason: :missing, .. } { return }
+  if written == document.sheet.text().bytes { saved.status = :complete }
+}
+
+// Reads the trial's file, and fails unless it's missing or is the one that this form knows.
+pub fn check_unchanged(folder: Path, edit saved: Saved) -> Snapshot {
+  found = file_changes.snapshot("{folder}/{trial_name}")
+  if found.bytes is some(bytes) and not saved.seen.has(bytes) {
+    saved.status = :replaced
+    fail Replaced {}
   }
 
-  written == document.sheet.text().bytes
+  found
 }
 
 // The old sheet goes first, so that a failure can't leave it beside the new trial to be printed.
-pub fn save(folder: Path, document: Document, edit seen: Seen) {
+pub fn save(folder: Path, document: Document, edit saved: Saved) {
   claim never uses files except [files.read, io.remove, Snapshot.replace_if_unchanged, io.save]
 
   // Nothing is touched until the trial's file has been found missing, or as this form knows it.
   claim before io.remove(_, _) {
     last file_changes.snapshot returned found
-      and if found.bytes is some(bytes) { (old seen).has(bytes) }
+      and if found.bytes is some(bytes) { (old saved).seen.has(bytes) }
   }
 
   // These give the order and the contents. Which file each call names is only tested.
@@ -86,16 +114,18 @@ pub fn save(folder: Path, document: Document, edit seen: Seen) {
       and io.save never failed
   }
 
-  found = check_unchanged(folder, seen)
+  // A save that fails halfway leaves files that match neither this trial nor the one before.
+  saved.status = :incomplete
+  found = check_unchanged(folder, edit saved)
   io.remove("{folder}/{sheet_name}")
 
   bytes = Frozen.of(contents(document.plan.trial).into_bytes())
-  if found.bytes is some(current) { seen.bytes = Frozen.of(copy current) }
-  seen.attempt = bytes
+  saved.seen.begin_attempt(found, bytes)
   found.replace_if_unchanged("{folder}/{trial_name}", bytes.value)
-  seen = Seen { trial: Frozen.of(copy document.plan.trial), bytes }
+  (saved.trial, saved.seen) = (Frozen.of(copy document.plan.trial), Seen { bytes })
 
   io.save("{folder}/{sheet_name}", document.sheet.text())
+  saved.status = :complete
 }
 
 fn contents(trial: Trial) -> Text { json.pretty(json.encode(trial)) + "\n" }

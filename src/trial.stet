@@ -160,7 +160,7 @@ pub fn Trial.ingredient_names(self) -> List<Name> { @dyes() + @auxiliaries() }
 
 // The sheet goes by names, so it would be unclear if two things shared one, or if one had two kinds
 // or two times. Says which do.
-pub fn Trial.conflict(self) -> Text? {
+pub fn Trial.name_clash(self) -> Text? {
   if repeated(@baths.map(bath => Text(bath.name))) is some(name) {
     return "Two baths can't both be called {name}."
   }

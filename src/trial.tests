@@ -18,32 +18,32 @@ test "a dye is listed once, even if its stock is gone" {
   var trial = example.trial()
   trial.stocks[0] = Stock { name: "Rot", strength: 1 }
   expect trial.dyes() == ["Rot", "Blau", "Gelb"]
-  expect trial.conflict() is none
+  expect trial.name_clash() is none
 }
 
 test "names that differ only in case conflict" {
   var trial = example.trial()
   trial.baths[0].name = "ROSÉ"
-  expect trial.conflict() == "Two baths can't both be called Rosé."
+  expect trial.name_clash() == "Two baths can't both be called Rosé."
 }
 
 test "a pipette, a stock or a recipe's dye can't be listed twice" {
   var trial = example.trial()
   trial.baths[0].recipe.push(Ingredient { name: "Rot", amount: :percent(1) })
-  expect trial.conflict() == "Bath Elfenbein can't have Rot twice."
+  expect trial.name_clash() == "Bath Elfenbein can't have Rot twice."
   trial.stocks.push(Stock { name: "Rot", strength: 10 })
-  expect trial.conflict() == "The stock Rot 10 g/L can't be listed twice."
+  expect trial.name_clash() == "The stock Rot 10 g/L can't be listed twice."
   trial.pipettes[0].name = "Glass 10"
-  expect trial.conflict() == "Two pipettes can't both be called Glass 10."
+  expect trial.name_clash() == "Two pipettes can't both be called Glass 10."
 }
 
 test "a name has one kind and one time" {
   var trial = example.trial()
   trial.stocks.push(Stock { name: "Soda", strength: 100, kind: :auxiliary, minutes: 30 })
   trial.stocks.push(Stock { name: "Soda", strength: 200, kind: :auxiliary })
-  expect trial.conflict() == "The stocks of Soda can't have different times."
+  expect trial.name_clash() == "The stocks of Soda can't have different times."
   trial.baths[0].recipe.push(Ingredient { name: "SODA", amount: :percent(1) })
-  expect trial.conflict() == "SODA can't be an auxiliary, since bath Elfenbein has it as a dye."
+  expect trial.name_clash() == "SODA can't be an auxiliary, since bath Elfenbein has it as a dye."
 }
 
 test "a scale begins and ends on a step" {
