@@ -7,7 +7,7 @@ import ./app { App }
 import ./plan { Filling, Plan, Solution }
 import ./sheet { Kind, Sheet }
 import ./trial { Bath, Settings }
-import ./wording { milliliters, number }
+import ./wording { dose_alignments, milliliters, number }
 
 pub const warning_style = Style { color: :red, bold: true }
 pub const muted_style = Style { dim: true }
@@ -98,14 +98,18 @@ fn bath_details(plan: Plan, row: Size, width: Size, max_height: Size) {
 }
 
 fn doses(plan: Plan, bath: Bath, filling: Filling, width: Int, height: Int) {
-  var all = wording.dose_rows(plan, bath, filling)
-  for at, dose in filling.doses { all[at].push(wording.short_label(plan, dose.solution)) }
+  all = wording.dose_rows(plan, bath, filling)
 
   // The header takes one row, and the notes share another.
-  needed = 1 + all.size + (if all.any(wording.has_star) { 1 } else { 0 })
+  needed = 1 + all.size + (if all.any(row => row.is_tiny) { 1 } else { 0 })
   shown = if needed <= height { all[..] } else { all.first_items(max(height - 2, 0)) }
 
-  text = format_doses([wording.dose_columns(bath.has_auxiliary()) + [Text("From")]] + shown, width)
+  var table: List<List<Text>> = [wording.dose_columns(bath.has_auxiliary()) + [Text("From")]]
+  for at, row in shown {
+    table.push(row.cells() + [wording.short_label(plan, filling.doses[at].solution)])
+  }
+
+  text = format_doses(table, width)
   for at, line in text.lines() { ui.label(line, style: Style { bold: at == 0 }) }
   ui.row(gap: 2, () => {
     if shown.size < all.size {
@@ -114,17 +118,16 @@ fn doses(plan: Plan, bath: Bath, filling: Filling, width: Int, height: Int) {
       ui.label("{more} on the sheet.")
     }
 
-    if shown.any(wording.has_star) { ui.label(wording.star_note, style: muted_style) }
+    if shown.any(row => row.is_tiny) { ui.label(wording.star_note, style: muted_style) }
   })
 }
 
 // The names, in the first column, get only the width that the other columns leave.
 fn format_doses(take table: List<List<Text>>, width: Int) -> Text {
-  alignments: List<unicode.Align> = [:left, :right, :right, :right, :right]
-  nameless = unicode.format_table(table.map(row => [Text("")] + row[1..]), alignments)
+  nameless = unicode.format_table(table.map(row => [Text("")] + row[1..]), dose_alignments)
   taken = nameless.lines().map(unicode.display_width).max() else panic("the table has a header")
   for edit row in table { row[0] = wording.shortened(row[0], width - taken) }
-  unicode.format_table(table, alignments)
+  unicode.format_table(table, dose_alignments)
 }
 
 const stock_columns = [

@@ -164,7 +164,7 @@ test "an auxiliary is dosed, diluted and refused by its own limit" {
   :made(filling) = plan.draft.outcomes[0] else panic("it was refused")
   expect plan.draft.dilutions.is_empty()
   expect filling.doses[1].transfers == [measure.Transfer { pipette: 0, volume: 200, times: 1 }]
-  expect wording.dose_rows(plan, bath, filling)[1][4] == "±3.00 %"
+  expect wording.dose_rows(plan, bath, filling)[1].cells()[4] == "±3.00 %"
   expect wording.percent(accuracy.bath_error(plan, bath, filling)) == "0.50 %"
 
   expect dilutions(allowing_auxiliaries(2, trial)) is [only] and only.starts_with("Netzer")

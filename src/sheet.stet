@@ -209,14 +209,14 @@ fn Sheet.add_errors(edit self, plan: Plan) {
   for at, bath in plan.trial.baths {
     :made(filling) = plan.draft.outcomes[at] else continue
     for index, row in wording.dose_rows(plan, bath, filling) {
-      rows.push([Text(if index == 0 { bath.name } else { "" })] + row)
+      rows.push([Text(if index == 0 { bath.name } else { "" })] + row.cells())
     }
   }
 
   if rows.size == 1 { return }
   @add_section("WHERE THE ERRORS COME FROM")
   @add_gap()
-  @add_table(rows, [:left, :left, :right, :right, :right, :right])
+  @add_table(rows, [unicode.Align.left] + wording.dose_alignments)
   @add_gap()
   @add(
     :plain,

@@ -360,7 +360,7 @@ fn panel_rows(shown: Str) -> List<List<Text>> {
 fn check_doses(app: App, rows: [List<Text>]) {
   plan = app.document.plan
   :made(filling) = plan.draft.outcomes[app.selected] else panic("the bath wasn't planned")
-  printed = wording.dose_rows(plan, plan.trial.baths[app.selected], filling)
+  printed = wording.dose_rows(plan, plan.trial.baths[app.selected], filling).map(row => row.cells())
   for at, row in rows {
     expect row[1..] == printed[at][1..] + [source_of(plan, filling.doses[at].solution)]
 

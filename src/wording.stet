@@ -1,6 +1,6 @@
 // How the screen and the sheet put a plan into words.
 import unicode
-import ./accuracy
+import ./accuracy { DoseError }
 import ./plan { Filling, Plan, Problem, Solution }
 import ./trial { Amount, Bath, Ingredient, Ratio, Trial }
 
@@ -145,31 +145,56 @@ pub fn explanation(trial: Trial, bath: Bath, problem: Problem) -> Text {
   }
 }
 
-pub fn dose_columns(has_auxiliary: Bool) -> List<Text> {
-  [if has_auxiliary { "Ingredient" } else { "Dye" }, "Recipe", "As stock", "Rounding", "Pipettes"]
+// The figures that follow an ingredient's name, in the panel and on the sheet.
+table DoseColumn | title: Str {
+  recipe         | "Recipe"
+  as_stock       | "As stock"
+  rounding       | "Rounding"
+  pipettes       | "Pipettes"
 }
 
-// Returns a row for each dose, to go under `dose_columns`. A star marks a dose that no pipette
-// could have taken from the stock.
-pub fn dose_rows(plan: Plan, bath: Bath, filling: Filling) -> List<List<Text>> {
-  var rows = List<List<Text>>()
+pub fn dose_columns(has_auxiliary: Bool) -> List<Text> {
+  [Text(if has_auxiliary { "Ingredient" } else { "Dye" })]
+    + DoseColumn.all.map(column => Text(column.title))
+}
+
+pub const dose_alignments: List<unicode.Align> =
+  [unicode.Align.left] + DoseColumn.all.map(_ => unicode.Align.right)
+
+pub data DoseRow {
+  ingredient: Ingredient,
+  of_stock: F64,  // the microliters that it would take undiluted
+  is_tiny: Bool,  // No pipette could have taken that from the stock, which a star marks.
+  error: DoseError,
+}
+
+pub fn dose_rows(plan: Plan, bath: Bath, filling: Filling) -> List<DoseRow> {
+  var rows = List<DoseRow>()
   for at, error in accuracy.dose_errors(plan, bath, filling) {
     (ingredient, solution) = (bath.recipe[at], filling.doses[at].solution)
     of_stock = bath.ideal_microliters(ingredient, plan.trial.stocks[solution.stock])
+
+    // The margin keeps float noise from making a dose of just the smallest volume count as tiny.
     is_tiny = solution.factor > 1
       and plan.trial.pipettes.all(pipette => of_stock + 1e-9 < F64(pipette.smallest.units))
-    rows.push([
-      ingredient.name,
-      "{figure(ingredient.amount)} {unit(ingredient.amount)}",
-      "{if is_tiny { "* " } else { "" }}{rough(of_stock / 1000.0)} mL",
-      signed_percent(error.rounding),
-      "±{percent(error.scatter)}",
-    ])
+    rows.push(DoseRow { ingredient, of_stock, is_tiny, error })
   }
 
   rows
 }
 
-pub fn has_star(dose_row: List<Text>) -> Bool { dose_row[2].starts_with("*") }
+// These go under `dose_columns`.
+pub fn DoseRow.cells(self) -> List<Text> {
+  [Text(@ingredient.name)] + DoseColumn.all.map(column => @cell(column))
+}
+
+fn DoseRow.cell(self, column: DoseColumn) -> Text {
+  match column {
+    :recipe => "{figure(@ingredient.amount)} {unit(@ingredient.amount)}"
+    :as_stock => "{if @is_tiny { "* " } else { "" }}{rough(@of_stock / 1000.0)} mL"
+    :rounding => signed_percent(@error.rounding)
+    :pipettes => "±{percent(@error.scatter)}"
+  }
+}
 
 pub const star_note = "* too tiny to measure from the stock"
