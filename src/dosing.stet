@@ -344,15 +344,19 @@ pub fn Demand.problem(self, trial: Trial, shelf: Shelf, rack: Rack) -> Problem {
 
   if trial.pipettes.is_empty() { return :no_pipettes }
 
-  var of_strongest = 0.0
+  var of_strongest = 0.0, of_auxiliaries = 0.0
   for ingredient in @bath.recipe {
     stocks = trial.stocks.filter(stock => stock.name == ingredient.name)
     strongest = stocks.max_by(stock => stock.strength) else return :no_stock(ingredient.name)
-    of_strongest += @bath.ideal_microliters(ingredient, strongest)
+    undiluted = @bath.ideal_microliters(ingredient, strongest)
+    of_strongest += undiluted
+    if ingredient.kind() is :auxiliary { of_auxiliaries += undiluted }
   }
 
   if not rack.can_measure(@bath.volume.units) { return :volume_off_scale }
-  if of_strongest > F64(@bath.volume.units) + measure.noise { return :too_large(of_strongest) }
+  if of_strongest > F64(@bath.volume.units) + measure.noise {
+    return :too_large(of_strongest, of_auxiliaries)
+  }
 
   for at, offers in @offers {
     if @choices(at, shelf).is_empty() { return unmeasurable(@bath.recipe[at], offers, shelf) }
@@ -360,7 +364,7 @@ pub fn Demand.problem(self, trial: Trial, shelf: Shelf, rack: Rack) -> Problem {
 
   fitting = sure(@fitting(shelf))
   least = fitting.least[0]
-  if least > @bath.volume.units { :too_large(F64(least)) } else { :water_off_scale }
+  if least > @bath.volume.units { :too_large(F64(least), of_auxiliaries) } else { :water_off_scale }
 }
 
 fn unmeasurable(ingredient: Ingredient, offers: [Offer], shelf: Shelf) -> Problem {

@@ -43,14 +43,14 @@ test "a dose that's in range but not exact enough says how close it gets" {
 
 test "doses that don't fit together are refused, unless there's a stronger stock" {
   var trial = trial_of([bath_of([("Gelb", 12), ("Rot", 12)])])
-  expect outcome(trial) is :refused(:too_large(needed)) and needed.round() == 120_000.0
+  expect outcome(trial) is :refused(:too_large(needed, _)) and needed.round() == 120_000.0
   trial.stocks.push(Stock { name: "Rot", strength: 100 })
   expect volumes(outcome(trial)) == ([(1, 60_000), (1, 6000)], 34_000)
 }
 
 test "a diluted dose may be what doesn't fit" {
   trial = trial_of([bath_of([("Gelb", 1.9), ("Rot", 0.002)], volume: 10)])
-  expect outcome(trial, [100]) is :refused(:too_large(_))
+  expect outcome(trial, [100]) is :refused(:too_large(_, _))
   expect volumes(outcome(trial, [50])) == ([(1, 9500), (50, 500)], 0)
 }
 

@@ -27,7 +27,8 @@ pub type Problem =
   | no_pipettes
   | no_stock(Name)
   | volume_off_scale
-  | too_large(microliters: F64)         // what its doses take at the least
+  // The microliters that its doses take at the least, and that its auxiliaries take undiluted.
+  | too_large(needed: F64, of_auxiliaries: F64)
   | too_small(Name)                     // even from the weakest solution that can be made
   | too_coarse(name: Name, error: F64)  // the least error that's possible, in percent
   | water_off_scale

@@ -230,6 +230,8 @@ fn Search.exchange_each(edit self, name: Str) {
   for outgoing in @dilutions_of(name) {
     others = @dilutions_of(name).filter(solution => solution != outgoing)
     cost = sure(@cost(name, @shelf))
+
+    // The margin keeps float noise from making a dilution that costs the same look cheaper.
     if others.size < @dilutions_of(name).size { _ = @add_best(name, others, cost - 1e-6) }
   }
 }

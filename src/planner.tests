@@ -67,7 +67,7 @@ test "a weaker stock saves a dilution" {
 
 test "a bath that can't be made costs no dilution, and doesn't stop the others" {
   plan = make_plan(trial_of([bath_of([("Gelb", 30), ("Rot", 0.001)]), bath_of([("Rot", 1)])]))
-  expect plan.draft.outcomes is [:refused(:too_large(_)), :made(_)]
+  expect plan.draft.outcomes is [:refused(:too_large(_, _)), :made(_)]
   expect plan.draft.dilutions.is_empty()
 }
 
@@ -249,10 +249,14 @@ fn check_reason(trial: Trial, model: Model, bath: Bath, problem: Problem) {
     :too_small(dye) | :too_coarse(dye, _) => expect bath.recipe.find_where(
       listed => listed.name == dye
     ) is some(at) and doses[at].is_empty()
-    :too_large(needed) => {
+    :too_large(needed, of_auxiliaries) => {
       undiluted = undiluted_microliters(trial, bath)
       expect needed > F64(bath.volume.units)
       expect needed == F64(least) or (needed / undiluted - 1.0).abs() < 1e-12
+
+      recipe = bath.recipe.filter(ingredient => ingredient.amount is :grams_per_liter(_))
+      without_dyes = undiluted_microliters(trial, Bath { ..bath, recipe })
+      expect (of_auxiliaries - without_dyes).abs() <= 1e-12 * without_dyes
     }
     :water_off_scale =>
       expect doses.all(volumes => not volumes.is_empty()) and least <= bath.volume.units

@@ -91,7 +91,7 @@ pub table headline(problem: Problem) -> Str {
   :no_pipettes      => "no pipettes"
   :no_stock(_)      => "no stock"
   :volume_off_scale => "odd volume"
-  :too_large(_)     => "too large"
+  :too_large(_, _)  => "too large"
   :too_small(_)     => "too tiny"
   :too_coarse(_, _) => "too inexact"
   :water_off_scale  => "too full"
@@ -99,19 +99,6 @@ pub table headline(problem: Problem) -> Str {
 
 // An amount that's just over a limit mustn't read as if it met it. The margin is for float noise.
 fn round_up(value: F64) -> F64 { (value - 1e-7).ceil() }
-
-// Auxiliaries grow with their bath, so if they fill it by themselves, a larger one doesn't help.
-fn auxiliaries_fill(trial: Trial, bath: Bath) -> Bool {
-  var taken = 0.0
-  for ingredient in bath.recipe {
-    if ingredient.kind() is :dye { continue }
-    stocks = trial.stocks.filter(stock => stock.name == ingredient.name)
-    strongest = stocks.max_by(stock => stock.strength) else panic("a missing stock is named first")
-    taken += bath.ideal_microliters(ingredient, strongest)
-  }
-
-  round_up(taken) >= F64(bath.volume.units)
-}
 
 // Says what's wrong, and what would help.
 pub fn explanation(trial: Trial, bath: Bath, problem: Problem) -> Text {
@@ -121,10 +108,14 @@ pub fn explanation(trial: Trial, bath: Bath, problem: Problem) -> Text {
     :no_stock(name) => "There's no stock of {name}."
     :volume_off_scale =>
       "No marks on the pipettes add up to exactly {volume}. Change the bath's volume."
-    :too_large(needed) => {
+    :too_large(needed, of_auxiliaries) => {
       whole = round_up(needed).to_int() else panic("a recipe's ranges bound its volume")
+
+      // Auxiliaries grow with their bath, so if they fill it by themselves, a larger one is no
+      // help.
+      auxiliaries_fill = round_up(of_auxiliaries) >= F64(bath.volume.units)
       "Its doses are too large to fit: they take {milliliters(whole)}, and the bath holds {volume}."
-        + " Use a stronger stock{if auxiliaries_fill(trial, bath) { "" } else { " or a larger bath" }}."
+        + " Use a stronger stock{if auxiliaries_fill { "" } else { " or a larger bath" }}."
     }
     :too_small(name) => {
       "The dose of {name} is too tiny to measure, even from the weakest dilution that can be mixed."
