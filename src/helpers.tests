@@ -1,7 +1,16 @@
 // Small trials for the tests, with the example's stocks and pipettes.
 import ./example
 import ./trial {
-  Bath, Beakers, GramsPerLiter, Ingredient, Milliliters, Name, Percent, Stock, Trial,
+  Bath, Beakers, GramsPerLiter, Ingredient, Milliliters, Name, Percent, Pipette, Stock, Trial,
+}
+
+// This is larger and coarser than any of the example's pipettes.
+pub const cylinder = Pipette {
+  name: "Cylinder",
+  smallest: 50,
+  largest: 500,
+  step: 5,
+  tolerance: 2.5,
 }
 
 // With 5 g of fabric, 1 % of Gelb or Rot is 5 mL of its stock.

@@ -1,38 +1,4 @@
-import ./example
-import ./trial { Ingredient }
-
-const stock = Solution { stock: 0 }
-const tenth = Solution { stock: 0, factor: 10 }
-const hundredth = Solution { stock: 0, factor: 100 }
-
-fn one_bath() -> Trial {
-  recipe: List<Ingredient> = [Ingredient { name: "Gelb", amount: :percent(0.016) }]
-  Trial { ..example.trial(), baths: [Bath { name: "A", fabric: 5, volume: 100, recipe }] }
-}
-
-fn once(pipette: Size, volume: Microliters) -> List<Transfer> {
-  [Transfer { pipette, volume, times: 1 }]
-}
-
-fn filling() -> Filling {
-  Filling {
-    doses: [Dose { solution: hundredth, transfers: once(1, 8000) }],
-    water: once(2, 92_000),
-    beakers: 1,
-  }
-}
-
-// Two steps of 1 mL in 10 mL, of which the bath takes all but the 2 mL to spare.
-fn by_hand(bath: Filling = filling()) -> Draft {
-  mix = Mix { size: 10_000, aliquot: once(0, 1000), water: once(1, 9000) }
-  Draft {
-    dilutions: [
-      Dilution { solution: tenth, parent: stock, mix, batches: 1 },
-      Dilution { solution: hundredth, parent: tenth, mix, batches: 1 },
-    ],
-    outcomes: [:made(bath)],
-  }
-}
+import ./hand_made { by_hand, filling, hundredth, once, one_bath, stock, tenth }
 
 fn is_accepted(draft: Draft, trial: Trial = one_bath()) -> Bool {
   Plan.checked(Bench.new(trial), draft) is not none

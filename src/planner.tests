@@ -1,7 +1,7 @@
 import random
 import ./accuracy
 import ./example
-import ./helpers { bath_of, reactive, trial_of, with_auxiliaries }
+import ./helpers { bath_of, cylinder, reactive, trial_of, with_auxiliaries }
 import ./measure
 import ./model { Model }
 import ./plan { Factor, Problem }
@@ -116,7 +116,6 @@ test "a dose that's just over one full stroke needs no dilution" {
 test "listing a coarse cylinder doesn't cost a bath that the finer pipettes can make" {
   // 80 mL of water is most exact as 3 × 25 mL and 5 mL, though the cylinder takes one stroke.
   bulb = Pipette { name: "Bulb 25", smallest: 25, largest: 25, step: 25, tolerance: 0.03 }
-  cylinder = Pipette { name: "Cylinder", smallest: 50, largest: 500, step: 5, tolerance: 2.5 }
   var trial = allowing(0.8, shades([0.0025]))
   trial.settings.largest_batch = 100
   trial.pipettes[2] = bulb
@@ -467,7 +466,7 @@ const coarse_pipettes: List<Pipette> = [
   Pipette { name: "Bulb 25", smallest: 25, largest: 25, step: 25, tolerance: 0.03 },
   Pipette { name: "Dispenser", smallest: 10, largest: 100, step: 1, tolerance: 0.3 },
   Pipette { name: "Narrow", smallest: 180, largest: 240, step: 3, tolerance: 1 },
-  Pipette { name: "Cylinder", smallest: 50, largest: 500, step: 5, tolerance: 2.5 },
+  cylinder,
   Pipette { name: "Flask", smallest: 2500, largest: 2500, step: 2500, tolerance: 0.8 },
 ]
 

@@ -1,4 +1,5 @@
 import ./example
+import ./helpers { cylinder }
 import ./trial { Milliliters, Tolerance }
 import ./water_model { Effort, Tolerances }
 
@@ -77,7 +78,6 @@ fn effort_of(rack: Rack, volume: Int) -> Effort? {
 }
 
 test "up to 5,000 mL, it takes the fewest and finest strokes" {
-  cylinder = Pipette { name: "Cylinder", smallest: 50, largest: 500, step: 5, tolerance: 2.5 }
   pipettes = example.trial().pipettes + [cylinder]
   rack = Rack.new(pipettes, 5_000_000)
   for volume in 0..=5_000_000 by 15_625 {
@@ -88,7 +88,6 @@ test "up to 5,000 mL, it takes the fewest and finest strokes" {
 
 test "the least tolerance may take more strokes, but no more than it has to" {
   bulb = Pipette { name: "Bulb 5", smallest: 5, largest: 5, step: 5, tolerance: 0.015 }
-  cylinder = Pipette { name: "Cylinder", smallest: 50, largest: 500, step: 5, tolerance: 2.5 }
   rack = Rack.new(example.trial().pipettes + [bulb, cylinder], 250_000, :least_tolerance)
   expect strokes_of(rack, 211_000) == [(2, 100_000), (2, 5000), (1, 1000)]
 }
