@@ -1,30 +1,19 @@
 #!/usr/bin/env python3
 """Stops the built program, $PROGRAM, while it plans a change to an atlas, which takes over 10 s."""
-import fcntl
 import itertools
 import json
 import os
-import pty
-import select
 import signal
-import struct
-import subprocess
-import termios
 import time
 from concurrent.futures import ProcessPoolExecutor
 from pathlib import Path
 
+import harness
+
 DYES = ["Gelb", "Rot", "Blau"]
 PERCENTS = [0.0003, 0.001, 0.003, 0.01, 0.03, 0.1, 0.3, 1]
 AUXILIARIES = dict(Netzer=1, Essig=0.5, Salz=30, Soda=10)
-PIPETTES = [
-    ("P1000", 0.1, 1, 0.01, 0.006),
-    ("Glass 10", 1, 10, 0.1, 0.05),
-    ("Dispenser", 10, 100, 1, 0.3),
-    ("P20", 0.002, 0.02, 0.001, 0.0002),
-    ("P200", 0.02, 0.2, 0.001, 0.0016),
-    ("P5000", 0.5, 5, 0.01, 0.03),
-]
+PIPETTES = harness.pipettes("P1000", "Glass 10", "Dispenser", "P20", "P200", "P5000")
 
 
 def atlas():
@@ -33,7 +22,7 @@ def atlas():
         for name, amount in AUXILIARIES.items()
     ]
     return dict(
-        pipettes=[dict(zip(["name", "smallest", "largest", "step", "tolerance"], row)) for row in PIPETTES],
+        pipettes=PIPETTES,
         stocks=[dict(dye=dye, strength=strength) for dye in DYES for strength in [20, 10, 5]]
         + [dict(dye=name, strength=200, kind="auxiliary") for name in AUXILIARIES],
         baths=[
@@ -44,37 +33,25 @@ def atlas():
         ])
 
 
-def read_until(keyboard, is_done):
-    """Takes the program's output, as a window does, until `is_done` is true of it."""
-    screen, deadline = b"", time.monotonic() + 300
-    while not is_done(screen):
-        assert time.monotonic() < deadline, screen
-        if select.select([keyboard], [], [], 0.1)[0]:
-            screen += os.read(keyboard, 4096)
-
-
 def rename_and_stop(stop):
     folder = Path(stop.name)
     trial, sheet = folder / "trial.json", folder / "pipetting-sheet.txt"
     folder.mkdir()
     trial.write_text(json.dumps(atlas()))
-    keyboard, terminal = pty.openpty()
-    fcntl.ioctl(terminal, termios.TIOCSWINSZ, struct.pack("4H", 24, 80, 0, 0))
-    program = subprocess.Popen(
-        [os.environ["PROGRAM"], folder], stdin=terminal, stdout=terminal, stderr=terminal,
-        start_new_session=True, preexec_fn=lambda: fcntl.ioctl(0, termios.TIOCSCTTY, 0))
+    keyboard, terminal = harness.open_terminal()
+    program = harness.start(folder, terminal, stderr=terminal)
 
     try:
-        read_until(keyboard, lambda screen: b"quit" in screen and sheet.exists())
+        harness.read_until(keyboard, lambda screen: b"quit" in screen and sheet.exists())
         os.write(keyboard, b"ex")
-        read_until(keyboard, lambda screen: b"B0x" in screen)
+        harness.read_until(keyboard, lambda screen: b"B0x" in screen)
         os.write(keyboard, b"\r")
         time.sleep(0.5)
         if stop == signal.SIGHUP:
             os.close(keyboard)  # This is what closing the window does.
         else:
             program.send_signal(stop)
-            read_until(keyboard, lambda _: program.poll() is not None)
+            harness.read_until(keyboard, lambda _: program.poll() is not None)
         assert program.wait(300) == -stop
     finally:
         program.kill()

@@ -3,19 +3,17 @@
 
 This shares nothing with the program. It reads only the sheet's text, and pours exact fractions.
 """
-import fcntl
 import itertools
 import json
 import math
 import os
-import pty
 import random
 import re
-import struct
-import subprocess
 import termios
 import time
 from fractions import Fraction
+
+import harness
 
 BOXES = re.compile(r"  ((?:\[ \] )+) *(.+)")
 STEP = re.compile(r"(.+?)  +(?:(\d+) × )?([\d.]+) mL  with (.+)")
@@ -46,15 +44,12 @@ def sheet_for(trial):
     os.makedirs("trial", exist_ok=True)
     with open("trial/trial.json", "w") as file:
         json.dump(trial, file)
-    keyboard, terminal = pty.openpty()
-    fcntl.ioctl(terminal, termios.TIOCSWINSZ, struct.pack("4H", 24, 80, 0, 0))
+    keyboard, terminal = harness.open_terminal()
     mode = termios.tcgetattr(terminal)
-    program = subprocess.Popen([os.environ["PROGRAM"], "trial"], stdin=terminal, stdout=terminal)
+    program = harness.start("trial", terminal)
     os.close(terminal)
 
-    screen = b""
-    while b"quit" not in screen:
-        screen += os.read(keyboard, 4096)
+    harness.read_until(keyboard, lambda screen: b"quit" in screen)
     os.write(keyboard, b"q")
     try:
         while os.read(keyboard, 4096):
@@ -209,18 +204,7 @@ class Bench:
         return worst
 
 
-PIPETTES = [
-    dict(name=name, smallest=smallest, largest=largest, step=step, tolerance=tolerance)
-    for name, smallest, largest, step, tolerance in [
-        ("P200", 0.02, 0.2, 0.001, 0.0016),
-        ("P1000", 0.1, 1, 0.01, 0.006),
-        ("Glass 10", 1, 10, 0.1, 0.05),
-        ("Dispenser", 10, 100, 1, 0.3),
-        ("Bulb 5", 5, 5, 5, 0.015),
-        ("Narrow", 1.8, 2.4, 0.03, 0.01),
-        ("Cylinder", 50, 500, 5, 2.5),
-    ]
-]
+PIPETTES = harness.pipettes("P200", "P1000", "Glass 10", "Dispenser", "Bulb 5", "Narrow", "Cylinder")
 
 
 def trial_of(rng, baths, dyes, pipettes, volumes, settings):
