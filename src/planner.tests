@@ -14,7 +14,7 @@ import ./wording
 // Unlike the example's pipettes, this one's tolerance is more than its step.
 const p200 = Pipette { name: "P200", smallest: 0.02, largest: 0.2, step: 0.001, tolerance: 0.0016 }
 
-// Returns each dilution's dye, factor and parent's factor.
+// Returns each dilution's ingredient, factor and parent's factor.
 fn dilutions(trial: Trial) -> List<Text> {
   make_plan(trial).draft.dilutions.map(made => {
     "{trial.stocks[made.solution.stock].name} {made.solution.factor} from {made.parent.factor}"
@@ -215,8 +215,8 @@ fn check_plan(trial: Trial) {
     expect is_all_made(alone) == (outcome is :made(_))
 
     if outcome is :refused(problem) { check_reason(trial, with_everything, bath, problem) }
-    if outcome is :refused(:too_coarse(dye, error)) {
-      check_figure(alone, with_everything, dye, error)
+    if outcome is :refused(:too_coarse(name, error)) {
+      check_figure(alone, with_everything, name, error)
     }
 
     if outcome is :made(filling) {
@@ -243,10 +243,10 @@ fn check_reason(trial: Trial, model: Model, bath: Bath, problem: Problem) {
   least = doses.sum(volumes => volumes.min() else 0)
   match problem {
     :no_pipettes => expect trial.pipettes.is_empty()
-    :no_stock(dye) => expect not trial.stocks.any(stock => stock.name == dye)
+    :no_stock(name) => expect not trial.stocks.any(stock => stock.name == name)
     :volume_off_scale => expect not model.can_measure(bath.volume.units)
-    :too_small(dye) | :too_coarse(dye, _) => expect bath.recipe.find_where(
-      listed => listed.name == dye
+    :too_small(name) | :too_coarse(name, _) => expect bath.recipe.find_where(
+      listed => listed.name == name
     ) is some(at) and doses[at].is_empty()
     :too_large(needed, of_auxiliaries) => {
       undiluted = undiluted_microliters(trial, bath)
@@ -262,11 +262,11 @@ fn check_reason(trial: Trial, model: Model, bath: Bath, problem: Problem) {
   }
 }
 
-// Returns the room that the recipe would take, with each dye from its strongest stock.
+// Returns the room that the recipe would take, with each ingredient from its strongest stock.
 fn undiluted_microliters(trial: Trial, bath: Bath) -> F64 {
   bath.recipe.sum(ingredient => {
     stocks = trial.stocks.filter(stock => stock.name == ingredient.name)
-    strongest = stocks.map(stock => stock.strength).max() else panic("each dye has a stock")
+    strongest = stocks.map(stock => stock.strength).max() else panic("each ingredient has a stock")
     model.grams_of(bath, ingredient) * 1e6 / F64(strongest)
   })
 }
@@ -278,14 +278,14 @@ fn tightest_limit(error: F64) -> ErrorPercent {
 }
 
 // The figure that's printed for the trial's only bath has to be the least that would do for the
-// dye.
-fn check_figure(trial: Trial, model: Model, dye: Name, error: F64) {
+// ingredient.
+fn check_figure(trial: Trial, model: Model, name: Name, error: F64) {
   bath = trial.baths[0]
-  words = wording.explanation(trial, bath, :too_coarse(dye, error))
+  words = wording.explanation(trial, bath, :too_coarse(name, error))
   printed = words.words().filter_map(word => word.to_float())[0]
 
   ingredient =
-    bath.recipe.first_where(listed => listed.name == dye) else panic("it's in the recipe")
+    bath.recipe.first_where(listed => listed.name == name) else panic("it's in the recipe")
   expect words.words().filter_map(word => word.to_float())[1] == model.limit(ingredient)
   just_under = tightest_limit(min(printed - 0.01, 50.0))
   expect model.doses(bath, ingredient, F64(just_under)).is_empty()
@@ -297,7 +297,7 @@ fn check_figure(trial: Trial, model: Model, dye: Name, error: F64) {
   }
 
   retried = make_plan(looser).draft.outcomes[0]
-  expect not (retried is :refused(:too_coarse(named, _) | :too_small(named)) and named == dye)
+  expect not (retried is :refused(:too_coarse(named, _) | :too_small(named)) and named == name)
 }
 
 fn loses_a_bath(plan: Plan, model: Model) -> Bool {

@@ -1,5 +1,5 @@
 // Measuring an exact volume with any mix of the listed pipettes. Water needs this, since it has to
-// make up exactly what the dyes leave.
+// make up exactly what the doses leave.
 import ./measure { Microliters, Transfer, is_on_scale, volume_of }
 import ./trial { Pipette }
 

@@ -38,6 +38,7 @@ pub data Stock {
   minutes: Minutes = 0,  // how long after the start it's added
 } where kind is :auxiliary or minutes == 0, "only an auxiliary can be added later"
 
+// Saved files call any stock's name "dye", as they did before there were auxiliaries.
 pub Stock is Json { name as "dye" }
 
 // The scale has a mark at each multiple of `step`. One transfer is right to within `tolerance`.

@@ -21,7 +21,7 @@ test "a dye is listed once, even if its stock is gone" {
   expect trial.name_clash() is none
 }
 
-test "names that differ only in case conflict" {
+test "names that differ only in case clash" {
   var trial = example.trial()
   trial.baths[0].name = "ROSÉ"
   expect trial.name_clash() == "Two baths can't both be called Rosé."

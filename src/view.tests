@@ -364,15 +364,15 @@ fn check_doses(app: App, rows: [List<Text>]) {
   for at, row in rows {
     expect row[1..] == printed[at][1..] + [source_of(plan, filling.doses[at].solution)]
 
-    dye = printed[at][0].replace("\u{200b}", "")  // A zero-width space isn't drawn.
+    name = printed[at][0].replace("\u{200b}", "")  // A zero-width space isn't drawn.
     match row[0].cut_text("…") {
-      (start, some(rest)) => expect dye.starts_with(start) and dye.ends_with(rest) and rest != ""
-      (whole, none) => expect whole == dye
+      (start, some(rest)) => expect name.starts_with(start) and name.ends_with(rest) and rest != ""
+      (whole, none) => expect whole == name
     }
   }
 }
 
-// The bottle's label, without the dye's name.
+// The bottle's label, without the ingredient's name.
 fn source_of(plan: Plan, solution: Solution) -> Text {
   wording.label(plan, solution).replace("{plan.trial.stocks[solution.stock].name} ", "")
 }

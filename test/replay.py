@@ -65,8 +65,10 @@ def sheet_for(trial):
 
 
 class Bottle:
-    def __init__(self, dye, strength, volume, to_leave, factor=1, scatter=0.0):
-        self.dye, self.strength, self.factor, self.scatter = dye, strength, factor, scatter
+    """A stock or a dilution. `name` is that of its dye or auxiliary."""
+
+    def __init__(self, name, strength, volume, to_leave, factor=1, scatter=0.0):
+        self.name, self.strength, self.factor, self.scatter = name, strength, factor, scatter
         self.volume, self.to_leave = volume, to_leave
 
 
@@ -102,9 +104,9 @@ class Bench:
                 del self.baths_to_do[first.removeprefix("NOT MADE: ").split(".")[0]]
             elif STOCK.fullmatch(first):
                 for line in lines:
-                    label, dye, strength, volume = STOCK.fullmatch(line).groups()
-                    assert (dye, exact(strength)) in self.stocks
-                    self.bottles[label] = Bottle(dye, exact(strength), exact(volume), 0)
+                    label, name, strength, volume = STOCK.fullmatch(line).groups()
+                    assert (name, exact(strength)) in self.stocks
+                    self.bottles[label] = Bottle(name, exact(strength), exact(volume), 0)
             elif heading := DILUTION.fullmatch(first):
                 self.dilute(*heading.groups(), rest)
             elif heading := BATH.fullmatch(first):
@@ -136,13 +138,13 @@ class Bench:
             poured[liquid] = (so_far + volume * times, tolerance + pipette["tolerance"] * times)
         return poured
 
-    def dilute(self, label, dye, factor, strength, made, used, lines):
+    def dilute(self, label, name, factor, strength, made, used, lines):
         batches = int(BATCHES.match(lines.pop(0))[1]) if BATCHES.match(lines[0]) else 1
         poured = self.pour(ticked(lines, 1), batches)
         water, water_tolerance = poured.pop("Water")
         [(source, (aliquot, tolerance))] = poured.items()
         parent, size = self.bottles[source], aliquot + water
-        assert parent.dye == dye and parent.factor * size / aliquot == int(factor)
+        assert parent.name == name and parent.factor * size / aliquot == int(factor)
         assert size * batches == exact(made) and size <= exact(self.settings["largest_batch"])
         assert exact(used) > 0 and exact(made) - exact(used) >= exact(self.settings["spare"])
 
@@ -150,7 +152,7 @@ class Bench:
         assert math.isclose(true_strength, float(strength), rel_tol=0.001)
         scatter = water / size * math.hypot(tolerance / aliquot, water_tolerance / water)
         self.bottles[label] = Bottle(
-            dye, true_strength, exact(made), exact(made) - exact(used),
+            name, true_strength, exact(made), exact(made) - exact(used),
             int(factor), math.hypot(scatter, parent.scatter))
 
     def fill(self, name, count, fabric, volume, ratio, printed_error, lines):
@@ -190,12 +192,12 @@ class Bench:
         worst, ranks, auxiliaries = 0, [], list(self.times)
         for source, (amount, tolerance) in poured.items():
             bottle = self.bottles[source]
-            share = amount / 1000 * bottle.strength / beaker.wanted.pop(bottle.dye)
+            share = amount / 1000 * bottle.strength / beaker.wanted.pop(bottle.name)
             error = 100 * (abs(share - 1) + share * math.hypot(tolerance / amount, bottle.scatter))
-            assert self.minutes == self.times.get(bottle.dye, 0), f"{source} isn't due now"
-            if bottle.dye in auxiliaries:
+            assert self.minutes == self.times.get(bottle.name, 0), f"{source} isn't due now"
+            if bottle.name in auxiliaries:
                 assert error < self.settings["auxiliary_error"] + 1e-6
-                ranks.append(auxiliaries.index(bottle.dye))
+                ranks.append(auxiliaries.index(bottle.name))
             else:
                 assert error < self.settings["allowed_error"] + 1e-6
                 ranks.append(len(auxiliaries))
