@@ -1,16 +1,20 @@
 # Dye trial pipetting sheet
-A full-screen terminal form for a dye laboratory. You enter recipes (each dye as a percentage of the
-fabric's weight, and each auxiliary in g/L), bath sizes, stock solutions and pipettes. It finds the
-doses that are too tiny to measure or too large to fit, plans a few dilutions that the baths share,
-and writes a preparation sheet in working order, with each bath's expected dosing error.
+This is a full-screen terminal form for a technician who tests shades on small swatches of fabric. You
+enter your recipes, bath sizes, stock solutions and pipettes. A recipe gives each dye as a percentage of
+the fabric's weight, and each auxiliary, such as salt or soda, in grams per liter of bath.
+
+The form finds the doses that are too tiny to measure or too large to fit, and plans a few dilutions that
+the baths share. It writes a preparation sheet in working order, with each bath's expected dosing error.
 
 ## Running it
+Build the program, and start it with a folder for your trial:
+
     stet build
     tmp/main my-trial
 
-Press `x` to try an example, and `5` to see its sheet. Each change is saved as soon as it's planned, in
-the folder that you name (`dye-trial` if you name none). Print `pipetting-sheet.txt` from there. To use
-the same stocks and pipettes for another trial, copy the folder.
+It makes the folder if that's missing, and uses `dye-trial` if you name none. Each change is saved there
+as soon as it's planned. What you've entered is in `trial.json`, and the sheet to print is
+`pipetting-sheet.txt`. To use the same stocks and pipettes for another trial, copy the folder.
 
 | Key | What it does |
 |-|-|
@@ -21,18 +25,38 @@ the same stocks and pipettes for another trial, copy the folder.
 | Tab or ↑ ↓, Space, Enter, Esc | In a dialog: move, tick a box, save, cancel |
 
 Numbers take a decimal comma or a point. No number takes a thousands separator, so write a thousand as
-`1000`. Water is measured too, so list your dispenser or measuring cylinder as a pipette. Here's one
-bath from the example's sheet:
+`1000`. Water is measured too, so list your dispenser or measuring cylinder as a pipette.
 
-    Rosé: 5 g in 100 mL, expected error 1.09 %
-      [ ] Water          64 mL  with Dispenser
-      [ ] D1 Gelb 1:100   1 mL  with P1000
-      [ ] D2 Rot 1:200   35 mL  with Dispenser
+## From an empty folder to the printed sheet
+Take the recipe "2 % Rot, liquor ratio 1:20, 50 g/L salt, 20 g/L soda after 30 minutes", for 5 g of
+fabric. Start the form on a new folder:
 
-## A reactive recipe
-Take "2 % Rot, liquor ratio 1:20, 50 g/L salt, 20 g/L soda after 30 minutes". Under Stocks, add Salz of
-200 g/L and Soda of 100 g/L, tick Auxiliary for both, and give Soda a time of 30. Then add a bath of 5 g
-with `1:20` as its volume, and type 2 for Rot, 50 for Salz and 20 for Soda. The sheet says:
+    tmp/main my-trial
+
+Then go down this table. In a dialog, Tab moves to the next field, and Enter saves.
+
+| Press | To add | Fill in these fields, and then press Enter |
+|-|-|-|
+| `3`, `a` | A pipette | Name `Glass 10`, Smallest `1`, Largest `10`, Scale step `0.1`, Tolerance `0.05` |
+| `a` | A dispenser | Name `Dispenser`, Smallest `10`, Largest `100`, Scale step `1`, Tolerance `0.3` |
+| `2`, `a` | The dye | Name `Rot`, Strength `10` |
+| `a` | The salt | Name `Salz`, Strength `200`, Space to tick Auxiliary |
+| `a` | The soda | Name `Soda`, Strength `100`, Space to tick Auxiliary, Time `30` |
+| `1`, `a` | The bath | Name `A`, Fabric `5`, Bath volume `1:20`, Beakers `1`, Rot `2`, Salz `50`, Soda `20` |
+
+Press `5` to see the sheet, and `q` to quit. Then print `my-trial/pipetting-sheet.txt`, which says:
+
+    DYE TRIAL PIPETTING SHEET
+    1 of 1 bath planned, with 0 dilutions. The allowed error is 2 % for dyes
+    and 5 % for auxiliaries.
+
+    1. SET OUT THE STOCKS
+
+      [ ] Rot 10 g/L    10 mL  will be drawn
+      [ ] Salz 200 g/L  25 mL  will be drawn
+      [ ] Soda 100 g/L  20 mL  will be drawn
+
+    2. FILL THE BATHS
 
     A: 5 g in 100 mL, liquor ratio 1:20, expected error 0.50 %
       [ ] Water         45 mL  with Dispenser
@@ -45,8 +69,27 @@ with `1:20` as its volume, and type 2 for Rot, 50 for Salz and 20 for Soda. The 
     After 30 minutes
       [ ] A  Soda 100 g/L  20 mL  with Dispenser
 
+    4. WHERE THE ERRORS COME FROM
+
+      Bath  Ingredient  Recipe  As stock  Rounding  Pipettes
+      A     Rot            2 %     10 mL    0.00 %   ±0.50 %
+            Salz        50 g/L     25 mL    0.00 %   ±1.20 %
+            Soda        20 g/L     20 mL    0.00 %   ±1.50 %
+
+    A bath's expected error is the rounding plus the pipettes' share, for its
+    worst dye.
+
 The ratio is kept, so a new weight changes the volume and every dose. Auxiliaries have their own allowed
 error under Settings, 5 % at first, and don't count in a bath's expected error.
+
+## Pale shades
+To see dilutions, start the form on another new folder, and press `x`. That fills in an example with six
+shades. Here's one bath from its sheet, where D1 and D2 are dilutions that you've made by then:
+
+    Rosé: 5 g in 100 mL, expected error 1.09 %
+      [ ] Water          64 mL  with Dispenser
+      [ ] D1 Gelb 1:100   1 mL  with P1000
+      [ ] D2 Rot 1:200   35 mL  with Dispenser
 
 ## Several beakers
 To dye a shade several times, enter its bath once, and give it from 1 to 6 Beakers. A blank means 1. The

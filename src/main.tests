@@ -146,6 +146,20 @@ test "a trial is saved with its sheet, and is there the next time" with scenario
   })
 }
 
+test "README.md's recipe is typed in from an empty folder, and gives its sheet" with scenarios {
+  scenarios.run(main, autostart: false, () => {
+    form = start()
+    form.type_text("3aGlass 10\t1\t10\t0.1\t0.05\raDispenser\t10\t100\t1\t0.3\r")
+    form.type_text("2aRot\t10\raSalz\t200\t \raSoda\t100\t \t30\r")
+    form.type_text("1aA\t5\t1:20\t1\t2\t50\t20\r")
+    press(form, "5", "1. SET OUT THE STOCKS")
+    quit(form)
+
+    // sheet.tests has this sheet's whole text.
+    expect read_file(sheet_file) == sheet_of(reactive([bath_a()]))
+  })
+}
+
 test "a liquor ratio follows the weight, is saved, and comes back with undo" with scenarios {
   scenarios.run(main, autostart: false, () => {
     write_file(trial_file, json.encode(reactive([])))
