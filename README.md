@@ -123,11 +123,10 @@ Until then the trial counts as open in another window. That has these limits:
 - If the save fails and the window is gone, there's nowhere to tell you or to print the trial.
 - If the terminal has stopped taking output, the program waits until it goes on or is closed.
 
-## How sure it is
-The proofs are about the plan that's behind the sheet. That the sheet and the screen show it rightly,
-with each step, label and figure, is only tested.
+## What is proved
+A proof holds for every input, where a test tries only some.
 
-**Proved of every plan,** for any trial (src/plan.stet has the claims):
+**The plan behind the sheet** meets these rules, for any trial (src/plan.stet):
 - Every transfer is within a listed pipette's range and on its scale.
 - A planned bath has one dose of each dye and auxiliary in its recipe. Its doses, including the later
   ones, and its water add up exactly to its volume. Each of its beakers gets the same.
@@ -137,62 +136,73 @@ with each step, label and figure, is only tested.
 - Each dilution is made before it's used, is diluted exactly as its 1:n says, and is mixed in batches no
   larger than your largest batch. Something draws from it, and there's enough for every beaker, for
   further dilutions and for the spare.
-- Each bath is either planned or marked as not made. It's only refused if its volume can't be
-  measured, or if no doses are within the limit and leave room that can be measured as water. The doses
-  that count are those from any stock or any dilution that the form can mix, with one pipette, at its
-  nearest marks. So saving a dilution never costs a bath. Finding which dilutions can be mixed, their
-  most exact mixes, and which volumes can be measured is only tested.
+- Each bath is either planned or marked as not made. It's only refused if the form has found no way to
+  measure its volume, or if no doses are within the limit and leave room that it can measure as water.
+  The doses that count are those from any stock or any dilution that it has found a mix for, with one
+  pipette, at its nearest marks. So saving a dilution never costs a bath.
 
 No sheet can be made from a plan that hasn't passed a check, which is proved to accept exactly the
 plans that meet those rules. The planner's plan is proved to pass it.
 
-**Proved of the times** (src/schedule.stet): each of a bath's doses is listed once, at its stock's time.
-The later times are exactly those at which a planned bath gets something, earliest first. The volume at
-the start is the water and the doses that aren't later. The order within a time is only tested.
-Entering a stock never moves another stock's time, unless the two had the same name before and still do
-(src/entry.stet). That a stock with another time is refused, and what it's told, are only tested.
+**The schedule** lists each of a bath's doses once, at its stock's time (src/schedule.stet). The later
+times are exactly those at which a planned bath gets something, earliest first. The volume at the start
+is the water and the doses that aren't later.
 
-**Proved of the tick boxes** (src/sheet.stet): a step gets as many boxes as it asks for. That it asks for
-its bath's number of beakers is only tested.
+**A step on the sheet** gets as many tick boxes as it asks for (src/sheet.stet).
 
-**Proved of the form:** the sheet that it holds is always made from the trial as it now stands. Before
-each change it keeps a copy of the trial, and undo brings back just that. Apart from making and locking
-the folder, only a save changes files. It first reads one, and touches nothing unless that's missing or
-is recognized. It then removes a file, writes the trial, and only then writes the sheet. That each change
-gets saved, that those are the right files, and that just the trial last read or written is recognized
-are only tested.
+**Each number that you type** is read exactly when a bath, a stock, a pipette or the settings are accepted
+(src/entry/). A dye or an auxiliary is never left out unless its field is blank or zero. A liquor ratio
+gives the weight times the ratio, to the nearest 0.1 mL with a half going up. A blank for Beakers is 1.
 
-**Proved of typed numbers:** when a bath, a stock, a pipette or the settings are accepted, each number
-that you typed is read exactly. A dye or an auxiliary is never left out unless its field is blank or
-zero. A liquor ratio gives the weight times the ratio, to the nearest 0.1 mL with a half going up. A
-blank for Beakers is 1. The rest of a dialog is only tested:
-- what it's filled in with, which entries it accepts, and that they then reach the trial
-- trimming a field, and reading its comma as a point
-- which fields are auxiliaries', and what a blank time means
-- that a recipe gets nothing that you left blank or zero
+**Entering a stock** never moves another stock's time, unless the two had the same name before and still
+do (src/entry/stock.stet).
 
-**Where the proofs stop.** They're about calls that finish, and don't show that planning does. Some
-indexes and sums are checked as the program runs, and so is the table that water is measured from
-(src/rack.stet). If such a check failed during an edit, the form would say so and stay as it was before
-that key. If it failed as a trial is opened, the program would end, and leave the files alone.
+**The form** always holds the sheet that's made from the trial as it now stands (src/app.stet). Before
+each change it keeps a copy of the trial, and undo brings back just that.
 
-**Only tested:** that the formula for the expected error counts the tolerances rightly; that no
-dilution could be left out; the reason and the figure that a refusal gives; that a bath's expected error
-is its worst dye's; what the keys do; reading names; that a name has one kind and one time; that an
-older trial keeps its sheet; and that saving survives faults and signals.
-- The panel under the baths is read back on generated screens from 80 by 24 up. Every figure and source
-  is whole, and each dose is shown or counted.
+**Only a save changes files,** apart from making and locking the folder (src/main.stet, src/storage.stet).
+It first reads a file, and touches nothing unless that's missing or is recognized. It then removes a
+file, writes the trial, and only then writes the sheet.
+
+The proofs are about calls that finish, and don't show that planning does. Some indexes and sums are
+checked as the program runs, and so is the table that water is measured from (src/rack.stet). If such a
+check failed during an edit, the form would say so and stay as it was before that key. If it failed as a
+trial is opened, the program would end, and leave the files alone.
+
+## What is only tested
+Nothing in this section is proved.
+
+**The sheet and the screen.** Tests check that they show the plan rightly, with each step, label and
+figure. That includes the order of the doses within a time, and that a step asks for a tick box for each
+of its bath's beakers.
 - test/replay.py follows the printed sheets of the built program with exact fractions, up to the last
   addition. It fills a beaker for each tick box, and no stock or dilution may run out.
-- On generated trials, a bath in several beakers gets the same plan as that many copies of it.
+- The panel under the baths is read back on generated screens from 80 by 24 up. Every figure and source
+  is whole, and each dose is shown or counted.
+
+**Errors, mixes and refusals.** Tests check that the formula for the expected error counts the tolerances
+rightly, and that a bath's error is its worst dye's. They also check that the form finds which dilutions
+can be mixed, their most exact mixes, and which volumes can be measured.
 - A slow model, src/model.tests, tries every mix on generated trials, with baths and batches of up to
   5,000 mL. It tests that no bath is refused that could be made within the limit, that a refusal's
   reason is true and its figure the least that would do, and that none of a plan's dilutions can be
   left out. It works out doses, errors, strokes and water by itself, and tries every mark as an
   aliquot. Like the planner, it keeps a dose to the next marks or the most exact one.
+- On generated trials, a bath in several beakers gets the same plan as that many copies of it.
 - Another pipette or a larger batch never loses a dilution, or makes it less exact.
 - The search isn't sure to find the fewest dilutions, though it matches trying every set on 300
   series of one dye.
+
+**The keys and the dialogs.** Tests check what the keys do, what a dialog is filled in with, which entries
+it accepts, and that they then reach the trial.
+- A field is trimmed, its comma is read as a point, and a name is read as NOTES.md says.
+- The right fields count as auxiliaries', and a recipe gets nothing that you left blank or zero.
+- A name has one kind and one time. A stock that joins an auxiliary takes its time if that's left blank,
+  and with another time it's refused and told why. Any other blank time is the start.
+
+**The folder.** Tests check that each change gets saved, that a save uses the right files, and that just
+the trial last read or written is recognized. They also check that saving survives faults and signals,
+and that a trial from an earlier version keeps its sheet.
 
 ## The code
 | In src/ | What it has |
@@ -205,6 +215,7 @@ older trial keeps its sheet; and that saving survives faults and signals.
 | sure, proofs/ | Unwrapping what's proved to be there, and the lemmas of those three modules |
 | schedule | When each dose goes into its bath |
 | wording, sheet | The sheet |
-| entry, app, pages, view | The form |
+| entry, entry/ | The four dialogs, and reading their names and numbers |
+| app, pages, view | The form |
 | storage, main | The folder and the terminal |
 | older/ | Trials and sheets that earlier versions saved, for the tests |
