@@ -123,6 +123,15 @@ Until then the trial counts as open in another window. That has these limits:
 - If the save fails and the window is gone, there's nowhere to tell you or to print the trial.
 - If the terminal has stopped taking output, the program waits until it goes on or is closed.
 
+## Other limits
+- A dilution's number can mean another strength after a change, so write its whole label on the bottle.
+  If you delete Elfenbein from the example, `D2 Rot 1:200` becomes `D2 Rot 1:20`.
+- Opening a trial erases any notes that you've typed into its sheet.
+- Long names are cut off on the Stocks page and in a bath's dialog, so two that differ only at the end
+  can look the same there. They can also make the sheet wider than 80 columns.
+- Several stocks of each ingredient slow the planning, which you wait for at opening and at each change.
+- A `trial.json` that's a symbolic link can't be saved.
+
 ## What is proved
 A proof holds for every input, where a test tries only some.
 
